@@ -1,0 +1,35 @@
+// Which cells are open to the sky, and which are built on.
+import shading { Vec2 }
+import ./grid { Point, Step, cell_count }
+
+pub data Ground { open: List<Bool> } where open.size == cell_count
+
+pub fn Ground.new(is_open: fn(Vec2) -> Bool) -> Ground {
+  Ground { open: List.filled_by(cell_count, cell => is_open(grid.center(cell))) }
+}
+
+pub fn Ground.is_open(self, point: Point) -> Bool { @open[point.cell()] }
+
+// Where a person ends up who takes this step. It's taken across and then down, so that someone who
+// meets a building slides along it.
+pub fn Ground.walk(self, from: Point, step: Step) -> Point {
+  claim result.touches(from)
+  claim result == from or @is_open(result)
+
+  across = Point.clamped(from.x + step.x, from.y)
+  corner = if @is_open(across) { across } else { from }
+  down = Point.clamped(corner.x, corner.y + step.y)
+  if @is_open(down) { down } else { corner }
+}
+
+// How far someone at `from` can see along a direction of length 1, up to `limit` cells.
+pub fn Ground.sight(self, from: Vec2, direction: Vec2, limit: F32) -> F32 {
+  var seen: F32 = 0
+  while seen < limit and @is_open(Point.near(from + direction * (seen + 0.5))) { seen += 0.5 }
+  min(seen, limit)
+}
+
+pub fn Ground.can_see(self, from: Vec2, to: Vec2) -> Bool {
+  distance = (to - from).length()
+  @sight(from, (to - from).normalize_or_zero(), distance) >= distance - 0.5
+}

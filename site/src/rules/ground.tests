@@ -1,0 +1,14 @@
+import shading { vec2 }
+
+test "someone who walks into a building slides along it" {
+  ground = Ground(place => place.x < 10)
+  end = ground.walk(Point.near(vec2(9.75, 5)), Step.along(vec2(0.5, 0.25)))
+  expect end.place() == vec2(9.75, 5.25)
+}
+
+test "a building cuts off the view" {
+  ground = Ground(place => not (10 < place.x < 11))
+  expect ground.sight(vec2(4, 5), vec2(1, 0), 20) == 5.5
+  expect ground.can_see(vec2(4, 5), vec2(9, 30))
+  expect not ground.can_see(vec2(4, 5), vec2(12, 5))
+}
