@@ -1,0 +1,31 @@
+import ./ground { Ground }
+
+test "people in line shelter what's behind them from the breeze" (seed: u16) {
+  air = Air(seed)
+  (middle, downwind) = (vec2(100, 100), air.breeze.normalize_or_zero())
+  var walls = Walls(Ground(_ => true))
+  expect air.breeze_felt(walls, middle + downwind * 4).length() >= 1.5
+
+  walls.set_line(
+    List.filled_by(41, k => Point.near(middle + downwind.perpendicular() * F32(k - 20) / 2))
+  )
+  expect air.breeze_felt(walls, middle + downwind * 4) == Vec2.zero()
+  expect air.breeze_felt(walls, middle - downwind * 4) == air.breeze
+}
+
+test "a gust goes the way that it's fanned, further if it's harder, and then dies" {
+  walls = Walls(Ground(_ => true))
+  var soft = Air(1), hard = Air(1)
+  soft.fan(walls, Point.near(vec2(100, 100)), vec2(0, 1), 0)
+  hard.fan(walls, Point.near(vec2(100, 100)), vec2(0, 1), 1)
+  for _ in 0..180 {
+    soft.step(walls)
+    hard.step(walls)
+  }
+
+  expect soft.gusts.count(gust => 110 < gust.at.place().y < 130) == motes_per_gust
+  expect hard.gusts.count(gust => gust.at.place().y > 135) == motes_per_gust
+
+  for _ in 0..60 { hard.step(walls) }
+  expect hard.gusts.is_empty()
+}

@@ -1,0 +1,75 @@
+// The smoke, as a cloud of wisps.
+import math { tau }
+import shading { direction, mix, random }
+import ./air { Air }
+import ./cell_set { CellSet }
+import ./grid { Cell, Point, ticks_per_second }
+import ./mote { Mote, has_kept_out }
+import ./walls { Walls }
+
+pub const wisp_ticks = 13 * ticks_per_second
+
+// A wisp only feels the air at every fourth tick, which is plenty and saves most of the work.
+const steering_ticks = 4
+
+// The scent is in just those cells that have a wisp in them.
+pub type Smoke { pub readonly wisps: List<Mote>, scent: CellSet, released: Int }
+  claim marks_exactly(@scent, @wisps)
+
+spec fn marks_exactly(cells: CellSet, wisps: [Mote]) -> Bool {
+  every cell: Cell { cells.has(cell) == wisps.any(wisp => wisp.at.cell() == cell) }
+}
+
+pub fn Smoke.new() -> Smoke { Smoke { wisps: [], scent: CellSet(), released: 0 } }
+
+pub fn Smoke.reaches(self, cell: Cell) -> Bool {
+  claim result == @wisps.any(wisp => wisp.at.cell() == cell)
+
+  @scent.has(cell)
+}
+
+pub fn Smoke.release(edit self, grill: Point) {
+  @released += 1
+  outward = direction(random(@released * 2) * tau) * mix(0.5, 3.5, random(@released * 2 + 1))
+  @wisps.push(Mote(grill, outward, wisp_ticks, @released))
+  @scent.add(grill.cell())
+}
+
+pub fn Smoke.step(edit self, walls: Walls, air: Air) {
+  // Each wisp was there before, and kept out of the buildings and the line on its way.
+  claim every wisp in @wisps {
+    any before in old @wisps {
+      before.seed == wisp.seed and has_kept_out(walls, before.at, wisp.at)
+    }
+  }
+
+  for edit wisp in @wisps { blow(edit wisp, walls, air) }
+  @wisps.retain(wisp => wisp.life > 0)
+  mark(edit @scent, @wisps)
+}
+
+fn blow(edit wisp: Mote, walls: Walls, air: Air) {
+  claim wisp.seed == old wisp.seed
+  claim if wisp.life > 0 { has_kept_out(walls, old wisp.at, wisp.at) }
+
+  if wisp.life % steering_ticks == 0 {
+    air.carry(walls, edit wisp, grid.seconds(steering_ticks))
+    wisp.swerve(walls)
+  }
+
+  wisp.drift(walls)
+}
+
+// Smoke is used up by those who smell it, so a crowd soaks up a cloud.
+pub fn Smoke.inhale(edit self, cells: [Cell]) {
+  if cells.is_empty() { return }
+  @wisps.retain(wisp => not cells.has(wisp.at.cell()))
+  mark(edit @scent, @wisps)
+}
+
+fn mark(edit scent: CellSet, wisps: [Mote]) {
+  claim marks_exactly(scent, wisps)
+
+  scent.clear()
+  for wisp in wisps { scent.add(wisp.at.cell()) }
+}
