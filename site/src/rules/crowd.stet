@@ -1,0 +1,85 @@
+// Who has smelled the smoke.
+import ../town/people { Person }
+import ../town/venues { Occasion }
+import ./grid { Point }
+import ./smoke { Smoke }
+
+// Everyone takes a breath five times a second, and they take turns.
+const breath_ticks = 12
+
+// Someone who wants suya. No other module can make one, and here only `sniff` does. The stall takes
+// nothing else into its queue, so nobody can join whom the smoke hasn't reached.
+pub type Customer {
+  pub readonly number: Size,
+  pub readonly smelled_at: Point,
+  pub readonly occasion: Occasion?,
+}
+
+pub type Crowd { pub readonly people: List<Person>, pub readonly has_smelled: List<Bool> }
+  where has_smelled.size == people.size
+
+pub fn Crowd.new(take people: List<Person>) -> Crowd {
+  Crowd { has_smelled: List.filled(people.size, false), people }
+}
+
+// Whether this person is breathing in, in a cell that has a wisp of smoke in it, for the first
+// time.
+spec fn Crowd.catches_scent(self, number: Int, smoke: Smoke, tick: Int) -> Bool {
+  0 <= number < @people.size
+    and not @has_smelled[number]
+    and number % breath_ticks == tick % breath_ticks
+    and smoke.wisps.any(wisp => wisp.at.cell() == @people[number].at(tick).cell())
+}
+
+// Returns the people who have just smelled the smoke.
+pub fn Crowd.sniff(edit self, smoke: Smoke, tick: Size) -> List<Customer> {
+  claim (old self).are_the_smellers(result, smoke, tick)
+  claim every number in 0..@people.size {
+    @has_smelled[number] == ((old @has_smelled)[number] or includes(result, number))
+  }
+
+  claim identical(@people, old @people)
+
+  customers = @find_smellers(smoke, tick)
+  for customer in customers { @has_smelled[customer.number] = true }
+  customers
+}
+
+// Only those whom the smoke reaches become customers, all of them do, and nobody does twice.
+spec fn Crowd.are_the_smellers(self, customers: [Customer], smoke: Smoke, tick: Int) -> Bool {
+  (every customer in customers { @catches_scent(customer.number, smoke, tick) })
+    and (every number in 0..@people.size {
+      if @catches_scent(number, smoke, tick) { includes(customers, number) }
+    })
+    and (every k in 1..customers.size { customers[k - 1].number < customers[k].number })
+}
+
+spec fn includes(customers: [Customer], number: Int) -> Bool {
+  customers.any(customer => customer.number == number)
+}
+
+fn Crowd.find_smellers(self, smoke: Smoke, tick: Size) -> List<Customer> {
+  claim @are_the_smellers(result, smoke, tick)
+
+  var customers = List<Customer>()
+  for number in tick % breath_ticks..@people.size by breath_ticks {
+    invariant every earlier in 0..number {
+      if @catches_scent(earlier, smoke, tick) { includes(customers, earlier) }
+    }
+
+    invariant number % breath_ticks == tick % breath_ticks
+    invariant every customer in customers {
+      customer.number < number and @catches_scent(customer.number, smoke, tick)
+    }
+
+    invariant every k in 1..customers.size { customers[k - 1].number < customers[k].number }
+
+    if @has_smelled[number] { continue }
+    at = @people[number].at(tick)
+    if smoke.reaches(at.cell()) {
+      customers.push(Customer { number, smelled_at: at, occasion: @people[number].occasion })
+    }
+  }
+
+  customers
+}

@@ -1,0 +1,75 @@
+// The queue's order, and the meat. Other modules can only change a Stall through these methods, so
+// its rules hold whatever they do.
+import ./crowd { Customer }
+
+// The night begins with this many sticks of suya, and each customer buys one.
+pub const stock = 2_000
+
+// Tickets count up from 0, in the order that people joined. `leaves_at` is the tick when their
+// patience runs out.
+pub data Order { ticket: Int, customer: Customer, leaves_at: Int }
+
+pub type Stall {
+  pub readonly queue: List<Order> = [],
+  pub readonly meat: Size = stock,
+  pub readonly sold: Int = 0,
+  pub readonly gone_home: Int = 0,
+  pub readonly joined: Int = 0,
+  last_served: Int = -1,
+}
+  // The queue is in the order that people joined, and nobody in it has been passed over.
+  claim every later in 0..@queue.size {
+    every earlier in 0..later { @queue[earlier].ticket < @queue[later].ticket }
+  }
+  claim every order in @queue { @last_served < order.ticket < @joined }
+  claim @last_served < @joined
+  // No stick and no customer is ever lost.
+  claim @meat + @sold == stock
+  claim @joined == @queue.size + @sold + @gone_home
+
+pub fn Stall.new() -> Stall { Stall {} }
+
+pub fn Stall.join(edit self, customer: Customer, leaves_at: Int) {
+  claim @queue == old @queue + [Order { ticket: old @joined, customer, leaves_at }]
+  claim @meat == old @meat
+
+  @queue.push(Order { ticket: @joined, customer, leaves_at })
+  @joined += 1
+}
+
+// Sells a stick to whoever is first.
+pub fn Stall.serve(edit self) -> Order? {
+  claim (result is none) == (old @queue.is_empty() or old @meat == 0)
+  claim if result is none { identical(self, old self) }
+  claim if result is some(served) { old @queue == [served] + @queue and @meat == old @meat - 1 }
+
+  // Nobody is left waiting who came before them.
+  claim if result is some(served) {
+    every order in @queue { served.ticket < order.ticket }
+  }
+
+  if @queue.is_empty() or @meat == 0 { return none }
+  served = @queue.remove(0)
+  @last_served = served.ticket
+  @meat -= 1
+  @sold += 1
+  served
+}
+
+// Sends home one person who has no more reason to wait, and returns their place in the queue.
+pub fn Stall.send_one_home(edit self, now: Int) -> Size? {
+  claim match result {
+    some(place) => place < old @queue.size
+      and (old @meat == 0 or (old @queue)[place].leaves_at <= now)
+      and @queue == (old @queue)[..place] + (old @queue)[place + 1..]
+    none => identical(self, old self)
+      and every order in @queue { @meat > 0 and now < order.leaves_at }
+  }
+
+  claim @meat == old @meat
+
+  place = try @queue.find_last_where(order => @meat == 0 or order.leaves_at <= now)
+  @queue.remove(place)
+  @gone_home += 1
+  place
+}
