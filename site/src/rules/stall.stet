@@ -56,20 +56,23 @@ pub fn Stall.serve(edit self) -> Order? {
   served
 }
 
-// Sends home one person who has no more reason to wait, and returns their place in the queue.
-pub fn Stall.send_one_home(edit self, now: Int) -> Size? {
-  claim match result {
-    some(place) => place < old @queue.size
-      and (old @meat == 0 or (old @queue)[place].leaves_at <= now)
-      and @queue == (old @queue)[..place] + (old @queue)[place + 1..]
-    none => identical(self, old self)
-      and every order in @queue { @meat > 0 and now < order.leaves_at }
+// Sends home one person who has no more reason to wait. Returns their place in the queue, and their
+// order.
+pub fn Stall.send_one_home(edit self, now: Int) -> (Size, Order)? {
+  claim if result is some((place, gone)) {
+    place <= @queue.size
+      and old @queue == @queue[..place] + [gone] + @queue[place..]
+      and (@meat == 0 or gone.leaves_at <= now)
+  }
+
+  claim if result is none { identical(self, old self) }
+  claim if result is none {
+    every order in @queue { @meat > 0 and now < order.leaves_at }
   }
 
   claim @meat == old @meat
 
   place = try @queue.find_last_where(order => @meat == 0 or order.leaves_at <= now)
-  @queue.remove(place)
   @gone_home += 1
-  place
+  (place, @queue.remove(place))
 }

@@ -8,7 +8,7 @@ test "people are served in the order that they joined, but for one who gave up" 
   stall.join(people[0], 50)
   stall.join(people[1], 70)
   expect stall.send_one_home(49) is none
-  expect stall.send_one_home(50) == 1
+  expect stall.send_one_home(50) is some((1, _))
   expect stall.serve()?.customer == people[2]
   expect stall.serve()?.customer == people[1]
   expect stall.serve() is none
@@ -20,6 +20,6 @@ test "when the meat runs out, the rest go home unserved" {
   for customer in customers_at(vec2(5, 5), 2001) { stall.join(customer, 100) }
   for number in 0..2000 { expect stall.serve()?.customer.number == number }
   expect stall.serve() is none
-  expect stall.send_one_home(0) == 0
+  expect stall.send_one_home(0) is some((0, _))
   expect stall.queue.is_empty()
 }
