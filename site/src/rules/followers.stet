@@ -1,0 +1,25 @@
+// People who have smelled the smoke, and are hurrying to the end of the line.
+import shading { Vec2, direction, mix, random, sin }
+import ./crowd { Customer }
+import ./grid { Point, Step, ticks_per_second }
+import ./ground { Ground }
+import ./routes { Routes, heading_along }
+
+const ticks_between_looks = 10
+
+pub data Follower { customer: Customer, at: Point, velocity: Vec2 = Vec2.zero() }
+
+pub fn Follower.hurry(edit self, ground: Ground, edit to_tail: Routes, now: Int) {
+  if (now + @customer.number) % ticks_between_looks == 0 {
+    to_tail.extend_to(ground, @at.cell())
+    heading = heading_along(ground, @at.place(), to_tail.path(@at.cell(), 10))
+
+    // Everyone has their own pace and weave, so that they spread out along the way.
+    weave = direction(sin(grid.seconds(now) * 2 + F32(@customer.number % 100)) * 0.5)
+    @velocity = @velocity.mix(heading.rotate(weave) * mix(9, 14, random(@customer.number)), 0.6)
+  }
+
+  @at = ground.walk(@at, Step.along(@velocity / ticks_per_second))
+}
+
+pub fn Follower.has_reached(self, tail: Point) -> Bool { @at.distance_to(tail) < 1.6 }

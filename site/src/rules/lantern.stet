@@ -1,0 +1,88 @@
+// The last person in line holds a lantern, and each newcomer stands just beyond it. It moves like
+// the nib of a pen: it keeps to a course, and curls from side to side as it goes.
+import shading { Vec2, direction, mix, noise, smoothstep, vec2 }
+import ./grid { Point, Step }
+import ./ground { Ground }
+import ./rope { spacing }
+import ./routes { Routes, heading_along }
+
+// `mark` is where the player has pulled the lantern. The line grows toward it along `path`, even
+// after it's let go. `strokes` counts the places that it has given out.
+pub type Lantern {
+  pub readonly mark: Vec2? = none,
+  pub readonly is_held: Bool = false,
+  pub readonly path: List<Vec2> = [],
+  course: Vec2,
+  heading: Vec2,
+  strokes: Int = 0,
+}
+
+pub fn Lantern.new(course: Vec2) -> Lantern { Lantern { course, heading: course } }
+
+// A hand that's over a building marks the first open ground on the way back to the tail.
+pub fn Lantern.pull(edit self, ground: Ground, tail: Point, hand: Vec2) {
+  var mark = Point.near(hand).place()
+  while not ground.is_open(Point.near(mark)) and (tail.place() - mark).length() > 1 {
+    mark += (tail.place() - mark).normalize_or_zero()
+  }
+
+  (@mark, @is_held) = (mark, true)
+}
+
+pub fn Lantern.let_go(edit self) { @is_held = false }
+
+// Has the line go on in the direction that a drag has left it pointing.
+pub fn Lantern.face(edit self, heading: Vec2) { (@course, @heading) = (heading, heading) }
+
+// Finds the way to the mark again, or forgets the mark if the tail has got there.
+pub fn Lantern.find_way(edit self, ground: Ground, edit to_tail: Routes) {
+  mark = Point.near(@mark else return).cell()
+  to_tail.extend_to(ground, mark)
+  @path = to_tail.path(mark).reversed()
+  if @path.size <= 4 and not @is_held { (@mark, @path) = (none, []) }
+}
+
+// Where the next person stands.
+pub fn Lantern.next_place(edit self, ground: Ground, tail: Point) -> Point {
+  // So the line is tight as it grows, and stays out of the buildings.
+  claim result.touches(tail) and (result == tail or ground.is_open(result))
+
+  @strokes += 1
+  @set_course(ground, tail.place())
+  wanted = (@course + @flourish()).normalize_or_zero()
+  @heading = turn_aside(ground, tail.place(), turn_toward(@heading, wanted, 0.27), 2)
+  ground.walk(tail, Step.along(@heading * (spacing * 0.99)))
+}
+
+fn Lantern.set_course(edit self, ground: Ground, tail: Vec2) {
+  if @path.size > 4 {
+    way = heading_along(ground, tail, @path[..min(@path.size, 30)])
+    @course = turn_toward(@course, way, 0.2)
+  } else {
+    @course = turn_toward(@course, turn_aside(ground, tail, @course, 14), 0.08)
+  }
+}
+
+// A pen's circling hand. A small circle makes the line wave, and one that's faster than the course
+// makes it loop. A line that's being led loops less.
+fn Lantern.flourish(self) -> Vec2 {
+  strokes = F32(@strokes)
+  whim =
+    smoothstep(0.45, 0.8, noise(vec2(strokes / 60, 0.5)) + if @mark is none { 0.15 } else { 0 })
+  direction(strokes * 0.15) * (mix(0.45, 1.7, whim) * smoothstep(0, 120, strokes))
+}
+
+fn turn_toward(heading: Vec2, wanted: Vec2, most_radians: F32) -> Vec2 {
+  angle = heading.cross(wanted).atan2(heading.dot(wanted))
+  heading.rotate(direction(angle.clamp(-most_radians, most_radians))).normalize_or_zero()
+}
+
+// The nearest heading that has this much room in front of it.
+fn turn_aside(ground: Ground, from: Vec2, heading: Vec2, room: F32) -> Vec2 {
+  for k in 0..32 {
+    turned = heading.rotate(direction(F32((k + 1) / 2) * if k % 2 == 0 { 0.2 } else { -0.2 }))
+    if ground.sight(from, turned, room) >= room { return turned }
+  }
+
+  -heading
+}
