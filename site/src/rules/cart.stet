@@ -1,0 +1,23 @@
+// The grill is on a cart, which rolls up the line as it's served. So wherever the line is led, the
+// cart follows, and a lamp is left at each place where someone was fed.
+import shading { Vec2 }
+import ./grid { Point }
+import ./rope { spacing }
+
+// The grill is this many stops behind the counter, so that the line doesn't smother its smoke.
+const cart_length = 7
+
+pub data Stop { at: Point, has_lamp: Bool }
+
+pub type Cart { pub readonly trail: List<Stop> } where trail.size > cart_length
+
+pub fn Cart.new(start: Point, heading: Vec2) -> Cart {
+  places = List.filled_by(cart_length + 1, k => start.place() + heading * (F32(k) * spacing))
+  Cart { trail: places.map(place => Stop { at: Point.near(place), has_lamp: false }) }
+}
+
+pub fn Cart.roll_to(edit self, stop: Stop) { @trail.push(stop) }
+
+pub fn Cart.counter(self) -> Point { @trail[@trail.size - 1].at }
+
+pub fn Cart.grill(self) -> Point { @trail[@trail.size - 1 - cart_length].at }

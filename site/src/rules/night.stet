@@ -1,0 +1,164 @@
+// One night's trade, from ten o'clock until dawn. This ties the other rules together, and has the
+// player's four moves: turning the skewers, fanning, pulling the line's tail, and holding service.
+import shading { Vec2 }
+import ../town/city { City }
+import ../town/plan { beach_x }
+import ../town/venues { Occasion }
+import ./air { Air }
+import ./cart { Cart, Stop }
+import ./crowd { Crowd, Customer }
+import ./followers { Follower }
+import ./grid { Point, ticks_per_second }
+import ./grill { Grill }
+import ./lantern { Lantern }
+import ./line { Departure, Line }
+import ./routes { Routes }
+import ./smoke { Smoke }
+import ./walls { Walls }
+
+// An hour passes in a minute.
+pub const dawn_tick = 8 * 60 * ticks_per_second
+pub const departure_ticks = 4 * ticks_per_second
+const ticks_between_searches = 15
+
+// `crossed` is a win: sold out, with the far side reached.
+pub type Outcome = crossed | sold_out_short | dawn
+
+// `departures` are those of the last few seconds, and `fed` counts the sales to each occasion's
+// crowd.
+pub type Night {
+  pub readonly now: Size = 0,
+  pub readonly walls: Walls,
+  pub readonly air: Air,
+  pub readonly smoke: Smoke,
+  pub readonly crowd: Crowd,
+  pub readonly followers: List<Follower> = [],
+  pub readonly line: Line,
+  pub readonly lantern: Lantern,
+  pub readonly cart: Cart,
+  pub readonly grill: Grill,
+  pub readonly departures: List<Departure> = [],
+  pub readonly fed: Map<Occasion, Int> = Map(),
+  pub readonly has_crossed: Bool = false,
+  pub is_serving: Bool = true,
+  next_sale: Int = 0,
+  to_tail: Routes,
+}
+
+pub fn Night.new(city: City) -> Night {
+  street = city.plan.streets[0]
+  heading = (street.to - street.from).normalize_or_zero()
+  Night {
+    walls: Walls(city.ground),
+    air: Air(city.seed),
+    smoke: Smoke(),
+    crowd: Crowd(city.people),
+    line: Line(),
+    lantern: Lantern(heading),
+    cart: Cart(city.start, heading),
+    grill: Grill(),
+    to_tail: Routes(city.start.cell()),
+  }
+}
+
+pub fn Night.outcome(self) -> Outcome? {
+  if @line.stall.meat == 0 {
+    return if @has_crossed { :crossed } else { :sold_out_short }
+  }
+
+  if @now >= dawn_tick { :dawn } else { none }
+}
+
+pub fn Night.tail(self) -> Point { @line.places.last() else @cart.counter() }
+
+// ## The player's moves
+
+pub fn Night.turn_skewers(edit self) -> ignorable Bool { @outcome() is none and @grill.turn(@now) }
+
+pub fn Night.fan(edit self, heading: Vec2, strength: F32) {
+  @air.fan(@walls, @cart.grill(), heading, strength)
+}
+
+pub fn Night.pull_tail(edit self, hand: Vec2) { @lantern.pull(@walls.ground, @tail(), hand) }
+
+pub fn Night.let_go(edit self) { @lantern.let_go() }
+
+// ## A tick
+
+pub fn Night.step(edit self) {
+  // However the player has fanned or dragged, no smoke is in a building or on anyone in the line.
+  claim every wisp in @smoke.wisps {
+    @walls.ground.is_open(wisp.at) and every person in @line.places { not wisp.at.touches(person) }
+  }
+
+  @now += 1
+  @serve()
+  @lose_the_impatient()
+  @bring_followers()
+  @move_line()
+  @blow_smoke()
+}
+
+fn Night.serve(edit self) {
+  if not @is_serving or @now >= dawn_tick or @now < @next_sale { return }
+  served = @line.serve(@now) else return
+  @next_sale = @now + serving_ticks(@line.places.size)
+  @cart.roll_to(Stop { at: served.from, has_lamp: true })
+  if served.customer.occasion is some(occasion) { @fed.get_or_insert(occasion, 0) += 1 }
+  if served.from.place().x >= beach_x { @has_crossed = true }
+  @departures.push(served)
+}
+
+// The mallam chats when trade is slow and hurries when it's brisk, so a short line has time to
+// grow.
+fn serving_ticks(waiting: Int) -> Int { max(9, 36 - waiting / 3) }
+
+// Each person will wait from 45 to 90 seconds.
+fn patience(customer: Customer) -> Int { (45 + customer.number * 7 % 46) * ticks_per_second }
+
+fn Night.lose_the_impatient(edit self) {
+  while @line.send_one_home(@now) is some(gone) { @departures.push(gone) }
+  @departures.retain(gone => @now < gone.tick + departure_ticks)
+}
+
+fn Night.bring_followers(edit self) {
+  if @now % ticks_between_searches == 0 {
+    if @to_tail.goal != @tail().cell() { @to_tail = Routes(@tail().cell()) }
+    @lantern.find_way(@walls.ground, edit @to_tail)
+  }
+
+  for edit follower in @followers { follower.hurry(@walls.ground, edit @to_tail, @now) }
+
+  tail = @tail()
+  arrival = @followers.find_where(follower => follower.has_reached(tail)) else return
+  customer = @followers.remove(arrival).customer
+  @line.join(customer, @lantern.next_place(@walls.ground, tail), @now + patience(customer))
+}
+
+fn Night.move_line(edit self) {
+  @line.shuffle(@walls.ground, @cart.counter(), if @lantern.is_held { @lantern.mark } else { none })
+  if @lantern.is_held and @line.places is [.., before, _, last] {
+    if (last.place() - before.place()).normalize() is some(heading) { @lantern.face(heading) }
+  }
+
+  // With nobody in line, the mallam pushes the cart toward the mark, so it can't be stranded.
+  if @line.places.is_empty() and @lantern.mark is not none and @now % 16 == 0 {
+    @cart.roll_to(Stop { at: @lantern.next_place(@walls.ground, @tail()), has_lamp: false })
+  }
+}
+
+fn Night.blow_smoke(edit self) {
+  @walls.set_line(@line.places)
+  if @walls.is_clear(@cart.grill()) {
+    for _ in 0..@grill.exhale() { @smoke.release(@cart.grill()) }
+  }
+
+  @air.step(@walls)
+  @smoke.step(@walls, @air)
+  customers = @crowd.sniff(@smoke, @now)
+  for customer in customers {
+    @followers.push(Follower { customer, at: customer.smelled_at })
+  }
+
+  @smoke.inhale(customers.map(customer => customer.smelled_at.cell()))
+}

@@ -1,0 +1,82 @@
+import shading { vec2 }
+
+fn run_for(edit night: Night, seconds: Int) {
+  for _ in 0..seconds * ticks_per_second { night.step() }
+}
+
+// Three clouds have been fanned down the first street, and nobody has been served.
+fn night_with_a_line() -> Night {
+  var night = Night(City(1))
+  night.is_serving = false
+  for _ in 0..3 {
+    night.turn_skewers()
+    run_for(edit night, 1)
+    night.fan(vec2(1, 0), 0.6)
+  }
+
+  run_for(edit night, 22)
+  night
+}
+
+test "without smoke nobody comes, however hard you fan" {
+  var night = Night(City(1))
+  night.fan(vec2(1, 0), 1)
+  run_for(edit night, 20)
+  expect night.followers.is_empty() and night.line.stall.joined == 0
+}
+
+test "everyone who smells the smoke joins the line" {
+  night = night_with_a_line()
+  expect night.line.places.size > 30
+  expect night.line.places.size == night.crowd.has_smelled.count(has_smelled => has_smelled)
+  expect night.line.stall.queue.all(order => night.crowd.has_smelled[order.customer.number])
+}
+
+test "serving shortens the line from its head, and the cart rolls along it" {
+  var night = night_with_a_line()
+  before = copy night.line
+  night.is_serving = true
+  run_for(edit night, 3)
+  sold = night.line.stall.sold
+  expect sold >= 5 and night.line.places == before.places[sold..]
+  expect night.departures.map(gone => gone.customer)
+    == before.stall.queue[..sold].map(order => order.customer)
+  expect night.cart.trail.filter(stop => stop.has_lamp).map(stop => stop.at)
+    == before.places[..sold]
+}
+
+test "people go home if they're kept waiting for 45 to 90 seconds" {
+  var night = night_with_a_line()
+  run_for(edit night, 20)
+  expect night.line.stall.gone_home == 0
+  run_for(edit night, 70)
+  expect night.line.stall.gone_home == night.line.stall.joined > 30
+}
+
+test "there are three rows to turn, and each needs nine seconds to be ready again" {
+  var night = Night(City(1))
+  for _ in 0..3 { expect night.turn_skewers() }
+  run_for(edit night, 8)
+  expect not night.turn_skewers()
+  run_for(edit night, 1)
+  expect night.turn_skewers()
+}
+
+test "with no line, the cart creeps toward the mark and leaves no lamps" {
+  city = City(1)
+  var night = Night(city)
+  night.pull_tail(city.plan.streets[1].to)
+  night.let_go()
+  run_for(edit night, 40)
+  expect (night.cart.counter().place() - city.plan.streets[1].to).length() < 5
+  expect not night.cart.trail.any(stop => stop.has_lamp)
+}
+
+test "nothing is sold or turned after dawn" {
+  var night = night_with_a_line()
+  expect night.outcome() is none
+  (night.now, night.is_serving) = (dawn_tick - 1, true)
+  run_for(edit night, 1)
+  expect night.outcome() == :dawn and night.line.stall.sold == 0
+  expect not night.turn_skewers()
+}
