@@ -22,11 +22,18 @@ pub fn Ground.walk(self, from: Point, step: Step) -> Point {
   if @is_open(down) { down } else { corner }
 }
 
-// How far someone at `from` can see along a direction of length 1, up to `limit` cells.
+// How far someone at `from` can see along a direction of length 1, up to `limit` cells. People walk
+// where they can see, so this doesn't look between two buildings that meet at a corner.
 pub fn Ground.sight(self, from: Vec2, direction: Vec2, limit: F32) -> F32 {
   var seen: F32 = 0
-  while seen < limit and @is_open(Point.near(from + direction * (seen + 0.5))) { seen += 0.5 }
-  min(seen, limit)
+  var last = Point.near(from)
+  while seen < limit {
+    next = Point.near(from + direction * (seen + 0.5))
+    if not @is_open(next) or not @is_open(Point { x: next.x, y: last.y }) { return seen }
+    (seen, last) = (seen + 0.5, next)
+  }
+
+  limit
 }
 
 pub fn Ground.can_see(self, from: Vec2, to: Vec2) -> Bool {

@@ -12,3 +12,8 @@ test "a building cuts off the view" {
   expect ground.can_see(vec2(4, 5), vec2(9, 30))
   expect not ground.can_see(vec2(4, 5), vec2(12, 5))
 }
+
+test "there's no view between two buildings that meet at a corner" {
+  ground = Ground(place => (place.x < 10) == (place.y < 10))
+  expect not ground.can_see(vec2(9.9, 9.9), vec2(15, 15))
+}
