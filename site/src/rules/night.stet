@@ -111,7 +111,7 @@ fn Night.serve(edit self) {
 
 // The mallam chats when trade is slow and hurries when it's brisk, so a short line has time to
 // grow.
-fn serving_ticks(waiting: Int) -> Int { max(9, 36 - waiting / 3) }
+fn serving_ticks(waiting: Int) -> Int { max(6, 32 - waiting / 4) }
 
 // Each person will wait from 45 to 90 seconds.
 fn patience(customer: Customer) -> Int { (45 + customer.number * 7 % 46) * ticks_per_second }

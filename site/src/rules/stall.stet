@@ -3,7 +3,7 @@
 import ./crowd { Customer }
 
 // The night begins with this many sticks of suya, and each customer buys one.
-pub const stock = 2_000
+pub const stock = 3_000
 
 // Tickets count up from 0, in the order that people joined. `leaves_at` is the tick when their
 // patience runs out.
