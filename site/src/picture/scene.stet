@@ -1,0 +1,52 @@
+// Draws a night in a city. The lamplight is drawn first, in a texture that lights everything else.
+import browser
+import gpu
+import graphics { Frame, RenderPass, Texture }
+import random
+import shading { black, transparent }
+import ../rules/night { Night }
+import ../town/city { City }
+import ./camera { Camera }
+import ./film
+import ./lamps { Lamp }
+import ./shot { Shot }
+import ./terrain { Terrain, town_uv }
+
+// All that's kept on the GPU for one city. It can be made again if the GPU is lost.
+pub type Scene { terrain: Terrain, lamps: gpu.Buffer<Lamp>, town_light: Texture }
+
+pub fn Scene.new(city: City) -> Scene {
+  var rng = random.stream(city.seed, 1)
+  ground = Terrain(city)
+  town_lamps = gpu.Buffer.of(lamps.put_up(city, edit rng))
+  Scene { town_light: lamps.bake(town_lamps, ground.map), terrain: ground, lamps: town_lamps }
+}
+
+pub fn Scene.draw(self, canvas: HTMLCanvasElement, night: Night, camera: Camera) {
+  var frame = Frame.new(canvas)
+  shot = Shot(camera.view(), frame.height, night.now)
+  (half_width, half_height) = (frame.width.ceil_div(2), frame.height.ceil_div(2))
+  lights = frame.render_to_texture(half_width, half_height, transparent, (edit pass) => {
+    @draw_lights(edit pass, shot)
+  })
+
+  picture = frame.render_to_texture(frame.width, frame.height, transparent, (edit pass) => {
+    @draw_town(edit pass, shot, lights)
+  })
+
+  glow = film.glow(edit frame, picture)
+  frame.render_to_screen(black, (edit pass) => {
+    pass.fill(pixel => film.develop(picture, glow, pixel.uv))
+  })
+}
+
+fn Scene.draw_lights(self, edit pass: RenderPass, shot: Shot) {
+  pass.camera = shot.view
+  pass.fill(pixel => @town_light.sample(town_uv(pixel.position_2d())).rgb())
+}
+
+fn Scene.draw_town(self, edit pass: RenderPass, shot: Shot, lights: Texture) {
+  pass.camera = shot.view
+  @terrain.draw(edit pass, shot, lights)
+  lamps.draw_bulbs(edit pass, shot, @lamps)
+}

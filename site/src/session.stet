@@ -1,0 +1,62 @@
+// The page's state. It steps the game 60 times a second, and draws it on each frame.
+import browser
+import gpu
+import graphics
+import ./game { Game }
+import ./picture/scene { Scene }
+import ./rules/grid { ticks_per_second }
+
+const tick_ms = 1000.0 / F64(ticks_per_second)
+const most_ticks_per_frame = 15.0
+
+var screen: HTMLCanvasElement? = none
+pub var has_gpu: Bool? = none
+
+// The scene has to be made again for a new city or a new GPU.
+var is_scene_stale = true
+
+pub fn show_on(canvas: HTMLCanvasElement) { @screen = canvas }
+
+// A browser may take its GPU away, as after a long sleep, and then have none for a while.
+task find_gpu {
+  loop {
+    @has_gpu = await gpu.start()
+    if @has_gpu == true {
+      await gpu.lost()
+      (@has_gpu, @is_scene_stale) = (none, true)
+    }
+
+    await sleep(2s)
+  }
+}
+
+task play {
+  run while @screen is some(canvas)
+
+  var game = Game(1, fit_to_window(canvas))
+  var scene: Scene? = none
+  var last_frame = await Window.next_frame(), unspent = tick_ms / 4
+  loop {
+    now = await Window.next_frame()
+
+    // A hidden tab gets no frames, so the gap is limited. The night waits while there's no GPU.
+    elapsed = min(now - replace(edit last_frame, now), most_ticks_per_frame * tick_ms)
+    if @has_gpu != true { continue }
+
+    game.resize(fit_to_window(canvas))
+    unspent += elapsed
+    while unspent >= tick_ms {
+      game.step()
+      unspent -= tick_ms
+    }
+
+    if replace(edit @is_scene_stale, false) { scene = Scene(game.city) }
+    if scene is some(ready) { ready.draw(canvas, game.night, game.camera) }
+  }
+}
+
+// Returns the canvas's width over its height.
+fn fit_to_window(canvas: HTMLCanvasElement) -> F32 {
+  graphics.resize_to_display(canvas)
+  F32(max(canvas.width, 1)) / F32(max(canvas.height, 1))
+}
