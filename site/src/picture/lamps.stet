@@ -22,7 +22,7 @@ const shop_colors = [
 ]
 
 pub table venue_color(occasion: Occasion) -> Rgb {
-  :bus_park => rgb(0.75, 0.8, 0.6)
+  :bus_park => rgb(0.5, 0.75, 0.85)
   :wedding  => rgb(1, 0.42, 0.7)
   :football => rgb(0.55, 0.9, 0.8)
   :market   => rgb(1, 0.5, 0.3)
@@ -59,7 +59,7 @@ fn roadside(street: Street, edit rng: Rng) -> Vec2 {
 fn floodlights(venue: Venue) -> List<Lamp> {
   List.filled_by(6, k => Lamp {
     place: venue.center + direction(F32(k) * tau / 6) * vec2(19, 17),
-    color: venue_color(venue.occasion),
+    color: venue_color(venue.occasion) * 0.5,
     reach: 34,
   })
 }

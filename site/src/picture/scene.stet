@@ -6,20 +6,27 @@ import random
 import shading { black, transparent }
 import ../rules/night { Night }
 import ../town/city { City }
+import ../town/houses { Compounds }
 import ./camera { Camera }
 import ./film
 import ./lamps { Lamp }
+import ./roofs { Roofs }
 import ./shot { Shot }
 import ./terrain { Terrain, town_uv }
 
 // All that's kept on the GPU for one city. It can be made again if the GPU is lost.
-pub type Scene { terrain: Terrain, lamps: gpu.Buffer<Lamp>, town_light: Texture }
+pub type Scene { terrain: Terrain, roofs: Roofs, lamps: gpu.Buffer<Lamp>, town_light: Texture }
 
 pub fn Scene.new(city: City) -> Scene {
   var rng = random.stream(city.seed, 1)
   ground = Terrain(city)
   town_lamps = gpu.Buffer.of(lamps.put_up(city, edit rng))
-  Scene { town_light: lamps.bake(town_lamps, ground.map), terrain: ground, lamps: town_lamps }
+  Scene {
+    town_light: lamps.bake(town_lamps, ground.map),
+    terrain: ground,
+    roofs: Roofs(Compounds(city, edit rng)),
+    lamps: town_lamps,
+  }
 }
 
 pub fn Scene.draw(self, canvas: HTMLCanvasElement, night: Night, camera: Camera) {
@@ -48,5 +55,6 @@ fn Scene.draw_lights(self, edit pass: RenderPass, shot: Shot) {
 fn Scene.draw_town(self, edit pass: RenderPass, shot: Shot, lights: Texture) {
   pass.camera = shot.view
   @terrain.draw(edit pass, shot, lights)
+  @roofs.draw(edit pass, shot, lights)
   lamps.draw_bulbs(edit pass, shot, @lamps)
 }

@@ -61,8 +61,8 @@ pub fn Terrain.draw(self, edit pass: RenderPass, shot: Shot, lights: Texture) {
 fn land_color(map: Texture, shot: Shot, place: Vec2) -> Rgb {
   here = map.sample(town_uv(place))
   (patches, grit) = (noise(place * 0.22), noise(place.rotate(vec2(1.7, 1.1))))
-  earth = rgb(0.3, 0.135, 0.075).mix(rgb(0.36, 0.2, 0.12), patches)
-  tarmac = rgb(0.13, 0.125, 0.14) * (0.8 + patches * 0.4)
+  earth = rgb(0.15, 0.075, 0.06).mix(rgb(0.19, 0.11, 0.085), patches)
+  tarmac = rgb(0.095, 0.095, 0.11) * (0.8 + patches * 0.4)
   street = earth
     .mix(tarmac, smoothstep(-1.2, -1.7, here.g + patches + grit * 0.5))
     .mix(rgb(0.62, 0.5, 0.33), smoothstep(beach_x - 5, beach_x + 3, place.x + patches * 4))
