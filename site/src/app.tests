@@ -3,6 +3,7 @@
 import shading { Vec2, vec2 }
 import test_tabs { BrowserTab, TestColor, css, open_blank_tab, open_tab, wait }
 import ./game { Game }
+import ./picture/figure { Figure }
 
 with test_tabs
 
@@ -31,6 +32,43 @@ fn color_at(tab: BrowserTab, twin: Game, place: Vec2) -> TestColor {
   tab.color_at(css("canvas"), F64(pixel.x), F64(pixel.y))
 }
 
+fn is_in_view(twin: Game, place: Vec2) -> Bool {
+  (twin.camera.uv_of(place) - 0.5).max_abs_component() < 0.48
+}
+
+// Whether three in four of some places that are in view have the right color. The others may be
+// hidden, as by a passer-by.
+fn mostly_shows(
+  tab: BrowserTab,
+  twin: Game,
+  places: [Vec2],
+  is_right: fn(TestColor) -> Bool,
+) -> Bool {
+  seen = places.filter(place => is_in_view(twin, place))
+  expect seen.size >= 4
+  tried = List.filled_by(12, k => seen[k * seen.size / 12])
+  tried.count(place => is_right(color_at(tab, twin, place))) >= 9
+}
+
+// Lets the apprentice play for a while, both in the page and in its twin.
+fn watch(seconds: Int) -> (BrowserTab, Game) {
+  tab = open_page()
+  wait(1s * seconds - 400ms)
+  draw(tab)
+  var twin = Game(1, 1.6)
+  for _ in 0..seconds * 60 { twin.step() }
+  (tab, twin)
+}
+
+fn is_red(color: TestColor) -> Bool { Int(color.r) > Int(color.g) + 40 }
+fn is_green(color: TestColor) -> Bool { Int(color.g) > Int(color.r) + 10 }
+
+fn chests_in_green(figures: [Figure]) -> List<Vec2> {
+  figures
+    .filter(figure => figure.cloth.g > figure.cloth.r * 10)
+    .map(figure => figure.place - vec2(0, 0.6))
+}
+
 test "a browser with no GPU is told so" {
   expect open_tab("/").is_visible("This page needs a browser with WebGPU.")
 }
@@ -44,4 +82,28 @@ test "the streets are drawn, and are drawn again after the GPU is lost" {
   wait(2s)
   draw(tab)
   expect color_at(tab, twin, twin.city.start.place()).r > 10
+}
+
+test "the town, the crowds and the line are drawn where the rules have them" {
+  set_time_limit(5m)
+  (tab, twin) = watch(22)
+  night = twin.night
+
+  var strollers = List<Figure>()
+  for number, person in night.crowd.people {
+    if person.occasion is none {
+      strollers.push(Figure(number, none, person.at(night.now).place()))
+    }
+  }
+
+  still_out = strollers.filter(figure => not night.crowd.has_smelled[figure.number])
+  lured = strollers.filter(figure => night.crowd.has_smelled[figure.number])
+  expect mostly_shows(tab, twin, chests_in_green(still_out), is_green)
+  expect mostly_shows(tab, twin, chests_in_green(lured), color => not is_green(color))
+
+  hurrying = night.followers.map(follower => follower.at.place() - vec2(0, 0.7))
+  expect mostly_shows(tab, twin, hurrying, color => max(color.r, max(color.g, color.b)) > 110)
+
+  in_line = night.line.places.map(at => at.place() - vec2(0, 0.6))
+  expect mostly_shows(tab, twin, in_line, color => max(color.r, max(color.g, color.b)) > 140)
 }

@@ -8,6 +8,8 @@ import ../rules/night { Night }
 import ../town/city { City }
 import ../town/houses { Compounds }
 import ./camera { Camera }
+import ./figure { Figure }
+import ./figures
 import ./film
 import ./lamps { Lamp }
 import ./roofs { Roofs }
@@ -15,7 +17,13 @@ import ./shot { Shot }
 import ./terrain { Terrain, town_uv }
 
 // All that's kept on the GPU for one city. It can be made again if the GPU is lost.
-pub type Scene { terrain: Terrain, roofs: Roofs, lamps: gpu.Buffer<Lamp>, town_light: Texture }
+pub type Scene {
+  terrain: Terrain,
+  roofs: Roofs,
+  townsfolk: gpu.Buffer<Figure>,
+  lamps: gpu.Buffer<Lamp>,
+  town_light: Texture,
+}
 
 pub fn Scene.new(city: City) -> Scene {
   var rng = random.stream(city.seed, 1)
@@ -24,6 +32,7 @@ pub fn Scene.new(city: City) -> Scene {
   Scene {
     town_light: lamps.bake(town_lamps, ground.map),
     terrain: ground,
+    townsfolk: figures.townsfolk(city.people),
     roofs: Roofs(Compounds(city, edit rng)),
     lamps: town_lamps,
   }
@@ -38,7 +47,7 @@ pub fn Scene.draw(self, canvas: HTMLCanvasElement, night: Night, camera: Camera)
   })
 
   picture = frame.render_to_texture(frame.width, frame.height, transparent, (edit pass) => {
-    @draw_town(edit pass, shot, lights)
+    @draw_town(edit pass, shot, lights, night)
   })
 
   glow = film.glow(edit frame, picture)
@@ -52,9 +61,11 @@ fn Scene.draw_lights(self, edit pass: RenderPass, shot: Shot) {
   pass.fill(pixel => @town_light.sample(town_uv(pixel.position_2d())).rgb())
 }
 
-fn Scene.draw_town(self, edit pass: RenderPass, shot: Shot, lights: Texture) {
+fn Scene.draw_town(self, edit pass: RenderPass, shot: Shot, lights: Texture, night: Night) {
   pass.camera = shot.view
   @terrain.draw(edit pass, shot, lights)
   @roofs.draw(edit pass, shot, lights)
+  figures.draw_townsfolk(edit pass, shot, lights, @townsfolk, night.crowd)
+  figures.draw_customers(edit pass, shot, lights, night)
   lamps.draw_bulbs(edit pass, shot, @lamps)
 }
