@@ -61,6 +61,11 @@ fn watch(seconds: Int) -> (BrowserTab, Game) {
 }
 
 fn is_red(color: TestColor) -> Bool { Int(color.r) > Int(color.g) + 40 }
+
+fn is_golden(color: TestColor) -> Bool {
+  color.r > 130 and color.r > color.g and Int(color.g) > Int(color.b) + 15
+}
+
 fn is_green(color: TestColor) -> Bool { Int(color.g) > Int(color.r) + 10 }
 
 fn chests_in_green(figures: [Figure]) -> List<Vec2> {
@@ -84,9 +89,9 @@ test "the streets are drawn, and are drawn again after the GPU is lost" {
   expect color_at(tab, twin, twin.city.start.place()).r > 10
 }
 
-test "the town, the crowds and the line are drawn where the rules have them" {
+test "the crowds, the line and the smoke are drawn where the rules have them" {
   set_time_limit(5m)
-  (tab, twin) = watch(22)
+  (tab, twin) = watch(14)
   night = twin.night
 
   var strollers = List<Figure>()
@@ -106,4 +111,7 @@ test "the town, the crowds and the line are drawn where the rules have them" {
 
   in_line = night.line.places.map(at => at.place() - vec2(0, 0.6))
   expect mostly_shows(tab, twin, in_line, color => max(color.r, max(color.g, color.b)) > 140)
+
+  wisps = night.smoke.wisps.filter(wisp => wisp.life > 300).map(wisp => wisp.at.place() + 0.4)
+  expect mostly_shows(tab, twin, wisps, is_golden)
 }

@@ -11,6 +11,7 @@ import ./camera { Camera }
 import ./figure { Figure }
 import ./figures
 import ./film
+import ./haze { Haze }
 import ./lamps { Lamp }
 import ./roofs { Roofs }
 import ./shot { Shot }
@@ -42,12 +43,15 @@ pub fn Scene.draw(self, canvas: HTMLCanvasElement, night: Night, camera: Camera)
   var frame = Frame.new(canvas)
   shot = Shot(camera.view(), frame.height, night.now)
   (half_width, half_height) = (frame.width.ceil_div(2), frame.height.ceil_div(2))
+  smoke = Haze(edit frame, shot, @terrain.map, night)
   lights = frame.render_to_texture(half_width, half_height, transparent, (edit pass) => {
-    @draw_lights(edit pass, shot)
+    @draw_lights(edit pass, shot, smoke)
   })
 
   picture = frame.render_to_texture(frame.width, frame.height, transparent, (edit pass) => {
     @draw_town(edit pass, shot, lights, night)
+    smoke.draw(edit pass, shot)
+    haze.draw_gusts(edit pass, shot, night.air.gusts)
   })
 
   glow = film.glow(edit frame, picture)
@@ -56,9 +60,11 @@ pub fn Scene.draw(self, canvas: HTMLCanvasElement, night: Night, camera: Camera)
   })
 }
 
-fn Scene.draw_lights(self, edit pass: RenderPass, shot: Shot) {
+fn Scene.draw_lights(self, edit pass: RenderPass, shot: Shot, smoke: Haze) {
   pass.camera = shot.view
-  pass.fill(pixel => @town_light.sample(town_uv(pixel.position_2d())).rgb())
+  pass.fill(
+    pixel => @town_light.sample(town_uv(pixel.position_2d())).rgb() + smoke.light_at(pixel.uv)
+  )
 }
 
 fn Scene.draw_town(self, edit pass: RenderPass, shot: Shot, lights: Texture, night: Night) {

@@ -8,9 +8,9 @@ import ./walls { Walls }
 // The air is still for this many cells behind a building or the line.
 const shelter_length = 7
 
-const motes_per_gust = 90
+const motes_per_gust = 120
 const gust_ticks = 4 * ticks_per_second
-const draft_ticks = 45
+const draft_ticks = 90
 
 // A gust leaves a draft in each cell that it crosses, which dies down by the tick `until`.
 type Draft { velocity: Vec2, until: Int }
@@ -40,9 +40,9 @@ pub fn Air.fan(edit self, walls: Walls, grill: Point, heading: Vec2, strength: F
   for k in 0..motes_per_gust {
     seed = (@now * motes_per_gust + k) * 3
     backward = heading.rotate(direction(mix(0.22, 0.78, random(seed)) * tau))
-    start = grill.place() + backward * walls.ground.sight(grill.place(), backward, 4.5)
-    speed = mix(12, 28, strength) * mix(0.7, 1, random(seed + 1))
-    velocity = heading.rotate(direction((random(seed + 2) - 0.5) * 0.22)) * speed
+    start = grill.place() + backward * walls.ground.sight(grill.place(), backward, 5.5)
+    speed = mix(11, 29, strength) * mix(0.7, 1, random(seed + 1))
+    velocity = heading.rotate(direction((random(seed + 2) - 0.5) * 0.36)) * speed
     @gusts.push(Mote(Point.near(start), velocity, gust_ticks, seed))
   }
 }
@@ -53,7 +53,7 @@ pub fn Air.step(edit self, walls: Walls) {
   for edit gust in @gusts {
     if (gust.seed + @now) % 3 == 0 { gust.swerve(walls) }
     gust.drift(walls)
-    gust.velocity *= 0.997
+    gust.velocity *= 0.9988
     @drafts[gust.at.cell()] = Draft { velocity: gust.velocity, until: @now + draft_ticks }
   }
 
@@ -71,15 +71,18 @@ pub fn Air.breeze_felt(self, walls: Walls, place: Vec2) -> Vec2 {
 }
 
 // Brings a mote's velocity nearer to the air's. A draft grips it much harder than the breeze does.
+// Each wanders and lags in its own way, which draws a cloud out into a plume.
 pub fn Air.carry(self, walls: Walls, edit mote: Mote, seconds: F32) {
-  place = mote.at.place()
-  drift = @breeze_felt(walls, place) + eddies(place, grid.seconds(@now))
-  mote.velocity = mote.velocity.mix(drift, seconds * 0.7)
+  (place, quirk) = (mote.at.place(), random(mote.seed))
+  wander = direction(quirk * 900 + grid.seconds(mote.life) * (quirk - 0.5) * 2) * 2.6
+  curl = eddies(place, grid.seconds(@now)) + wander
+  mote.velocity = mote.velocity.mix(@breeze_felt(walls, place) + curl, seconds * 0.5)
 
   draft = @drafts[mote.at.cell()]
   if draft.until > @now {
     freshness = F32(draft.until - @now) / draft_ticks
-    mote.velocity = mote.velocity.mix(draft.velocity + drift, seconds * freshness * 7)
+    carried = draft.velocity * mix(0.65, 1.05, quirk) + curl
+    mote.velocity = mote.velocity.mix(carried, seconds * freshness * 7)
   }
 }
 

@@ -3,8 +3,8 @@ import ./grid { ticks_per_second }
 
 pub const row_count = 3
 const reheat_ticks = 9 * ticks_per_second
-const wisps_per_cloud = 260
-const wisps_per_tick = 5
+const wisps_per_cloud = 300
+const wisps_per_tick = 3
 
 // `turned_at` has the tick when each row was last turned. `pent_up` wisps have yet to rise.
 pub type Grill { pub readonly turned_at: [Int; row_count], pent_up: Size }

@@ -57,10 +57,16 @@ pub fn Lantern.next_place(edit self, ground: Ground, tail: Point) -> Point {
 fn Lantern.set_course(edit self, ground: Ground, tail: Vec2) {
   if @path.size > 4 {
     way = heading_along(ground, tail, @path[..min(@path.size, 30)])
-    @course = turn_toward(@course, way, 0.2)
+    @course = turn_toward(@course, way + toward_the_middle(ground, tail, way), 0.2)
   } else {
     @course = turn_toward(@course, turn_aside(ground, tail, @course, 14), 0.08)
   }
+}
+
+// The shortest way scrapes along the walls, where there's no room for smoke or for loops.
+fn toward_the_middle(ground: Ground, from: Vec2, heading: Vec2) -> Vec2 {
+  (left, right) = (heading.rotate(direction(-1)), heading.rotate(direction(1)))
+  heading.perpendicular() * ((ground.sight(from, right, 6) - ground.sight(from, left, 6)) / 7)
 }
 
 // A pen's circling hand. A small circle makes the line wave, and one that's faster than the course

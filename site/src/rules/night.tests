@@ -14,7 +14,7 @@ fn night_with_a_line() -> Night {
     night.fan(vec2(1, 0), 0.6)
   }
 
-  run_for(edit night, 22)
+  while not (night.smoke.wisps.is_empty() and night.followers.is_empty()) { night.step() }
   night
 }
 
@@ -47,9 +47,10 @@ test "serving shortens the line from its head, and the cart rolls along it" {
 
 test "people go home if they're kept waiting for 45 to 90 seconds" {
   var night = night_with_a_line()
-  run_for(edit night, 20)
+  last_arrival = night.now
+  while night.now < 45 * 60 { night.step() }
   expect night.line.stall.gone_home == 0
-  run_for(edit night, 70)
+  while night.now < last_arrival + 90 * 60 { night.step() }
   expect night.line.stall.gone_home == night.line.stall.joined > 30
 }
 
