@@ -89,7 +89,7 @@ test "the streets are drawn, and are drawn again after the GPU is lost" {
   expect color_at(tab, twin, twin.city.start.place()).r > 10
 }
 
-test "the crowds, the line and the smoke are drawn where the rules have them" {
+test "the crowds, the line, the smoke and the cart are drawn where the rules have them" {
   set_time_limit(5m)
   (tab, twin) = watch(14)
   night = twin.night
@@ -114,4 +114,9 @@ test "the crowds, the line and the smoke are drawn where the rules have them" {
 
   wisps = night.smoke.wisps.filter(wisp => wisp.life > 300).map(wisp => wisp.at.place() + 0.4)
   expect mostly_shows(tab, twin, wisps, is_golden)
+
+  trail = night.cart.trail[..night.cart.trail.size - 14].filter(stop => stop.has_lamp)
+  expect mostly_shows(tab, twin, trail.map(stop => stop.at.place()), color => color.r > 225)
+  expect is_red(color_at(tab, twin, night.cart.shown_at - vec2(0, 1.2)))
+  expect is_green(color_at(tab, twin, night.tail().place() - vec2(0, 0.8)))
 }

@@ -75,7 +75,8 @@ pub fn Figure.color_at(self, pixel: Fragment, shot: Shot, lights: Texture) -> Rg
   pattern = step(0.5, sin(at.x * 19) * sin(at.y * mix(8, 24, @quirk))) * shot.detail(0.3) * 0.6
   color =
     rgb(0.2, 0.09, 0.045).mix(@cloth.mix(@headwear, pattern), robe * (1 - head)).mix(@headwear, hat)
-  light = shot.sky * 1.5 + shot.lamplight(lights, pixel.position_2d()) + rgb(0.8, 0.55, 0.3) * @glow
+  light =
+    shot.sky * 1.5 + shot.lamplight(lights, pixel.position_2d()) + rgb(0.65, 0.42, 0.18) * @glow
   lit = color * light * (0.6 + at.y * 0.35 - at.x * 0.7)
   alpha = max(body, smoothstep(0.6, 0.2, (spot * vec2(1, 2.2)).length()) * 0.5)
   (lit * body).with_alpha(alpha * @opacity)

@@ -4,6 +4,7 @@ import gpu
 import graphics { RenderPass, Texture }
 import math { tau }
 import shading { Quad, direction, gray, rgb, smoothstep }
+import ../rules/cart { Cart }
 import ../rules/crowd { Crowd, Customer }
 import ../rules/grid { Point }
 import ../rules/line { Departure }
@@ -61,6 +62,7 @@ pub fn draw_customers(edit pass: RenderPass, shot: Shot, lights: Texture, night:
     )
   }
 
+  figures.push(mallam(night.cart))
   figures.sort_by(figure => figure.place.y)
   pass.draw_quads(
     gpu.Buffer.of(figures),
@@ -68,6 +70,12 @@ pub fn draw_customers(edit pass: RenderPass, shot: Shot, lights: Texture, night:
     figure => figure.quad(shot),
     (pixel, figure) => figure.color_at(pixel, shot, lights),
   )
+}
+
+// The seller stands beside the grill, in a pale blue robe and a red cap.
+fn mallam(cart: Cart) -> Figure {
+  place = cart.shown_at + (cart.shown_at - cart.counter().place()).normalize_or_zero().perpendicular() * 2.3
+  Figure { number: 0, place, cloth: rgb(0.35, 0.55, 0.9), headwear: rgb(0.9, 0.03, 0.02), quirk: 0.5, glow: 2 }
 }
 
 fn dressed(customer: Customer, at: Point) -> Figure {

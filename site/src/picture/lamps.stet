@@ -104,6 +104,16 @@ fn unshaded(map: Texture, from: Vec2, to: Vec2) -> F32 {
   exp(-blocked / 8 * (to - from).length() * 0.3)
 }
 
+// Adds the light of lamps that move or flicker, which cast no shadows.
+pub fn shine(edit pass: RenderPass, lamps: List<Lamp>) {
+  pass.draw_quads(
+    gpu.Buffer.of(lamps),
+    :add,
+    lamp => lamp.quad(),
+    (pixel, lamp) => lamp.color.with_alpha(lamp.brightness_at(pixel.position_2d())),
+  )
+}
+
 // Draws the lamps themselves, as bright points.
 pub fn draw_bulbs(edit pass: RenderPass, shot: Shot, lamps: gpu.Buffer<Lamp>) {
   pass.draw_quads(

@@ -11,6 +11,9 @@ import ./camera { Camera }
 import ./figure { Figure }
 import ./figures
 import ./film
+import ./grill_cart
+import ./guide
+import ./trail
 import ./haze { Haze }
 import ./lamps { Lamp }
 import ./roofs { Roofs }
@@ -44,14 +47,19 @@ pub fn Scene.draw(self, canvas: HTMLCanvasElement, night: Night, camera: Camera)
   shot = Shot(camera.view(), frame.height, night.now)
   (half_width, half_height) = (frame.width.ceil_div(2), frame.height.ceil_div(2))
   smoke = Haze(edit frame, shot, @terrain.map, night)
+  oil_lamps = trail.oil_lamps(night, shot)
   lights = frame.render_to_texture(half_width, half_height, transparent, (edit pass) => {
     @draw_lights(edit pass, shot, smoke)
+    lamps.shine(edit pass, oil_lamps + [grill_cart.coal_light(night, shot)])
   })
 
   picture = frame.render_to_texture(frame.width, frame.height, transparent, (edit pass) => {
     @draw_town(edit pass, shot, lights, night)
     smoke.draw(edit pass, shot)
     haze.draw_gusts(edit pass, shot, night.air.gusts)
+    lamps.draw_bulbs(edit pass, shot, gpu.Buffer.of(oil_lamps))
+    grill_cart.draw(edit pass, shot, night)
+    guide.draw(edit pass, shot, night)
   })
 
   glow = film.glow(edit frame, picture)
@@ -71,6 +79,7 @@ fn Scene.draw_town(self, edit pass: RenderPass, shot: Shot, lights: Texture, nig
   pass.camera = shot.view
   @terrain.draw(edit pass, shot, lights)
   @roofs.draw(edit pass, shot, lights)
+  trail.draw(edit pass, shot, night.cart.trail)
   figures.draw_townsfolk(edit pass, shot, lights, @townsfolk, night.crowd)
   figures.draw_customers(edit pass, shot, lights, night)
   lamps.draw_bulbs(edit pass, shot, @lamps)

@@ -19,6 +19,8 @@ type Draft { velocity: Vec2, until: Int }
 pub type Air {
   pub readonly breeze: Vec2,
   pub readonly gusts: List<Mote> = [],
+  pub readonly fanned_at: Int = -gust_ticks,
+  pub readonly fanned_toward: Vec2 = vec2(1, 0),
   drafts: List<Draft>,
   seed: Int,
   now: Int = 0,
@@ -37,6 +39,7 @@ fn breeze_at(seed: Int, tick: Int) -> Vec2 {
 // Sends a gust from the grill. It starts a little way behind, so that it catches the whole cloud.
 // `strength` runs from 0 to 1.
 pub fn Air.fan(edit self, walls: Walls, grill: Point, heading: Vec2, strength: F32) {
+  (@fanned_at, @fanned_toward) = (@now, heading)
   for k in 0..motes_per_gust {
     seed = (@now * motes_per_gust + k) * 3
     backward = heading.rotate(direction(mix(0.22, 0.78, random(seed)) * tau))

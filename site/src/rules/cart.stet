@@ -9,14 +9,21 @@ const cart_length = 7
 
 pub data Stop { at: Point, has_lamp: Bool }
 
-pub type Cart { pub readonly trail: List<Stop> } where trail.size > cart_length
+// The cart moves a stop at a time, and `shown_at` glides after it.
+pub type Cart { pub readonly trail: List<Stop>, pub readonly shown_at: Vec2 }
+  where trail.size > cart_length
 
 pub fn Cart.new(start: Point, heading: Vec2) -> Cart {
   places = List.filled_by(cart_length + 1, k => start.place() + heading * (F32(k) * spacing))
-  Cart { trail: places.map(place => Stop { at: Point.near(place), has_lamp: false }) }
+  Cart {
+    trail: places.map(place => Stop { at: Point.near(place), has_lamp: false }),
+    shown_at: start.place(),
+  }
 }
 
 pub fn Cart.roll_to(edit self, stop: Stop) { @trail.push(stop) }
+
+pub fn Cart.glide(edit self) { @shown_at = @shown_at.mix(@grill().place(), 0.12) }
 
 pub fn Cart.counter(self) -> Point { @trail[@trail.size - 1].at }
 

@@ -96,6 +96,7 @@ pub fn Night.step(edit self) {
   @lose_the_impatient()
   @bring_followers()
   @move_line()
+  @cart.glide()
   @blow_smoke()
 }
 
