@@ -89,9 +89,9 @@ test "the streets are drawn, and are drawn again after the GPU is lost" {
   expect color_at(tab, twin, twin.city.start.place()).r > 10
 }
 
-test "the crowds, the line, the smoke and the cart are drawn where the rules have them" {
+test "the crowds, the buses, the line, the smoke and the cart are drawn where the rules have them" {
   set_time_limit(5m)
-  (tab, twin) = watch(14)
+  (tab, twin) = watch(18)
   night = twin.night
 
   var strollers = List<Figure>()
@@ -119,4 +119,12 @@ test "the crowds, the line, the smoke and the cart are drawn where the rules hav
   expect mostly_shows(tab, twin, trail.map(stop => stop.at.place()), color => color.r > 225)
   expect is_red(color_at(tab, twin, night.cart.shown_at - vec2(0, 1.2)))
   expect is_green(color_at(tab, twin, night.tail().place() - vec2(0, 0.8)))
+
+  buses = twin.city.plan.venues[0].props.map(bus => bus.plot.center + vec2(1.1, -0.85))
+  expect mostly_shows(
+    tab,
+    twin,
+    buses,
+    color => is_golden(color) and Int(color.g) > Int(color.b) + 60,
+  )
 }

@@ -64,6 +64,10 @@ pub fn draw_customers(edit pass: RenderPass, shot: Shot, lights: Texture, night:
 
   figures.push(mallam(night.cart))
   figures.sort_by(figure => figure.place.y)
+  draw(edit pass, shot, lights, figures)
+}
+
+pub fn draw(edit pass: RenderPass, shot: Shot, lights: Texture, figures: List<Figure>) {
   pass.draw_quads(
     gpu.Buffer.of(figures),
     :alpha,
@@ -74,8 +78,16 @@ pub fn draw_customers(edit pass: RenderPass, shot: Shot, lights: Texture, night:
 
 // The seller stands beside the grill, in a pale blue robe and a red cap.
 fn mallam(cart: Cart) -> Figure {
-  place = cart.shown_at + (cart.shown_at - cart.counter().place()).normalize_or_zero().perpendicular() * 2.3
-  Figure { number: 0, place, cloth: rgb(0.35, 0.55, 0.9), headwear: rgb(0.9, 0.03, 0.02), quirk: 0.5, glow: 2 }
+  place = cart.shown_at
+    + (cart.shown_at - cart.counter().place()).normalize_or_zero().perpendicular() * 2.3
+  Figure {
+    number: 0,
+    place,
+    cloth: rgb(0.35, 0.55, 0.9),
+    headwear: rgb(0.9, 0.03, 0.02),
+    quirk: 0.5,
+    glow: 2,
+  }
 }
 
 fn dressed(customer: Customer, at: Point) -> Figure {

@@ -98,8 +98,8 @@ fn smoke_color(smoke: Rgba, place: Vec2, shot: Shot) -> Rgba {
   billows = noise(place * 0.22 + swirl) * 0.75 + noise(place * 0.7 + swirl * 2) * 0.25
   curls = (1 - abs(billows * 2 - 1)).powi(5)
 
-  // Even the thickest smoke keeps its curls, and shows the people inside it.
-  density = smoke.r / (smoke.r + 0.9)
+  // Thin smoke is little but its curls, and even the thickest shows the people inside it.
+  density = smoke.r / (smoke.r + mix(1.9, 0.6, curls))
   body = density * (0.25 + billows * 0.45 + curls * 0.4)
   gold = rgb(0.9, 0.38, 0.06).mix(rgb(1.35, 0.78, 0.2), body)
   (gold * (0.85 + smoke.g / smoke.r * 0.6)).with_alpha(body)

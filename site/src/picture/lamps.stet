@@ -43,8 +43,12 @@ pub fn put_up(city: City, edit rng: Rng) -> List<Lamp> {
   // Where streets meet, the side of one may be the middle of another.
   lamps.retain(lamp => city.clearance[Point.near(lamp.place).cell()] < 1.5)
   for venue in city.plan.venues { lamps.append(floodlights(venue)) }
-  for y in 8..rows by 16 {
-    lamps.push(Lamp { place: vec2(beach_x + 6, F32(y)), color: rgb(0.25, 0.7, 0.65), reach: 18 })
+  for y in 20..rows - 18 by 20 {
+    lamps.push(Lamp {
+      place: vec2(beach_x + 6, F32(y)),
+      color: shop_colors[y / 20 % shop_colors.size] * 0.5,
+      reach: 18,
+    })
   }
 
   lamps

@@ -1,5 +1,6 @@
 // What every shader needs to know about the frame that's being drawn.
 import graphics { Texture }
+import math { tau }
 import shading { Camera2d, Rgb, Vec2, fract, rgb, saturate, sin, smoothstep, vec2 }
 import ../rules/grid
 import ../rules/night { dawn_tick }
@@ -32,4 +33,9 @@ pub fn Shot.lamplight(self, lights: Texture, place: Vec2) -> Rgb { lights.sample
 pub fn hash(a: F32, b: F32) -> F32 {
   mixed = fract(a * 0.1031 + b * 0.3713 + 0.17) * 31 + fract(b * 0.1379 + a * 0.713) * 17
   fract(mixed * (mixed + 3.3))
+}
+
+// A strong color, which goes once round the color wheel as `hue` rises by 1.
+pub fn rainbow(hue: F32) -> Rgb {
+  rgb(hue, hue + 0.33, hue + 0.67).map(turn => (0.55 + sin(turn * tau) * 0.45).powi(2))
 }

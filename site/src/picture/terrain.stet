@@ -65,7 +65,7 @@ fn land_color(map: Texture, shot: Shot, place: Vec2) -> Rgb {
   tarmac = rgb(0.095, 0.095, 0.11) * (0.8 + patches * 0.4)
   street = earth
     .mix(tarmac, smoothstep(-1.2, -1.7, here.g + patches + grit * 0.5))
-    .mix(rgb(0.62, 0.5, 0.33), smoothstep(beach_x - 5, beach_x + 3, place.x + patches * 4))
+    .mix(rgb(0.5, 0.38, 0.24), smoothstep(beach_x - 5, beach_x + 3, place.x + patches * 4))
 
   // Each block is a walled compound, and the street is darker at the foot of its wall.
   shaded = street * (0.45 + 0.55 * smoothstep(-0.2, 1.8, here.r))

@@ -2,8 +2,9 @@
 // the cart.
 import gpu
 import graphics { RenderPass }
-import shading { Quad, Vec2, abs, mix, rgb, sin, vec2 }
+import shading { Quad, Vec2, abs, mix, rgb, sin, smoothstep, vec2 }
 import ../rules/cart { Stop }
+import ../rules/grid { Point }
 import ../rules/night { Night }
 import ../town/shapes { to_segment }
 import ./lamps { Lamp }
@@ -49,6 +50,19 @@ pub fn draw(edit pass: RenderPass, shot: Shot, trail: [Stop]) {
     (pixel, stroke) => {
       ink = shot.cover(to_segment(pixel.position_2d(), stroke.from, stroke.to) - stroke.radius)
       (rgb(2.2, 0.7, 0.1) * ink).opaque()
+    },
+  )
+}
+
+// A dark band under the line sets it off from any crowd that it goes through.
+pub fn draw_shadow(edit pass: RenderPass, line: [Point]) {
+  places = gpu.Buffer.of(line.map(person => person.place() - vec2(0, 0.5)))
+  pass.draw_quads(
+    places,
+    :alpha,
+    place => Quad.square(place, 2.2),
+    (pixel, _) => {
+      rgb(0.03, 0.008, 0.004).with_alpha(smoothstep(0.5, 0.2, (pixel.uv - 0.5).length()) * 0.4)
     },
   )
 }

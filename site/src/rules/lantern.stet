@@ -75,7 +75,8 @@ fn Lantern.flourish(self) -> Vec2 {
   strokes = F32(@strokes)
   whim =
     smoothstep(0.45, 0.8, noise(vec2(strokes / 60, 0.5)) + if @mark is none { 0.15 } else { 0 })
-  direction(strokes * 0.15) * (mix(0.45, 1.7, whim) * smoothstep(0, 120, strokes))
+  direction(strokes * 0.135 + noise(vec2(strokes / 70, 7.5)) * 4)
+    * (mix(0.45, 1.7, whim) * smoothstep(0, 120, strokes))
 }
 
 fn turn_toward(heading: Vec2, wanted: Vec2, most_radians: F32) -> Vec2 {

@@ -5,7 +5,7 @@ import ../rules/cell_set { CellSet }
 import ../rules/grid { Point, columns, rows }
 import ./city { City }
 import ./clearance { cells_near }
-import ./plan { Street }
+import ./plan { Street, beach_x }
 import ./shapes { Plot, between, scatter }
 
 pub data Tree { place: Vec2, radius: F32 }
@@ -21,6 +21,7 @@ pub fn Compounds.new(city: City, edit rng: Rng) -> Compounds {
   for street in city.plan.streets { compounds.line_street(city, street, edit rng) }
   for _ in 0..9_000 { compounds.try_back_house(city, edit rng) }
   for _ in 0..9_000 { compounds.try_tree(city, edit rng) }
+  for _ in 0..14_000 { compounds.try_bush(edit rng) }
   compounds.houses.sort_by(house => house.center.y)
   compounds
 }
@@ -60,6 +61,14 @@ fn Compounds.try_tree(edit self, city: City, edit rng: Rng) {
   if not @is_vacant(city, place) or city.clearance[Point.near(place).cell()] > -2 { return }
   for cell in cells_near(place, vec2(3, 3)) { @built_on.add(cell) }
   @trees.push(Tree { place, radius: between(edit rng, 1.8, 3.2) })
+}
+
+// Beyond the edge of town there's only bush.
+fn Compounds.try_bush(edit self, edit rng: Rng) {
+  middle = vec2(columns, rows) / 2
+  place = middle + scatter(edit rng, middle + 60)
+  if shapes.to_box(place - middle, middle, 0) < 0 or place.x > beach_x - 3 { return }
+  @trees.push(Tree { place, radius: between(edit rng, 2.2, 4.2) })
 }
 
 fn Compounds.is_vacant(self, city: City, place: Vec2) -> Bool {
