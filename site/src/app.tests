@@ -55,7 +55,7 @@ fn watch(seconds: Int) -> (BrowserTab, Game) {
   tab = open_page()
   wait(1s * seconds - 400ms)
   draw(tab)
-  var twin = Game(1, 1.6)
+  var twin = Game(1, 1.6, true)
   for _ in 0..seconds * 60 { twin.step() }
   (tab, twin)
 }
@@ -80,7 +80,7 @@ test "a browser with no GPU is told so" {
 
 test "the streets are drawn, and are drawn again after the GPU is lost" {
   set_time_limit(5m)
-  (tab, twin) = (open_page(), Game(1, 1.6))
+  (tab, twin) = (open_page(), Game(1, 1.6, true))
   expect color_at(tab, twin, twin.city.start.place()).r > 10
 
   tab.lose_gpu(missing_for: 1s)
@@ -101,6 +101,10 @@ test "the crowds, the buses, the line, the smoke and the cart are drawn where th
     }
   }
 
+  // Smoke turns everyone in it golden.
+  strollers.retain(
+    figure => night.smoke.wisps.all(wisp => (wisp.at.place() - figure.place).length() > 4)
+  )
   still_out = strollers.filter(figure => not night.crowd.has_smelled[figure.number])
   lured = strollers.filter(figure => night.crowd.has_smelled[figure.number])
   expect mostly_shows(tab, twin, chests_in_green(still_out), is_green)

@@ -1,31 +1,85 @@
-// A night that's being played, and the camera that watches it.
+// A night that's being played, whoever is playing it, and the camera that watches.
+import shading { Vec2 }
+import ./gesture { Gesture }
 import ./picture/camera { Camera }
 import ./rules/apprentice { Apprentice }
 import ./rules/night { Night }
 import ./town/city { City }
 
+// The pointer's places run from (0, 0) to (1, 1) across the window. `fan` and `lead` are for keys,
+// and have a heading.
+pub type Input =
+  | press(Vec2)
+  | move(Vec2)
+  | lift
+  | cancel
+  | turn_skewers
+  | fan(Vec2)
+  | lead(Vec2)
+  | toggle_serving
+  | toggle_apprentice
+  | toggle_whole_town
+  | zoom(F32)
+
+// A key moves the line's mark this many cells.
+const lead_distance: F32 = 10
+
 pub type Game {
   pub readonly city: City,
   pub readonly night: Night,
   pub readonly camera: Camera,
+  pub readonly is_watching: Bool,
+  pub readonly shows_whole_town: Bool = false,
   apprentice: Apprentice,
+  gesture: Gesture = :idle,
+  zoom: F32 = 1,
 }
 
-pub fn Game.new(seed: u32, aspect: F32) -> Game {
+// While the player is watching, the apprentice plays.
+pub fn Game.new(seed: u32, aspect: F32, is_watching: Bool) -> Game {
   city = City(seed)
   start = camera.following(city.start.place(), city.start.place(), 1, aspect)
-  Game { night: Night(city), camera: start, apprentice: Apprentice(city), city }
+  Game { night: Night(city), camera: start, is_watching, apprentice: Apprentice(city), city }
 }
 
 pub fn Game.resize(edit self, aspect: F32) { @camera.aspect = aspect }
 
+pub fn Game.apply(edit self, input: Input) {
+  // The player takes over from the apprentice by making any move.
+  if input is :press(_) | :turn_skewers | :fan(_) | :lead(_) | :toggle_serving {
+    @is_watching = false
+  }
+
+  match input {
+    :press(hand) => @gesture.press(hand, @camera, @night)
+    :move(hand) => @gesture.move(hand, @camera, edit @night)
+    :lift => @gesture.lift(@camera, edit @night)
+    :cancel => @gesture.cancel(edit @night)
+    :turn_skewers => @night.turn_skewers()
+    :fan(heading) => @night.fan(heading, 0.8)
+    :lead(heading) => @lead(heading)
+    :toggle_serving => @night.is_serving = not @night.is_serving
+    :toggle_apprentice => (@is_watching, @night.is_serving) = (not @is_watching, true)
+    :toggle_whole_town => @shows_whole_town = not @shows_whole_town
+    :zoom(factor) => @zoom = (@zoom * factor).clamp(0.4, 3)
+  }
+}
+
+fn Game.lead(edit self, heading: Vec2) {
+  @night.pull_tail((@night.lantern.mark else @night.tail().place()) + heading * lead_distance)
+  @night.let_go()
+}
+
 pub fn Game.step(edit self) {
-  @apprentice.play(edit @night)
+  if @is_watching { @apprentice.play(edit @night) }
+  @gesture.hold(@camera, edit @night)
   @night.step()
-  @camera.glide(@wanted_camera(), 0.02)
+
+  // The camera slows during a drag, so that the street doesn't slide away under the hand.
+  @camera.glide(@wanted_camera(), if @night.lantern.is_held { 0.004 } else { 0.03 })
 }
 
 fn Game.wanted_camera(self) -> Camera {
-  if @night.outcome() is not none { return camera.whole_town(@camera.aspect) }
-  camera.following(@night.cart.grill().place(), @night.tail().place(), 1, @camera.aspect)
+  if @shows_whole_town or @night.outcome() is not none { return camera.whole_town(@camera.aspect) }
+  camera.following(@night.cart.shown_at, @night.tail().place(), @zoom, @camera.aspect)
 }

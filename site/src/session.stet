@@ -2,7 +2,7 @@
 import browser
 import gpu
 import graphics
-import ./game { Game }
+import ./game { Game, Input }
 import ./picture/scene { Scene }
 import ./rules/grid { ticks_per_second }
 
@@ -14,6 +14,11 @@ pub var has_gpu: Bool? = none
 
 // The scene has to be made again for a new city or a new GPU.
 var is_scene_stale = true
+
+// What the player has done since the last frame.
+var inputs: List<Input> = []
+
+pub fn send(input: Input) { @inputs.push(input) }
 
 pub fn show_on(canvas: HTMLCanvasElement) { @screen = canvas }
 
@@ -33,7 +38,7 @@ task find_gpu {
 task play {
   run while @screen is some(canvas)
 
-  var game = Game(1, fit_to_window(canvas))
+  var game = Game(1, fit_to_window(canvas), true)
   var scene: Scene? = none
   var last_frame = await Window.next_frame(), unspent = tick_ms / 4
   loop {
@@ -44,6 +49,7 @@ task play {
     if @has_gpu != true { continue }
 
     game.resize(fit_to_window(canvas))
+    for input in replace(edit @inputs, []) { game.apply(input) }
     unspent += elapsed
     while unspent >= tick_ms {
       game.step()

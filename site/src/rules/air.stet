@@ -10,6 +10,7 @@ const shelter_length = 7
 
 const motes_per_gust = 120
 const gust_ticks = 4 * ticks_per_second
+const ticks_between_gusts = 12
 const draft_ticks = 90
 
 // A gust leaves a draft in each cell that it crosses, which dies down by the tick `until`.
@@ -39,6 +40,7 @@ fn breeze_at(seed: Int, tick: Int) -> Vec2 {
 // Sends a gust from the grill. It starts a little way behind, so that it catches the whole cloud.
 // `strength` runs from 0 to 1.
 pub fn Air.fan(edit self, walls: Walls, grill: Point, heading: Vec2, strength: F32) {
+  if @now < @fanned_at + ticks_between_gusts { return }
   (@fanned_at, @fanned_toward) = (@now, heading)
   for k in 0..motes_per_gust {
     seed = (@now * motes_per_gust + k) * 3

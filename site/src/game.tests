@@ -1,0 +1,93 @@
+import shading { direction, vec2 }
+
+fn run_for(edit game: Game, ticks: Int) {
+  for _ in 0..ticks { game.step() }
+}
+
+fn apply_all(edit game: Game, inputs: [Input]) {
+  for input in inputs { game.apply(input) }
+}
+
+test "a tap turns the skewers, even on the tail, and takes over from the apprentice" {
+  var game = Game(1, 1.6, true)
+  apply_all(edit game, [:press(vec2(0.1, 0.1)), :lift])
+  apply_all(edit game, [:press(game.camera.uv_of(game.night.tail().place())), :lift])
+  expect game.night.grill.rows_ready(0) == 1
+  expect game.night.air.gusts.is_empty() and not game.is_watching
+}
+
+test "a swipe anywhere fans once from the grill, the way that it went on the screen" {
+  var game = Game(1, 2, false)
+  apply_all(edit game, [:press(vec2(0.1, 0.9)), :move(vec2(0.25, 0.5))])
+  expect (game.night.air.fanned_toward - vec2(0.6, -0.8)).length() < 0.001
+  expect game.night.air.gusts.all(gust => gust.at.distance_to(game.city.start) < 6)
+
+  run_for(edit game, 30)
+  apply_all(edit game, [:move(vec2(0.9, 0.1)), :lift])
+  expect game.night.air.fanned_at == 0 and game.night.grill.rows_ready(30) == 3
+}
+
+test "a key that's held down fans no more than five times a second" {
+  var game = Game(1, 2, false)
+  for _ in 0..60 {
+    game.apply(:fan(vec2(1, 0)))
+    game.step()
+  }
+
+  expect game.night.air.fanned_at == 48
+}
+
+test "dragging the tail bends the line, and doesn't fan" {
+  var game = Game(1, 1.6, false)
+  apply_all(edit game, [:toggle_serving, :turn_skewers, :fan(vec2(1, 0))])
+  run_for(edit game, 1500)
+  hand = game.city.start.place() + vec2(6, -5)
+  expect (game.night.tail().place() - hand).length() > 10
+
+  apply_all(edit game, [:press(game.camera.uv_of(game.night.tail().place()))])
+  for _ in 0..200 {
+    game.apply(:move(game.camera.uv_of(hand)))
+    game.step()
+  }
+
+  game.apply(:lift)
+  expect (game.night.tail().place() - hand).length() < 1.5
+  expect game.night.air.gusts.is_empty() and not game.night.lantern.is_held
+}
+
+type Whim = turn | fan(u8) | drag(u8, u8) | lead(u8) | hold | hand_over
+type Whims = List<Whim> where it.size <= 24
+
+test "whatever the player does, everyone who has smelled the smoke is accounted for" (
+  seed: u32,
+  whims: Whims,
+) {
+  set_time_limit(120s)
+  var game = Game(seed, 1.6, true)
+  run_for(edit game, 400)
+  for whim in whims {
+    apply_all(edit game, inputs_for(whim, game))
+    run_for(edit game, 40)
+    game.apply(:lift)
+
+    night = game.night
+    expect night.crowd.has_smelled.count(has => has)
+      == night.followers.size + night.line.stall.joined
+    expect night.line.places.all(place => game.city.ground.is_open(place))
+    expect game.city.ground.is_open(night.cart.grill())
+  }
+}
+
+fn inputs_for(whim: Whim, game: Game) -> List<Input> {
+  match whim {
+    :turn => [:turn_skewers]
+    :fan(angle) => [:fan(direction(F32(angle)))]
+    :drag(x, y) => [
+      :press(game.camera.uv_of(game.night.tail().place())),
+      :move(vec2(F32(x), F32(y)) / 128 - 0.5),
+    ]
+    :lead(angle) => [:lead(direction(F32(angle)))]
+    :hold => [:toggle_serving]
+    :hand_over => [:toggle_apprentice]
+  }
+}

@@ -1,0 +1,66 @@
+// Tells a tap, a swipe and a drag of the line's tail apart.
+import shading { Vec2, vec2 }
+import ./picture/camera { Camera }
+import ./rules/night { Night }
+
+// These are shares of the window's shorter side.
+const grab_radius: F32 = 0.07
+const shortest_swipe: F32 = 0.03
+const full_swipe: F32 = 0.25
+
+// `from` and `hand` are points of the window, from (0, 0) to (1, 1). A grab only becomes a drag
+// once it moves, since the tail is often beside the grill, where a tap should turn the skewers.
+pub type Gesture =
+  | idle
+  | grabbing(from: Vec2)
+  | swiping(from: Vec2, hand: Vec2)
+  | dragging(hand: Vec2)
+
+// Either the tail or the mark that it's heading for can be picked up.
+pub fn Gesture.press(edit self, hand: Vec2, camera: Camera, night: Night) {
+  handles = [night.tail().place(), night.lantern.mark else night.tail().place()]
+  is_grab = handles.any(handle => span(hand, camera.uv_of(handle), camera).length() < grab_radius)
+  self = if is_grab { :grabbing(hand) } else { :swiping(hand, hand) }
+}
+
+// A full swipe fans at once, without waiting for the hand to lift.
+pub fn Gesture.move(edit self, hand: Vec2, camera: Camera, edit night: Night) {
+  self = match self {
+    :idle => :idle
+    :swiping(from, _) => :swiping(from, hand)
+    :grabbing(from) if span(from, hand, camera).length() < shortest_swipe / 2 => :grabbing(from)
+    :grabbing(_) | :dragging(_) => :dragging(hand)
+  }
+
+  if self is :swiping(from, _) and span(from, hand, camera).length() >= full_swipe {
+    @lift(camera, edit night)
+  }
+}
+
+pub fn Gesture.lift(edit self, camera: Camera, edit night: Night) {
+  if self is :grabbing(_) { night.turn_skewers() }
+  if self is :swiping(from, hand) {
+    swipe = span(from, hand, camera)
+    if swipe.length() < shortest_swipe {
+      night.turn_skewers()
+    } else {
+      night.fan(swipe.normalize_or_zero(), min(swipe.length() / full_swipe, 1))
+    }
+  }
+
+  @cancel(edit night)
+}
+
+pub fn Gesture.cancel(edit self, edit night: Night) {
+  night.let_go()
+  self = :idle
+}
+
+// Call this at each tick, since the town moves under a hand that's still.
+pub fn Gesture.hold(self, camera: Camera, edit night: Night) {
+  if self is :dragging(hand) { night.pull_tail(camera.place_at(hand)) }
+}
+
+fn span(from: Vec2, to: Vec2, camera: Camera) -> Vec2 {
+  (to - from) * vec2(camera.aspect, 1) / min(camera.aspect, 1)
+}
