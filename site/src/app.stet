@@ -1,12 +1,30 @@
 // The page: the canvas, and what's shown over it.
+import ./cards { Ending, Help, Welcome }
 import ./controls { Canvas }
+import ./hud { Buttons, Tally }
 import ./session
+import ./status { Status }
 
 view Page() {
   <main class="dark" on.keydown={controls.press_key(event)}>
     <Canvas/>
     if session.has_gpu == false {
-      <p class="no-gpu">"This page needs a browser with WebGPU."</p>
+      <p class="notice panel">"This page needs a browser with WebGPU."</p>
+    } else if session.status is some(status) {
+      <Overlay status={status}/>
     }
+    if session.is_paused { <Help/> }
   </main>
+}
+
+view Overlay(status: Status) {
+  <Tally status={status}/>
+  if status.outcome is some(outcome) {
+    <Ending outcome={outcome} status={status}/>
+  } else if session.shows_welcome {
+    <Welcome/>
+  } else {
+    <p class="advice panel" role="status">{status.advice?.text else ""}</p>
+    <Buttons status={status}/>
+  }
 }

@@ -21,9 +21,9 @@ fn open_page() -> BrowserTab {
 }
 
 // The test's GPU is slow, so it only draws when there's something to look at.
-fn draw(tab: BrowserTab) {
+fn draw(tab: BrowserTab, time: Duration = 200ms) {
   tab.set_gpu_drawing(true)
-  wait(200ms)
+  wait(time)
   tab.set_gpu_drawing(false)
 }
 
@@ -60,6 +60,17 @@ fn watch(seconds: Int) -> (BrowserTab, Game) {
   (tab, twin)
 }
 
+fn tally(tab: BrowserTab) -> List<Text> { tab.texts(css(".tally dd"))[..5] }
+
+fn drag(tab: BrowserTab, from: Vec2, to: Vec2) {
+  tab.point_at(css("canvas"), F64(from.x), F64(from.y))
+  tab.pointer_down()
+  tab.point_at(css("canvas"), F64(to.x), F64(to.y))
+  wait(200ms)
+  tab.pointer_up()
+  wait(200ms)
+}
+
 fn is_red(color: TestColor) -> Bool { Int(color.r) > Int(color.g) + 40 }
 
 fn is_golden(color: TestColor) -> Bool {
@@ -93,6 +104,12 @@ test "the crowds, the buses, the line, the smoke and the cart are drawn where th
   set_time_limit(5m)
   (tab, twin) = watch(18)
   night = twin.night
+
+  stall = night.line.stall
+  to_beach = (538 - night.cart.counter().place().x).ceil().to_fixed(0)
+  expect stall.sold > 0
+  expect tally(tab)
+    == ["10:18 pm", (3000 - stall.sold).with_commas(), "{stall.queue.size}", "0", "{to_beach} m"]
 
   var strollers = List<Figure>()
   for number, person in night.crowd.people {
@@ -131,4 +148,61 @@ test "the crowds, the buses, the line, the smoke and the cart are drawn where th
     buses,
     color => is_golden(color) and Int(color.g) > Int(color.b) + 60,
   )
+}
+
+test "a player taps, swipes, drags and holds the line, and can pause and move on" {
+  set_time_limit(5m)
+  tab = open_page()
+  expect tab.is_visible("Follow the Suya Smoke")
+  tab.click("Light the coals")
+  wait(300ms)
+  expect tally(tab) == ["10:00 pm", "3,000", "0", "0", "500 m"]
+  expect tab.is_visible("Tap anywhere to turn a row of skewers.")
+
+  tab.press("h")
+  drag(tab, vec2(150, 250), vec2(150, 250))
+  expect tab.count(css(".spent")) == 1 and tab.attribute("Hold the line", "aria-pressed") == "true"
+  expect tab.is_visible("Swipe to fan the smoke down the street.")
+  drag(tab, vec2(150, 250), vec2(250, 250))
+  expect tab.is_visible("Drag the green lantern to bend your line. Smoke runs along it.")
+  drag(tab, vec2(430, 240), vec2(600, 200))
+  expect tab.is_visible("The line is short. Funnel some smoke into a crowd.")
+
+  wait(15s)
+  expect tally(tab)[1] == "3,000" and tally(tab)[2].to_int() is some(50..=300)
+  tab.click("Hold the line")
+  wait(1s)
+  expect tally(tab)[1] != "3,000"
+
+  tab.click("Pause and help")
+  paused = tally(tab)
+  wait(5s)
+  expect tab.is_visible("How to play") and tally(tab) == paused
+  tab.click("Next city")
+  wait(300ms)
+  expect tab.address() == "/?city=2" and tally(tab)[..3] == ["10:00 pm", "3,000", "0"]
+}
+
+test "dawn brightens the town, and ends the night" {
+  set_time_limit(10m)
+  tab = open_page()
+  tab.set_frame_rate(4)
+  tab.press("h")
+  tab.click("Whole town")
+  var twin = Game(1, 1.6, false)
+  twin.apply(:toggle_whole_town)
+  for _ in 0..600 { twin.step() }
+
+  wait(10s)
+  draw(tab, 500ms)
+  lagoon = color_at(tab, twin, vec2(572, 100))
+  expect lagoon.b > lagoon.r
+  for prop in twin.city.plan.venues.flat_map(venue => venue.props) {
+    if prop.kind == :pitch { expect is_green(color_at(tab, twin, prop.plot.center + 7)) }
+  }
+
+  wait(475s)
+  draw(tab, 500ms)
+  expect Int(color_at(tab, twin, vec2(572, 100)).g) > Int(lagoon.g) + 30
+  expect tab.is_visible("Day don break") and tally(tab)[0] == "6:00 am"
 }

@@ -2,9 +2,11 @@
 import browser
 import gpu
 import graphics
+import router
 import ./game { Game, Input }
 import ./picture/scene { Scene }
 import ./rules/grid { ticks_per_second }
+import ./status { Status }
 
 const tick_ms = 1000.0 / F64(ticks_per_second)
 const most_ticks_per_frame = 15.0
@@ -18,7 +20,41 @@ var is_scene_stale = true
 // What the player has done since the last frame.
 var inputs: List<Input> = []
 
-pub fn send(input: Input) { @inputs.push(input) }
+pub var status: Status? = none
+pub var shows_welcome = true
+pub var is_paused = false
+
+// The address names the city, as in "?city=7". A new game starts when it or `attempt` changes.
+live seed: u32 = u32.of(router.query("city")?.to_int() else 1) else 1
+var attempt = 0
+var starts_watching = true
+
+pub fn send(input: Input) {
+  @inputs.push(input)
+  close_welcome()
+}
+
+pub fn close_welcome() { @shows_welcome = false }
+
+pub fn pause(is_on: Bool) { @is_paused = is_on }
+
+pub fn light_the_coals() {
+  (@starts_watching, @shows_welcome, @is_paused) = (false, false, false)
+  @attempt += 1
+}
+
+pub fn next_city() {
+  (@starts_watching, @is_paused) = (@status?.is_watching == true, false)
+  router.replace("?city={@seed +% 1}")
+}
+
+// Left to himself, the apprentice works his way from city to city.
+task tour {
+  run while @status is some(Status { is_watching: true, outcome: some(_), .. }) and not @is_paused
+
+  await sleep(20s)
+  next_city()
+}
 
 pub fn show_on(canvas: HTMLCanvasElement) { @screen = canvas }
 
@@ -37,8 +73,10 @@ task find_gpu {
 
 task play {
   run while @screen is some(canvas)
+  restart on @seed, @attempt
 
-  var game = Game(1, fit_to_window(canvas), true)
+  (@is_scene_stale, @inputs) = (true, [])
+  var game = Game(@seed, fit_to_window(canvas), @starts_watching)
   var scene: Scene? = none
   var last_frame = await Window.next_frame(), unspent = tick_ms / 4
   loop {
@@ -50,12 +88,13 @@ task play {
 
     game.resize(fit_to_window(canvas))
     for input in replace(edit @inputs, []) { game.apply(input) }
-    unspent += elapsed
+    if not @is_paused { unspent += elapsed }
     while unspent >= tick_ms {
       game.step()
       unspent -= tick_ms
     }
 
+    @status = Status(game)
     if replace(edit @is_scene_stale, false) { scene = Scene(game.city) }
     if scene is some(ready) { ready.draw(canvas, game.night, game.camera) }
   }

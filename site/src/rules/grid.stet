@@ -1,4 +1,4 @@
-// Places and time. The town is a grid of cells, each about a pace wide. The rules keep places in
+// Places and time. The town is a grid of cells, each a meter wide. The rules keep places in
 // whole numbers, so that they can be proved. A Vec2 is always measured in cells.
 import shading { Vec2, vec2 }
 

@@ -11,6 +11,7 @@ import ./routes { Routes, heading_along }
 pub type Lantern {
   pub readonly mark: Vec2? = none,
   pub readonly is_held: Bool = false,
+  pub readonly was_ever_pulled: Bool = false,
   pub readonly path: List<Vec2> = [],
   course: Vec2,
   heading: Vec2,
@@ -26,7 +27,7 @@ pub fn Lantern.pull(edit self, ground: Ground, tail: Point, hand: Vec2) {
     mark += (tail.place() - mark).normalize_or_zero()
   }
 
-  (@mark, @is_held) = (mark, true)
+  (@mark, @is_held, @was_ever_pulled) = (mark, true, true)
 }
 
 pub fn Lantern.let_go(edit self) { @is_held = false }

@@ -40,6 +40,7 @@ pub type Night {
   pub readonly departures: List<Departure> = [],
   pub readonly fed: Map<Occasion, Int> = Map(),
   pub readonly has_crossed: Bool = false,
+  pub readonly ended_at: Size? = none,
   pub is_serving: Bool = true,
   next_sale: Int = 0,
   to_tail: Routes,
@@ -98,6 +99,7 @@ pub fn Night.step(edit self) {
   @move_line()
   @cart.glide()
   @blow_smoke()
+  if @ended_at is none and @outcome() is not none { @ended_at = @now }
 }
 
 fn Night.serve(edit self) {

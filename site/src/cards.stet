@@ -1,0 +1,75 @@
+// What's said before a night, during a pause, and afterward.
+import widgets/dialog { Dialog }
+import widgets/shortcuts
+import ./controls
+import ./rules/night { Outcome }
+import ./rules/stall { stock }
+import ./session
+import ./status { Status }
+import ./town/venues { Occasion }
+
+pub view Welcome() {
+  <section class="notice panel">
+    <h1>"Follow the Suya Smoke"</h1>
+    <p>
+      "Thirty thousand people are out tonight, and whoever smells your grill joins the line. "
+      "Bend it to steer the smoke, follow it to the lagoon, and sell out by dawn."
+    </p>
+    <div class="row">
+      <button class="primary" on.click={session.light_the_coals()}>"Light the coals"</button>
+      <button on.click={session.close_welcome()}>"Watch Musa, the apprentice"</button>
+    </div>
+  </section>
+}
+
+pub view Help() {
+  <Dialog aria-label="How to play" on.close={session.pause(false)}>
+    <h2>"How to play"</h2>
+    <ul>
+      <li><b>"Tap"</b> " to turn a row of skewers, which makes smoke."</li>
+      <li><b>"Swipe"</b> " anywhere to fan it from the grill. A longer swipe blows harder."</li>
+      <li>
+        <b>"Drag the green lantern"</b>
+        " to bend the line. Smoke can't cross it, so a curve funnels smoke round a corner. The line then grows toward where you let go."
+      </li>
+      <li>
+        "Each sale rolls your cart one step up the line, and you have {stock.with_commas()} sticks to reach the beach in the east. A long line is served faster."
+      </li>
+      <li><b>"Hold the line"</b> " to keep your wall standing. People wait about a minute."</li>
+    </ul>
+    <details><summary>"Keys"</summary><shortcuts.Sheet commands={controls.keys}/></details>
+    <footer>
+      <button on.click={session.next_city()}>"Next city"</button>
+      <button on.click={session.light_the_coals()}>"Start over"</button>
+      <button class="primary" autofocus on.click={session.pause(false)}>"Back to the grill"</button>
+    </footer>
+  </Dialog>
+}
+
+table headline(outcome: Outcome) -> Str {
+  :crossed        => "Suya don finish!"
+  :sold_out_short => "Sold out too soon"
+  :dawn           => "Day don break"
+}
+
+fn verdict(outcome: Outcome, status: Status) -> Text {
+  match outcome {
+    :crossed => "Across the whole town, and sold out by {status.clock}."
+    :sold_out_short => "The meat ran out {status.meters_to_go} m from the beach."
+    :dawn => "The sun is up, with {status.meat.with_noun("stick", "sticks")} unsold."
+  }
+}
+
+// This isn't a dialog, so that the night's handwriting can be seen behind it.
+pub view Ending(outcome: Outcome, status: Status) {
+  <section class="notice ending panel" role="status">
+    <hgroup>
+      <h1>{headline(outcome)}</h1>
+      <p>"{verdict(outcome, status)} Crowds fed: {status.fed.size} of {Occasion.all.size}."</p>
+    </hgroup>
+    <div class="row">
+      <button on.click={session.light_the_coals()}>"Play this city"</button>
+      <button class="primary" on.click={session.next_city()}>"Next city"</button>
+    </div>
+  </section>
+}

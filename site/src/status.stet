@@ -1,0 +1,81 @@
+// What the page says about a game, in plain values.
+import ./game { Game }
+import ./rules/grid { ticks_per_second }
+import ./rules/night { Night, Outcome }
+import ./town/plan { beach_x }
+import ./town/venues { Occasion }
+
+// `breeze_degrees` is where it's blowing to, clockwise from east.
+pub data Status {
+  clock: Text,
+  meat: Int,
+  sold: Int,
+  waiting: Int,
+  gone_home: Int,
+  meters_to_go: Int,
+  rows_ready: Int,
+  breeze_degrees: Int,
+  fed: List<Occasion>,
+  advice: Advice?,
+  outcome: Outcome?,
+  is_serving: Bool,
+  is_watching: Bool,
+  shows_whole_town: Bool,
+}
+
+pub fn Status.new(game: Game) -> Status {
+  night = game.night
+  stall = night.line.stall
+  to_beach = (beach_x - night.cart.counter().place().x).ceil().to_int_clamped(1, 999)
+  Status {
+    clock: clock(night.ended_at else night.now),
+    meat: stall.meat,
+    sold: stall.sold,
+    waiting: stall.queue.size,
+    gone_home: stall.gone_home,
+    meters_to_go: if night.has_crossed { 0 } else { to_beach },
+    rows_ready: night.grill.rows_ready(night.now),
+    breeze_degrees: night.air.breeze.y.atan2(night.air.breeze.x)
+      .to_degrees()
+      .to_int_clamped(-180, 180),
+    fed: night.fed.keys(),
+    advice: if game.is_watching { none } else { advice(night) },
+    outcome: night.outcome(),
+    is_serving: night.is_serving,
+    is_watching: game.is_watching,
+    shows_whole_town: game.shows_whole_town,
+  }
+}
+
+fn clock(tick: Int) -> Text {
+  minutes = 22 * 60 + tick / ticks_per_second
+  half = if minutes < 24 * 60 { "pm" } else { "am" }
+  "{(minutes / 60 - 1) % 12 + 1}:{(minutes % 60).zero_pad(2)} {half}"
+}
+
+pub table Advice | text: Str {
+  turn           | "Tap anywhere to turn a row of skewers."
+  fan            | "Swipe to fan the smoke down the street."
+  drag           | "Drag the green lantern to bend your line. Smoke runs along it."
+  serve          | "People are turning red. Serve them before they go home!"
+  ease_off       | "That's a long wait. Go easy on the smoke."
+  lead           | "Your cart follows the line. Drag the lantern on toward the beach."
+  find_a_crowd   | "The line is short. Funnel some smoke into a crowd."
+}
+
+// It teaches the three moves in turn, and then speaks up when something is going wrong.
+fn advice(night: Night) -> Advice? {
+  customers = night.line.places.size + night.followers.size
+  if night.outcome() is not none { return none }
+  if night.grill.turned_at[0] < 0 { return :turn }
+  if night.air.fanned_at < 0 { return :fan }
+  if not night.lantern.was_ever_pulled { return :drag }
+  if not night.is_serving
+      and night.line.stall.queue.any(order => order.leaves_at < night.now + 600) {
+    return :serve
+  }
+
+  if customers > 500 { return :ease_off }
+  if customers < 60 { return :find_a_crowd }
+  if night.lantern.mark is none and not night.has_crossed { :lead } else { none }
+}
