@@ -33,8 +33,27 @@ h1 { margin: 0; color: var(--gold); font-size: 2rem; font-style: italic; line-he
 .notice .row { justify-content: center; }
 .ending { bottom: 0.6rem; display: flex; flex-wrap: wrap; justify-content: center; gap: 0.7rem 2rem; width: fit-content; padding-block: 0.7rem; }
 
+.sign { translate: -50% -50%; padding: 0.1rem 0.7rem; font: italic 0.95rem/1.4 var(--font-heading); white-space: nowrap; pointer-events: none; }
+.sign.fed { color: var(--gold); }
+.sign.fed::after { content: " ✓"; }
+
+.town-map { top: 0.6rem; right: 0.6rem; width: 13rem; pointer-events: none; stroke-linecap: round; stroke-linejoin: round; }
+.town-map line { stroke: #3b3350; stroke-width: 8; }
+.town-map polyline { fill: none; stroke-width: 5; }
+.town-map .beach { fill: #1d5670; }
+.town-map .venue { fill: #7461b8; }
+.town-map .venue.fed { fill: #8a5a22; }
+.town-map .trail { stroke: var(--gold); }
+.town-map .queue { stroke: #8dffd0; }
+.town-map .cart { fill: #ff5a2a; }
+
+@media (max-width: 62rem) {
+  .town-map { top: 4.6rem; width: 8rem; border-radius: 0.6rem; }
+}
+
 @media (max-width: 40rem), (max-height: 32rem) {
   h1 { font-size: 1.4rem; }
+  .sign { padding-inline: 0.35rem; font-size: 0.65rem; }
   .tally { gap: 0.7rem; padding-inline: 0.7rem; }
   .tally dt { font-size: 0.55rem; }
   .tally dd { font-size: 0.9rem; }

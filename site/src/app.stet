@@ -1,4 +1,5 @@
 // The page: the canvas, and what's shown over it.
+import ./bearings { Signs, TownMap }
 import ./cards { Ending, Help, Welcome }
 import ./controls { Canvas }
 import ./hud { Buttons, Tally }
@@ -18,6 +19,12 @@ view Page() {
 }
 
 view Overlay(status: Status) {
+  <Signs signs={session.signs} fed={status.fed}/>
+  if session.plan is some(plan)
+      and session.progress is some(progress)
+      and not status.shows_whole_town {
+    <TownMap plan={plan} progress={progress} fed={status.fed}/>
+  }
   <Tally status={status}/>
   if status.outcome is some(outcome) {
     <Ending outcome={outcome} status={status}/>

@@ -111,6 +111,9 @@ test "the crowds, the buses, the line, the smoke and the cart are drawn where th
   expect tally(tab)
     == ["10:18 pm", (3000 - stall.sold).with_commas(), "{stall.queue.size}", "0", "{to_beach} m"]
 
+  expect tab.count(css(".town-map .venue.fed")) == night.fed.size
+  expect tab.attribute(css(".town-map .trail"), "points")?.starts_with("34,") == true
+
   var strollers = List<Figure>()
   for number, person in night.crowd.people {
     if person.occasion is none {
@@ -195,6 +198,7 @@ test "dawn brightens the town, and ends the night" {
 
   wait(10s)
   draw(tab, 500ms)
+  expect tab.texts(css(".sign"))[..3] == ["Bus park", "Wedding", "Concert"]
   lagoon = color_at(tab, twin, vec2(572, 100))
   expect lagoon.b > lagoon.r
   for prop in twin.city.plan.venues.flat_map(venue => venue.props) {

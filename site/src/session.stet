@@ -3,13 +3,16 @@ import browser
 import gpu
 import graphics
 import router
+import ./bearings { Progress, Sign }
 import ./game { Game, Input }
 import ./picture/scene { Scene }
 import ./rules/grid { ticks_per_second }
 import ./status { Status }
+import ./town/plan { Plan }
 
 const tick_ms = 1000.0 / F64(ticks_per_second)
 const most_ticks_per_frame = 15.0
+const ticks_between_maps = 20
 
 var screen: HTMLCanvasElement? = none
 pub var has_gpu: Bool? = none
@@ -21,6 +24,9 @@ var is_scene_stale = true
 var inputs: List<Input> = []
 
 pub var status: Status? = none
+pub var signs: List<Sign> = []
+pub var plan: Plan? = none
+pub var progress: Progress? = none
 pub var shows_welcome = true
 pub var is_paused = false
 
@@ -77,6 +83,7 @@ task play {
 
   (@is_scene_stale, @inputs) = (true, [])
   var game = Game(@seed, fit_to_window(canvas), @starts_watching)
+  @plan = game.city.plan
   var scene: Scene? = none
   var last_frame = await Window.next_frame(), unspent = tick_ms / 4
   loop {
@@ -90,11 +97,12 @@ task play {
     for input in replace(edit @inputs, []) { game.apply(input) }
     if not @is_paused { unspent += elapsed }
     while unspent >= tick_ms {
+      if game.night.now % ticks_between_maps == 0 { @progress = Progress(game) }
       game.step()
       unspent -= tick_ms
     }
 
-    @status = Status(game)
+    (@status, @signs) = (Status(game), bearings.signs(game))
     if replace(edit @is_scene_stale, false) { scene = Scene(game.city) }
     if scene is some(ready) { ready.draw(canvas, game.night, game.camera) }
   }

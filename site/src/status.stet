@@ -43,7 +43,7 @@ pub fn Status.new(game: Game) -> Status {
     outcome: night.outcome(),
     is_serving: night.is_serving,
     is_watching: game.is_watching,
-    shows_whole_town: game.shows_whole_town,
+    shows_whole_town: game.shows_whole_town or night.outcome() is not none,
   }
 }
 

@@ -1,0 +1,83 @@
+// Helps the player find their way, with a small map and a sign over each crowd that's in view.
+import shading { Vec2, vec2 }
+import ./game { Game }
+import ./rules/grid { Point, columns, rows }
+import ./town/plan { Plan, beach_x }
+import ./town/venues { Occasion, half_size }
+
+// `at` runs from (0, 0) to (1, 1) across the window.
+pub data Sign { key occasion: Occasion, at: Vec2 }
+
+// These are lists of points, as SVG writes them.
+pub data Progress { trail: Text, line: Text, cart: Vec2 }
+
+// A sign hangs over the top of its square, and slides along it to stay in the window.
+pub fn signs(game: Game) -> List<Sign> {
+  game.city.plan.venues.filter_map(venue => {
+    over_the_top = game.camera.uv_of(venue.center - vec2(0, half_size.y - 3))
+    at = over_the_top.max(vec2(0.1, 0.12)).min(vec2(0.9, 0.84))
+    is_in_view = venue.distance_to(game.camera.place_at(at)) < 6
+    if is_in_view { Sign { occasion: venue.occasion, at } } else { none }
+  })
+}
+
+pub fn Progress.new(game: Game) -> Progress {
+  Progress {
+    trail: sketch(game.night.cart.trail.map(stop => stop.at)),
+    line: sketch(game.night.line.places),
+    cart: game.night.cart.shown_at,
+  }
+}
+
+fn sketch(points: [Point]) -> Text {
+  var text = ""
+  for k in 0..points.size by 6 {
+    text.add("{points[k].x / grid.cell_size},{points[k].y / grid.cell_size} ")
+  }
+
+  text
+}
+
+pub view Signs(signs: [Sign], fed: [Occasion]) {
+  for sign in signs {
+    <p
+      class="sign panel"
+      class.fed={fed.has(sign.occasion)}
+      style.left="{sign.at.x * 100}%"
+      style.top="{sign.at.y * 100}%"
+    >
+      {sign.occasion.title}
+    </p>
+  }
+}
+
+pub view TownMap(plan: Plan, progress: Progress, fed: [Occasion]) {
+  <svg
+    class="town-map panel"
+    viewBox="0 0 {columns} {rows}"
+    role="img"
+    aria-label="A map of the town"
+  >
+    <rect class="beach" x={F64(beach_x)} width="40" height={rows}/>
+    for k, street in plan.streets key k {
+      <line
+        x1={F64(street.from.x)}
+        y1={F64(street.from.y)}
+        x2={F64(street.to.x)}
+        y2={F64(street.to.y)}
+      />
+    }
+    for venue in plan.venues key venue.occasion {
+      <circle
+        class="venue"
+        class.fed={fed.has(venue.occasion)}
+        cx={F64(venue.center.x)}
+        cy={F64(venue.center.y)}
+        r="26"
+      />
+    }
+    <polyline class="trail" points={progress.trail}/>
+    <polyline class="queue" points={progress.line}/>
+    <circle class="cart" cx={F64(progress.cart.x)} cy={F64(progress.cart.y)} r="8"/>
+  </svg>
+}
