@@ -37,6 +37,8 @@ h1 { margin: 0; color: var(--gold); font-size: 2rem; font-style: italic; line-he
 .sign.fed { color: var(--gold); }
 .sign.fed::after { content: " ✓"; }
 
+.toasts { --toasts-inset: 4.6rem auto auto 0.6rem; max-width: min(20rem, 55vw); }
+
 .town-map { top: 0.6rem; right: 0.6rem; width: 13rem; pointer-events: none; stroke-linecap: round; stroke-linejoin: round; }
 .town-map line { stroke: #3b3350; stroke-width: 8; }
 .town-map polyline { fill: none; stroke-width: 5; }

@@ -1,4 +1,5 @@
 // The page: the canvas, and what's shown over it.
+import widgets/toasts { ToastList }
 import ./bearings { Signs, TownMap }
 import ./cards { Ending, Help, Welcome }
 import ./controls { Canvas }
@@ -15,6 +16,7 @@ view Page() {
       <Overlay status={status}/>
     }
     if session.is_paused { <Help/> }
+    <ToastList/>
   </main>
 }
 

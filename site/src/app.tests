@@ -186,7 +186,7 @@ test "a player taps, swipes, drags and holds the line, and can pause and move on
   expect tab.address() == "/?city=2" and tally(tab)[..3] == ["10:00 pm", "3,000", "0"]
 }
 
-test "dawn brightens the town, and ends the night" {
+test "a power cut darkens the town, and dawn brightens it and ends the night" {
   set_time_limit(10m)
   tab = open_page()
   tab.set_frame_rate(4)
@@ -205,7 +205,13 @@ test "dawn brightens the town, and ends the night" {
     if prop.kind == :pitch { expect is_green(color_at(tab, twin, prop.plot.center + 7)) }
   }
 
-  wait(475s)
+  square = color_at(tab, twin, twin.city.plan.venues[0].center)
+  wait(141s)
+  draw(tab, 500ms)
+  expect tab.is_visible("NEPA don take light. The power is out.")
+  expect Int(color_at(tab, twin, twin.city.plan.venues[0].center).g) < Int(square.g) - 20
+
+  wait(334s)
   draw(tab, 500ms)
   expect Int(color_at(tab, twin, vec2(572, 100)).g) > Int(lagoon.g) + 30
   expect tab.is_visible("Day don break") and tally(tab)[0] == "6:00 am"

@@ -3,8 +3,10 @@ import browser
 import gpu
 import graphics
 import router
+import widgets/toasts
 import ./bearings { Progress, Sign }
 import ./game { Game, Input }
+import ./news
 import ./picture/scene { Scene }
 import ./rules/grid { ticks_per_second }
 import ./status { Status }
@@ -102,10 +104,19 @@ task play {
       unspent -= tick_ms
     }
 
-    (@status, @signs) = (Status(game), bearings.signs(game))
+    report(game)
     if replace(edit @is_scene_stale, false) { scene = Scene(game.city) }
     if scene is some(ready) { ready.draw(canvas, game.night, game.camera) }
   }
+}
+
+fn report(game: Game) {
+  latest = Status(game)
+  if @status is some(before) {
+    for item in news.between(before, latest) { toasts.show(item) }
+  }
+
+  (@status, @signs) = (latest, bearings.signs(game))
 }
 
 // Returns the canvas's width over its height.

@@ -3,10 +3,12 @@ import ./game { Game }
 import ./rules/grid { ticks_per_second }
 import ./rules/night { Night, Outcome }
 import ./town/plan { beach_x }
+import ./town/power
 import ./town/venues { Occasion }
 
 // `breeze_degrees` is where it's blowing to, clockwise from east.
 pub data Status {
+  tick: Int,
   clock: Text,
   meat: Int,
   sold: Int,
@@ -18,6 +20,7 @@ pub data Status {
   fed: List<Occasion>,
   advice: Advice?,
   outcome: Outcome?,
+  has_power: Bool,
   is_serving: Bool,
   is_watching: Bool,
   shows_whole_town: Bool,
@@ -28,6 +31,7 @@ pub fn Status.new(game: Game) -> Status {
   stall = night.line.stall
   to_beach = (beach_x - night.cart.counter().place().x).ceil().to_int_clamped(1, 999)
   Status {
+    tick: night.now,
     clock: clock(night.ended_at else night.now),
     meat: stall.meat,
     sold: stall.sold,
@@ -41,6 +45,7 @@ pub fn Status.new(game: Game) -> Status {
     fed: night.fed.keys(),
     advice: if game.is_watching { none } else { advice(night) },
     outcome: night.outcome(),
+    has_power: power.is_on(night.now),
     is_serving: night.is_serving,
     is_watching: game.is_watching,
     shows_whole_town: game.shows_whole_town or night.outcome() is not none,

@@ -83,13 +83,14 @@ fn House.roofing(self, shot: Shot, top: Vec2) -> Rgb {
   weathered * (moonlight * ribs * (0.85 + sheet * 0.3))
 }
 
+// A few rooms have a generator.
 fn House.window_light(self, shot: Shot, hit: Hit) -> Rgb {
   room = hash(floor(hit.along / 1.7), @quirk * 70)
   pane = shot.cover(
     to_box(vec2((fract(hit.along / 1.7) - 0.5) * 1.7, hit.down - 0.9), vec2(0.33, 0.33), 0)
   )
   color = if room > 0.88 { rgb(0.3, 0.7, 1.1) } else { rgb(1.3, 0.65, 0.2) }
-  color * (pane * step(0.5, room) * (1 - shot.dawn * 0.8))
+  color * (pane * step(0.93 - shot.mains * 0.43, room) * (1 - shot.dawn * 0.8))
 }
 
 fn foliage(tree: Tree, shot: Shot, lights: Texture, place: Vec2) -> Rgba {

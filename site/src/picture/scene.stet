@@ -73,7 +73,7 @@ pub fn Scene.draw(self, canvas: HTMLCanvasElement, night: Night, camera: Camera)
 
 fn Scene.draw_lights(self, edit pass: RenderPass, shot: Shot, smoke: Haze, night: Night) {
   pass.fill(
-    pixel => @town_light.sample(town_uv(pixel.position_2d())).rgb() + smoke.light_at(pixel.uv)
+    pixel => @town_light.sample(town_uv(pixel.position_2d())).rgb() * max(shot.mains, 0.06) + smoke.light_at(pixel.uv)
   )
   spotlights = @venues.flat_map(venue => show.spotlights(venue, shot))
   lamps.shine(
@@ -92,7 +92,7 @@ fn Scene.draw_town(self, edit pass: RenderPass, shot: Shot, lights: Texture, nig
   trail.draw(edit pass, shot, night.cart.trail)
   trail.draw_shadow(edit pass, night.line.places)
   figures.draw_customers(edit pass, shot, lights, night)
-  lamps.draw_bulbs(edit pass, shot, @lamps)
+  if shot.mains > 0 { lamps.draw_bulbs(edit pass, shot, @lamps) }
   lamps.draw_bulbs(
     edit pass,
     shot,

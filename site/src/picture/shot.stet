@@ -4,10 +4,11 @@ import math { tau }
 import shading { Camera2d, Rgb, Vec2, fract, rgb, saturate, sin, smoothstep, vec2 }
 import ../rules/grid
 import ../rules/night { dawn_tick }
+import ../town/power
 
-// `pixel` is a pixel's width in cells. `dawn` rises from 0 to 1 as the night ends, and `sky` is the
+// `pixel` is a pixel's width in cells. `dawn` rises from 0 to 1 as the night ends, `mains` is 0 in a power cut, and `sky` is the
 // light that falls everywhere.
-pub data Shot { view: Camera2d, pixel: F32, seconds: F32, dawn: F32, sky: Rgb }
+pub data Shot { view: Camera2d, pixel: F32, seconds: F32, dawn: F32, mains: F32, sky: Rgb }
 
 pub fn Shot.new(view: Camera2d, pixels_high: Int, tick: Int) -> Shot {
   seconds = grid.seconds(tick)
@@ -15,7 +16,7 @@ pub fn Shot.new(view: Camera2d, pixels_high: Int, tick: Int) -> Shot {
   sky = rgb(0.075, 0.095, 0.23)
     .mix(rgb(0.3, 0.22, 0.42), dawn)
     .mix(rgb(0.95, 0.62, 0.5), dawn.powi(3))
-  Shot { view, pixel: view.size.y / F32(pixels_high), seconds, dawn, sky }
+  Shot { view, pixel: view.size.y / F32(pixels_high), seconds, dawn, mains: if power.is_on(tick) { 1 } else { 0 }, sky }
 }
 
 // How much of a pixel a shape covers, given the distance to its edge.
