@@ -121,6 +121,6 @@ fn report(game: Game) {
 
 // Returns the canvas's width over its height.
 fn fit_to_window(canvas: HTMLCanvasElement) -> F32 {
-  graphics.resize_to_display(canvas)
+  graphics.resize_to_display(canvas, most_pixels: 3_000_000)
   F32(max(canvas.width, 1)) / F32(max(canvas.height, 1))
 }

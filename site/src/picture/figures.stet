@@ -37,11 +37,12 @@ pub fn draw_townsfolk(
   figures: gpu.Buffer<Figure>,
   crowd: Crowd,
 ) {
-  has_left = gpu.Buffer.of(crowd.has_smelled)
+  // Numbers are much quicker to send to the GPU than Bools.
+  has_left = gpu.Buffer.of(crowd.has_smelled.map(has_smelled => u32(Int(has_smelled))))
   pass.draw_quads(
     figures,
     :alpha,
-    figure => if has_left.items()[figure.number] {
+    figure => if has_left.items()[figure.number] == 1 {
       Quad.square(figure.place, 0)
     } else {
       figure.quad(shot)
