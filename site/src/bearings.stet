@@ -11,12 +11,13 @@ pub data Sign { key occasion: Occasion, at: Vec2 }
 // These are lists of points, as SVG writes them.
 pub data Progress { trail: Text, line: Text, cart: Vec2 }
 
-// A sign hangs over the top of its square, and slides along it to stay in the window.
+// A sign hangs over the top of its square, clear of the gate, and slides along it to stay in the
+// window.
 pub fn signs(game: Game) -> List<Sign> {
   game.city.plan.venues.filter_map(venue => {
-    over_the_top = game.camera.uv_of(venue.center - vec2(0, half_size.y - 3))
-    at = over_the_top.max(vec2(0.1, 0.12)).min(vec2(0.9, 0.84))
-    is_in_view = venue.distance_to(game.camera.place_at(at)) < 6
+    over_the_top = game.camera.uv_of(venue.center - vec2(17, half_size.y - 1))
+    at = over_the_top.max(vec2(0.1, 0.2)).min(vec2(0.9, 0.84))
+    is_in_view = venue.distance_to(game.camera.place_at(at)) < 4
     if is_in_view { Sign { occasion: venue.occasion, at } } else { none }
   })
 }

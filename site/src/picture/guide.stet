@@ -28,7 +28,7 @@ pub fn draw(edit pass: RenderPass, shot: Shot, night: Night) {
   for k in 4..path.size - 4 by 3 {
     // A path is a staircase of cells, so each dot goes between two of its steps.
     center = path[path.size - k + 1].mix(path[path.size - k - 3], 0.5)
-    rings.push(Ring { center, radius: 0, half_width: unit })
+    rings.push(Ring { center, radius: 0, half_width: unit * 1.5 })
   }
 
   pass.draw_quads(

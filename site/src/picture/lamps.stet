@@ -26,7 +26,7 @@ pub table venue_color(occasion: Occasion) -> Rgb {
   :wedding  => rgb(1, 0.42, 0.7)
   :football => rgb(0.55, 0.9, 0.8)
   :market   => rgb(1, 0.5, 0.3)
-  :vigil    => rgb(0.55, 0.55, 0.8)
+  :vigil    => rgb(0.3, 0.22, 0.2)
   :concert  => rgb(0.6, 0.3, 1.1)
   :film     => rgb(0.25, 0.55, 1.1)
   :dambe    => rgb(1.1, 0.36, 0.25)

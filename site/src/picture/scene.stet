@@ -73,7 +73,8 @@ pub fn Scene.draw(self, canvas: HTMLCanvasElement, night: Night, camera: Camera)
 
 fn Scene.draw_lights(self, edit pass: RenderPass, shot: Shot, smoke: Haze, night: Night) {
   pass.fill(
-    pixel => @town_light.sample(town_uv(pixel.position_2d())).rgb() * max(shot.mains, 0.06) + smoke.light_at(pixel.uv)
+    pixel => @town_light.sample(town_uv(pixel.position_2d())).rgb() * max(shot.mains, 0.06)
+      + smoke.light_at(pixel.uv)
   )
   spotlights = @venues.flat_map(venue => show.spotlights(venue, shot))
   lamps.shine(

@@ -6,8 +6,8 @@ import ../rules/grid
 import ../rules/night { dawn_tick }
 import ../town/power
 
-// `pixel` is a pixel's width in cells. `dawn` rises from 0 to 1 as the night ends, `mains` is 0 in a power cut, and `sky` is the
-// light that falls everywhere.
+// `pixel` is a pixel's width in cells. `dawn` rises from 0 to 1 as the night ends, `mains` is 0 in
+// a power cut, and `sky` is the light that falls everywhere.
 pub data Shot { view: Camera2d, pixel: F32, seconds: F32, dawn: F32, mains: F32, sky: Rgb }
 
 pub fn Shot.new(view: Camera2d, pixels_high: Int, tick: Int) -> Shot {
@@ -16,7 +16,14 @@ pub fn Shot.new(view: Camera2d, pixels_high: Int, tick: Int) -> Shot {
   sky = rgb(0.075, 0.095, 0.23)
     .mix(rgb(0.3, 0.22, 0.42), dawn)
     .mix(rgb(0.95, 0.62, 0.5), dawn.powi(3))
-  Shot { view, pixel: view.size.y / F32(pixels_high), seconds, dawn, mains: if power.is_on(tick) { 1 } else { 0 }, sky }
+  Shot {
+    view,
+    pixel: view.size.y / F32(pixels_high),
+    seconds,
+    dawn,
+    mains: if power.is_on(tick) { 1 } else { 0 },
+    sky,
+  }
 }
 
 // How much of a pixel a shape covers, given the distance to its edge.
@@ -28,7 +35,11 @@ pub fn Shot.detail(self, period: F32) -> F32 { smoothstep(period / 2, period / 4
 // Where a place is, in a texture that was drawn for this frame.
 pub fn Shot.uv(self, place: Vec2) -> Vec2 { (place - @view.top_left) / @view.size }
 
-pub fn Shot.lamplight(self, lights: Texture, place: Vec2) -> Rgb { lights.sample(@uv(place)).rgb() }
+// This levels off, so that a knot of lamps doesn't bleach the people in it.
+pub fn Shot.lamplight(self, lights: Texture, place: Vec2) -> Rgb {
+  light = lights.sample(@uv(place)).rgb()
+  light * 1.25 / (1 + light.r * 0.45)
+}
 
 // A number from 0 to 1 that looks random. It takes floats, which a GPU is quickest at.
 pub fn hash(a: F32, b: F32) -> F32 {

@@ -1,6 +1,6 @@
 // What the crowds have come for: the performers, the party lights and the ball.
 import math { tau }
-import shading { Vec2, direction, gray, sin, vec2 }
+import shading { Vec2, direction, gray, rgb, sin, vec2 }
 import ../town/people { Stroll }
 import ../town/venues { Venue }
 import ./figure { Figure }
@@ -42,7 +42,7 @@ pub fn spotlights(venue: Venue, shot: Shot) -> List<Lamp> {
   })
 }
 
-// Strings of bulbs go round each square, and the football has a bright ball.
+// Strings of bulbs go round each square. The vigil has candles too, and the football a bright ball.
 pub fn bulbs(venue: Venue, shot: Shot) -> List<Lamp> {
   var lit = List.filled_by(72, k => {
     outward = direction(F32(k) * tau / 72)
@@ -52,10 +52,19 @@ pub fn bulbs(venue: Venue, shot: Shot) -> List<Lamp> {
     Lamp { place: venue.center + outward * venues.half_size * squareness, color, reach: 0 }
   })
 
+  if venue.occasion == :vigil { lit.append(candles(venue, shot)) }
   if venue.occasion == :football {
     place = venue.center + vec2(sin(shot.seconds * 0.5) * 14, sin(shot.seconds * 0.83) * 7)
     lit.push(Lamp { place, color: gray(0.6), reach: 0 })
   }
 
   lit
+}
+
+fn candles(venue: Venue, shot: Shot) -> List<Lamp> {
+  List.filled_by(160, k => Lamp {
+    place: venue.center + direction(F32(k) * 2.4) * vec2(2.1, 1.75) * F32(k + 12).sqrt(),
+    color: rgb(0.6, 0.27, 0.05) * (1 + sin(shot.seconds * 5 + F32(k)) * 0.25),
+    reach: 0,
+  })
 }

@@ -74,10 +74,14 @@ fn land_color(map: Texture, shot: Shot, place: Vec2) -> Rgb {
   shaded.mix(compound, shot.cover(here.r)) * (0.92 + grit * 0.16)
 }
 
+// Waves roll in along the shore, and their crests catch the sky.
 fn lagoon(shot: Shot, place: Vec2, depth: F32, light: Rgb) -> Rgb {
-  swell = noise(place * vec2(0.25, 0.9) + vec2(shot.seconds * 0.3, 0))
-  chop = noise(place * vec2(0.5, 1.6) - vec2(0, shot.seconds * 0.5))
-  glints = smoothstep(0.45, 0.75, swell * chop)
-  foam = smoothstep(1.2 + chop * 1.5, 0.4, depth)
-  rgb(0.03, 0.17, 0.22) * light + shot.sky * (glints * 1.2) + light * (foam * 0.5)
+  swell = noise(place * vec2(0.15, 0.1) + shot.seconds * 0.1)
+  chop = noise(place * vec2(0.9, 0.3) + vec2(shot.seconds * 0.7, 0))
+  wave = 0.5 + sin(depth * 1.5 + swell * 9 + shot.seconds * 1.3) * 0.5
+  crest = wave.powi(8) * smoothstep(0.3, 0.9, chop)
+  foam = smoothstep(1.6, 0.3, depth) + crest * smoothstep(9, 2, depth)
+  rgb(0.04, 0.26, 0.3) * light * (0.7 + wave * 0.3 + swell * 0.4)
+    + shot.sky * (crest * 0.6)
+    + light * (foam * 0.6)
 }

@@ -12,7 +12,7 @@ const ticks_between_thoughts = 40
 const ticks_between_clouds = 4 * ticks_between_thoughts
 
 // He makes smoke while fewer people than this are in line or on their way to it.
-const enough_customers = 320
+const enough_customers = 600
 
 // How many steps of a route he counts on the line to cover for each stick that's left.
 const steps_per_stick: F32 = 0.33
@@ -42,14 +42,18 @@ fn middle_of(venue: Venue) -> Point { Point.near(venue.center + Vec2 { x: 8, y: 
 pub fn Apprentice.play(edit self, edit night: Night) {
   if night.now % ticks_between_thoughts != 0 or night.outcome() is not none { return }
   @lead_line(edit night)
-
-  customers = night.line.places.size + night.followers.size
-  if customers >= min(enough_customers, night.line.stall.meat) { return }
-  if night.now % ticks_between_clouds == 0 {
+  if wants_smoke(night) {
     night.turn_skewers()
-  } else {
+  } else if night.grill.turned_at.any(tick => night.now - tick <= ticks_between_clouds) {
     night.fan(@aim(night), 0.8)
   }
+}
+
+// He makes smoke as fast as he can while the line is short, and then eases off.
+fn wants_smoke(night: Night) -> Bool {
+  customers = night.line.places.size + night.followers.size
+  pause = ticks_between_clouds * (1 + customers / 150)
+  night.now % pause == 0 and customers < min(enough_customers, night.line.stall.meat)
 }
 
 fn Apprentice.lead_line(edit self, edit night: Night) {

@@ -16,7 +16,7 @@ pub fn Follower.hurry(edit self, ground: Ground, edit to_tail: Routes, now: Int)
 
     // Everyone has their own pace and weave, so that they spread out along the way.
     weave = direction(sin(grid.seconds(now) * 2 + F32(@customer.number % 100)) * 0.5)
-    @velocity = @velocity.mix(heading.rotate(weave) * mix(9, 14, random(@customer.number)), 0.6)
+    @velocity = @velocity.mix(heading.rotate(weave) * mix(10, 17, random(@customer.number)), 0.6)
   }
 
   @at = ground.walk(@at, Step.along(@velocity / ticks_per_second))
