@@ -97,7 +97,7 @@ pub fn Night.step(edit self) {
   @lose_the_impatient()
   @bring_followers()
   @move_line()
-  @cart.glide()
+  @move_cart()
   @blow_smoke()
   if @ended_at is none and @outcome() is not none { @ended_at = @now }
 }
@@ -108,7 +108,6 @@ fn Night.serve(edit self) {
   @next_sale = @now + serving_ticks(@line.places.size)
   @cart.roll_to(Stop { at: served.from, has_lamp: true })
   if served.customer.occasion is some(occasion) { @fed.get_or_insert(occasion, 0) += 1 }
-  if served.from.place().x >= beach_x { @has_crossed = true }
   @departures.push(served)
 }
 
@@ -143,11 +142,18 @@ fn Night.move_line(edit self) {
   if @lantern.is_held and @line.places is [.., before, _, last] {
     if (last.place() - before.place()).normalize() is some(heading) { @lantern.face(heading) }
   }
+}
+
+fn Night.move_cart(edit self) {
+  @cart.glide()
+  if @ended_at is not none { return }
 
   // With nobody in line, the mallam pushes the cart toward the mark, so it can't be stranded.
   if @line.places.is_empty() and @lantern.mark is not none and @now % 16 == 0 {
     @cart.roll_to(Stop { at: @lantern.next_place(@walls.ground, @tail()), has_lamp: false })
   }
+
+  if @cart.counter().place().x >= beach_x { @has_crossed = true }
 }
 
 fn Night.blow_smoke(edit self) {

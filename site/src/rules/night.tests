@@ -1,4 +1,6 @@
 import shading { vec2 }
+import ./ground { Ground }
+import ./helpers { customers_at }
 
 fn run_for(edit night: Night, seconds: Int) {
   for _ in 0..seconds * ticks_per_second { night.step() }
@@ -80,4 +82,35 @@ test "nothing is sold or turned after dawn" {
   run_for(edit night, 1)
   expect night.outcome() == :dawn and night.line.stall.sold == 0
   expect not night.turn_skewers()
+}
+
+// The cart is a few steps from the beach, and is being pushed there.
+fn night_near_the_beach() -> Night {
+  var night = Night(City(1))
+  night.walls = Walls(Ground(_ => true))
+  night.cart = Cart(Point.near(vec2(beach_x - 8, 160)), vec2(1, 0))
+  night.pull_tail(vec2(beach_x + 12, 160))
+  night
+}
+
+fn sell_everything(edit night: Night) {
+  for customer in customers_at(vec2(5, 5), 3000) {
+    night.line.join(customer, night.tail(), dawn_tick)
+    _ = night.line.serve(night.now)
+  }
+}
+
+test "a cart that's pushed onto the beach has reached the far side" {
+  var night = night_near_the_beach()
+  run_for(edit night, 10)
+  expect night.outcome() is none
+  sell_everything(edit night)
+  expect night.outcome() == :crossed
+}
+
+test "selling out short of the beach ends the night there" {
+  var night = night_near_the_beach()
+  sell_everything(edit night)
+  run_for(edit night, 10)
+  expect night.outcome() == :sold_out_short and night.cart.trail.size == 8
 }
