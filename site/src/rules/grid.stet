@@ -34,7 +34,12 @@ fn units(cells: F32) -> Int { (cells * cell_size).to_int_clamped(-1_000_000, 1_0
 
 pub fn Point.place(self) -> Vec2 { vec2(F32(@x) / cell_size, F32(@y) / cell_size) }
 
-pub fn Point.cell(self) -> Cell { @y / cell_size * columns + @x / cell_size }
+pub fn Point.cell(self) -> Cell {
+  claim 0 <= @x - result % columns * cell_size < cell_size
+  claim 0 <= @y - result / columns * cell_size < cell_size
+
+  @y / cell_size * columns + @x / cell_size
+}
 
 pub fn Point.distance_to(self, other: Point) -> F32 { (other.place() - @place()).length() }
 

@@ -92,6 +92,8 @@ pub fn Night.step(edit self) {
     @walls.ground.is_open(wisp.at) and every person in @line.places { not wisp.at.touches(person) }
   }
 
+  claim @walls.ground == old @walls.ground and @walls.line == @line.places
+
   @now += 1
   @serve()
   @lose_the_impatient()

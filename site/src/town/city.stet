@@ -4,12 +4,13 @@ import shading { vec2 }
 import ../rules/grid { Point }
 import ../rules/ground { Ground }
 import ../rules/routes { Routes }
+import ../rules/stall { stock }
 import ./clearance
-import ./people { Person, population }
+import ./people { Person }
 import ./plan { Plan, shore_x }
 
-// Whatever the seed, there are thirty thousand people, and none of them is walled off from the
-// grill.
+// Whatever the seed, there are thirty thousand people, which is enough to buy all the meat, and
+// none of them is walled off from the grill.
 pub type City {
   pub readonly seed: u32,
   pub readonly plan: Plan,
@@ -19,7 +20,7 @@ pub type City {
   pub readonly people: List<Person>,
   to_start: Routes,
 }
-  claim @people.size == population
+  claim @people.size == 30_000 and @people.size >= stock
   claim @to_start.goal == @start.cell() and @to_start.are_walkable(@ground)
   claim every person in @people { @to_start.reaches(person.spot.cell()) }
 
