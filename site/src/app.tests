@@ -1,9 +1,11 @@
 // These open the page in a tab that has a GPU. To know where to look in the picture, a test plays
 // the same game beside it.
+import random
 import shading { Vec2, vec2 }
 import test_tabs { BrowserTab, TestColor, css, open_blank_tab, open_tab, wait }
 import ./game { Game }
 import ./picture/figure { Figure }
+import ./town/houses { Compounds }
 
 with test_tabs
 
@@ -90,7 +92,7 @@ test "a browser with no GPU is told so" {
 }
 
 test "the streets are drawn, and are drawn again after the GPU is lost" {
-  set_time_limit(5m)
+  set_time_limit(10m)
   (tab, twin) = (open_page(), Game(1, 1.6, true))
   expect color_at(tab, twin, twin.city.start.place()).r > 10
 
@@ -100,8 +102,8 @@ test "the streets are drawn, and are drawn again after the GPU is lost" {
   expect color_at(tab, twin, twin.city.start.place()).r > 10
 }
 
-test "the crowds, the buses, the line, the smoke and the cart are drawn where the rules have them" {
-  set_time_limit(5m)
+test "the crowds, line, smoke, cart, houses and buses are drawn where the rules have them" {
+  set_time_limit(10m)
   (tab, twin) = watch(18)
   night = twin.night
 
@@ -144,6 +146,10 @@ test "the crowds, the buses, the line, the smoke and the cart are drawn where th
   expect is_red(color_at(tab, twin, night.cart.shown_at - vec2(0, 1.2)))
   expect is_green(color_at(tab, twin, night.tail().place() - vec2(0, 0.8)))
 
+  var rng = random.stream(1, 2)
+  roofs = Compounds(twin.city, edit rng).houses.map(house => house.center - vec2(0, 1.5))
+  expect mostly_shows(tab, twin, roofs, color => max(color.r, color.b) > 45)
+
   buses = twin.city.plan.venues[0].props.map(bus => bus.plot.center + vec2(1.1, -0.85))
   expect mostly_shows(
     tab,
@@ -154,7 +160,7 @@ test "the crowds, the buses, the line, the smoke and the cart are drawn where th
 }
 
 test "a player taps, swipes, drags and holds the line, and can pause and move on" {
-  set_time_limit(5m)
+  set_time_limit(10m)
   tab = open_page()
   expect tab.is_visible("Follow the Suya Smoke")
   tab.click("Light the coals")

@@ -35,13 +35,13 @@ pub type Scene {
 }
 
 pub fn Scene.new(city: City) -> Scene {
-  var rng = random.stream(city.seed, 1)
+  var lamp_rng = random.stream(city.seed, 1), house_rng = random.stream(city.seed, 2)
   ground = Terrain(city)
-  town_lamps = gpu.Buffer.of(lamps.put_up(city, edit rng))
+  town_lamps = gpu.Buffer.of(lamps.put_up(city, edit lamp_rng))
   Scene {
     town_light: lamps.bake(town_lamps, ground.map),
     terrain: ground,
-    roofs: Roofs(Compounds(city, edit rng)),
+    roofs: Roofs(Compounds(city, edit house_rng)),
     props: Props(city.plan.venues),
     venues: city.plan.venues,
     townsfolk: figures.townsfolk(city.people),
