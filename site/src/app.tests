@@ -5,6 +5,7 @@ import shading { Vec2, vec2 }
 import test_tabs { BrowserTab, TestColor, css, open_blank_tab, open_tab, wait }
 import ./game { Game }
 import ./picture/figure { Figure }
+import ./rules/grid
 import ./town/houses { Compounds }
 
 with test_tabs
@@ -87,6 +88,20 @@ fn chests_in_green(figures: [Figure]) -> List<Vec2> {
     .map(figure => figure.place - vec2(0, 0.6))
 }
 
+// The places just inside the blocks' walls that have the most smoke outside them.
+fn smokiest_yards(twin: Game) -> List<Vec2> {
+  var yards = List<Vec2>()
+  for cell, clearance in twin.city.clearance {
+    if -1.2 < clearance < -0.7 and is_in_view(twin, grid.center(cell)) {
+      yards.push(grid.center(cell))
+    }
+  }
+
+  wisps = twin.night.smoke.wisps.filter(wisp => wisp.life > 300)
+  scored = yards.map(yard => (wisps.count(wisp => (wisp.at.place() - yard).length() < 2), yard))
+  scored.sorted_by(pair => -pair.0)[..4].map(pair => pair.1)
+}
+
 test "a browser with no GPU is told so" {
   expect open_tab("/").is_visible("This page needs a browser with WebGPU.")
 }
@@ -140,6 +155,7 @@ test "the crowds, line, smoke, cart, houses and buses are drawn where the rules 
 
   wisps = night.smoke.wisps.filter(wisp => wisp.life > 300).map(wisp => wisp.at.place() + 0.4)
   expect mostly_shows(tab, twin, wisps, is_golden)
+  expect smokiest_yards(twin).all(yard => color_at(tab, twin, yard).r < 85)
 
   trail = night.cart.trail[..night.cart.trail.size - 14].filter(stop => stop.has_lamp)
   expect mostly_shows(tab, twin, trail.map(stop => stop.at.place()), color => color.r > 225)
