@@ -23,7 +23,7 @@ It's written in Stet, and needs a browser that has WebGPU.
 
 **They're served strictly in order.** It's proved that people join at the back, that a sale goes to whoever is at the front, and that nobody who's waiting has been passed over. Nobody is sent home until their patience or the meat has run out. The sticks that are sold and left always add up to 3,000, and everyone who joined is waiting, served or gone home.
 
-**Smoke never passes through a building or a tightly packed line.** It's proved that no part of a wisp's move is in a building or within half a meter of anyone in line, so it can't get between two people who stand within half a meter of each other. A wisp that the line steps onto is put out. A drag can't part two such neighbors on open ground, or move anyone into a building or over half a meter each way in a tick. A gap can open for a moment when people go home. That the line shelters from the breeze and funnels smoke round a corner is only tested.
+**Smoke never passes through a building or a tightly packed line.** It's proved that no part of a wisp's move is in a building or within half a meter of anyone in line, so it can't get between two people who stand within half a meter of each other. A wisp that the line steps onto is put out. A drag can't part two such neighbors on open ground, or move anyone into a building or over half a meter each way in a tick. When someone goes home, those behind step up a place, so no gap opens. That the line shelters from the breeze and funnels smoke round a corner is only tested.
 
 **Every city can be sold out.** For every seed, it's proved that the city has 30,000 people, which is more than there are sticks, and that the spot where each stands or starts their stroll is joined to the grill by open ground. That this can be done *by dawn* is only tested. Musa has just the player's moves, and he reaches the beach and sells out in three cities in the tests, and in cities 1 to 500 in slow/sell_out.stet.
 

@@ -1,7 +1,12 @@
 import shading { direction, vec2 }
+import ./rules/helpers { gaps }
 
+// The line has to be tight after every tick.
 fn run_for(edit game: Game, ticks: Int) {
-  for _ in 0..ticks { game.step() }
+  for _ in 0..ticks {
+    game.step()
+    expect gaps(game.night.cart.counter(), game.night.line.places) == []
+  }
 }
 
 fn apply_all(edit game: Game, inputs: [Input]) {
@@ -58,7 +63,7 @@ test "dragging the tail bends the line, and doesn't fan" {
 type Whim = turn | fan(u8) | drag(u8, u8) | lead(u8) | hold | hand_over
 type Whims = List<Whim> where it.size <= 24
 
-test "whatever the player does, everyone who has smelled the smoke is accounted for" (
+test "whatever the player does, the line stays tight and everyone is accounted for" (
   seed: u32,
   whims: Whims,
 ) {

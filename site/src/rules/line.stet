@@ -30,9 +30,12 @@ pub fn Line.serve(edit self, now: Int) -> Departure? {
   Departure { customer: order.customer, from: @places.remove(0), tick: now, is_fed: true }
 }
 
+// Everyone behind the one who leaves steps up a place, so it's the last place that's given up.
 pub fn Line.send_one_home(edit self, now: Int) -> Departure? {
   (place, order) = try @stall.send_one_home(now)
-  Departure { customer: order.customer, from: @places.remove(place), tick: now, is_fed: false }
+  from = @places[place]
+  @places.truncate(@places.size - 1)
+  Departure { customer: order.customer, from, tick: now, is_fed: false }
 }
 
 pub fn Line.shuffle(edit self, ground: Ground, counter: Point, dragged_to: Vec2?) {

@@ -11,7 +11,7 @@ const drag_speed: F32 = 0.45
 const people_who_sway = 110
 
 // Everyone steps toward where they want to be, as far as they can while keeping up with the person
-// in front. That also closes the gap when someone leaves.
+// in front.
 pub fn shuffle(edit places: [Point], ground: Ground, counter: Point, dragged_to: Vec2?) {
   // Nobody walks into a building, or moves so far in a tick that the line could jump over smoke.
   claim every k, place in places {

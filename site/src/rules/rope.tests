@@ -41,7 +41,7 @@ test "a line that's dragged past a building wraps round its corner" {
   expect places[79].place().y < 82 and is_tight(places)
 }
 
-test "a gap closes when people leave" {
+test "a loose line draws itself tight" {
   ground = Ground(_ => true)
   var places = straight_line()
   places.remove_range(20, 30)
