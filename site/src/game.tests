@@ -1,5 +1,5 @@
 import shading { direction, vec2 }
-import ./rules/helpers { gaps }
+import ./rules/helpers { Ledger, gaps }
 
 // The line has to be tight after every tick.
 fn run_for(edit game: Game, ticks: Int) {
@@ -68,18 +68,26 @@ test "whatever the player does, the line stays tight and everyone is accounted f
   whims: Whims,
 ) {
   set_time_limit(120s)
-  var game = Game(seed, 1.6, true)
-  run_for(edit game, 400)
+  var game = Game(seed, 1.6, true), ledger = Ledger()
+  follow_for(edit game, edit ledger, 400)
   for whim in whims {
     apply_all(edit game, inputs_for(whim, game))
-    run_for(edit game, 40)
+    follow_for(edit game, edit ledger, 40)
     game.apply(:lift)
 
     night = game.night
+    ledger.call_the_roll(night)
     expect night.crowd.has_smelled.count(has => has)
       == night.followers.size + night.line.stall.joined
     expect night.line.places.all(place => game.city.ground.is_open(place))
     expect game.city.ground.is_open(night.cart.grill())
+  }
+}
+
+fn follow_for(edit game: Game, edit ledger: Ledger, ticks: Int) {
+  for _ in 0..ticks {
+    game.step()
+    ledger.follow(game.night)
   }
 }
 

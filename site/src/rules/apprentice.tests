@@ -1,12 +1,36 @@
-fn play_a_night(seed: u32) -> Night {
+import ./grid { ticks_per_second }
+import ./helpers { Ledger }
+import ./meddling { Meddling, meddling_ticks }
+
+const meddling_starts = 60 * ticks_per_second
+
+// The ledger checks every tick.
+fn play_a_night(seed: u32, player: Meddling = :hands_off) -> Night {
   city = City(seed)
-  var night = Night(city), musa = Apprentice(city)
+  var night = Night(city), musa = Apprentice(city), ledger = Ledger()
+  var ticks_dragged = 0
   while night.outcome() is none {
     musa.play(edit night)
+    player.play(edit night, meddling_starts)
     night.step()
+    ledger.follow(night)
+    if night.lantern.is_held and night.line.places.size > 50 { ticks_dragged += 1 }
   }
 
+  expect ticks_dragged == if player.drags { meddling_ticks } else { 0 }
+  let_the_last_arrive(night, edit ledger)
   night
+}
+
+// Nobody who smelled the smoke has got stuck on their way to the line.
+fn let_the_last_arrive(take night: Night, edit ledger: Ledger) {
+  for _ in 0..60 * ticks_per_second {
+    night.step()
+    ledger.follow(night)
+  }
+
+  expect night.followers.is_empty()
+  ledger.call_the_roll(night)
 }
 
 // slow/sell_out.stet does the same for hundreds of cities.
@@ -26,4 +50,12 @@ test "the first city can be crossed and sold out by dawn" {
 test "so can the awkward ones" {
   set_time_limit(5m)
   expect play_a_night(each(62, 79)).outcome() == :crossed
+}
+
+test "a night can still be won after the line has been held, dragged about, or both" {
+  set_time_limit(5m)
+  player = each(Meddling.hold, :drag, :hold_and_drag)
+  night = play_a_night(106, player: player)
+  expect night.outcome() == :crossed
+  if player.holds { expect night.line.stall.gone_home > 300 }
 }

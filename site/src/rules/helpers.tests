@@ -2,6 +2,7 @@ import shading { Vec2 }
 import ../town/people { Person }
 import ./crowd { Crowd, Customer }
 import ./grid { Point }
+import ./night { Night }
 import ./smoke { Smoke }
 
 // Even a test can only get customers by putting smoke under their noses.
@@ -22,4 +23,47 @@ pub fn gaps(counter: Point, places: [Point]) -> List<Int> {
   }
 
   found
+}
+
+// A plain list of who's in line, kept by watching each person come and go. `joined_at` has the tick
+// for everyone who has ever joined. People are known by their numbers.
+pub type Ledger { waiting: List<Int> = [], joined_at: Map<Int, Int> = Map() }
+
+pub fn Ledger.new() -> Ledger { Ledger {} }
+
+// Call this after each of the night's steps.
+pub fn Ledger.follow(edit self, night: Night) {
+  stall = night.line.stall
+  for gone in night.departures {
+    if gone.tick != night.now { continue }
+    place = @waiting.find(gone.customer.number) else panic("someone left who wasn't in line")
+    waited = night.now - (@joined_at.get(@waiting.remove(place)) else panic("they never joined"))
+    expect waited <= 90 * 60
+    if gone.is_fed {
+      expect place == 0 and night.is_serving
+    } else {
+      expect waited >= 45 * 60 or stall.meat == 0
+    }
+  }
+
+  for order in stall.queue[@waiting.size..] {
+    number = order.customer.number
+    expect night.crowd.has_smelled[number] and not @joined_at.has(number)
+    @joined_at[number] = night.now
+    @waiting.push(number)
+  }
+
+  expect stall.queue.map(order => Int(order.customer.number)) == @waiting
+  expect gaps(night.cart.counter(), night.line.places) == []
+}
+
+// Those who have joined or are on their way are just those who have smelled the smoke, once each.
+pub fn Ledger.call_the_roll(self, night: Night) {
+  var smellers = List<Int>()
+  for number, has_smelled in night.crowd.has_smelled {
+    if has_smelled { smellers.push(number) }
+  }
+
+  on_their_way = night.followers.map(follower => Int(follower.customer.number))
+  expect (@joined_at.keys() + on_their_way).sorted() == smellers
 }

@@ -1,0 +1,30 @@
+// What a player can do to spoil the apprentice's night. He never holds service or keeps hold of the
+// tail, so the tests and slow/sell_out.stet use this to do those for him. The page doesn't use it.
+import math { tau }
+import shading { direction, random }
+import ./grid { ticks_per_second }
+import ./night { Night }
+
+// That's long enough for most of a line that's held to go home.
+pub const meddling_ticks = 75 * ticks_per_second
+const ticks_between_yanks = 90
+
+pub table Meddling | holds: Bool | drags: Bool {
+  hands_off     | false | false
+  hold          | true  | false
+  drag          | false | true
+  hold_and_drag | true  | true
+}
+
+// Call this after the apprentice has played, and before the night's step. It begins at the tick
+// `from`, and yanks the tail every way, with no care for the buildings.
+pub fn Meddling.play(self, edit night: Night, from: Int) {
+  is_on = from <= night.now < from + meddling_ticks
+  night.is_serving = not (is_on and @holds)
+  if is_on and @drags {
+    yank = direction(random(night.now / ticks_between_yanks) * tau) * 20
+    night.pull_tail(night.tail().place() + yank)
+  } else {
+    night.let_go()
+  }
+}
