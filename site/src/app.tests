@@ -3,6 +3,7 @@
 import random
 import shading { Vec2, vec2 }
 import test_tabs { BrowserTab, TestColor, css, open_blank_tab, open_tab, wait }
+import ./bearings
 import ./game { Game }
 import ./picture/figure { Figure }
 import ./rules/grid
@@ -11,6 +12,9 @@ import ./town/houses { Compounds }
 with test_tabs
 
 const window_size: Vec2 = vec2(800, 500)
+
+// The camera has stopped gliding after this long.
+const settling_time = 5s
 
 // The first frame has to be drawn, since that's when the town's lamplight is worked out.
 fn open_page() -> BrowserTab {
@@ -72,6 +76,41 @@ fn drag(tab: BrowserTab, from: Vec2, to: Vec2) {
   wait(200ms)
   tab.pointer_up()
   wait(200ms)
+}
+
+// Nothing moves in this game until the test moves it.
+fn open_still_game() -> BrowserTab {
+  tab = open_page()
+  tab.set_frame_rate(4)
+  tab.click("Light the coals")
+  wait(settling_time)
+  tab
+}
+
+fn still_twin(zoom: F32) -> Game {
+  var twin = Game(1, 1.6, false)
+  twin.apply(:zoom(zoom))
+  for _ in 0..300 { twin.step() }
+  twin
+}
+
+fn shows_cart_and_lantern(tab: BrowserTab, twin: Game) -> Bool {
+  is_red(color_at(tab, twin, twin.night.cart.shown_at - vec2(0, 1.2)))
+    and is_green(color_at(tab, twin, twin.night.tail().place() - vec2(0, 0.8)))
+}
+
+// From far out, the ring round the lantern hides the cart, but a sign comes into view.
+fn shows_first_sign(tab: BrowserTab, twin: Game) -> Bool {
+  sign = bearings.signs(twin)[0]
+  box = tab.bounding_box(css(".sign", text: sign.occasion.title))
+  (F32(box.x + box.width / 2) - sign.at.x * window_size.x).abs() < 2
+}
+
+// It turns a row itself, since the advice to fan only follows that.
+fn has_turned_or_fanned(tab: BrowserTab) -> Bool {
+  tab.press("t")
+  wait(500ms)
+  tab.count(css(".spent")) != 1 or not tab.is_visible("Swipe to fan the smoke down the street.")
 }
 
 fn is_red(color: TestColor) -> Bool { Int(color.r) > Int(color.g) + 40 }
@@ -237,4 +276,74 @@ test "a power cut darkens the town, and dawn brightens it and ends the night" {
   draw(tab, 500ms)
   expect Int(color_at(tab, twin, vec2(572, 100)).g) > Int(lagoon.g) + 30
   expect tab.is_visible("Day don break") and tally(tab)[0] == "6:00 am"
+}
+
+test "the wheel zooms in and out, as far as its limits" {
+  set_time_limit(10m)
+  tab = open_still_game()
+  for _ in 0..12 { tab.scroll_by(css("canvas"), 0, -300) }
+  wait(settling_time)
+  draw(tab, 500ms)
+  expect shows_cart_and_lantern(tab, still_twin(3))
+  expect not shows_cart_and_lantern(tab, still_twin(1))
+
+  for _ in 0..24 { tab.scroll_by(css("canvas"), 0, 300) }
+  wait(settling_time)
+  expect shows_first_sign(tab, still_twin(0.4))
+}
+
+test "a pinch zooms by as much as the fingers close, and isn't a tap or a swipe" {
+  set_time_limit(10m)
+  (tab, canvas) = (open_still_game(), css("canvas"))
+  tab.finger_down(canvas, 100, 150)
+  tab.finger_down(canvas, 500, 150, finger: 2)
+  tab.finger_move(canvas, 200, 150)
+  tab.finger_move(canvas, 400, 150, finger: 2)
+  tab.finger_up()
+  tab.finger_up(finger: 2)
+  wait(settling_time)
+  expect shows_first_sign(tab, still_twin(0.5)) and not shows_first_sign(tab, still_twin(0.4))
+  expect not has_turned_or_fanned(tab)
+}
+
+// Such fingers have no distance to divide by.
+test "a pinch can start and end on one spot, and be interrupted" {
+  set_time_limit(10m)
+  (tab, canvas) = (open_still_game(), css("canvas"))
+  tab.finger_down(canvas, 300, 150)
+  tab.finger_down(canvas, 300, 150, finger: 2)
+  tab.finger_move(canvas, 500, 150, finger: 2)
+  tab.finger_move(canvas, 310, 150, finger: 2)
+  tab.finger_move(canvas, 300, 150, finger: 2)
+  tab.cancel_touch()
+  wait(settling_time)
+  expect shows_first_sign(tab, still_twin(0.4))
+
+  // No finger is thought to be still down, so the next one is a tap.
+  tab.finger_down(canvas, 100, 150)
+  tab.finger_up()
+  wait(500ms)
+  expect tab.count(css(".spent")) == 1
+}
+
+test "a second finger ends a drag where it is, and the first doesn't take it up again" {
+  set_time_limit(10m)
+  (tab, canvas, twin) = (open_still_game(), css("canvas"), still_twin(1))
+  tail = twin.camera.uv_of(twin.night.tail().place()) * window_size
+  mark = twin.camera.uv_of(twin.night.tail().place() + vec2(12, 0)) * window_size
+  expect tally(tab)[4] == "500 m"
+  tab.finger_down(canvas, F64(tail.x), F64(tail.y))
+  tab.finger_move(canvas, F64(mark.x), F64(mark.y))
+  wait(500ms)
+
+  // The cart creeps on until it's three meters from the mark.
+  tab.finger_down(canvas, 700, 150, finger: 2)
+  wait(15s)
+  expect tally(tab)[4] == "491 m"
+
+  tab.finger_up(finger: 2)
+  tab.finger_move(canvas, 100, 250)
+  wait(5s)
+  tab.finger_up()
+  expect tally(tab)[4] == "491 m" and not has_turned_or_fanned(tab)
 }

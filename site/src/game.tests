@@ -60,6 +60,41 @@ test "dragging the tail bends the line, and doesn't fan" {
   expect game.night.air.gusts.is_empty() and not game.night.lantern.is_held
 }
 
+test "a canceled drag lets go of the tail, and a canceled tap or swipe does nothing" {
+  var game = Game(1, 1.6, false)
+  apply_all(edit game, [
+    :press(game.camera.uv_of(game.night.tail().place())),
+    :move(vec2(0.7, 0.5)),
+  ])
+  run_for(edit game, 1)
+  expect game.night.lantern.is_held
+  mark = game.night.lantern.mark
+
+  apply_all(edit game, [:cancel, :move(vec2(0.2, 0.5))])
+  run_for(edit game, 1)
+  expect not game.night.lantern.is_held and game.night.lantern.mark == mark
+
+  apply_all(edit game, [:lift, :press(vec2(0.1, 0.1)), :cancel, :lift])
+  apply_all(edit game, [:press(vec2(0.1, 0.1)), :move(vec2(0.2, 0.1)), :cancel, :lift])
+  expect game.night.grill.rows_ready(2) == 3 and game.night.air.gusts.is_empty()
+}
+
+// How many times larger things look once the camera has settled, in hundredths.
+fn magnified(factors: [F32]) -> Int? {
+  var game = Game(1, 1.6, false)
+  run_for(edit game, 400)
+  height = game.camera.height
+  for factor in factors { game.apply(:zoom(factor)) }
+  run_for(edit game, 400)
+  (height / game.camera.height * 100).round().to_int()
+}
+
+test "zooms multiply, and turn back at once from either limit" {
+  expect magnified([1.5, 1.5]) == 225
+  expect magnified([100]) == 300 and magnified([100, 0.5]) == 150
+  expect magnified([0]) == 40 and magnified([0, 2]) == 80
+}
+
 type Whim = turn | fan(u8) | drag(u8, u8) | lead(u8) | hold | hand_over
 type Whims = List<Whim> where it.size <= 24
 

@@ -10,10 +10,10 @@ pub const meddling_ticks = 75 * ticks_per_second
 const ticks_between_yanks = 90
 
 pub table Meddling | holds: Bool | drags: Bool {
-  hands_off     | false | false
-  hold          | true  | false
-  drag          | false | true
-  hold_and_drag | true  | true
+  hands_off        | false       | false
+  hold             | true        | false
+  drag             | false       | true
+  hold_and_drag    | true        | true
 }
 
 // Call this after the apprentice has played, and before the night's step. It begins at the tick
