@@ -2,7 +2,7 @@
 // the same game beside it.
 import random
 import shading { Vec2, vec2 }
-import test_tabs { BrowserTab, TestColor, css, open_blank_tab, open_tab, wait }
+import test_tabs { BrowserTab, TestColor, becomes_true, css, open_blank_tab, open_tab, wait }
 import ./bearings
 import ./game { Game }
 import ./picture/figure { Figure }
@@ -276,6 +276,10 @@ test "a power cut darkens the town, and dawn brightens it and ends the night" {
   draw(tab, 500ms)
   expect Int(color_at(tab, twin, vec2(572, 100)).g) > Int(lagoon.g) + 30
   expect tab.is_visible("Day don break") and tally(tab)[0] == "6:00 am"
+
+  // Unlike the apprentice, a player isn't moved on to the next city.
+  wait(25s)
+  expect tab.is_visible("Day don break") and tab.address() == "/"
 }
 
 test "the wheel zooms in and out, as far as its limits" {
@@ -346,4 +350,27 @@ test "a second finger ends a drag where it is, and the first doesn't take it up 
   wait(5s)
   tab.finger_up()
   expect tally(tab)[4] == "491 m" and not has_turned_or_fanned(tab)
+}
+
+test "Musa goes on to play the next city 20 seconds after he wins" {
+  set_time_limit(10m)
+  var twin = Game(1, 1.6, true)
+  while twin.night.outcome() is none { twin.step() }
+
+  tab = open_page()
+  tab.set_frame_rate(4)
+  tab.click("Watch Musa, the apprentice")
+  wait(1s * (twin.night.now / 60 - 1))
+  expect not tab.is_visible("Suya don finish!")
+  expect becomes_true(3s, () => tab.is_visible("Suya don finish!"))
+  wait(19s)
+  expect tab.address() == "/" and tally(tab)[1] == "0" and tally(tab)[4] == "Reached"
+
+  wait(2s)
+  expect tab.address() == "/?city=2" and tally(tab)[..2] == ["10:00 pm", "3,000"]
+  expect tab.attribute("Let Musa play", "aria-pressed") == "true"
+  streets = Game(2, 1.6, true).city.plan.streets.size
+  expect tab.count(css(".town-map line")) == streets and streets != twin.city.plan.streets.size
+  wait(10s)
+  expect tally(tab)[1] != "3,000"
 }
