@@ -21,7 +21,13 @@ pub fn Cart.new(start: Point, heading: Vec2) -> Cart {
   }
 }
 
-pub fn Cart.roll_to(edit self, stop: Stop) { @trail.push(stop) }
+pub fn Cart.roll_to(edit self, stop: Stop) {
+  // So the cart never jumps, and its trail is unbroken.
+  proved require stop.at.touches(@counter())
+  claim @counter() == stop.at
+
+  @trail.push(stop)
+}
 
 pub fn Cart.glide(edit self) { @shown_at = @shown_at.mix(@grill().place(), 0.12) }
 

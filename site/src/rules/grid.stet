@@ -45,6 +45,9 @@ pub fn Point.distance_to(self, other: Point) -> F32 { (other.place() - @place())
 
 // Whether the other point is within half a cell each way.
 pub fn Point.touches(self, other: Point) -> Bool {
+  claim result
+    == (2 * max(max(@x - other.x, other.x - @x), max(@y - other.y, other.y - @y)) <= cell_size)
+
   (@x - other.x).abs() <= half_cell and (@y - other.y).abs() <= half_cell
 }
 

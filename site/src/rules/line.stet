@@ -4,7 +4,7 @@ import ./crowd { Customer }
 import ./grid { Point }
 import ./ground { Ground }
 import ./rope
-import ./stall { Stall }
+import ./stall { Order, Stall }
 
 // The person at `places[k]` has the order `stall.queue[k]`.
 pub type Line { pub readonly stall: Stall, pub readonly places: List<Point> }
@@ -15,8 +15,19 @@ pub data Departure { customer: Customer, from: Point, tick: Int, is_fed: Bool }
 
 pub fn Line.new() -> Line { Line { stall: Stall(), places: [] } }
 
+// Everyone is on open ground, and within half a cell each way of the person in front, or of the
+// counter if they're first.
+pub spec fn Line.is_tight(self, ground: Ground, counter: Point) -> Bool {
+  ground.is_open(counter)
+    and (every place in @places { ground.is_open(place) })
+    and (@places.is_empty() or @places[0].touches(counter))
+    and (every k in 1..@places.size { @places[k].touches(@places[k - 1]) })
+}
+
 pub fn Line.join(edit self, customer: Customer, place: Point, leaves_at: Int) {
   claim @places == old @places + [place]
+  claim @stall.queue
+    == old @stall.queue + [Order { ticket: old @stall.joined, customer, leaves_at }]
 
   @stall.join(customer, leaves_at)
   @places.push(place)
@@ -25,6 +36,11 @@ pub fn Line.join(edit self, customer: Customer, place: Point, leaves_at: Int) {
 pub fn Line.serve(edit self, now: Int) -> Departure? {
   // Serving shortens the wall, from its head.
   claim if result is some(served) { old @places == [served.from] + @places }
+  claim if result is some(served) {
+    served.customer == (old @stall.queue)[0].customer and served.is_fed and served.tick == now
+  }
+
+  claim if result is none { identical(self, old self) }
 
   order = try @stall.serve()
   Departure { customer: order.customer, from: @places.remove(0), tick: now, is_fed: true }
@@ -32,6 +48,22 @@ pub fn Line.serve(edit self, now: Int) -> Departure? {
 
 // Everyone behind the one who leaves steps up a place, so it's the last place that's given up.
 pub fn Line.send_one_home(edit self, now: Int) -> Departure? {
+  claim if result is some(gone) {
+    @places == (old @places)[..old @places.size - 1] and not gone.is_fed and gone.tick == now
+  }
+
+  // They leave from their own place, and only when their patience or the meat has run out.
+  claim if result is some(gone) {
+    any k, order in old @stall.queue {
+      gone.customer == order.customer
+        and gone.from == (old @places)[k]
+        and (@stall.meat == 0 or order.leaves_at <= now)
+        and @stall.queue == (old @stall.queue)[..k] + (old @stall.queue)[k + 1..]
+    }
+  }
+
+  claim if result is none { identical(self, old self) }
+
   (place, order) = try @stall.send_one_home(now)
   from = @places[place]
   @places.truncate(@places.size - 1)
@@ -39,5 +71,10 @@ pub fn Line.send_one_home(edit self, now: Int) -> Departure? {
 }
 
 pub fn Line.shuffle(edit self, ground: Ground, counter: Point, dragged_to: Vec2?) {
+  // No drag changes who's next, tears a hole, or moves anyone over half a cell each way.
+  claim identical(@stall, old @stall)
+  claim if (old self).is_tight(ground, counter) { @is_tight(ground, counter) }
+  claim every k, place in @places { place.touches((old @places)[k]) }
+
   rope.shuffle(edit @places, ground, counter, dragged_to)
 }

@@ -45,10 +45,14 @@ pub type Night {
   next_sale: Int = 0,
   to_tail: Routes,
 }
+  // Whoever joins, is served or goes home, and however it's dragged, the line never has a gap.
+  claim @line.is_tight(@walls.ground, @cart.counter())
 
 pub fn Night.new(city: City) -> Night {
   street = city.plan.streets[0]
   heading = (street.to - street.from).normalize_or_zero()
+  cart = Cart(city.start, heading)
+  if not city.ground.is_open(cart.counter()) { panic("the cart starts in a building") }
   Night {
     walls: Walls(city.ground),
     air: Air(city.seed),
@@ -56,7 +60,7 @@ pub fn Night.new(city: City) -> Night {
     crowd: Crowd(city.people),
     line: Line(),
     lantern: Lantern(heading),
-    cart: Cart(city.start, heading),
+    cart,
     grill: Grill(),
     to_tail: Routes(city.start.cell()),
   }

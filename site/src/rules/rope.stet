@@ -25,6 +25,11 @@ pub fn shuffle(edit places: [Point], ground: Ground, counter: Point, dragged_to:
     }
   }
 
+  // Nor can it pull the line's head away from the counter.
+  claim if ground.is_open(counter) and places.size > 0 and (old places)[0].touches(counter) {
+    places[0].touches(counter)
+  }
+
   before = places.map(place => place)
   var wanted = places.map(place => place.place())
   if dragged_to is some(hand) { drag(edit wanted, ground, hand) }
