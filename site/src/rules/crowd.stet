@@ -22,6 +22,10 @@ pub fn Crowd.new(take people: List<Person>) -> Crowd {
   Crowd { has_smelled: List.filled(people.size, false), people }
 }
 
+pub spec fn Crowd.is_customer(self, number: Int) -> Bool {
+  0 <= number < @people.size and @has_smelled[number]
+}
+
 // Whether this person is breathing in, in a cell that has a wisp of smoke in it, for the first
 // time.
 spec fn Crowd.catches_scent(self, number: Int, smoke: Smoke, tick: Int) -> Bool {
@@ -36,6 +40,10 @@ pub fn Crowd.sniff(edit self, smoke: Smoke, tick: Size) -> List<Customer> {
   claim (old self).are_the_smellers(result, smoke, tick)
   claim every number in 0..@people.size {
     @has_smelled[number] == ((old @has_smelled)[number] or includes(result, number))
+  }
+
+  claim every number: Int {
+    times_in(result, number) == Int(@is_customer(number)) - Int((old self).is_customer(number))
   }
 
   claim identical(@people, old @people)
@@ -58,8 +66,13 @@ spec fn includes(customers: [Customer], number: Int) -> Bool {
   customers.any(customer => customer.number == number)
 }
 
+pub spec fn times_in(customers: [Customer], number: Int) -> Int {
+  customers.count(customer => customer.number == number)
+}
+
 fn Crowd.find_smellers(self, smoke: Smoke, tick: Size) -> List<Customer> {
   claim @are_the_smellers(result, smoke, tick)
+  claim every number: Int { times_in(result, number) == Int(includes(result, number)) }
 
   var customers = List<Customer>()
   for number in tick % breath_ticks..@people.size by breath_ticks {
@@ -73,6 +86,9 @@ fn Crowd.find_smellers(self, smoke: Smoke, tick: Size) -> List<Customer> {
     }
 
     invariant every k in 1..customers.size { customers[k - 1].number < customers[k].number }
+    invariant every other: Int {
+      times_in(customers, other) == Int(includes(customers, other))
+    }
 
     if @has_smelled[number] { continue }
     at = @people[number].at(tick)

@@ -6,14 +6,15 @@ import ../town/plan { beach_x }
 import ../town/venues { Occasion }
 import ./air { Air }
 import ./cart { Cart, Stop }
-import ./crowd { Crowd, Customer }
-import ./followers { Follower }
+import ./crowd { Crowd, Customer, times_in }
+import ./followers { Follower, set_off, times_among }
 import ./grid { Point, ticks_per_second }
 import ./grill { Grill }
 import ./lantern { Lantern }
 import ./line { Departure, Line }
 import ./routes { Routes }
 import ./smoke { Smoke }
+import ./stall { Order }
 import ./walls { Walls }
 
 // An hour passes in a minute.
@@ -47,6 +48,11 @@ pub type Night {
 }
   // Whoever joins, is served or goes home, and however it's dragged, the line never has a gap.
   claim @line.is_tight(@walls.ground, @cart.counter())
+  // Each person who has smelled the smoke is on their way or has joined, just once. Nobody else is.
+  claim every number: Int {
+    times_among(@followers, number) + times_in(@line.stall.arrivals, number)
+      == Int(@crowd.is_customer(number))
+  }
 
 pub fn Night.new(city: City) -> Night {
   street = city.plan.streets[0]
@@ -171,9 +177,15 @@ fn Night.blow_smoke(edit self) {
   @air.step(@walls)
   @smoke.step(@walls, @air)
   customers = @crowd.sniff(@smoke, @now)
-  for customer in customers {
-    @followers.push(Follower { customer, at: customer.smelled_at })
-  }
-
+  set_off(edit @followers, customers)
   @smoke.inhale(customers.map(customer => customer.smelled_at.cell()))
+}
+
+// Nobody stands in line whom the smoke hasn't reached, or who has had a ticket before.
+pub proof fn nobody_sneaks_in(night: Night, order: Order, earlier: Int) {
+  require night.line.stall.queue.has(order)
+  claim night.crowd.is_customer(order.customer.number)
+  claim if 0 <= earlier < order.ticket {
+    night.line.stall.arrivals[earlier].number != order.customer.number
+  }
 }

@@ -9,12 +9,14 @@ pub const stock = 3_000
 // patience runs out.
 pub data Order { ticket: Int, customer: Customer, leaves_at: Int }
 
+// `arrivals` has everyone who has ever joined, by their ticket.
 pub type Stall {
   pub readonly queue: List<Order> = [],
   pub readonly meat: Size = stock,
   pub readonly sold: Int = 0,
   pub readonly gone_home: Int = 0,
   pub readonly joined: Int = 0,
+  pub readonly arrivals: ProofOnly<List<Customer>> = proof_only([]),
   last_served: Int = -1,
 }
   // The queue is in the order that people joined, and nobody in it has been passed over.
@@ -22,7 +24,10 @@ pub type Stall {
     every earlier in 0..later { @queue[earlier].ticket < @queue[later].ticket }
   }
   claim every order in @queue { @last_served < order.ticket < @joined }
-  claim @last_served < @joined
+  claim -1 <= @last_served < @joined
+  // Each ticket stays with the person who was given it.
+  claim @arrivals.size == @joined
+  claim every order in @queue { @arrivals[order.ticket] == order.customer }
   // No stick and no customer is ever lost.
   claim @meat + @sold == stock
   claim @joined == @queue.size + @sold + @gone_home
@@ -32,9 +37,11 @@ pub fn Stall.new() -> Stall { Stall {} }
 pub fn Stall.join(edit self, customer: Customer, leaves_at: Int) {
   claim @queue == old @queue + [Order { ticket: old @joined, customer, leaves_at }]
   claim @meat == old @meat
+  claim @arrivals == old @arrivals + [customer]
 
   @queue.push(Order { ticket: @joined, customer, leaves_at })
   @joined += 1
+  @arrivals = proof_only(@arrivals + [customer])
 }
 
 // Sells a stick to whoever is first.
