@@ -15,6 +15,10 @@ const steering_ticks = 4
 // The scent is in just those cells that have a wisp in them.
 pub type Smoke { pub readonly wisps: List<Mote>, scent: CellSet, released: Int }
   claim marks_exactly(@scent, @wisps)
+  // No two wisps share a seed, so a claim can follow one from tick to tick.
+  claim every later, wisp in @wisps {
+    wisp.seed <= @released and every earlier in 0..later { @wisps[earlier].seed < wisp.seed }
+  }
 
 spec fn marks_exactly(cells: CellSet, wisps: [Mote]) -> Bool {
   every cell: Cell { cells.has(cell) == wisps.any(wisp => wisp.at.cell() == cell) }
@@ -29,6 +33,13 @@ pub fn Smoke.reaches(self, cell: Cell) -> Bool {
 }
 
 pub fn Smoke.release(edit self, grill: Point) {
+  // One fresh wisp rises, at the grill, and the others are left alone.
+  claim @wisps.size == old @wisps.size + 1 and identical(@wisps[..old @wisps.size], old @wisps)
+  claim @wisps.last() is some(wisp)
+    and wisp.at == grill
+    and wisp.life == wisp_ticks
+    and wisp.seed > old @released
+
   @released += 1
   outward = direction(random(@released * 2) * tau) * mix(0.5, 3.5, random(@released * 2 + 1))
   @wisps.push(Mote(grill, outward, wisp_ticks, @released))
@@ -43,6 +54,13 @@ pub fn Smoke.step(edit self, walls: Walls, air: Air) {
     }
   }
 
+  // A wisp only ends when it has faded, or a wall is on it.
+  claim every before in old @wisps {
+    if before.life > 1 and walls.is_clear(before.at) {
+      @wisps.any(wisp => wisp.seed == before.seed)
+    }
+  }
+
   for edit wisp in @wisps { blow(edit wisp, walls, air) }
   @wisps.retain(wisp => wisp.life > 0)
   mark(edit @scent, @wisps)
@@ -50,6 +68,7 @@ pub fn Smoke.step(edit self, walls: Walls, air: Air) {
 
 fn blow(edit wisp: Mote, walls: Walls, air: Air) {
   claim wisp.seed == old wisp.seed
+  claim (wisp.life > 0) == (old wisp.life > 1 and walls.is_clear(old wisp.at))
   claim if wisp.life > 0 { has_kept_out(walls, old wisp.at, wisp.at) }
 
   if wisp.life % steering_ticks == 0 {
@@ -62,6 +81,11 @@ fn blow(edit wisp: Mote, walls: Walls, air: Air) {
 
 // Smoke is used up by those who smell it, so a crowd soaks up a cloud.
 pub fn Smoke.inhale(edit self, cells: [Cell]) {
+  claim identical(@wisps, (old @wisps).filter(wisp => not cells.has(wisp.at.cell())))
+  claim every cell: Cell {
+    @reaches(cell) == ((old self).reaches(cell) and not cells.has(cell))
+  }
+
   if cells.is_empty() { return }
   @wisps.retain(wisp => not cells.has(wisp.at.cell()))
   mark(edit @scent, @wisps)
