@@ -2,6 +2,7 @@
 import ../town/people { Person }
 import ../town/venues { Occasion }
 import ./grid { Point }
+import ./mote { Mote }
 import ./smoke { Smoke }
 
 // Everyone takes a breath five times a second, and they take turns.
@@ -28,11 +29,11 @@ pub spec fn Crowd.is_customer(self, number: Int) -> Bool {
 
 // Whether this person is breathing in, in a cell that has a wisp of smoke in it, for the first
 // time.
-spec fn Crowd.catches_scent(self, number: Int, smoke: Smoke, tick: Int) -> Bool {
+pub spec fn Crowd.catches_scent(self, number: Int, wisps: [Mote], tick: Int) -> Bool {
   0 <= number < @people.size
     and not @has_smelled[number]
     and number % breath_ticks == tick % breath_ticks
-    and smoke.wisps.any(wisp => wisp.at.cell() == @people[number].at(tick).cell())
+    and wisps.any(wisp => wisp.at.cell() == @people[number].at(tick).cell())
 }
 
 // Returns the people who have just smelled the smoke.
@@ -55,9 +56,9 @@ pub fn Crowd.sniff(edit self, smoke: Smoke, tick: Size) -> List<Customer> {
 
 // Only those whom the smoke reaches become customers, all of them do, and nobody does twice.
 spec fn Crowd.are_the_smellers(self, customers: [Customer], smoke: Smoke, tick: Int) -> Bool {
-  (every customer in customers { @catches_scent(customer.number, smoke, tick) })
+  (every customer in customers { @catches_scent(customer.number, smoke.wisps, tick) })
     and (every number in 0..@people.size {
-      if @catches_scent(number, smoke, tick) { includes(customers, number) }
+      if @catches_scent(number, smoke.wisps, tick) { includes(customers, number) }
     })
     and (every k in 1..customers.size { customers[k - 1].number < customers[k].number })
 }
@@ -77,12 +78,12 @@ fn Crowd.find_smellers(self, smoke: Smoke, tick: Size) -> List<Customer> {
   var customers = List<Customer>()
   for number in tick % breath_ticks..@people.size by breath_ticks {
     invariant every earlier in 0..number {
-      if @catches_scent(earlier, smoke, tick) { includes(customers, earlier) }
+      if @catches_scent(earlier, smoke.wisps, tick) { includes(customers, earlier) }
     }
 
     invariant number % breath_ticks == tick % breath_ticks
     invariant every customer in customers {
-      customer.number < number and @catches_scent(customer.number, smoke, tick)
+      customer.number < number and @catches_scent(customer.number, smoke.wisps, tick)
     }
 
     invariant every k in 1..customers.size { customers[k - 1].number < customers[k].number }

@@ -12,6 +12,7 @@ import ./grid { Point, ticks_per_second }
 import ./grill { Grill }
 import ./lantern { Lantern }
 import ./line { Departure, Line }
+import ./mote { Mote }
 import ./routes { Routes }
 import ./smoke { Smoke }
 import ./stall { Order }
@@ -26,7 +27,7 @@ const ticks_between_searches = 15
 pub type Outcome = crossed | sold_out_short | dawn
 
 // `departures` are those of the last few seconds, and `fed` counts the sales to each occasion's
-// crowd.
+// crowd. `breathed` is the smoke as it was in the last tick, before people inhaled some of it.
 pub type Night {
   pub readonly now: Size = 0,
   pub readonly walls: Walls,
@@ -45,6 +46,7 @@ pub type Night {
   pub is_serving: Bool = true,
   next_sale: Int = 0,
   to_tail: Routes,
+  breathed: ProofOnly<List<Mote>> = proof_only([]),
 }
   // Whoever joins, is served or goes home, and however it's dragged, the line never has a gap.
   claim @line.is_tight(@walls.ground, @cart.counter())
@@ -103,6 +105,18 @@ pub fn Night.step(edit self) {
   }
 
   claim @walls.ground == old @walls.ground and @walls.line == @line.places
+
+  // None has passed through them either, not even a wisp that has since been inhaled.
+  claim every wisp in @smoke.wisps { (old @smoke).leads_to(wisp, @cart.grill(), @walls) }
+  claim every wisp in @breathed { (old @smoke).leads_to(wisp, @cart.grill(), @walls) }
+
+  // The new customers are just those who took a breath in that smoke.
+  claim every wisp in @smoke.wisps { @breathed.any(other => other.at == wisp.at) }
+  claim identical(@crowd.people, old @crowd.people)
+  claim every number: Int {
+    @crowd.is_customer(number)
+      == ((old @crowd).is_customer(number) or (old @crowd).catches_scent(number, @breathed, @now))
+  }
 
   @now += 1
   @serve()
@@ -176,6 +190,7 @@ fn Night.blow_smoke(edit self) {
 
   @air.step(@walls)
   @smoke.step(@walls, @air)
+  @breathed = proof_only(@smoke.wisps)
   customers = @crowd.sniff(@smoke, @now)
   set_off(edit @followers, customers)
   @smoke.inhale(customers.map(customer => customer.smelled_at.cell()))

@@ -32,6 +32,19 @@ pub fn Smoke.reaches(self, cell: Cell) -> Bool {
   @scent.has(cell)
 }
 
+// Whether a wisp can have come from this smoke in one tick. It has moved no more than half a cell
+// each way, from where it was or, if it's new, from the grill, and has kept out of the walls.
+pub spec fn Smoke.leads_to(self, wisp: Mote, grill: Point, walls: Walls) -> Bool {
+  if wisp.seed > @released { return has_drifted(walls, grill, wisp.at) }
+  any before in @wisps {
+    before.seed == wisp.seed and has_drifted(walls, before.at, wisp.at)
+  }
+}
+
+spec fn has_drifted(walls: Walls, from: Point, to: Point) -> Bool {
+  to.touches(from) and has_kept_out(walls, from, to)
+}
+
 pub fn Smoke.release(edit self, grill: Point) {
   // One fresh wisp rises, at the grill, and the others are left alone.
   claim @wisps.size == old @wisps.size + 1 and identical(@wisps[..old @wisps.size], old @wisps)
@@ -50,7 +63,7 @@ pub fn Smoke.step(edit self, walls: Walls, air: Air) {
   // Each wisp was there before, and kept out of the buildings and the line on its way.
   claim every wisp in @wisps {
     any before in old @wisps {
-      before.seed == wisp.seed and has_kept_out(walls, before.at, wisp.at)
+      before.seed == wisp.seed and has_drifted(walls, before.at, wisp.at)
     }
   }
 
@@ -69,7 +82,7 @@ pub fn Smoke.step(edit self, walls: Walls, air: Air) {
 fn blow(edit wisp: Mote, walls: Walls, air: Air) {
   claim wisp.seed == old wisp.seed
   claim (wisp.life > 0) == (old wisp.life > 1 and walls.is_clear(old wisp.at))
-  claim if wisp.life > 0 { has_kept_out(walls, old wisp.at, wisp.at) }
+  claim if wisp.life > 0 { has_drifted(walls, old wisp.at, wisp.at) }
 
   if wisp.life % steering_ticks == 0 {
     air.carry(walls, edit wisp, grid.seconds(steering_ticks))
