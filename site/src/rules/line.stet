@@ -57,7 +57,7 @@ pub fn Line.send_one_home(edit self, now: Int) -> Departure? {
     any k, order in old @stall.queue {
       gone.customer == order.customer
         and gone.from == (old @places)[k]
-        and (@stall.meat == 0 or order.leaves_at <= now)
+        and not @stall.keeps(order, now)
         and @stall.queue == (old @stall.queue)[..k] + (old @stall.queue)[k + 1..]
     }
   }
@@ -68,6 +68,33 @@ pub fn Line.send_one_home(edit self, now: Int) -> Departure? {
   from = @places[place]
   @places.truncate(@places.size - 1)
   Departure { customer: order.customer, from, tick: now, is_fed: false }
+}
+
+// Sends home everyone who has no more reason to wait.
+pub fn Line.send_home(edit self, now: Int) -> List<Departure> {
+  claim @is_what_remains_of(old self, now)
+  claim every order in @stall.queue { @stall.keeps(order, now) }
+
+  var departures = List<Departure>()
+  while @send_one_home(now) is some(gone) {
+    invariant @is_what_remains_of(old self, now)
+
+    departures.push(gone)
+  }
+
+  departures
+}
+
+// Nobody has joined or been served, and nobody has left who had a reason to wait.
+spec fn Line.is_what_remains_of(self, before: Line, now: Int) -> Bool {
+  @places.size <= before.places.size
+    and @places == before.places[..@places.size]
+    and @stall.arrivals == before.stall.arrivals
+    and @stall.meat == before.stall.meat
+    and (every order in @stall.queue { before.stall.queue.has(order) })
+    and (every order in before.stall.queue {
+      if @stall.keeps(order, now) { @stall.queue.has(order) }
+    })
 }
 
 pub fn Line.shuffle(edit self, ground: Ground, counter: Point, dragged_to: Vec2?) {

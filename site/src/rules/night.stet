@@ -99,33 +99,68 @@ pub fn Night.let_go(edit self) { @lantern.let_go() }
 // ## A tick
 
 pub fn Night.step(edit self) {
+  spec sales = Int((old self).is_sale_due(old @now + 1))
+  spec unserved = (old @line.stall.queue)[sales..]
+
   // However the player has fanned or dragged, no smoke is in a building or on anyone in the line.
   claim every wisp in @smoke.wisps {
     @walls.ground.is_open(wisp.at) and every person in @line.places { not wisp.at.touches(person) }
   }
 
   claim @walls.ground == old @walls.ground and @walls.line == @line.places
+  claim @smoke_kept_out(old @smoke)
+  claim @only_smoke_lured(old @crowd)
 
-  // None has passed through them either, not even a wisp that has since been inhaled.
-  claim every wisp in @smoke.wisps { (old @smoke).leads_to(wisp, @cart.grill(), @walls) }
-  claim every wisp in @breathed { (old @smoke).leads_to(wisp, @cart.grill(), @walls) }
+  // A stick is sold just when one is due, and to whoever was first.
+  claim @now == old @now + 1 and @line.stall.sold == old @line.stall.sold + sales
+  claim if sales == 1 {
+    @departures.any(gone => gone.is_fed and gone.customer == (old @line.stall.queue)[0].customer)
+  }
 
-  // The new customers are just those who took a breath in that smoke.
-  claim every wisp in @smoke.wisps { @breathed.any(other => other.at == wisp.at) }
-  claim identical(@crowd.people, old @crowd.people)
-  claim every number: Int {
-    @crowd.is_customer(number)
-      == ((old @crowd).is_customer(number) or (old @crowd).catches_scent(number, @breathed, @now))
+  // The others wait until their patience or the meat runs out, and no longer.
+  claim every order in unserved {
+    if @line.stall.keeps(order, @now) { @line.stall.queue.has(order) }
+  }
+
+  claim every order in @line.stall.queue {
+    (unserved.has(order) and @line.stall.keeps(order, @now))
+      or (order.ticket == old @line.stall.joined and 45 * 60 <= order.leaves_at - @now <= 90 * 60)
+  }
+
+  // No place in the line moves so far that it could jump over smoke.
+  claim every k in 0..@line.places.size - (@line.stall.joined - old @line.stall.joined) {
+    @line.places[k].touches((old @line.places)[k + sales])
   }
 
   @now += 1
   @serve()
+  prove @line.stall.queue == unserved
   @lose_the_impatient()
   @bring_followers()
   @move_line()
   @move_cart()
   @blow_smoke()
   if @ended_at is none and @outcome() is not none { @ended_at = @now }
+}
+
+// No wisp has passed through a building or the line, not even one that has since been inhaled.
+spec fn Night.smoke_kept_out(self, before: Smoke) -> Bool {
+  (every wisp in @smoke.wisps { before.leads_to(wisp, @cart.grill(), @walls) })
+    and (every wisp in @breathed { before.leads_to(wisp, @cart.grill(), @walls) })
+}
+
+// The new customers are just those who took a breath in the smoke.
+spec fn Night.only_smoke_lured(self, before: Crowd) -> Bool {
+  identical(@crowd.people, before.people)
+    and (every wisp in @smoke.wisps { @breathed.any(other => other.at == wisp.at) })
+    and (every number: Int {
+      @crowd.is_customer(number)
+        == (before.is_customer(number) or before.catches_scent(number, @breathed, @now))
+    })
+}
+
+spec fn Night.is_sale_due(self, tick: Int) -> Bool {
+  @is_serving and @next_sale <= tick < dawn_tick and @line.stall.meat > 0 and @line.places.size > 0
 }
 
 fn Night.serve(edit self) {
@@ -145,11 +180,17 @@ fn serving_ticks(waiting: Int) -> Int { max(6, 32 - waiting / 4) }
 fn patience(customer: Customer) -> Int { (45 + customer.number * 7 % 46) * ticks_per_second }
 
 fn Night.lose_the_impatient(edit self) {
-  while @line.send_one_home(@now) is some(gone) { @departures.push(gone) }
+  @departures.append(@line.send_home(@now))
   @departures.retain(gone => @now < gone.tick + departure_ticks)
 }
 
 fn Night.bring_followers(edit self) {
+  claim identical(@line, old @line) or @has_one_newcomer(old @line)
+  claim identical(
+    (@now, @walls, @smoke, @crowd, @departures),
+    old (@now, @walls, @smoke, @crowd, @departures),
+  )
+
   if @now % ticks_between_searches == 0 {
     if @to_tail.goal != @tail().cell() { @to_tail = Routes(@tail().cell()) }
     @lantern.find_way(@walls.ground, edit @to_tail)
@@ -161,6 +202,15 @@ fn Night.bring_followers(edit self) {
   arrival = @followers.find_where(follower => follower.has_reached(tail)) else return
   customer = @followers.remove(arrival).customer
   @line.join(customer, @lantern.next_place(@walls.ground, tail), @now + patience(customer))
+}
+
+spec fn Night.has_one_newcomer(self, before: Line) -> Bool {
+  order = @line.stall.queue.last() else return false
+  @line.stall.queue == before.stall.queue + [order]
+    and @line.places[..before.places.size] == before.places
+    and order.ticket == before.stall.joined == @line.stall.joined - 1
+    and 45 * 60 <= order.leaves_at - @now <= 90 * 60
+    and @line.stall.meat == before.stall.meat
 }
 
 fn Night.move_line(edit self) {
@@ -183,13 +233,14 @@ fn Night.move_cart(edit self) {
 }
 
 fn Night.blow_smoke(edit self) {
-  @walls.set_line(@line.places)
-  if @walls.is_clear(@cart.grill()) {
-    for _ in 0..@grill.exhale() { @smoke.release(@cart.grill()) }
-  }
+  claim @smoke_kept_out(old @smoke) and @only_smoke_lured(old @crowd)
+  claim @walls.ground == old @walls.ground and @walls.line == @line.places
+  claim identical((@now, @line, @cart, @departures), old (@now, @line, @cart, @departures))
 
+  @walls.set_line(@line.places)
   @air.step(@walls)
-  @smoke.step(@walls, @air)
+  fresh = if @walls.is_clear(@cart.grill()) { @grill.exhale() } else { 0 }
+  @smoke.billow(@cart.grill(), fresh, @walls, @air)
   @breathed = proof_only(@smoke.wisps)
   customers = @crowd.sniff(@smoke, @now)
   set_off(edit @followers, customers)

@@ -79,6 +79,26 @@ pub fn Smoke.step(edit self, walls: Walls, air: Air) {
   mark(edit @scent, @wisps)
 }
 
+// A whole tick, in which `fresh` wisps rise and then all of them move.
+pub fn Smoke.billow(edit self, grill: Point, fresh: Int, walls: Walls, air: Air) {
+  claim every wisp in @wisps { (old self).leads_to(wisp, grill, walls) }
+
+  for _ in 0..fresh {
+    invariant @released >= old @released
+    invariant every wisp in @wisps {
+      if wisp.seed > old @released {
+        wisp.at == grill
+      } else {
+        any before in old @wisps { before.seed == wisp.seed and before.at == wisp.at }
+      }
+    }
+
+    @release(grill)
+  }
+
+  @step(walls, air)
+}
+
 fn blow(edit wisp: Mote, walls: Walls, air: Air) {
   claim wisp.seed == old wisp.seed
   claim (wisp.life > 0) == (old wisp.life > 1 and walls.is_clear(old wisp.at))

@@ -63,6 +63,11 @@ pub fn Stall.serve(edit self) -> Order? {
   served
 }
 
+// Whether this person still has a reason to wait.
+pub spec fn Stall.keeps(self, order: Order, now: Int) -> Bool {
+  @meat > 0 and now < order.leaves_at
+}
+
 // Sends home one person who has no more reason to wait. Returns their place in the queue, and their
 // order.
 pub fn Stall.send_one_home(edit self, now: Int) -> (Size, Order)? {
