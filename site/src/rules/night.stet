@@ -57,6 +57,11 @@ pub type Night {
   }
 
 pub fn Night.new(city: City) -> Night {
+  // So what's proved of the city is true of the night that's played in it.
+  claim result.walls.ground == city.ground and identical(result.crowd.people, city.people)
+  claim result.line.stall.meat == 3_000 and result.smoke.wisps.is_empty()
+  claim every number: Int { not result.crowd.is_customer(number) }
+
   street = city.plan.streets[0]
   heading = (street.to - street.from).normalize_or_zero()
   cart = Cart(city.start, heading)
@@ -85,16 +90,31 @@ pub fn Night.outcome(self) -> Outcome? {
 pub fn Night.tail(self) -> Point { @line.places.last() else @cart.counter() }
 
 // ## The player's moves
+// None of these touches the smoke, the crowd or the line, so none can get round a tick's claims.
 
-pub fn Night.turn_skewers(edit self) -> ignorable Bool { @outcome() is none and @grill.turn(@now) }
+pub fn Night.turn_skewers(edit self) -> ignorable Bool {
+  claim identical(self, Night { ..old self, grill: @grill })
+
+  @outcome() is none and @grill.turn(@now)
+}
 
 pub fn Night.fan(edit self, heading: Vec2, strength: F32) {
+  claim identical(self, Night { ..old self, air: @air })
+
   @air.fan(@walls, @cart.grill(), heading, strength)
 }
 
-pub fn Night.pull_tail(edit self, hand: Vec2) { @lantern.pull(@walls.ground, @tail(), hand) }
+pub fn Night.pull_tail(edit self, hand: Vec2) {
+  claim identical(self, Night { ..old self, lantern: @lantern })
 
-pub fn Night.let_go(edit self) { @lantern.let_go() }
+  @lantern.pull(@walls.ground, @tail(), hand)
+}
+
+pub fn Night.let_go(edit self) {
+  claim identical(self, Night { ..old self, lantern: @lantern })
+
+  @lantern.let_go()
+}
 
 // ## A tick
 
