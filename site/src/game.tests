@@ -21,6 +21,18 @@ test "a tap turns the skewers, even on the tail, and takes over from the apprent
   expect game.night.air.gusts.is_empty() and not game.is_watching
 }
 
+test "any move takes over from the apprentice, and looking around doesn't" {
+  var game = Game(1, 1.6, true)
+  apply_all(edit game, [:zoom(2), :toggle_whole_town])
+  expect game.is_watching
+  game.apply(each(Input.turn_skewers, :fan(vec2(1, 0)), :lead(vec2(1, 0)), :toggle_serving))
+  expect not game.is_watching
+
+  // He never touches the hold, so it's lifted for him.
+  game.apply(:toggle_apprentice)
+  expect game.is_watching and game.night.is_serving
+}
+
 test "a swipe anywhere fans once from the grill, the way that it went on the screen" {
   var game = Game(1, 2, false)
   apply_all(edit game, [:press(vec2(0.1, 0.9)), :move(vec2(0.25, 0.5))])

@@ -26,3 +26,9 @@ test "a stroller smells the smoke on walking into it, and not before" {
   expect crowd.sniff(smoke, 4 * 60).is_empty()
   expect crowd.sniff(smoke, 5 * 60).size == 1
 }
+
+test "people take turns to breathe, and all have in a fifth of a second" (start: u16) {
+  var crowd = Crowd(List.filled(60, Person { spot: Point.near(vec2(10.5, 5.5)) }))
+  smoke = smoke_at(10.5)
+  for tick in 0..12 { expect crowd.sniff(smoke, start + tick).size == 5 }
+}

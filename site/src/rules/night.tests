@@ -47,6 +47,29 @@ test "serving shortens the line from its head, and the cart rolls along it" {
     == before.places[..sold]
 }
 
+test "a customer sets off from where they smelled the smoke, and uses it up there" {
+  var night = Night(City(1))
+  night.turn_skewers()
+  while night.followers.is_empty() and night.now < 600 { night.step() }
+  follower = night.followers[0]
+  expect follower.at == night.crowd.people[follower.customer.number].at(night.now)
+  expect not night.smoke.reaches(follower.at.cell())
+}
+
+fn sales_in_three_seconds(waiting: Size) -> Int {
+  var night = Night(City(1))
+  for customer in customers_at(vec2(5, 5), waiting) {
+    night.line.join(customer, night.tail(), dawn_tick)
+  }
+
+  run_for(edit night, 3)
+  night.line.stall.sold
+}
+
+test "a long line is served faster, up to ten people a second" {
+  expect [10, 80, 500].map(waiting => sales_in_three_seconds(waiting)) == [6, 13, 30]
+}
+
 test "people go home if they're kept waiting for 45 to 90 seconds" {
   var night = night_with_a_line()
   last_arrival = night.now
