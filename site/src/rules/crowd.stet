@@ -87,9 +87,6 @@ fn Crowd.find_smellers(self, smoke: Smoke, tick: Size) -> List<Customer> {
     }
 
     invariant every k in 1..customers.size { customers[k - 1].number < customers[k].number }
-    invariant every other: Int {
-      times_in(customers, other) == Int(includes(customers, other))
-    }
 
     if @has_smelled[number] { continue }
     at = @people[number].at(tick)

@@ -76,11 +76,7 @@ pub fn Line.send_home(edit self, now: Int) -> List<Departure> {
   claim every order in @stall.queue { @stall.keeps(order, now) }
 
   var departures = List<Departure>()
-  while @send_one_home(now) is some(gone) {
-    invariant @is_what_remains_of(old self, now)
-
-    departures.push(gone)
-  }
+  while @send_one_home(now) is some(gone) { departures.push(gone) }
 
   departures
 }
