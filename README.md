@@ -15,19 +15,31 @@ It's written in Stet, and needs a browser that has WebGPU.
     stet run      # serves it at http://127.0.0.1:8080
     stet prove
     stet test
-    stet build slow/sell_out.stet -o tmp/sell_out && tmp/sell_out    # plays 500 cities, in some minutes
+    stet build slow/sell_out.stet -o tmp/sell_out && tmp/sell_out    # plays 1,000 nights, in about ten minutes
 
 ## Its rules
 
-**People join only when smoke reaches them.** It's proved that a person becomes a customer exactly when they first take a breath in a square meter that has a wisp of smoke in it. Everyone breathes five times a second. The queue takes only customers, and the compiler lets no other module make one. That each customer then finds the tail, and joins just once, is only tested.
+The first three are proved of `Night.step`, the tick that the page runs, and it's proved that no move of the player's changes the smoke, the crowd or the line between ticks.
 
-**They're served strictly in order.** It's proved that people join at the back, that a sale goes to whoever is at the front, and that nobody who's waiting has been passed over. Nobody is sent home until their patience or the meat has run out. The sticks that are sold and left always add up to 3,000, and everyone who joined is waiting, served or gone home.
+**People join only when smoke reaches them.**
+- *Proved:* A person becomes a customer exactly when they first take a breath in a square meter that has a wisp of smoke in it. Each customer is either on their way to the line or has joined it, just once, and nobody else ever joins.
+- *Only tested:* Everyone breathes five times a second, strollers are where their walk has taken them, and each customer does get to the tail.
 
-**Smoke never passes through a building or a tightly packed line.** It's proved that no part of a wisp's move is in a building or within half a meter of anyone in line, so it can't get between two people who stand within half a meter of each other. A wisp that the line steps onto is put out. A drag can't part two such neighbors on open ground, or move anyone into a building or over half a meter each way in a tick. When someone goes home, those behind step up a place, so no gap opens. That the line shelters from the breeze and funnels smoke round a corner is only tested.
+**They're served strictly in order.**
+- *Proved:* People join at the back, a sale goes to whoever is at the front, and nobody who's waiting has been passed over. Nothing is sold while the line is held, or from dawn on. Each person has from 45 to 90 seconds of patience, and goes home unserved exactly when that or the meat runs out. The sticks that are sold and left always add up to 3,000, and everyone who joined is waiting, served or gone home.
+- *Only tested:* How long the cart takes between sales.
 
-**Every city can be sold out.** For every seed, it's proved that the city has 30,000 people, which is more than there are sticks, and that the spot where each stands or starts their stroll is joined to the grill by open ground. That this can be done *by dawn* is only tested. Musa has just the player's moves, and he reaches the beach and sells out in three cities in the tests, and in cities 1 to 500 in slow/sell_out.stet.
+**Smoke never passes through a building or a tightly packed line.** Here "within half a meter" means both across and down.
+- *Proved of the smoke:* Every wisp starts at the grill, and moves at most half a meter in a tick. No part of its move is in a building or within half a meter of anyone in line, so it can't get between two people who stand within half a meter of each other. A wisp that the line steps onto is put out.
+- *Proved of the line:* It never has a gap, even for a tick, whoever leaves and however it's dragged. Everyone in it is on open ground, within half a meter of the person in front or of the counter. When someone goes home, those behind step up a place at once. No place in the line moves over half a meter in a tick, and nor does the counter from one stop to the next.
+- *Checked as each night begins:* The counter starts on open ground. The proof of the line rests on that, and the page panics if it's false.
+- *Only tested:* The line shelters from the breeze, and funnels smoke round a corner.
 
-The proofs are about calls that return, and don't rule out a panic or an endless loop. None is about the picture or the controls. Tests in a browser look for the crowds, the line, the smoke, the cart, its trail and the town where the rules have them, and read the figures on the page. A wisp is drawn as a puff a few meters wide, so someone at the edge of a cloud may not have smelled it yet. The grains of pepper are the wisps' true places.
+**Every city can be sold out.**
+- *Proved:* For every seed, the city has 30,000 people, which is more than there are sticks, and the spot where each stands or starts their stroll is joined to the grill by open ground.
+- *Only tested:* It can be done *by dawn*. Musa has just the player's moves, and he reaches the beach and sells out in three cities in the tests. In a fourth he does so after the line has been held, dragged about, or both, for 75 seconds. slow/sell_out.stet has him win cities 1 to 500 twice: once left alone, and once after such meddling that starts in the first three minutes.
+
+The proofs are about calls that return, and don't rule out a panic or an endless loop. None is about the picture or the controls. Tests in a browser look for the crowds, the line, the smoke, the cart, its trail and the town where the rules have them, and read the figures on the page. They also tap, swipe, drag, scroll and pinch, and follow Musa to the next city. Of the keys, only T and H are tested. A wisp is drawn as a puff a few meters wide, so someone at the edge of a cloud may not have smelled it yet. The grains of pepper are the wisps' true places.
 
 ## The code
 
