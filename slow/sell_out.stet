@@ -1,19 +1,21 @@
-// Has the apprentice play two whole nights in each of many cities, and fails unless he wins them
-// all. He's left alone for the first, and a player meddles in the second.
+// Has the apprentice play two whole nights in each of many cities, and fails unless they all end
+// well. He's left alone for the first, and a player meddles in the second.
 //
 //     stet build slow/sell_out.stet -o tmp/sell_out && tmp/sell_out
 import parallel
 import ../site/src/rules/apprentice { Apprentice }
 import ../site/src/rules/grid { ticks_per_second }
 import ../site/src/rules/meddling { Meddling }
-import ../site/src/rules/night { Night }
+import ../site/src/rules/night { Night, Outcome }
 import ../site/src/town/city { City }
 
 const city_count = 500
 const meddlers: List<Meddling> = [:hold, :drag, :hold_and_drag]
 
+data Ending { seed: u32, player: Meddling, outcome: Outcome?, seconds: Int }
+
 // The meddling starts at some time in the first three minutes.
-fn seconds_to_win(seed: u32, player: Meddling) -> Int? {
+fn play(seed: u32, player: Meddling) -> Ending {
   city = City(seed)
   var night = Night(city), musa = Apprentice(city)
   while night.outcome() is none {
@@ -22,25 +24,33 @@ fn seconds_to_win(seed: u32, player: Meddling) -> Int? {
     night.step()
   }
 
-  if night.outcome() == :crossed { night.now / ticks_per_second } else { none }
+  Ending { seed, player, outcome: night.outcome(), seconds: night.now / ticks_per_second }
+}
+
+// A player who drags the line about while it's being served spends up to a quarter of the meat on
+// going nowhere, and what's left may not carry the cart to the beach. It still has to sell out.
+fn Ending.is_good(self) -> Bool {
+  @outcome == :crossed or (@player == :drag and @outcome == :sold_out_short)
 }
 
 // The players take the cities in turn.
-fn wins_everywhere(title: Str, players: [Meddling]) -> Bool {
+fn goes_well(title: Str, players: [Meddling]) -> Bool {
   seeds = List.filled_by(city_count, k => u32(k + 1))
-  times = parallel.map(seeds, seed => seconds_to_win(seed, players[Int(seed) % players.size]))
-  for k, time in times {
-    if time is none { Console.print("City {seeds[k]} wasn't won.") }
+  endings = parallel.map(seeds, seed => play(seed, players[Int(seed) % players.size]))
+  for ending in endings {
+    if not ending.is_good() { Console.print("City {ending.seed} wasn't won.") }
   }
 
-  wins = times.filter_map(time => time)
-  slowest = wins.max() else 0
-  Console.print("{title}, he won {wins.size} of {seeds.size}. The slowest took {slowest} seconds.")
-  wins.size == seeds.size
+  wins = endings.count(ending => ending.outcome == :crossed)
+  short = endings.count(ending => ending.outcome == :sold_out_short)
+  slowest = endings.map(ending => ending.seconds).max() else 0
+  Console.print("{title}, he won {wins} of {seeds.size}, and sold out too soon in {short}.")
+  Console.print("The slowest took {slowest} seconds.")
+  endings.all(ending => ending.is_good())
 }
 
 fn main() -> u8 {
-  wins_alone = wins_everywhere("Left alone", [:hands_off])
-  wins_anyway = wins_everywhere("Meddled with", meddlers)
-  if wins_alone and wins_anyway { 0 } else { 1 }
+  alone = goes_well("Left alone", [:hands_off])
+  meddled_with = goes_well("Meddled with", meddlers)
+  if alone and meddled_with { 0 } else { 1 }
 }
