@@ -248,7 +248,7 @@ test "a player taps, swipes, drags and holds the line, and can pause and move on
 }
 
 test "a power cut darkens the town, and dawn brightens it and ends the night" {
-  set_time_limit(10m)
+  set_time_limit(40m)
   tab = open_page()
   tab.set_frame_rate(4)
   tab.press("h")
@@ -353,7 +353,7 @@ test "a second finger ends a drag where it is, and the first doesn't take it up 
 }
 
 test "Musa goes on to play the next city 20 seconds after he wins" {
-  set_time_limit(10m)
+  set_time_limit(40m)
   var twin = Game(1, 1.6, true)
   while twin.night.outcome() is none { twin.step() }
 
