@@ -29,3 +29,12 @@ test "a gust goes the way that it's fanned, further if it's harder, and then die
   for _ in 0..60 { hard.step(walls) }
   expect hard.gusts.is_empty()
 }
+
+test "fanning stirs no air on the far side of a line that runs past the grill" {
+  var walls = Walls(Ground(_ => true)), air = Air(1)
+  walls.set_line(List.filled_by(200, k => Point.near(vec2(50 + F32(k) / 2, 102))))
+  air.fan(walls, Point.near(vec2(100, 100)), vec2(1, 0), 1)
+  for _ in 0..30 { air.step(walls) }
+  expect air.gusts.count(gust => gust.at.place().y > 102) == 0
+  expect air.gusts.size == motes_per_gust
+}
