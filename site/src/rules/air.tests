@@ -38,3 +38,34 @@ test "fanning stirs no air on the far side of a line that runs past the grill" {
   expect air.gusts.count(gust => gust.at.place().y > 102) == 0
   expect air.gusts.size == motes_per_gust
 }
+
+type Fence = people | houses
+type Radius = Int where 3 <= it <= 8
+
+// A ring round a place, with nothing else in the way.
+fn ring_round(middle: Vec2, radius: F32, fence: Fence) -> Walls {
+  var walls =
+    Walls(Ground(place => fence == :people or ((place - middle).length() - radius).abs() > 0.8))
+  if fence == :people {
+    walls.set_line(List.filled_by(160, k => Point.near(middle + direction(F32(k) / 25) * radius)))
+  }
+
+  walls
+}
+
+test "however it's fanned, all of a gust stays inside any wall that rings the grill" (
+  fence: Fence,
+  radius: Radius,
+  angle: u8,
+  strength: u8,
+) {
+  middle = vec2(100, 100)
+  walls = ring_round(middle, F32(radius), fence)
+  var air = Air(1)
+  air.fan(walls, Point.near(middle), direction(F32(angle)), F32(strength) / 255)
+  for _ in 1..gust_ticks {
+    air.step(walls)
+    expect air.gusts.count(gust => (gust.at.place() - middle).length() < F32(radius))
+      == motes_per_gust
+  }
+}
