@@ -1,7 +1,7 @@
 // How the air moves: a breeze that veers through the night, and gusts from the fan.
 import math { tau }
 import shading { Vec2, direction, mix, noise, random, sin, vec2 }
-import ./grid { Point, cell_count, ticks_per_second }
+import ./grid { Point, Step, cell_count, ticks_per_second }
 import ./mote { Mote }
 import ./walls { Walls }
 
@@ -12,6 +12,9 @@ const motes_per_gust = 120
 const gust_ticks = 4 * ticks_per_second
 const ticks_between_gusts = 12
 const draft_ticks = 90
+
+// A gust starts up to this many half cells behind the grill.
+const run_up_steps = 11
 
 // A gust leaves a draft in each cell that it crosses, which dies down by the tick `until`.
 type Draft { velocity: Vec2, until: Int }
@@ -45,11 +48,22 @@ pub fn Air.fan(edit self, walls: Walls, grill: Point, heading: Vec2, strength: F
   for k in 0..motes_per_gust {
     seed = (@now * motes_per_gust + k) * 3
     backward = heading.rotate(direction(mix(0.22, 0.78, random(seed)) * tau))
-    start = grill.place() + backward * walls.ground.sight(grill.place(), backward, 5.5)
     speed = mix(11, 29, strength) * mix(0.7, 1, random(seed + 1))
     velocity = heading.rotate(direction((random(seed + 2) - 0.5) * 0.36)) * speed
-    @gusts.push(Mote(Point.near(start), velocity, gust_ticks, seed))
+    @gusts.push(Mote(run_up(walls, grill, backward), velocity, gust_ticks, seed))
   }
+}
+
+// Goes back from the grill as air would, so that a gust starts on the grill's side of every wall.
+// A grill that the line is standing on has no side, and the gust starts all round it.
+fn run_up(walls: Walls, grill: Point, backward: Vec2) -> Point {
+  step = Step.along(backward / 2)
+  var at = grill
+  for _ in 0..run_up_steps {
+    at = if walls.is_clear(at) { walls.slide(at, step) } else { walls.ground.walk(at, step) }
+  }
+
+  at
 }
 
 pub fn Air.step(edit self, walls: Walls) {

@@ -69,3 +69,11 @@ test "however it's fanned, all of a gust stays inside any wall that rings the gr
       == motes_per_gust
   }
 }
+
+test "a grill that the line is standing on can still be fanned" {
+  var walls = Walls(Ground(_ => true)), air = Air(1)
+  walls.set_line([Point.near(vec2(100, 100))])
+  air.fan(walls, Point.near(vec2(100, 100)), vec2(1, 0), 1)
+  for _ in 0..30 { air.step(walls) }
+  expect air.gusts.size == motes_per_gust
+}
