@@ -13,6 +13,10 @@ fn apply_all(edit game: Game, inputs: [Input]) {
   for input in inputs { game.apply(input) }
 }
 
+fn is_marked_at(game: Game, place: Vec2) -> Bool {
+  game.night.lantern.mark is some(mark) and (mark - place).length() < 0.1
+}
+
 test "a tap turns the skewers, even on the tail, and takes over from the apprentice" {
   var game = Game(1, 1.6, true)
   apply_all(edit game, [:press(vec2(0.1, 0.1)), :lift])
@@ -89,6 +93,17 @@ test "a canceled drag lets go of the tail, and a canceled tap or swipe does noth
   apply_all(edit game, [:lift, :press(vec2(0.1, 0.1)), :cancel, :lift])
   apply_all(edit game, [:press(vec2(0.1, 0.1)), :move(vec2(0.2, 0.1)), :cancel, :lift])
   expect game.night.grill.rows_ready(2) == 3 and game.night.air.gusts.is_empty()
+}
+
+test "a flick of the lantern that's over within a frame still leads the line" {
+  var game = Game(1, 1.6, false)
+  tail = game.night.tail().place()
+  apply_all(edit game, [
+    :press(game.camera.uv_of(tail)),
+    :move(game.camera.uv_of(tail + vec2(12, 0))),
+    :lift,
+  ])
+  expect is_marked_at(game, tail + vec2(12, 0))
 }
 
 // How many times larger things look once the camera has settled, in hundredths.
