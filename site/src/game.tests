@@ -106,6 +106,29 @@ test "a flick of the lantern that's over within a frame still leads the line" {
   expect is_marked_at(game, tail + vec2(12, 0))
 }
 
+// The hand goes to a place in the first street, and rests there for some ticks, or for none.
+data Waypoint { ahead: u8, aside: u8, rest: u8 }
+
+test "a drag marks where the hand was last, however its moves fall between the ticks" (
+  earlier: List<Waypoint>,
+  last: Waypoint,
+  is_lifted: Bool,
+) {
+  set_time_limit(120s)
+  var game = Game(1, 1.6, false)
+  tail = game.night.tail().place()
+  game.apply(:press(game.camera.uv_of(tail)))
+  var hand = tail
+  for waypoint in earlier + [last] {
+    hand = tail + vec2(F32(5 + waypoint.ahead % 10), F32(waypoint.aside % 7) - 3)
+    game.apply(:move(game.camera.uv_of(hand)))
+    run_for(edit game, waypoint.rest % 3)
+  }
+
+  game.apply(if is_lifted { :lift } else { :cancel })
+  expect is_marked_at(game, hand) and not game.night.lantern.is_held
+}
+
 // How many times larger things look once the camera has settled, in hundredths.
 fn magnified(factors: [F32]) -> Int? {
   var game = Game(1, 1.6, false)
