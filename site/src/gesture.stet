@@ -32,6 +32,8 @@ pub fn Gesture.move(edit self, hand: Vec2, camera: Camera, edit night: Night) {
     :grabbing(_) | :dragging(_) => :dragging(hand)
   }
 
+  // The hand may lift before the next tick.
+  @hold(camera, edit night)
   if self is :swiping(from, _) and span(from, hand, camera).length() >= full_swipe {
     @lift(camera, edit night)
   }
