@@ -37,6 +37,12 @@ test "any move takes over from the apprentice, and looking around doesn't" {
   expect game.is_watching and game.night.is_serving
 }
 
+test "a pinch only zooms, and leaves the apprentice playing" {
+  var game = Game(1, 1.6, true)
+  apply_all(edit game, [:press(vec2(0.2, 0.3)), :cancel, :zoom(0.5), :lift, :lift])
+  expect game.is_watching
+}
+
 test "a swipe anywhere fans once from the grill, the way that it went on the screen" {
   var game = Game(1, 2, false)
   apply_all(edit game, [:press(vec2(0.1, 0.9)), :move(vec2(0.25, 0.5))])
