@@ -43,6 +43,32 @@ test "a pinch only zooms, and leaves the apprentice playing" {
   expect game.is_watching
 }
 
+type Touch = on_the_lantern | elsewhere | slide(u8, u8) | lift | second_finger | pinch | map
+
+test "the apprentice leaves just when a touch has turned, fanned or dragged" (
+  touches: List<Touch>,
+) {
+  set_time_limit(120s)
+  var game = Game(1, 1.6, true)
+  for touch in touches {
+    game.apply(match touch {
+      :on_the_lantern => :press(game.camera.uv_of(game.night.tail().place()))
+      :elsewhere => :press(vec2(0.05, 0.05))
+      :slide(x, y) => :move(vec2(F32(x), F32(y)) / 255)
+      :lift => :lift
+      :second_finger => :cancel
+      :pinch => :zoom(1.2)
+      :map => :toggle_whole_town
+    })
+
+    night = game.night
+    has_moved = night.grill.rows_ready(0) < 3
+      or not night.air.gusts.is_empty()
+      or night.lantern.mark is not none
+    expect game.is_watching == not has_moved
+  }
+}
+
 test "a swipe anywhere fans once from the grill, the way that it went on the screen" {
   var game = Game(1, 2, false)
   apply_all(edit game, [:press(vec2(0.1, 0.9)), :move(vec2(0.25, 0.5))])
