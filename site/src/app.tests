@@ -310,6 +310,23 @@ test "a pinch zooms by as much as the fingers close, and isn't a tap or a swipe"
   expect not has_turned_or_fanned(tab)
 }
 
+test "Musa plays on through a pinch, and leaves at a tap" {
+  set_time_limit(10m)
+  (tab, canvas) = (open_page(), css("canvas"))
+  tab.finger_down(canvas, 100, 150)
+  tab.finger_down(canvas, 500, 150, finger: 2)
+  tab.finger_move(canvas, 200, 150)
+  tab.finger_up()
+  tab.finger_up(finger: 2)
+  wait(500ms)
+  expect tab.attribute("Let Musa play", "aria-pressed") == "true"
+
+  tab.finger_down(canvas, 100, 150)
+  tab.finger_up()
+  wait(500ms)
+  expect tab.attribute("Let Musa play", "aria-pressed") == "false"
+}
+
 // Such fingers have no distance to divide by.
 test "a pinch can start and end on one spot, and be interrupted" {
   set_time_limit(10m)

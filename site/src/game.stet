@@ -45,15 +45,14 @@ pub fn Game.new(seed: u32, aspect: F32, is_watching: Bool) -> Game {
 pub fn Game.resize(edit self, aspect: F32) { @camera.aspect = aspect }
 
 pub fn Game.apply(edit self, input: Input) {
-  // The player takes over from the apprentice by making any move.
-  if input is :press(_) | :turn_skewers | :fan(_) | :lead(_) | :toggle_serving {
-    @is_watching = false
-  }
+  // The player takes over from the apprentice by making any move. A press isn't one yet, since it
+  // may be the start of a pinch.
+  if input is :turn_skewers | :fan(_) | :lead(_) | :toggle_serving { @is_watching = false }
 
   match input {
     :press(hand) => @gesture.press(hand, @camera, @night)
-    :move(hand) => @gesture.move(hand, @camera, edit @night)
-    :lift => @gesture.lift(@camera, edit @night)
+    :move(hand) => if @gesture.move(hand, @camera, edit @night) { @is_watching = false }
+    :lift => if @gesture.lift(@camera, edit @night) { @is_watching = false }
     :cancel => @gesture.cancel(edit @night)
     :turn_skewers => @night.turn_skewers()
     :fan(heading) => @night.fan(heading, 0.8)
@@ -71,7 +70,8 @@ fn Game.lead(edit self, heading: Vec2) {
 }
 
 pub fn Game.step(edit self) {
-  if @is_watching { @apprentice.play(edit @night) }
+  // He waits while a hand is down, so as not to use up the row or the gust that it's going for.
+  if @is_watching and @gesture is :idle { @apprentice.play(edit @night) }
   @gesture.hold(@camera, edit @night)
   @night.step()
 

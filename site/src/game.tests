@@ -69,6 +69,15 @@ test "the apprentice leaves just when a touch has turned, fanned or dragged" (
   }
 }
 
+test "the apprentice doesn't fan just ahead of the swipe that takes over from him" {
+  var game = Game(1, 1.6, true)
+  run_for(edit game, 30)
+  game.apply(:press(vec2(0.1, 0.9)))
+  run_for(edit game, 15)
+  apply_all(edit game, [:move(vec2(0.1, 0.8)), :lift])
+  expect game.night.air.fanned_at == 45 and game.night.air.fanned_toward == vec2(0, -1)
+}
+
 test "a swipe anywhere fans once from the grill, the way that it went on the screen" {
   var game = Game(1, 2, false)
   apply_all(edit game, [:press(vec2(0.1, 0.9)), :move(vec2(0.25, 0.5))])

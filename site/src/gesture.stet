@@ -23,8 +23,8 @@ pub fn Gesture.press(edit self, hand: Vec2, camera: Camera, night: Night) {
   self = if is_grab { :grabbing(hand) } else { :swiping(hand, hand) }
 }
 
-// A full swipe fans at once, without waiting for the hand to lift.
-pub fn Gesture.move(edit self, hand: Vec2, camera: Camera, edit night: Night) {
+// Returns whether it has made a move. A full swipe fans at once, without waiting for a lift.
+pub fn Gesture.move(edit self, hand: Vec2, camera: Camera, edit night: Night) -> Bool {
   self = match self {
     :idle => :idle
     :swiping(from, _) => :swiping(from, hand)
@@ -35,11 +35,15 @@ pub fn Gesture.move(edit self, hand: Vec2, camera: Camera, edit night: Night) {
   // The hand may lift before the next tick.
   @hold(camera, edit night)
   if self is :swiping(from, _) and span(from, hand, camera).length() >= full_swipe {
-    @lift(camera, edit night)
+    return @lift(camera, edit night)
   }
+
+  self is :dragging(_)
 }
 
-pub fn Gesture.lift(edit self, camera: Camera, edit night: Night) {
+// Returns whether it has made a move.
+pub fn Gesture.lift(edit self, camera: Camera, edit night: Night) -> Bool {
+  if self is :idle { return false }
   if self is :grabbing(_) { night.turn_skewers() }
   if self is :swiping(from, hand) {
     swipe = span(from, hand, camera)
@@ -51,6 +55,7 @@ pub fn Gesture.lift(edit self, camera: Camera, edit night: Night) {
   }
 
   @cancel(edit night)
+  true
 }
 
 pub fn Gesture.cancel(edit self, edit night: Night) {
