@@ -89,6 +89,13 @@ test "a swipe anywhere fans once from the grill, the way that it went on the scr
   expect game.night.air.fanned_at == 0 and game.night.grill.rows_ready(30) == 3
 }
 
+test "a swipe from the grill fans, though the lantern is beside it" {
+  var game = Game(1, 1.6, false)
+  grill = game.camera.uv_of(game.night.cart.shown_at)
+  apply_all(edit game, [:turn_skewers, :press(grill), :move(grill + vec2(0.1, 0)), :lift])
+  expect not game.night.air.gusts.is_empty() and game.night.lantern.mark is none
+}
+
 test "a key that's held down fans no more than five times a second" {
   var game = Game(1, 2, false)
   for _ in 0..60 {
