@@ -1,4 +1,5 @@
 import shading { direction, vec2 }
+import ./picture/guide
 import ./rules/helpers { Ledger, gaps }
 
 // The line has to be tight after every tick.
@@ -94,6 +95,44 @@ test "a swipe from the grill fans, though the lantern is beside it" {
   grill = game.camera.uv_of(game.night.cart.shown_at)
   apply_all(edit game, [:turn_skewers, :press(grill), :move(grill + vec2(0.1, 0)), :lift])
   expect not game.night.air.gusts.is_empty() and game.night.lantern.mark is none
+}
+
+table Screen | aspect: F32 {
+  phone      | 0.46
+  square     | 1
+  laptop     | 1.6
+  wide       | 3.5
+}
+
+// Makes a stroke from a point of the window, and returns whether it fanned and whether it dragged.
+fn stroke_from(take game: Game, hand: Vec2) -> (Bool, Bool) {
+  apply_all(edit game, [:press(hand), :move(hand + 0.1), :lift])
+  (not game.night.air.gusts.is_empty(), game.night.lantern.mark is not none)
+}
+
+test "on any screen, a stroke from the lantern's ring drags it, and one from the grill fans" (
+  seed: u32,
+  screen: Screen,
+  zoom: u8,
+  angle: u8,
+) {
+  set_time_limit(120s)
+  var game = Game(seed, screen.aspect, false)
+  game.apply(:zoom(F32(zoom) / 32))
+  run_for(edit game, 200)
+
+  // The ring is at its widest, which is the same on the screen at any zoom.
+  size = game.camera.view().size
+  ring = min(size.x * 1.6, size.y) / 800 * 19
+  lantern = guide.lantern_place(game.night)
+  expect stroke_from(game, game.camera.uv_of(lantern + direction(F32(angle)) * ring))
+    == (false, true)
+
+  // From further out, the ring covers the cart.
+  if zoom >= 32 {
+    coals = game.camera.uv_of(game.night.cart.shown_at - vec2(0, 1.2))
+    expect stroke_from(game, coals) == (true, false)
+  }
 }
 
 test "a key that's held down fans no more than five times a second" {
