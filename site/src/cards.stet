@@ -27,7 +27,7 @@ pub view Help() {
     <h2>"How to play"</h2>
     <ul>
       <li><b>"Tap"</b> " to turn a row of skewers, which makes smoke."</li>
-      <li><b>"Swipe"</b> " anywhere to fan it from the grill. A longer swipe blows harder."</li>
+      <li><b>"Swipe"</b> " to fan it from the grill. A longer swipe blows harder."</li>
       <li>
         <b>"Drag the green lantern"</b>
         " to bend the line. Smoke can't cross it, so a curve funnels smoke round a corner. The line then grows toward where you let go."

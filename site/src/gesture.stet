@@ -1,9 +1,11 @@
 // Tells a tap, a swipe and a drag of the line's tail apart.
 import shading { Vec2, vec2 }
 import ./picture/camera { Camera }
+import ./picture/guide { lantern_place }
 import ./rules/night { Night }
 
-// These are shares of the window's shorter side.
+// These are shares of the window's shorter side. The lantern's ring fits inside `ring_radius`.
+const ring_radius: F32 = 0.04
 const grab_radius: F32 = 0.07
 const shortest_swipe: F32 = 0.03
 const full_swipe: F32 = 0.25
@@ -16,10 +18,13 @@ pub type Gesture =
   | swiping(from: Vec2, hand: Vec2)
   | dragging(hand: Vec2)
 
-// Either the tail or the mark that it's heading for can be picked up.
+// Either the lantern or the mark that it's heading for can be picked up. A press that misses the
+// ring and is nearer to the cart doesn't count, so that the smoke can be swiped off the grill.
 pub fn Gesture.press(edit self, hand: Vec2, camera: Camera, night: Night) {
-  handles = [night.tail().place(), night.lantern.mark else night.tail().place()]
-  is_grab = handles.any(handle => span(hand, camera.uv_of(handle), camera).length() < grab_radius)
+  to_cart = span(hand, camera.uv_of(night.cart.shown_at), camera).length()
+  reach = to_cart.clamp(ring_radius, grab_radius)
+  handles = [lantern_place(night), night.lantern.mark else lantern_place(night)]
+  is_grab = handles.any(handle => span(hand, camera.uv_of(handle), camera).length() < reach)
   self = if is_grab { :grabbing(hand) } else { :swiping(hand, hand) }
 }
 
