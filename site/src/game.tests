@@ -216,6 +216,15 @@ test "a drag marks where the hand was last, however its moves fall between the t
   expect is_marked_at(game, hand) and not game.night.lantern.is_held
 }
 
+test "leading the line into a wall leaves its mark as far up the street as it was" {
+  var game = Game(1, 1.6, false)
+  for _ in 0..6 { game.apply(:lead(vec2(1, 0))) }
+  before = game.night.lantern.mark else panic("no mark")
+  expect before.x > game.night.tail().place().x + 55
+  game.apply(:lead(vec2(0, 1)))
+  expect game.night.lantern.mark is some(mark) and (mark.x - before.x).abs() < 0.1
+}
+
 // How many times larger things look once the camera has settled, in hundredths.
 fn magnified(factors: [F32]) -> Int? {
   var game = Game(1, 1.6, false)
