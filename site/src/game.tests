@@ -1,5 +1,6 @@
 import shading { direction, vec2 }
 import ./picture/guide
+import ./rules/grid { Point }
 import ./rules/helpers { Ledger, gaps }
 
 // The line has to be tight after every tick.
@@ -223,6 +224,35 @@ test "leading the line into a wall leaves its mark as far up the street as it wa
   expect before.x > game.night.tail().place().x + 55
   game.apply(:lead(vec2(0, 1)))
   expect game.night.lantern.mark is some(mark) and (mark.x - before.x).abs() < 0.1
+}
+
+table Compass | x: F32 | y: F32 {
+  north       | 0      | -1
+  west        | -1     | 0
+  south       | 0      | 1
+  east        | 1      | 0
+}
+
+test "a key moves the mark straight on for ten meters, unless something is in the way" (
+  seed: u32,
+  presses: List<Compass>,
+) {
+  set_time_limit(120s)
+  var game = Game(seed, 1.6, false)
+  for compass in presses {
+    from = game.night.lantern.mark else game.night.tail().place()
+    heading = vec2(compass.x, compass.y)
+    game.apply(:lead(heading))
+    mark = game.night.lantern.mark else panic("no mark")
+    (along, aside) = ((mark - from).dot(heading), (mark - from).cross(heading))
+    expect -0.01 < along < 10.01 and aside.abs() < 0.01
+    expect game.city.ground.is_open(Point.near(mark))
+    if along < 9.99 {
+      expect not game.city.ground.is_open(Point.near(mark + heading))
+    }
+
+    run_for(edit game, 5)
+  }
 }
 
 // How many times larger things look once the camera has settled, in hundredths.
