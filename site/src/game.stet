@@ -3,6 +3,7 @@ import shading { Vec2 }
 import ./gesture { Gesture }
 import ./picture/camera { Camera }
 import ./rules/apprentice { Apprentice }
+import ./rules/grid { Point }
 import ./rules/night { Night }
 import ./town/city { City }
 
@@ -21,8 +22,8 @@ pub type Input =
   | toggle_whole_town
   | zoom(F32)
 
-// A key moves the line's mark this many cells.
-const lead_distance: F32 = 10
+// A key moves the line's mark up to this many cells.
+const lead_distance = 10
 
 pub type Game {
   pub readonly city: City,
@@ -65,8 +66,19 @@ pub fn Game.apply(edit self, input: Input) {
 }
 
 fn Game.lead(edit self, heading: Vec2) {
-  @night.pull_tail((@night.lantern.mark else @night.tail().place()) + heading * lead_distance)
+  from = @night.lantern.mark else @night.tail().place()
+  @night.pull_tail(@furthest_open(from, heading, lead_distance))
   @night.let_go()
+}
+
+// A key never points at a roof, since the lantern would slide from there toward the tail.
+fn Game.furthest_open(self, from: Vec2, heading: Vec2, most_cells: Int) -> Vec2 {
+  for cells in reverse 1..=most_cells {
+    place = from + heading * F32(cells)
+    if @city.ground.is_open(Point.near(place)) { return place }
+  }
+
+  from
 }
 
 pub fn Game.step(edit self) {
