@@ -247,6 +247,16 @@ test "a player taps, swipes, drags and holds the line, and can pause and move on
   expect tab.address() == "/?city=2" and tally(tab)[..3] == ["10:00 pm", "3,000", "0"]
 }
 
+test "H holds the line, even if it's kept down" {
+  set_time_limit(10m)
+  tab = open_still_game()
+  tab.key_down("h")
+  tab.key_repeat("h")
+  tab.key_up("h")
+  wait(500ms)
+  expect tab.attribute("Hold the line", "aria-pressed") == "true"
+}
+
 test "a power cut darkens the town, and dawn brightens it and ends the night" {
   set_time_limit(40m)
   tab = open_page()
