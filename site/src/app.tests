@@ -4,6 +4,7 @@ import random
 import shading { Vec2, vec2 }
 import test_tabs { BrowserTab, TestColor, becomes_true, css, open_blank_tab, open_tab, wait }
 import ./bearings
+import ./controls
 import ./game { Game }
 import ./picture/figure { Figure }
 import ./rules/grid
@@ -247,14 +248,32 @@ test "a player taps, swipes, drags and holds the line, and can pause and move on
   expect tab.address() == "/?city=2" and tally(tab)[..3] == ["10:00 pm", "3,000", "0"]
 }
 
-test "H holds the line, even if it's kept down" {
+test "no key switches anything again by being kept down" {
   set_time_limit(10m)
   tab = open_still_game()
-  tab.key_down("h")
-  tab.key_repeat("h")
-  tab.key_up("h")
-  wait(500ms)
-  expect tab.attribute("Hold the line", "aria-pressed") == "true"
+  for command in controls.keys {
+    tab.key_down(command.keys)
+    wait(500ms)
+    pressed = tab.texts(css("[aria-pressed=true]"))
+    tab.key_repeat(command.keys)
+    tab.key_up(command.keys)
+    wait(500ms)
+    expect tab.texts(css("[aria-pressed=true]")) == pressed
+  }
+
+  expect tab.texts(css("[aria-pressed=true]")) == ["Hold the line", "Whole town"]
+}
+
+test "a key that leads the line goes on doing so while it's kept down" {
+  set_time_limit(10m)
+  tab = open_still_game()
+  tab.key_down("d")
+  tab.key_repeat("d")
+  tab.key_up("d")
+
+  // The cart creeps on until it's three meters from the mark.
+  wait(20s)
+  expect tally(tab)[4] == "483 m"
 }
 
 test "a power cut darkens the town, and dawn brightens it and ends the night" {
