@@ -24,7 +24,11 @@ var listener = shortcuts.Listener()
 var pointers = gestures.Pointers.new()
 
 pub fn press_key(event: KeyEvent) {
-  if @listener.press(event, keys) is some(input) { session.send(input) }
+  input = @listener.press(event, keys) else return
+
+  // A key that's kept down repeats, which would flick a switch on and off.
+  if event.repeat and input is :toggle_serving | :toggle_whole_town { return }
+  session.send(input)
 }
 
 fn hand(event: PointerEvent) -> Vec2 {
