@@ -11,8 +11,33 @@ fn after(take game: Game, inputs: [Input], ticks: Int) -> Game {
   game
 }
 
-test "a key can bend the line" {
+type Effect = smoke | gust | mark | bend | zoom_in | zoom_out
+
+// What has changed a second after these inputs, in a game that was at rest.
+fn effects_of(inputs: [Input], game: Game) -> List<Effect> {
+  later = after(game, inputs, 60)
+  Effect.all.filter(effect => match effect {
+    :smoke => not later.night.smoke.wisps.is_empty()
+    :gust => not later.night.air.gusts.is_empty()
+    :mark => later.night.lantern.was_ever_pulled
+    :bend => later.night.tail().distance_to(game.night.tail()) > 2
+    :zoom_in =>
+      later.night.tail() == game.night.tail() and later.camera.height < game.camera.height * 0.9
+    :zoom_out => later.night.tail() == game.night.tail()
+      and not later.shows_whole_town
+      and later.camera.height > game.camera.height * 1.1
+  })
+}
+
+test "whatever the pointer can do, so can a key" {
   game = game_with_a_line()
-  tail = game.night.tail()
-  expect keys.any(key => after(game, [key.id], 60).night.tail().distance_to(tail) > 2)
+  var by_pointer = effects_of([:zoom(2)], game) + effects_of([:zoom(0.5)], game)
+  for from in [vec2(0.1, 0.1), game.camera.uv_of(game.night.tail().place())] {
+    by_pointer += effects_of([:press(from), :lift], game)
+    by_pointer += effects_of([:press(from), :move(from - 0.2)], game)
+  }
+
+  expect Effect.all.all(effect => by_pointer.has(effect))
+  by_key = keys.flat_map(key => effects_of([key.id], game))
+  expect Effect.all.filter(effect => not by_key.has(effect)) == []
 }
