@@ -6,7 +6,7 @@ You run one suya grill in a Nigerian city where thirty thousand people are out f
 - **Swipe** to fan a gust from the grill. Start anywhere but on the lantern or its mark.
 - **Drag the green lantern** at the tail to bend the line. It grows toward where you let go, and with nobody in line the cart creeps there.
 - **Hold the line** to stop serving and keep your wall. People wait from 45 to 90 seconds. A long line is served faster than a short one.
-- Scroll or pinch to zoom. The pause button lists the keys, and `?city=7` in the address picks a city.
+- Scroll or pinch to zoom. The pause button lists the keys, which can make each of these moves, and `?city=7` in the address picks a city.
 
 The page opens with Musa, the apprentice, at the grill. Any move of yours takes over from him. Selling out ends the night, even short of the beach.
 
@@ -39,7 +39,7 @@ The first three are proved of `Night.step`, the tick that the page runs, and it'
 - *Proved:* For every seed, the city has 30,000 people, which is more than there are sticks, and the spot where each stands or starts their stroll is joined to the grill by open ground.
 - *Only tested:* It can be done *by dawn*. Musa has just the player's moves, and he reaches the beach and sells out in three cities in the tests. In a fourth he does so after the line has been held, dragged about, or both, for 75 seconds. In slow/sell_out.stet he wins cities 1 to 500, and sells each out again after one such kind of meddling. He still reaches the beach after every hold. But dragging the line aimlessly while it's served wastes meat, and in 43 of those 167 nights he sells out short.
 
-The proofs are about calls that return, and don't rule out a panic or an endless loop. None is about the picture or the controls. Tests in a browser look for the crowds, the line, the smoke, the cart, its trail and the town where the rules have them, and read the figures on the page. They also tap, swipe, drag, scroll and pinch, and follow Musa to the next city. Of the keys, only T and H are tested. A wisp is drawn as a puff a few meters wide, so someone at the edge of a cloud may not have smelled it yet. The grains of pepper are the wisps' true places.
+The proofs are about calls that return, and don't rule out a panic or an endless loop. None is about the picture or the controls. Tests in a browser look for the crowds, the line, the smoke, the cart, its trail and the town where the rules have them, and read the figures on the page. They also tap, swipe, drag, scroll, pinch and use the keys, and follow Musa to the next city. A wisp is drawn as a puff a few meters wide, so someone at the edge of a cloud may not have smelled it yet. The grains of pepper are the wisps' true places.
 
 ## The code
 

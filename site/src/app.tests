@@ -248,15 +248,32 @@ test "a player taps, swipes, drags and holds the line, and can pause and move on
   expect tab.address() == "/?city=2" and tally(tab)[..3] == ["10:00 pm", "3,000", "0"]
 }
 
+test "a player with only a keyboard can turn, fan, bend the line and zoom" {
+  set_time_limit(10m)
+  tab = open_still_game()
+  for key in ["i", "o", "o", "o", "o"] { tab.press(key) }
+  wait(settling_time)
+  expect shows_first_sign(tab, still_twin(0.512))
+
+  tab.press("t")
+  tab.press("right")
+  wait(500ms)
+  expect tab.is_visible("Drag the green lantern to bend your line. Smoke runs along it.")
+  tab.press("shift+d")
+  wait(500ms)
+  expect tab.is_visible("The line is short. Funnel some smoke into a crowd.")
+}
+
 test "no key switches anything again by being kept down" {
   set_time_limit(10m)
   tab = open_still_game()
   for command in controls.keys {
-    tab.key_down(command.keys)
+    chord = command.keys.split('+').list()
+    for key in chord { tab.key_down(key) }
     wait(500ms)
     pressed = tab.texts(css("[aria-pressed=true]"))
-    tab.key_repeat(command.keys)
-    tab.key_up(command.keys)
+    tab.key_repeat(chord[chord.size - 1])
+    for key in chord { tab.key_up(key) }
     wait(500ms)
     expect tab.texts(css("[aria-pressed=true]")) == pressed
   }

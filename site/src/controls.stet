@@ -16,8 +16,14 @@ pub const keys: List<Command<Input>> = [
   Command { id: :lead(vec2(-1, 0)), label: "Lead the line west", keys: "a" },
   Command { id: :lead(vec2(0, 1)), label: "Lead the line south", keys: "s" },
   Command { id: :lead(vec2(1, 0)), label: "Lead the line east", keys: "d" },
+  Command { id: :bend(vec2(0, -1)), label: "Bend the line north", keys: "shift+w" },
+  Command { id: :bend(vec2(-1, 0)), label: "Bend the line west", keys: "shift+a" },
+  Command { id: :bend(vec2(0, 1)), label: "Bend the line south", keys: "shift+s" },
+  Command { id: :bend(vec2(1, 0)), label: "Bend the line east", keys: "shift+d" },
   Command { id: :toggle_serving, label: "Hold the line, or serve again", keys: "h" },
   Command { id: :toggle_whole_town, label: "See the whole town", keys: "m" },
+  Command { id: :zoom(1.25), label: "Zoom in", keys: "i" },
+  Command { id: :zoom(0.8), label: "Zoom out", keys: "o" },
 ]
 
 var listener = shortcuts.Listener()

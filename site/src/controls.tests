@@ -41,3 +41,30 @@ test "whatever the pointer can do, so can a key" {
   by_key = keys.flat_map(key => effects_of([key.id], game))
   expect Effect.all.filter(effect => not by_key.has(effect)) == []
 }
+
+// Presses the key that has this label on the help sheet.
+fn after_key(game: Game, label: Str) -> Game {
+  key = keys.first_where(command => command.label == label) else panic("no such key")
+  after(game, [key.id], 60)
+}
+
+test "each key fans, leads or bends the way that its label says, and then lets go" {
+  // The tail is brought to the middle of the street, where it has slack and room on every side.
+  var game = game_with_a_line()
+  middle = game.camera.uv_of(game.night.tail().place() + vec2(-8, 4))
+  game = after(game, [:press(game.camera.uv_of(game.night.tail().place())), :move(middle)], 120)
+  game = after(game, [:lift], 30)
+  tail = game.night.tail().place()
+  for (name, heading) in [
+    ("north", vec2(0, -1)), ("west", vec2(-1, 0)), ("south", vec2(0, 1)), ("east", vec2(1, 0)),
+  ] {
+    expect after_key(game, "Fan {name}").night.air.fanned_toward == heading
+
+    led = after_key(game, "Lead the line {name}").night
+    expect led.tail().place() == tail
+    expect led.lantern.mark is some(mark) and (mark - tail).dot(heading) > 3
+
+    bent = after_key(game, "Bend the line {name}").night
+    expect (bent.tail().place() - tail).dot(heading) > 2 and not bent.lantern.is_held
+  }
+}

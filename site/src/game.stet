@@ -7,8 +7,8 @@ import ./rules/grid { Point }
 import ./rules/night { Night }
 import ./town/city { City }
 
-// The pointer's places run from (0, 0) to (1, 1) across the window. `fan` and `lead` are for keys,
-// and have a heading.
+// The pointer's places run from (0, 0) to (1, 1) across the window. `fan`, `lead` and `bend` are
+// for keys, and have a heading.
 pub type Input =
   | press(Vec2)
   | move(Vec2)
@@ -17,6 +17,7 @@ pub type Input =
   | turn_skewers
   | fan(Vec2)
   | lead(Vec2)
+  | bend(Vec2)
   | toggle_serving
   | toggle_apprentice
   | toggle_whole_town
@@ -24,6 +25,11 @@ pub type Input =
 
 // A key moves the line's mark up to this many cells.
 const lead_distance = 10
+
+// A key tugs the tail up to this many cells, and keeps hold of it until the key has had time to
+// repeat.
+const bend_distance = 5
+const bend_ticks = 30
 
 pub type Game {
   pub readonly city: City,
@@ -34,6 +40,7 @@ pub type Game {
   apprentice: Apprentice,
   gesture: Gesture = :idle,
   zoom: F32 = 1,
+  bend_ends_at: Int? = none,
 }
 
 // While the player is watching, the apprentice plays.
@@ -48,7 +55,7 @@ pub fn Game.resize(edit self, aspect: F32) { @camera.aspect = aspect }
 pub fn Game.apply(edit self, input: Input) {
   // The player takes over from the apprentice by making any move. A press isn't one yet, since it
   // may be the start of a pinch.
-  if input is :turn_skewers | :fan(_) | :lead(_) | :toggle_serving { @is_watching = false }
+  if input is :turn_skewers | :fan(_) | :lead(_) | :bend(_) | :toggle_serving { @is_watching = false }
 
   match input {
     :press(hand) => @gesture.press(hand, @camera, @night)
@@ -58,6 +65,7 @@ pub fn Game.apply(edit self, input: Input) {
     :turn_skewers => @night.turn_skewers()
     :fan(heading) => @night.fan(heading, 0.8)
     :lead(heading) => @lead(heading)
+    :bend(heading) => @bend(heading)
     :toggle_serving => @night.is_serving = not @night.is_serving
     :toggle_apprentice => (@is_watching, @night.is_serving) = (not @is_watching, true)
     :toggle_whole_town => @shows_whole_town = not @shows_whole_town
@@ -69,6 +77,11 @@ fn Game.lead(edit self, heading: Vec2) {
   from = @night.lantern.mark else @night.tail().place()
   @night.pull_tail(@furthest_open(from, heading, lead_distance))
   @night.let_go()
+}
+
+fn Game.bend(edit self, heading: Vec2) {
+  @night.pull_tail(@furthest_open(@night.tail().place(), heading, bend_distance))
+  @bend_ends_at = @night.now + bend_ticks
 }
 
 // A key never points at a roof, since the lantern would slide from there toward the tail.
@@ -84,6 +97,7 @@ fn Game.furthest_open(self, from: Vec2, heading: Vec2, most_cells: Int) -> Vec2 
 pub fn Game.step(edit self) {
   // He waits while a hand is down, so as not to use up the row or the gust that it's going for.
   if @is_watching and @gesture is :idle { @apprentice.play(edit @night) }
+  if @bend_ends_at == @night.now { @night.let_go() }
   @gesture.hold(@camera, edit @night)
   @night.step()
 

@@ -31,7 +31,7 @@ test "any move takes over from the apprentice, and looking around doesn't" {
   var game = Game(1, 1.6, true)
   apply_all(edit game, [:zoom(2), :toggle_whole_town])
   expect game.is_watching
-  game.apply(each(Input.turn_skewers, :fan(vec2(1, 0)), :lead(vec2(1, 0)), :toggle_serving))
+  game.apply(each(Input.turn_skewers, :fan(vec2(1, 0)), :lead(vec2(1, 0)), :bend(vec2(1, 0)), :toggle_serving))
   expect not game.is_watching
 
   // He never touches the hold, so it's lifted for him.
@@ -271,7 +271,7 @@ test "zooms multiply, and turn back at once from either limit" {
   expect magnified([0]) == 40 and magnified([0, 2]) == 80
 }
 
-type Whim = turn | fan(u8) | drag(u8, u8) | lead(u8) | hold | hand_over
+type Whim = turn | fan(u8) | drag(u8, u8) | lead(u8) | bend(u8) | hold | hand_over
 type Whims = List<Whim> where it.size <= 24
 
 test "whatever the player does, the line stays tight and everyone is accounted for" (
@@ -311,6 +311,7 @@ fn inputs_for(whim: Whim, game: Game) -> List<Input> {
       :move(vec2(F32(x), F32(y)) / 128 - 0.5),
     ]
     :lead(angle) => [:lead(direction(F32(angle)))]
+    :bend(angle) => [:bend(direction(F32(angle)))]
     :hold => [:toggle_serving]
     :hand_over => [:toggle_apprentice]
   }
