@@ -47,3 +47,12 @@ test "a player whose line is on the grill is told why no smoke comes" {
   expect game.night.smoke.wisps.is_empty()
   expect blames_the_line(game)
 }
+
+test "wherever the line stands, a turned row makes smoke or the advice says why not" {
+  set_time_limit(120s)
+  var game = game_with_tail_at(vec2(F32(each(-2..=2)), F32(each(-2..=2))))
+  expect not blames_the_line(game)
+  game.apply(:turn_skewers)
+  for _ in 0..10 { game.step() }
+  expect blames_the_line(game) == game.night.smoke.wisps.is_empty()
+}
