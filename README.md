@@ -2,7 +2,7 @@
 
 You run one suya grill in a Nigerian city where thirty thousand people are out for the night. Whoever smells your smoke joins the line, and the line is a wall that steers the smoke. Each sale rolls your cart one step up the line and leaves a lamplit stroke behind it. You have 3,000 sticks and eight minutes, from 10 pm to dawn, to reach the beach in the east and sell out.
 
-- **Tap** to turn a row of skewers, which releases a cloud. Each of the three rows then needs nine seconds.
+- **Tap** to turn a row of skewers, which releases a cloud. Each of the three rows then needs nine seconds. If the line is standing on the grill, the cloud waits until it has moved off.
 - **Swipe** to fan a gust from the grill. Start anywhere but on the lantern or its mark.
 - **Drag the green lantern** at the tail to bend the line. It grows toward where you let go, and with nobody in line the cart creeps there.
 - **Hold the line** to stop serving and keep your wall. People wait from 45 to 90 seconds. A long line is served faster than a short one.

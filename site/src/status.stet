@@ -63,6 +63,7 @@ pub table Advice | text: Str {
   fan            | "Swipe to fan the smoke down the street."
   drag           | "Drag the green lantern to bend your line. Smoke runs along it."
   serve          | "People are turning red. Serve them before they go home!"
+  smothered      | "The line is standing on your grill, so the smoke has to wait."
   ease_off       | "That's a long wait. Go easy on the smoke."
   lead           | "Your cart follows the line. Drag the lantern on toward the beach."
   find_a_crowd   | "The line is short. Funnel some smoke into a crowd."
@@ -73,6 +74,7 @@ fn advice(night: Night) -> Advice? {
   customers = night.line.places.size + night.followers.size
   if night.outcome() is not none { return none }
   if night.grill.turned_at[0] < 0 { return :turn }
+  if night.is_smothered() { return :smothered }
   if night.air.fanned_at < 0 { return :fan }
   if not night.lantern.was_ever_pulled { return :drag }
   if not night.is_serving

@@ -40,12 +40,16 @@ fn blames_the_line(game: Game) -> Bool {
   Status(game).advice is some(advice) and advice.text.contains("standing on your grill")
 }
 
-test "a player whose line is on the grill is told why no smoke comes" {
+test "a player whose line is on the grill is told why no smoke comes, and gets it later" {
   var game = game_with_tail_at(vec2(0, 0))
   game.apply(:turn_skewers)
   for _ in 0..300 { game.step() }
   expect game.night.smoke.wisps.is_empty()
   expect blames_the_line(game)
+
+  game.apply(:bend(vec2(0, 1)))
+  for _ in 0..60 { game.step() }
+  expect not game.night.smoke.wisps.is_empty() and not blames_the_line(game)
 }
 
 test "wherever the line stands, a turned row makes smoke or the advice says why not" {

@@ -7,7 +7,7 @@ const wisps_per_cloud = 300
 const wisps_per_tick = 3
 
 // `turned_at` has the tick when each row was last turned. `pent_up` wisps have yet to rise.
-pub type Grill { pub readonly turned_at: [Int; row_count], pent_up: Size }
+pub type Grill { pub readonly turned_at: [Int; row_count], pub readonly pent_up: Size }
 
 pub fn Grill.new() -> Grill { Grill { turned_at: [-reheat_ticks; row_count], pent_up: 0 } }
 

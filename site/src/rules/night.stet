@@ -89,6 +89,9 @@ pub fn Night.outcome(self) -> Outcome? {
 
 pub fn Night.tail(self) -> Point { @line.places.last() else @cart.counter() }
 
+// Smoke can't rise while the line is standing on the grill, so it waits.
+pub fn Night.is_smothered(self) -> Bool { @grill.pent_up > 0 and not @walls.is_clear(@cart.grill()) }
+
 // ## The player's moves
 // None of these touches the smoke, the crowd or the line, so none can get round a tick's claims.
 
@@ -259,7 +262,7 @@ fn Night.blow_smoke(edit self) {
 
   @walls.set_line(@line.places)
   @air.step(@walls)
-  fresh = if @walls.is_clear(@cart.grill()) { @grill.exhale() } else { 0 }
+  fresh = if @is_smothered() { 0 } else { @grill.exhale() }
   @smoke.billow(@cart.grill(), fresh, @walls, @air)
   @breathed = proof_only(@smoke.wisps)
   customers = @crowd.sniff(@smoke, @now)
