@@ -55,7 +55,9 @@ pub fn Game.resize(edit self, aspect: F32) { @camera.aspect = aspect }
 pub fn Game.apply(edit self, input: Input) {
   // The player takes over from the apprentice by making any move. A press isn't one yet, since it
   // may be the start of a pinch.
-  if input is :turn_skewers | :fan(_) | :lead(_) | :bend(_) | :toggle_serving { @is_watching = false }
+  if input is :turn_skewers | :fan(_) | :lead(_) | :bend(_) | :toggle_serving {
+    @is_watching = false
+  }
 
   match input {
     :press(hand) => @gesture.press(hand, @camera, @night)

@@ -31,7 +31,15 @@ test "any move takes over from the apprentice, and looking around doesn't" {
   var game = Game(1, 1.6, true)
   apply_all(edit game, [:zoom(2), :toggle_whole_town])
   expect game.is_watching
-  game.apply(each(Input.turn_skewers, :fan(vec2(1, 0)), :lead(vec2(1, 0)), :bend(vec2(1, 0)), :toggle_serving))
+  game.apply(
+    each(
+      Input.turn_skewers,
+      :fan(vec2(1, 0)),
+      :lead(vec2(1, 0)),
+      :bend(vec2(1, 0)),
+      :toggle_serving,
+    )
+  )
   expect not game.is_watching
 
   // He never touches the hold, so it's lifted for him.
