@@ -14,11 +14,15 @@ pub type Cart { pub readonly trail: List<Stop>, pub readonly shown_at: Vec2 }
   where trail.size > cart_length
 
 pub fn Cart.new(start: Point, heading: Vec2) -> Cart {
-  places = List.filled_by(cart_length + 1, k => start.place() + heading * (F32(k) * spacing))
-  Cart {
-    trail: places.map(place => Stop { at: Point.near(place), has_lamp: false }),
-    shown_at: start.place(),
+  claim result.grill() == start
+
+  var trail: List<Stop> = [Stop { at: start, has_lamp: false }]
+  for k in 1..=cart_length {
+    place = start.place() + heading * (F32(k) * spacing)
+    trail.push(Stop { at: Point.near(place), has_lamp: false })
   }
+
+  Cart { trail, shown_at: start.place() }
 }
 
 pub fn Cart.roll_to(edit self, stop: Stop) {

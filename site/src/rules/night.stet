@@ -59,13 +59,17 @@ pub type Night {
 pub fn Night.new(city: City) -> Night {
   // So what's proved of the city is true of the night that's played in it.
   claim result.walls.ground == city.ground and identical(result.crowd.people, city.people)
+  claim result.cart.grill() == city.start and city.ground.is_open(city.start)
   claim result.line.stall.meat == 3_000 and result.smoke.wisps.is_empty()
   claim every number: Int { not result.crowd.is_customer(number) }
 
   street = city.plan.streets[0]
   heading = (street.to - street.from).normalize_or_zero()
   cart = Cart(city.start, heading)
-  if not city.ground.is_open(cart.counter()) { panic("the cart starts in a building") }
+  if not city.ground.is_open(cart.grill()) or not city.ground.is_open(cart.counter()) {
+    panic("the cart starts in a building")
+  }
+
   Night {
     walls: Walls(city.ground),
     air: Air(city.seed),
@@ -90,7 +94,9 @@ pub fn Night.outcome(self) -> Outcome? {
 pub fn Night.tail(self) -> Point { @line.places.last() else @cart.counter() }
 
 // Smoke can't rise while the line is standing on the grill, so it waits.
-pub fn Night.is_smothered(self) -> Bool { @grill.pent_up > 0 and not @walls.is_clear(@cart.grill()) }
+pub fn Night.is_smothered(self) -> Bool {
+  @grill.pent_up > 0 and not @walls.is_clear(@cart.grill())
+}
 
 // ## The player's moves
 // None of these touches the smoke, the crowd or the line, so none can get round a tick's claims.
