@@ -119,6 +119,14 @@ fn stroke_from(take game: Game, hand: Vec2) -> (Bool, Bool) {
   (not game.night.air.gusts.is_empty(), game.night.lantern.mark is not none)
 }
 
+test "the top of the lantern's ring can be grabbed on a phone that's zoomed in" {
+  var game = Game(0, Screen.phone.aspect, false)
+  game.apply(:zoom(3))
+  run_for(edit game, 200)
+  top = game.camera.uv_of(guide.lantern_place(game.night) - vec2(0, 0.8))
+  expect stroke_from(game, top) == (false, true)
+}
+
 test "on any screen, a stroke from the lantern's ring drags it, and one from the grill fans" (
   seed: u32,
   screen: Screen,
@@ -197,7 +205,7 @@ test "a flick of the lantern that's over within a frame still leads the line" {
   apply_all(edit game, [
     :press(game.camera.uv_of(tail)),
     :move(game.camera.uv_of(tail + vec2(12, 0))),
-    :lift,
+    each(Input.lift, :cancel),
   ])
   expect is_marked_at(game, tail + vec2(12, 0))
 }
