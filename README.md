@@ -17,13 +17,19 @@ It's written in Stet, and needs a browser that has WebGPU.
     stet test
     stet build slow/sell_out.stet -o tmp/sell_out && tmp/sell_out    # plays 1,000 nights, in about ten minutes
 
+## Questions for the owner
+
+1. **Should selling out short of the beach end the night?** It does now, as a loss. The spec gives the two goals in no order, and an empty cart can be pushed, so the night could go on until dawn. Each of Musa's 46 such losses (below) had over two minutes left, and most were within 100 m.
+2. **Should the line be able to smother the grill?** The spec has a turned row release a cloud, and has smoke never pass through the line. Where they clash, the cloud waits, and the page says why. The grill is covered for about a fifth of Musa's night, and a line that's held there covers it until people go home. The smoke could instead rise from the nearest clear spot, which may be across the line.
+3. **Should the keys fan at any angle?** They fan four ways at one strength, and a swipe has every angle and strength.
+
 ## Its rules
 
 The first three are proved of `Night.step`, the tick that the page runs, and it's proved that no move of the player's changes the smoke, the crowd or the line between ticks.
 
 **People join only when smoke reaches them.**
 - *Proved:* A person becomes a customer exactly when they first take a breath in a square meter that has a wisp of smoke in it. Each customer is either on their way to the line or has joined it, just once, and nobody else ever joins.
-- *Only tested:* Everyone breathes five times a second, strollers are where their walk has taken them, and each customer does get to the tail.
+- *Only tested:* Smoke comes only from turned skewers, everyone breathes five times a second, strollers are where their walk has taken them, and each customer does get to the tail.
 
 **They're served strictly in order.**
 - *Proved:* People join at the back, a sale goes to whoever is at the front, and nobody who's waiting has been passed over. Nothing is sold while the line is held, or from dawn on. Each person has from 45 to 90 seconds of patience, and goes home unserved exactly when that or the meat runs out. The sticks that are sold and left always add up to 3,000, and everyone who joined is waiting, served or gone home.
@@ -32,14 +38,14 @@ The first three are proved of `Night.step`, the tick that the page runs, and it'
 **Smoke never passes through a building or a tightly packed line.** Here "within half a meter" means both across and down.
 - *Proved of the smoke:* Every wisp starts at the grill, and moves at most half a meter in a tick. No part of its move is in a building or within half a meter of anyone in line, so it can't get between two people who stand within half a meter of each other. A wisp that the line steps onto is put out.
 - *Proved of the line:* It never has a gap, even for a tick, whoever leaves and however it's dragged. Everyone in it is on open ground, within half a meter of the person in front or of the counter. When someone goes home, those behind step up a place at once. No place in the line moves over half a meter in a tick, and nor does the counter from one stop to the next.
-- *Checked as each night begins:* The counter starts on open ground. The proof of the line rests on that, and the page panics if it's false.
-- *Only tested:* The line shelters from the breeze, and funnels smoke round a corner.
+- *Checked as each night begins:* The grill and the counter start on open ground. The proofs rest on that, and the page panics if it's false.
+- *Only tested:* The line shelters from the breeze and the fan, and funnels smoke round a corner.
 
 **Every city can be sold out.**
 - *Proved:* For every seed, the city has 30,000 people, which is more than there are sticks, and the spot where each stands or starts their stroll is joined to the grill by open ground.
-- *Only tested:* It can be done *by dawn*. Musa has just the player's moves, and he reaches the beach and sells out in three cities in the tests. In a fourth he does so after the line has been held, dragged about, or both, for 75 seconds. In slow/sell_out.stet he wins cities 1 to 500, and sells each out again after one such kind of meddling. He still reaches the beach after every hold. But dragging the line aimlessly while it's served wastes meat, and in 43 of those 167 nights he sells out short.
+- *Only tested:* It can be done *by dawn*. Musa has just the player's moves, and he reaches the beach and sells out in three cities in the tests. In a fourth he does so after the line has been held, dragged about, or both, for 75 seconds. In slow/sell_out.stet he wins cities 1 to 500, and sells each out again after one such kind of meddling. He still reaches the beach after every hold. But dragging the line aimlessly while it's served wastes meat, and in 46 of those 167 nights he sells out short.
 
-The proofs are about calls that return, and don't rule out a panic or an endless loop. None is about the picture or the controls. Tests in a browser look for the crowds, the line, the smoke, the cart, its trail and the town where the rules have them, and read the figures on the page. They also tap, swipe, drag, scroll, pinch and use the keys, and follow Musa to the next city. A wisp is drawn as a puff a few meters wide, so someone at the edge of a cloud may not have smelled it yet. The grains of pepper are the wisps' true places.
+The proofs are about calls that return, and don't rule out a panic or an endless loop. None is about the picture, the controls, or whether a night is won. Tests in a browser look for the crowds, the line, the smoke, the cart, its trail and the town where the rules have them, and read the figures on the page. They also tap, swipe, drag, scroll, pinch and use the keys, and follow Musa to the next city. A wisp is drawn as a puff a few meters wide, so someone at the edge of a cloud may not have smelled it yet. The grains of pepper are the wisps' true places.
 
 ## The code
 
