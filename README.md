@@ -3,12 +3,14 @@
 You run one suya grill in a Nigerian city where thirty thousand people are out for the night. Whoever smells your smoke joins the line, and the line is a wall that steers the smoke. Each sale rolls your cart one step up the line and leaves a lamplit stroke behind it. You have 3,000 sticks and eight minutes, from 10 pm to dawn, to reach the beach in the east and sell out.
 
 - **Tap** to turn a row of skewers, which releases a cloud. Each of the three rows then needs nine seconds. If the line is standing on the grill, the cloud waits until it has moved off.
-- **Swipe** to fan a gust from the grill. Start anywhere but on the lantern or its mark.
-- **Drag the green lantern** at the tail to bend the line. It grows toward where you let go, and with nobody in line the cart creeps there.
+- **Swipe** to fan a gust from the grill. Start anywhere but on the lantern or its mark. The keys fan four ways, at one strength.
+- **Drag the green lantern** at the tail to bend the line. It grows toward where you let go, and with nobody in line the cart creeps there. A customer may have a long chase while you keep dragging the tail away.
 - **Hold the line** to stop serving and keep your wall. People wait from 45 to 90 seconds. A long line is served faster than a short one.
 - Scroll or pinch to zoom. The pause button lists the keys, which can make each of these moves, and `?city=7` in the address picks a city.
 
-The page opens with Musa, the apprentice, at the grill. Any move of yours takes over from him. Selling out ends the night, even short of the beach.
+The page opens with Musa, the apprentice, at the grill. Any move of yours takes over from him.
+
+The far side is reached when the cart's counter gets to the beach. The line's tail getting there isn't enough. Selling out short of the beach ends the night as a loss, and wasting meat by dragging is a fair way to lose.
 
 It's written in Stet, and needs a browser that has WebGPU.
 
@@ -19,9 +21,7 @@ It's written in Stet, and needs a browser that has WebGPU.
 
 ## Questions for the owner
 
-1. **Should selling out short of the beach end the night?** It does now, as a loss. The spec gives the two goals in no order, and an empty cart can be pushed, so the night could go on until dawn. Each of Musa's 46 such losses (below) had over two minutes left, and most were within 100 m.
-2. **Should the line be able to smother the grill?** The spec has a turned row release a cloud, and has smoke never pass through the line. Where they clash, the cloud waits, and the page says why. The grill is covered for about a fifth of Musa's night, and a line that's held there covers it until people go home. The smoke could instead rise from the nearest clear spot, which may be across the line.
-3. **Should the keys fan at any angle?** They fan four ways at one strength, and a swipe has every angle and strength.
+1. **Should the line be able to smother the grill?** The spec has a turned row release a cloud, and has smoke never pass through the line. Where they clash, the cloud waits, and the page says why. The grill is covered for about a fifth of Musa's night, and a line that's held there covers it until people go home. The smoke could instead rise from the nearest clear spot, which may be across the line.
 
 ## Its rules
 
