@@ -1,8 +1,19 @@
-import ./game { Game }
+import ./game { Game, game_with_the_last_stick }
 
 test "each ending gives the figure that decided it" {
   status = Status { ..Status(Game(1, 1.6, false)), clock: "3:20 am", meters_to_go: 42, meat: 1 }
   expect verdict(:crossed, status) == "Across the whole town, and sold out by 3:20 am."
   expect verdict(:sold_out_short, status) == "The meat ran out 42 m from the beach."
   expect verdict(:dawn, status) == "The sun is up, with 1 stick unsold."
+}
+
+test "the closing card measures from the counter, though the tail was on the beach" {
+  var game = game_with_the_last_stick(5)
+  for _ in 0..60 { game.step() }
+  game.apply(:toggle_serving)
+  for _ in 0..60 { game.step() }
+  status = Status(game)
+  outcome = status.outcome else panic("the night goes on")
+  expect headline(outcome) == "Sold out too soon"
+  expect verdict(outcome, status) == "The meat ran out 5 m from the beach."
 }

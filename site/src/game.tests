@@ -2,6 +2,7 @@ import shading { direction, vec2 }
 import ./picture/guide
 import ./rules/grid { Point }
 import ./rules/helpers { Ledger, gaps }
+import ./rules/night { night_with_the_last_stick }
 
 // The line has to be tight after every tick.
 fn run_for(edit game: Game, ticks: Int) {
@@ -331,4 +332,8 @@ fn inputs_for(whim: Whim, game: Game) -> List<Input> {
     :hold => [:toggle_serving]
     :hand_over => [:toggle_apprentice]
   }
+}
+
+pub fn game_with_the_last_stick(meters_short: F32) -> Game {
+  Game { ..Game(1, 1.6, false), night: night_with_the_last_stick(meters_short) }
 }

@@ -161,6 +161,10 @@ pub fn Night.step(edit self) {
     @line.places[k].touches((old @line.places)[k + sales])
   }
 
+  // The far side is reached just when the counter is on the beach, while the night lasts.
+  claim @has_crossed
+    == (old @has_crossed or (old @ended_at is none and @cart.counter().place().x >= beach_x))
+
   @now += 1
   @serve()
   prove @line.stall.queue == unserved
@@ -216,8 +220,8 @@ fn Night.lose_the_impatient(edit self) {
 fn Night.bring_followers(edit self) {
   claim identical(@line, old @line) or @has_one_newcomer(old @line)
   claim identical(
-    (@now, @walls, @smoke, @crowd, @departures),
-    old (@now, @walls, @smoke, @crowd, @departures),
+    (@now, @walls, @smoke, @crowd, @departures, @has_crossed, @ended_at),
+    old (@now, @walls, @smoke, @crowd, @departures, @has_crossed, @ended_at),
   )
 
   if @now % ticks_between_searches == 0 {
@@ -264,7 +268,10 @@ fn Night.move_cart(edit self) {
 fn Night.blow_smoke(edit self) {
   claim @smoke_kept_out(old @smoke) and @only_smoke_lured(old @crowd)
   claim @walls.ground == old @walls.ground and @walls.line == @line.places
-  claim identical((@now, @line, @cart, @departures), old (@now, @line, @cart, @departures))
+  claim identical(
+    (@now, @line, @cart, @departures, @has_crossed),
+    old (@now, @line, @cart, @departures, @has_crossed),
+  )
 
   @walls.set_line(@line.places)
   @air.step(@walls)

@@ -137,3 +137,32 @@ test "selling out short of the beach ends the night there" {
   run_for(edit night, 10)
   expect night.outcome() == :sold_out_short and night.cart.trail.size == 8
 }
+
+// One stick is left, and service is held. The line runs east for ten meters, and its first person
+// stands this far short of the beach.
+pub fn night_with_the_last_stick(meters_short: F32) -> Night {
+  var night = Night(City(1))
+  head = vec2(beach_x - meters_short, 160)
+  night.walls = Walls(Ground(_ => true))
+  night.cart = Cart(Point.near(head - vec2(3.6, 0)), vec2(1, 0))
+  night.is_serving = false
+  for customer in customers_at(vec2(5, 5), 2999) {
+    night.line.join(customer, night.tail(), dawn_tick)
+    _ = night.line.serve(night.now)
+  }
+
+  for k, customer in customers_at(vec2(5, 5), 25) {
+    night.line.join(customer, Point.near(head + vec2(F32(k) * 0.4, 0)), dawn_tick)
+  }
+
+  night
+}
+
+test "a tail on the beach doesn't win a night whose counter never got there" {
+  var night = night_with_the_last_stick(5)
+  run_for(edit night, 1)
+  expect night.tail().place().x > beach_x + 4 and not night.has_crossed
+  night.is_serving = true
+  run_for(edit night, 1)
+  expect night.line.stall.meat == 0 and night.outcome() == :sold_out_short
+}
