@@ -166,3 +166,13 @@ test "a tail on the beach doesn't win a night whose counter never got there" {
   run_for(edit night, 1)
   expect night.line.stall.meat == 0 and night.outcome() == :sold_out_short
 }
+
+test "a cart that sells out a step short of the beach isn't pushed over the line" {
+  var night = night_with_the_last_stick(0.25)
+  night.pull_tail(vec2(beach_x + 15, 160))
+  night.let_go()
+  while night.now < 15 { night.step() }
+  night.is_serving = true
+  run_for(edit night, 1)
+  expect night.outcome() == :sold_out_short
+}
