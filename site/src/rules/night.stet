@@ -165,6 +165,11 @@ pub fn Night.step(edit self) {
   claim @has_crossed
     == (old @has_crossed or (old @ended_at is none and @cart.counter().place().x >= beach_x))
 
+  // The cart goes no further than the last stick has carried it.
+  claim if @line.stall.meat == 0 {
+    @cart.counter() == if sales == 1 { (old @line.places)[0] } else { old @cart.counter() }
+  }
+
   @now += 1
   @serve()
   prove @line.stall.queue == unserved
@@ -220,8 +225,8 @@ fn Night.lose_the_impatient(edit self) {
 fn Night.bring_followers(edit self) {
   claim identical(@line, old @line) or @has_one_newcomer(old @line)
   claim identical(
-    (@now, @walls, @smoke, @crowd, @departures, @has_crossed, @ended_at),
-    old (@now, @walls, @smoke, @crowd, @departures, @has_crossed, @ended_at),
+    (@now, @walls, @smoke, @crowd, @cart, @departures, @has_crossed, @ended_at),
+    old (@now, @walls, @smoke, @crowd, @cart, @departures, @has_crossed, @ended_at),
   )
 
   if @now % ticks_between_searches == 0 {
