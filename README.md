@@ -46,7 +46,7 @@ The first three are proved of `Night.step`, the tick that the page runs, and it'
 - *Only tested:* It can be done *by dawn*. Musa has just the player's moves, and he reaches the beach and sells out in three cities in the tests. In a fourth he does so after the line has been held, dragged about, or both, for 75 seconds. In slow/sell_out.stet he wins cities 1 to 500, and sells each out again after one such kind of meddling. He still reaches the beach after every hold. But dragging the line aimlessly while it's served wastes meat, and in 46 of those 167 nights he sells out short.
 
 **It's the counter that has to reach the beach.**
-- *Proved of `Night.step`:* The far side counts as reached just when the counter has ended a tick of the night on the beach.
+- *Proved of `Night.step`:* The far side counts as reached just when the counter has ended a tick of the night on the beach. It goes no further than the last stick has carried it.
 - *Only tested:* The verdict that follows from that, and the distance on the closing card.
 
 The proofs are about calls that return, and don't rule out a panic or an endless loop. None is about the picture, the controls, or the verdict on a night. Tests in a browser look for the crowds, the line, the smoke, the cart, its trail and the town where the rules have them, and read the figures on the page. They also tap, swipe, drag, scroll, pinch and use the keys, and follow Musa to the next city. A wisp is drawn as a puff a few meters wide, so someone at the edge of a cloud may not have smelled it yet. The grains of pepper are the wisps' true places.

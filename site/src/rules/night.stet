@@ -263,7 +263,8 @@ fn Night.move_cart(edit self) {
   if @ended_at is not none { return }
 
   // With nobody in line, the mallam pushes the cart toward the mark, so it can't be stranded.
-  if @line.places.is_empty() and @lantern.mark is not none and @now % 16 == 0 {
+  is_pushed = @line.places.is_empty() and @lantern.mark is not none and @outcome() is none
+  if is_pushed and @now % 16 == 0 {
     @cart.roll_to(Stop { at: @lantern.next_place(@walls.ground, @tail()), has_lamp: false })
   }
 
