@@ -272,6 +272,23 @@ test "a key moves the mark straight on for ten meters, unless something is in th
   }
 }
 
+// Presses a key, and returns how many ticks pass before its mark has gone.
+fn lead_and_wait(edit game: Game, compass: Compass) -> Int {
+  start = game.night.now
+  game.apply(:lead(vec2(compass.x, compass.y)))
+  while game.night.lantern.mark is not none and game.night.outcome() is none { game.step() }
+  game.night.now - start
+}
+
+test "an empty cart that has come a long way reaches its next mark within 12 seconds" {
+  set_time_limit(120s)
+  (seed, last_key) = each((u32(9), Compass.west), (u32(7), Compass.south))
+  var game = Game(seed, 1.6, false)
+  for _ in 0..12 { _ = lead_and_wait(edit game, :east) }
+  expect lead_and_wait(edit game, last_key) <= 12 * 60
+  expect not game.night.cart.trail.any(stop => stop.has_lamp)
+}
+
 // How many times larger things look once the camera has settled, in hundredths.
 fn magnified(factors: [F32]) -> Int? {
   var game = Game(1, 1.6, false)
