@@ -4,7 +4,7 @@ You run one suya grill in a Nigerian city where thirty thousand people are out f
 
 - **Tap** to turn a row of skewers, which releases a cloud. Each of the three rows then needs nine seconds. If the line is standing on the grill, the cloud waits until it has moved off.
 - **Swipe** to fan a gust from the grill. Start anywhere but on the lantern or its mark. The keys fan four ways, at one strength.
-- **Drag the green lantern** at the tail to bend the line. It grows toward where you let go, and with nobody in line the cart creeps there. A customer may have a long chase while you keep dragging the tail away.
+- **Drag the green lantern** at the tail to bend the line. It grows toward where you let go, and with nobody in line the cart creeps straight there, and stops about three meters short. A customer may have a long chase while you keep dragging the tail away.
 - **Hold the line** to stop serving and keep your wall. People wait from 45 to 90 seconds. A long line is served faster than a short one.
 - Scroll or pinch to zoom. The pause button lists the keys, which can make each of these moves, and `?city=7` in the address picks a city.
 
@@ -48,6 +48,9 @@ The first three are proved of `Night.step`, the tick that the page runs, and it'
 **It's the counter that has to reach the beach.**
 - *Proved of `Night.step`:* The far side counts as reached just when the counter has ended a tick of the night on the beach. It goes no further than the last stick has carried it.
 - *Only tested:* The verdict that follows from that, and the distance on the closing card.
+
+**An empty cart goes where it's sent.**
+- *Only tested:* It reaches a mark that's 10 m away across open ground within 12 seconds, in any direction, however long it has been pushed before. It rolls at most 1.8 m a second, and leaves no lamps.
 
 The proofs are about calls that return, and don't rule out a panic or an endless loop. None is about the picture, the controls, or the verdict on a night. Tests in a browser look for the crowds, the line, the smoke, the cart, its trail and the town where the rules have them, and read the figures on the page. They also tap, swipe, drag, scroll, pinch and use the keys, and follow Musa to the next city. A wisp is drawn as a puff a few meters wide, so someone at the edge of a cloud may not have smelled it yet. The grains of pepper are the wisps' true places.
 

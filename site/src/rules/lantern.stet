@@ -6,6 +6,8 @@ import ./ground { Ground }
 import ./rope { spacing }
 import ./routes { Routes, heading_along }
 
+const stroke_length = spacing * 0.99
+
 // `mark` is where the player has pulled the lantern. The line grows toward it along `path`, even
 // after it's let go. `strokes` counts the places that it has given out.
 pub type Lantern {
@@ -40,8 +42,11 @@ pub fn Lantern.find_way(edit self, ground: Ground, edit to_tail: Routes) {
   mark = Point.near(@mark else return).cell()
   to_tail.extend_to(ground, mark)
   @path = to_tail.path(mark).reversed()
-  if @path.size <= 4 and not @is_held { (@mark, @path) = (none, []) }
+  if not @has_way_to_go() and not @is_held { (@mark, @path) = (none, []) }
 }
+
+// The tail has got to the mark when it's three cells away.
+pub fn Lantern.has_way_to_go(self) -> Bool { @path.size > 4 }
 
 // Where the next person stands.
 pub fn Lantern.next_place(edit self, ground: Ground, tail: Point) -> Point {
@@ -52,16 +57,30 @@ pub fn Lantern.next_place(edit self, ground: Ground, tail: Point) -> Point {
   @set_course(ground, tail.place())
   wanted = (@course + @flourish()).normalize_or_zero()
   @heading = turn_aside(ground, tail.place(), turn_toward(@heading, wanted, 0.27), 2)
-  ground.walk(tail, Step.along(@heading * (spacing * 0.99)))
+  ground.walk(tail, Step.along(@heading * stroke_length))
+}
+
+// Where an empty cart rolls next. It has no flourish, and turns in a circle that's too small to go
+// round the mark.
+pub fn Lantern.next_stop(edit self, ground: Ground, counter: Point) -> Point {
+  claim result.touches(counter) and (result == counter or ground.is_open(result))
+
+  @strokes += 1
+  @face(turn_toward(@heading, @way_to_mark(ground, counter.place()), 0.6))
+  ground.walk(counter, Step.along(@heading * stroke_length))
 }
 
 fn Lantern.set_course(edit self, ground: Ground, tail: Vec2) {
-  if @path.size > 4 {
-    way = heading_along(ground, tail, @path[..min(@path.size, 30)])
-    @course = turn_toward(@course, way + toward_the_middle(ground, tail, way), 0.2)
+  if @has_way_to_go() {
+    @course = turn_toward(@course, @way_to_mark(ground, tail), 0.2)
   } else {
     @course = turn_toward(@course, turn_aside(ground, tail, @course, 14), 0.08)
   }
+}
+
+fn Lantern.way_to_mark(self, ground: Ground, from: Vec2) -> Vec2 {
+  way = heading_along(ground, from, @path[..min(@path.size, 30)])
+  way + toward_the_middle(ground, from, way)
 }
 
 // The shortest way scrapes along the walls, where there's no room for smoke or for loops.

@@ -263,9 +263,9 @@ fn Night.move_cart(edit self) {
   if @ended_at is not none { return }
 
   // With nobody in line, the mallam pushes the cart toward the mark, so it can't be stranded.
-  is_pushed = @line.places.is_empty() and @lantern.mark is not none and @outcome() is none
+  is_pushed = @line.places.is_empty() and @lantern.has_way_to_go() and @outcome() is none
   if is_pushed and @now % 16 == 0 {
-    @cart.roll_to(Stop { at: @lantern.next_place(@walls.ground, @tail()), has_lamp: false })
+    @cart.roll_to(Stop { at: @lantern.next_stop(@walls.ground, @cart.counter()), has_lamp: false })
   }
 
   if @cart.counter().place().x >= beach_x { @has_crossed = true }
