@@ -21,18 +21,20 @@ test "the advice teaches each move in turn" {
   expect Status(game).advice == :find_a_crowd
 }
 
-// The line is held, and its tail has been dragged to this offset from the grill and left there.
+fn drag_for(edit game: Game, offset: Vec2, ticks: Int) {
+  for _ in 0..ticks {
+    game.apply(:move(game.camera.uv_of(game.night.cart.grill().place() + offset)))
+    game.step()
+  }
+}
+
+// The line is held, and the hand has dragged its tail to this offset from the grill.
 fn game_with_tail_at(offset: Vec2) -> Game {
   var game = Game(1, 1.6, false)
   for input in [Input.toggle_serving, :turn_skewers, :fan(vec2(1, 0))] { game.apply(input) }
   for _ in 0..1500 { game.step() }
   game.apply(:press(game.camera.uv_of(game.night.tail().place())))
-  for _ in 0..300 {
-    game.apply(:move(game.camera.uv_of(game.night.cart.grill().place() + offset)))
-    game.step()
-  }
-
-  game.apply(:lift)
+  drag_for(edit game, offset, 300)
   game
 }
 
@@ -40,21 +42,29 @@ fn blames_the_line(game: Game) -> Bool {
   Status(game).advice is some(advice) and advice.text.contains("standing on your grill")
 }
 
-test "a player whose line is on the grill is told why no smoke comes, and gets it later" {
+test "a player who keeps the tail on the grill is told why no smoke comes, and gets it all later" {
   var game = game_with_tail_at(vec2(0, 0))
   game.apply(:turn_skewers)
-  for _ in 0..300 { game.step() }
-  expect game.night.smoke.wisps.is_empty()
-  expect blames_the_line(game)
+  for _ in 0..300 {
+    drag_for(edit game, vec2(0, 0), 1)
+    expect game.night.smoke.wisps.is_empty() and blames_the_line(game)
+  }
 
-  game.apply(:bend(vec2(0, 1)))
-  for _ in 0..60 { game.step() }
-  expect not game.night.smoke.wisps.is_empty() and not blames_the_line(game)
+  game.apply(:lift)
+  var seen = Set<Int>()
+  for tick in 1..=360 {
+    game.step()
+    for wisp in game.night.smoke.wisps { seen.add(wisp.seed) }
+    if tick == 180 { expect seen.size > 0 and not blames_the_line(game) }
+  }
+
+  expect seen.size == 300
 }
 
 test "wherever the line stands, a turned row makes smoke or the advice says why not" {
   set_time_limit(120s)
   var game = game_with_tail_at(vec2(F32(each(-2..=2)), F32(each(-2..=2))))
+  game.apply(:lift)
   expect not blames_the_line(game)
   game.apply(:turn_skewers)
   for _ in 0..10 { game.step() }

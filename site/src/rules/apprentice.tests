@@ -59,3 +59,18 @@ test "a night can still be won after the line has been held, dragged about, or b
   expect night.outcome() == :crossed
   if player.holds { expect night.line.stall.gone_home > 300 }
 }
+
+test "no cloud waits over three seconds in the first twenty cities, whether or not he's held up" {
+  set_time_limit(5m)
+  (city, is_held_up) = (City(u32(each(1..=20))), each(false, true))
+  var night = Night(city), musa = Apprentice(city), waited = 0
+  while night.outcome() is none {
+    musa.play(edit night)
+    night.is_serving = not (is_held_up and night.now / ticks_per_second % 60 >= 40)
+    (pent_up, sold) = (night.grill.pent_up, night.line.stall.sold)
+    night.step()
+    waited = if 0 < pent_up == night.grill.pent_up { waited + 1 } else { 0 }
+    expect waited <= 3 * ticks_per_second
+    expect night.is_serving or night.line.stall.sold == sold
+  }
+}

@@ -1,8 +1,9 @@
 import math { tau }
 import random
-import shading { direction, vec2 }
+import shading { Vec2, direction, vec2 }
+import ./grid { Step }
 import ./ground { Ground }
-import ./helpers { customers_at }
+import ./helpers { customers_at, gaps }
 
 fn run_for(edit night: Night, seconds: Int) {
   for _ in 0..seconds * ticks_per_second { night.step() }
@@ -214,4 +215,72 @@ test "a cart that sells out a step short of the beach isn't pushed over the line
   night.is_serving = true
   run_for(edit night, 1)
   expect night.outcome() == :sold_out_short
+}
+
+const coals: Vec2 = vec2(100.5, 100.5)
+
+// Nobody else is about, and service is held. The cart faces east, and the line runs from its
+// counter by way of these corners, which are measured from the grill.
+fn night_with_line_through(corners: [Vec2], ground: Ground) -> Night {
+  var night = Night(City(1))
+  (night.walls, night.crowd, night.is_serving) = (Walls(ground), Crowd([]), false)
+  night.cart = Cart(Point.near(coals), vec2(1, 0))
+  var places = List<Point>(), tail = night.tail()
+  for corner in corners {
+    way = coals + corner - tail.place()
+    for _ in 0..(way.length() / 0.475).round().to_int_clamped(0, 999) {
+      tail = ground.walk(tail, Step.along(way.normalize_or_zero() * 0.475))
+      places.push(tail)
+    }
+  }
+
+  for k, customer in customers_at(vec2(5, 5), places.size) {
+    night.line.join(customer, places[k], dawn_tick)
+  }
+
+  night
+}
+
+fn step_with_no_gap(edit night: Night) {
+  night.step()
+  expect gaps(night.cart.counter(), night.line.places) == []
+}
+
+// Smoke rises within three seconds of a tap, and the line is the same but for where it crossed.
+fn expect_line_to_step_aside(take night: Night) {
+  before = copy night.line
+  night.turn_skewers()
+  var has_risen = false
+  for _ in 0..3 * ticks_per_second {
+    step_with_no_gap(edit night)
+    if not night.smoke.wisps.is_empty() { has_risen = true }
+  }
+
+  expect has_risen and night.line.stall.queue == before.stall.queue
+
+  var along: List<F32> = [0], crossings = List<F32>()
+  for k, place in before.places {
+    if k > 0 {
+      along.push(along[k - 1] + place.distance_to(before.places[k - 1]))
+    }
+
+    if (place.place() - coals).max_abs_component() <= 1 { crossings.push(along[k]) }
+  }
+
+  expect not crossings.is_empty()
+  for k, place in before.places {
+    if crossings.all(crossing => (along[k] - crossing).abs() > 10) {
+      expect night.line.places[k].distance_to(place) < 1
+    }
+  }
+}
+
+test "a held line that's left lying across the grill steps aside, and keeps its shape" {
+  corners: List<Vec2> = each(
+    [vec2(-30, 0)],
+    [vec2(15, 0), vec2(15, -15), vec2(0, -15), vec2(0, 25)],
+    [vec2(15, 0), vec2(15, 15), vec2(-20, -20)],
+  )
+
+  expect_line_to_step_aside(night_with_line_through(corners, Ground(_ => true)))
 }
