@@ -12,25 +12,35 @@ import ../site/src/town/city { City }
 const city_count = 500
 const meddlers: List<Meddling> = [:hold, :drag, :hold_and_drag]
 
-data Ending { seed: u32, player: Meddling, outcome: Outcome?, seconds: Int }
+// `longest_wait` is the most ticks at a stretch that a cloud waited while nobody was dragging.
+data Ending { seed: u32, player: Meddling, outcome: Outcome?, seconds: Int, longest_wait: Int }
 
 // The meddling starts at some time in the first three minutes.
 fn play(seed: u32, player: Meddling) -> Ending {
   city = City(seed)
-  var night = Night(city), musa = Apprentice(city)
+  var night = Night(city), musa = Apprentice(city), waited = 0, longest_wait = 0
   while night.outcome() is none {
     musa.play(edit night)
     player.play(edit night, Int(seed) % 179 * ticks_per_second)
     night.step()
+    waited = if night.is_smothered() and not night.lantern.is_held { waited + 1 } else { 0 }
+    longest_wait = max(longest_wait, waited)
   }
 
-  Ending { seed, player, outcome: night.outcome(), seconds: night.now / ticks_per_second }
+  Ending {
+    seed,
+    player,
+    outcome: night.outcome(),
+    seconds: night.now / ticks_per_second,
+    longest_wait,
+  }
 }
 
 // A player who drags the line about while it's being served spends up to a quarter of the meat on
 // going nowhere, and what's left may not carry the cart to the beach. It still has to sell out.
 fn Ending.is_good(self) -> Bool {
-  @outcome == :crossed or (@player == :drag and @outcome == :sold_out_short)
+  (@outcome == :crossed or (@player == :drag and @outcome == :sold_out_short))
+    and @longest_wait <= 3 * ticks_per_second
 }
 
 // The players take the cities in turn.
@@ -38,14 +48,18 @@ fn goes_well(title: Str, players: [Meddling]) -> Bool {
   seeds = List.filled_by(city_count, k => u32(k + 1))
   endings = parallel.map(seeds, seed => play(seed, players[Int(seed) % players.size]))
   for ending in endings {
-    if not ending.is_good() { Console.print("City {ending.seed} wasn't won.") }
+    if not ending.is_good() {
+      Console.print("City {ending.seed} was lost, or kept a cloud waiting.")
+    }
   }
 
   wins = endings.count(ending => ending.outcome == :crossed)
   short = endings.count(ending => ending.outcome == :sold_out_short)
   slowest = endings.map(ending => ending.seconds).max() else 0
   Console.print("{title}, he won {wins} of {seeds.size}, and sold out too soon in {short}.")
+  longest_wait = grid.seconds(endings.map(ending => ending.longest_wait).max() else 0)
   Console.print("The slowest took {slowest} seconds.")
+  Console.print("The longest that a cloud waited was {longest_wait.to_fixed(1)} seconds.")
   endings.all(ending => ending.is_good())
 }
 

@@ -284,3 +284,92 @@ test "a held line that's left lying across the grill steps aside, and keeps its 
 
   expect_line_to_step_aside(night_with_line_through(corners, Ground(_ => true)))
 }
+
+// A place that's up to `reach` meters from the grill each way.
+data Offset { x: u8, y: u8 }
+
+fn Offset.within(self, reach: F32) -> Vec2 { (vec2(F32(@x), F32(@y)) / 127.5 - 1) * reach }
+
+test "so does one that crosses it at any angle, near its head or far from it" (
+  crossing: Offset,
+  angle: u8,
+  run_up: u8,
+) {
+  set_time_limit(120s)
+  (at, heading) = (crossing.within(0.5), direction(F32(angle) / 256 * tau))
+  corners = [at - heading * (2 + F32(run_up) / 10), at, at + heading * 30]
+  expect_line_to_step_aside(night_with_line_through(corners, Ground(_ => true)))
+}
+
+// Runs until the whole cloud is out.
+fn expect_no_long_wait(edit night: Night) {
+  var waited = 0
+  while night.grill.pent_up > 0 {
+    pent_up = night.grill.pent_up
+    step_with_no_gap(edit night)
+    waited = if night.grill.pent_up == pent_up { waited + 1 } else { 0 }
+    expect waited <= 3 * ticks_per_second
+  }
+}
+
+type Tangle = List<Offset> where it.size <= 12
+
+// The sales roll the cart into the tangle, so the counter and the grill can be anywhere in it.
+test "no cloud waits over three seconds, however the line is tangled round the cart" (
+  tangle: Tangle,
+  building_from: u8?,
+  sales: u8,
+  is_serving: Bool,
+) {
+  set_time_limit(120s)
+
+  // A building's corner is beside the cart, and there's always room on the other side.
+  ground = Ground(place => {
+    not (building_from is some(x) and place.x > 96 + F32(x % 8) and place.y > 101)
+  })
+
+  corners = tangle.map(corner => corner.within(4)) + [vec2(-3, -3), vec2(-25, -3)]
+  var night = night_with_line_through(corners, ground)
+  night.is_serving = true
+  while night.line.stall.sold < sales % 32 { step_with_no_gap(edit night) }
+  night.is_serving = is_serving
+  night.turn_skewers()
+  expect_no_long_wait(edit night)
+}
+
+test "nor does one wait while a line that runs straight back is served over the grill" {
+  var night = night_with_line_through([vec2(-30, 0)], Ground(_ => true))
+  for _ in 0..each(0..16) {
+    served = night.line.serve(night.now) else panic("nobody is in line")
+    night.cart.roll_to(Stop { at: served.from, has_lamp: true })
+  }
+
+  night.turn_skewers()
+  expect_no_long_wait(edit night)
+}
+
+test "nor while the tail is held, or is dragged where that doesn't move the line at the grill" (
+  angle: u8,
+  is_pulled: Bool,
+) {
+  set_time_limit(120s)
+  heading = direction(F32(angle) / 256 * tau)
+  corners = [heading * -6, heading * 70, heading * 70 + heading.perpendicular() * 20]
+  var night = night_with_line_through(corners, Ground(_ => true))
+  night.pull_tail(night.tail().place() - heading * if is_pulled { 15 } else { 0 })
+  night.turn_skewers()
+  expect_no_long_wait(edit night)
+}
+
+test "in an alley with no room to step aside, the cloud waits and none of it is lost" {
+  alley = Ground(place => (place.y - coals.y).abs() < 0.5)
+  var night = night_with_line_through([vec2(-30, 0)], alley)
+  before = copy night.line.places
+  night.turn_skewers()
+  run_for(edit night, 5)
+  expect night.is_smothered() and night.grill.pent_up == 300 and night.line.places == before
+
+  _ = night.line.send_home(dawn_tick)
+  run_for(edit night, 2)
+  expect night.smoke.wisps.size == 300
+}
