@@ -10,7 +10,7 @@ const cart_length = 7
 pub data Stop { at: Point, has_lamp: Bool }
 
 // The cart moves a stop at a time, and `shown_at` glides after it.
-pub type Cart { pub readonly trail: List<Stop>, pub readonly shown_at: Vec2 }
+pub type Cart { pub readonly trail: List<Stop>, pub readonly shown_at: Vec2, grill_at: Point }
   where trail.size > cart_length
 
 pub fn Cart.new(start: Point, heading: Vec2) -> Cart {
@@ -22,7 +22,7 @@ pub fn Cart.new(start: Point, heading: Vec2) -> Cart {
     trail.push(Stop { at: Point.near(place), has_lamp: false })
   }
 
-  Cart { trail, shown_at: start.place() }
+  Cart { trail, shown_at: start.place(), grill_at: start }
 }
 
 pub fn Cart.roll_to(edit self, stop: Stop) {
@@ -31,10 +31,20 @@ pub fn Cart.roll_to(edit self, stop: Stop) {
   claim @counter() == stop.at
 
   @trail.push(stop)
+  @grill_at = place_for_grill(@trail, stop.at)
+}
+
+// The head of the line is tied to the counter, so it couldn't step off a grill that was under that.
+// Where the trail doubles back, the grill makes way. The first stops are spread too widely for the
+// counter to cover them all.
+fn place_for_grill(trail: [Stop], counter: Point) -> Point {
+  behind = trail[..trail.size - cart_length].last_where(stop => not counter.covers(stop.at.cell()))
+  found = behind else trail.first_where(stop => not counter.covers(stop.at.cell()))
+  (found else panic("the whole trail is under the counter")).at
 }
 
 pub fn Cart.glide(edit self) { @shown_at = @shown_at.mix(@grill().place(), 0.12) }
 
 pub fn Cart.counter(self) -> Point { @trail[@trail.size - 1].at }
 
-pub fn Cart.grill(self) -> Point { @trail[@trail.size - 1 - cart_length].at }
+pub fn Cart.grill(self) -> Point { @grill_at }

@@ -51,6 +51,12 @@ pub fn Point.touches(self, other: Point) -> Bool {
   (@x - other.x).abs() <= half_cell and (@y - other.y).abs() <= half_cell
 }
 
+// Whether any of the cell is within half a cell of this point, each way.
+pub fn Point.covers(self, cell: Cell) -> Bool {
+  -half_cell <= @x - cell % columns * cell_size < cell_size + half_cell
+    and -half_cell <= @y - cell / columns * cell_size < cell_size + half_cell
+}
+
 pub fn center(cell: Cell) -> Vec2 { vec2(F32(cell % columns) + 0.5, F32(cell / columns) + 0.5) }
 
 // As much of this offset as fits in one step, in the same direction.
