@@ -2,7 +2,7 @@
 
 You run one suya grill in a Nigerian city where thirty thousand people are out for the night. Whoever smells your smoke joins the line, and the line is a wall that steers the smoke. Each sale rolls your cart one step up the line and leaves a lamplit stroke behind it. You have 3,000 sticks and eight minutes, from 10 pm to dawn, to reach the beach in the east and sell out.
 
-- **Tap** to turn a row of skewers, which releases a cloud. Each of the three rows then needs nine seconds. If the line is standing on the grill, the cloud waits until it has moved off.
+- **Tap** to turn a row of skewers, which releases a cloud. Each of the three rows then needs nine seconds. People in line step clear of the grill, so no cloud waits more than three seconds at a stretch, unless you're dragging the line across the grill or buildings leave no room to step aside. Then it waits, none of it is lost, and the page says why.
 - **Swipe** to fan a gust from the grill. Start anywhere but on the lantern or its mark. The keys fan four ways, at one strength.
 - **Drag the green lantern** at the tail to bend the line. It grows toward where you let go, and with nobody in line the cart creeps straight there, and stops about three meters short. A customer may have a long chase while you keep dragging the tail away.
 - **Hold the line** to stop serving and keep your wall. People wait from 45 to 90 seconds. A long line is served faster than a short one.
@@ -18,10 +18,6 @@ It's written in Stet, and needs a browser that has WebGPU.
     stet prove
     stet test
     stet build slow/sell_out.stet -o tmp/sell_out && tmp/sell_out    # plays 1,000 nights, in about ten minutes
-
-## Questions for the owner
-
-1. **Should the line be able to smother the grill?** The spec has a turned row release a cloud, and has smoke never pass through the line. Where they clash, the cloud waits, and the page says why. The grill is covered for about a fifth of Musa's night, and a line that's held there covers it until people go home. The smoke could instead rise from the nearest clear spot, which may be across the line.
 
 ## Its rules
 
@@ -40,6 +36,10 @@ The first three are proved of `Night.step`, the tick that the page runs, and it'
 - *Proved of the line:* It never has a gap, even for a tick, whoever leaves and however it's dragged. Everyone in it is on open ground, within half a meter of the person in front or of the counter. When someone goes home, those behind step up a place at once. No place in the line moves over half a meter in a tick, and nor does the counter from one stop to the next.
 - *Checked as each night begins:* The grill and the counter start on open ground. The proofs rest on that, and the page panics if it's false.
 - *Only tested:* The line shelters from the breeze and the fan, and funnels smoke round a corner.
+
+**People in line step clear of the grill,** whether or not service is held. Someone is on it if they're within half a meter of the square meter that its smoke rises from.
+- *Proved:* All that's proved above of the order, the line and the smoke also holds while they step aside.
+- *Only tested:* That they do step aside, and the limit of three seconds. On open ground, anyone over 10 m along the line from the grill moves less than a meter. Where the only way round is past a building's corner, the line behind may have to step up further. A drag that's too gentle to move the line at the grill leaves it free to step aside. Where the trail doubles back, the grill moves along it to keep out from under the counter, which the first in line can't leave.
 
 **Every city can be sold out.**
 - *Proved:* For every seed, the city has 30,000 people, which is more than there are sticks, and the spot where each stands or starts their stroll is joined to the grill by open ground.

@@ -51,6 +51,14 @@ pub fn Point.touches(self, other: Point) -> Bool {
   (@x - other.x).abs() <= half_cell and (@y - other.y).abs() <= half_cell
 }
 
+// The nearest point to this one that touches the other.
+pub fn Point.beside(self, other: Point) -> Point {
+  Point.clamped(
+    @x.clamp(other.x - half_cell, other.x + half_cell),
+    @y.clamp(other.y - half_cell, other.y + half_cell),
+  )
+}
+
 // Whether any of the cell is within half a cell of this point, each way.
 pub fn Point.covers(self, cell: Cell) -> Bool {
   -half_cell <= @x - cell % columns * cell_size < cell_size + half_cell

@@ -1,7 +1,7 @@
 // The queue, and where each person in it is standing.
 import shading { Vec2 }
 import ./crowd { Customer }
-import ./grid { Point }
+import ./grid { Cell, Point }
 import ./ground { Ground }
 import ./rope
 import ./stall { Order, Stall }
@@ -93,11 +93,11 @@ spec fn Line.is_what_remains_of(self, before: Line, now: Int) -> Bool {
     })
 }
 
-pub fn Line.shuffle(edit self, ground: Ground, counter: Point, dragged_to: Vec2?) {
+pub fn Line.shuffle(edit self, ground: Ground, counter: Point, grill: Cell, dragged_to: Vec2?) {
   // No drag changes who's next, tears a hole, or moves anyone over half a cell each way.
   claim identical(@stall, old @stall)
   claim if (old self).is_tight(ground, counter) { @is_tight(ground, counter) }
   claim every k, place in @places { place.touches((old @places)[k]) }
 
-  rope.shuffle(edit @places, ground, counter, dragged_to)
+  rope.shuffle(edit @places, ground, counter, grill, dragged_to)
 }

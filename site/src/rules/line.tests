@@ -32,6 +32,9 @@ test "a line that's bent round a fence stays whole when those at the bend go hom
   }
 
   expect line.places.size == 12
-  for _ in 0..60 { line.shuffle(ground, counter, none) }
+  for _ in 0..60 {
+    line.shuffle(ground, counter, Point.near(vec2(19.5, 21.5)).cell(), none)
+  }
+
   expect gaps(counter, line.places) == []
 }

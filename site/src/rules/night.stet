@@ -93,7 +93,7 @@ pub fn Night.outcome(self) -> Outcome? {
 
 pub fn Night.tail(self) -> Point { @line.places.last() else @cart.counter() }
 
-// Smoke can't rise while the line is standing on the grill, so it waits.
+// Smoke can't rise while the line is standing on the grill, so it waits for them to step aside.
 pub fn Night.is_smothered(self) -> Bool {
   @grill.pent_up > 0 and not @walls.is_clear(@cart.grill())
 }
@@ -252,7 +252,8 @@ spec fn Night.has_one_newcomer(self, before: Line) -> Bool {
 }
 
 fn Night.move_line(edit self) {
-  @line.shuffle(@walls.ground, @cart.counter(), if @lantern.is_held { @lantern.mark } else { none })
+  hand = if @lantern.is_held { @lantern.mark } else { none }
+  @line.shuffle(@walls.ground, @cart.counter(), @cart.grill().cell(), hand)
   if @lantern.is_held and @line.places is [.., before, _, last] {
     if (last.place() - before.place()).normalize() is some(heading) { @lantern.face(heading) }
   }
