@@ -5,7 +5,7 @@ import shading { Vec2, vec2 }
 import test_tabs { BrowserTab, TestColor, becomes_true, css, open_blank_tab, open_tab, wait }
 import ./bearings
 import ./controls
-import ./game { Game }
+import ./game { Game, Input }
 import ./picture/figure { Figure }
 import ./rules/grid
 import ./town/houses { Compounds }
@@ -246,6 +246,35 @@ test "a player taps, swipes, drags and holds the line, and can pause and move on
   tab.click("Next city")
   wait(300ms)
   expect tab.address() == "/?city=2" and tally(tab)[..3] == ["10:00 pm", "3,000", "0"]
+}
+
+test "the page blames the line while its tail is kept on the grill, and it steps off once let go" {
+  set_time_limit(10m)
+  (tab, canvas) = (open_still_game(), css("canvas"))
+  var twin = still_twin(1)
+  for key in ["h", "t", "right"] { tab.press(key) }
+  for input in [Input.toggle_serving, :turn_skewers, :fan(vec2(1, 0))] { twin.apply(input) }
+  wait(25s)
+  for _ in 0..25 * 60 { twin.step() }
+
+  // The town slides under the hand, which has to keep up with the grill.
+  tail = twin.camera.uv_of(twin.night.tail().place())
+  tab.finger_down(canvas, F64(tail.x * window_size.x), F64(tail.y * window_size.y))
+  twin.apply(:press(tail))
+  for move in 0..60 {
+    hand = twin.camera.uv_of(grid.center(twin.night.cart.grill().cell()))
+    tab.finger_move(canvas, F64(hand.x * window_size.x), F64(hand.y * window_size.y))
+    twin.apply(:move(hand))
+    if move == 44 { tab.press("t") }
+    wait(250ms)
+    for _ in 0..15 { twin.step() }
+  }
+
+  blame = "The line is standing on your grill, so the smoke has to wait."
+  expect tab.is_visible(blame)
+  tab.finger_up()
+  wait(1s)
+  expect not tab.is_visible(blame)
 }
 
 test "a player with only a keyboard can turn, fan, bend the line and zoom" {
