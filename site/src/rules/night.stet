@@ -62,6 +62,7 @@ pub fn Night.new(city: City) -> Night {
   claim result.cart.grill() == city.start and city.ground.is_open(city.start)
   claim result.line.stall.meat == 3_000 and result.smoke.wisps.is_empty()
   claim every number: Int { not result.crowd.is_customer(number) }
+  claim not result.has_crossed and result.ended_at is none
 
   street = city.plan.streets[0]
   heading = (street.to - street.from).normalize_or_zero()
@@ -164,6 +165,8 @@ pub fn Night.step(edit self) {
   // The far side is reached just when the counter is on the beach, while the night lasts.
   claim @has_crossed
     == (old @has_crossed or (old @ended_at is none and @cart.counter().place().x >= beach_x))
+
+  claim (@ended_at is none) == (old @ended_at is none and @line.stall.meat > 0 and @now < dawn_tick)
 
   // The cart goes no further than the last stick has carried it.
   claim if @line.stall.meat == 0 {
@@ -276,8 +279,8 @@ fn Night.blow_smoke(edit self) {
   claim @smoke_kept_out(old @smoke) and @only_smoke_lured(old @crowd)
   claim @walls.ground == old @walls.ground and @walls.line == @line.places
   claim identical(
-    (@now, @line, @cart, @departures, @has_crossed),
-    old (@now, @line, @cart, @departures, @has_crossed),
+    (@now, @line, @cart, @departures, @has_crossed, @ended_at),
+    old (@now, @line, @cart, @departures, @has_crossed, @ended_at),
   )
 
   @walls.set_line(@line.places)
