@@ -17,11 +17,11 @@ It's written in Stet, and needs a browser that has WebGPU.
     stet run      # serves it at http://127.0.0.1:8080
     stet prove
     stet test
-    stet build slow/sell_out.stet -o tmp/sell_out && tmp/sell_out    # plays 1,000 nights, in about ten minutes
+    stet build slow/sell_out.stet -o tmp/sell_out && tmp/sell_out    # plays 1,000 nights, in about fifteen minutes
 
 ## Its rules
 
-The first three are proved of `Night.step`, the tick that the page runs, and it's proved that no move of the player's changes the smoke, the crowd or the line between ticks.
+What's proved of people, smoke and the beach is proved of `Night.step`, the tick that the page runs, and it's proved that no move of the player's changes the smoke, the crowd or the line between ticks.
 
 **People join only when smoke reaches them.**
 - *Proved:* A person becomes a customer exactly when they first take a breath in a square meter that has a wisp of smoke in it. Each customer is either on their way to the line or has joined it, just once, and nobody else ever joins.
@@ -39,20 +39,20 @@ The first three are proved of `Night.step`, the tick that the page runs, and it'
 
 **People in line step clear of the grill,** whether or not service is held. Someone is on it if they're within half a meter of the square meter that its smoke rises from.
 - *Proved:* All that's proved above of the order, the line and the smoke also holds while they step aside.
-- *Only tested:* That they do step aside, and the limit of three seconds. On open ground, anyone over 10 m along the line from the grill moves less than a meter. Where the only way round is past a building's corner, the line behind may have to step up further. A drag that's too gentle to move the line at the grill leaves it free to step aside. Where the trail doubles back, the grill moves along it to keep out from under the counter, which the first in line can't leave.
+- *Only tested:* That they do step aside, and the limit of three seconds. In slow/sell_out.stet's thousand nights, no cloud waits a whole second unless the tail is being dragged. On open ground, anyone over 10 m along the line from the grill moves less than a meter. Where the only way round is past a building's corner, the line behind may have to step up further. A drag that's too gentle to move the line at the grill leaves it free to step aside. Where the trail doubles back, the grill moves along it to keep out from under the counter, which the first in line can't leave.
 
 **Every city can be sold out.**
 - *Proved:* For every seed, the city has 30,000 people, which is more than there are sticks, and the spot where each stands or starts their stroll is joined to the grill by open ground.
-- *Only tested:* It can be done *by dawn*. Musa has just the player's moves, and he reaches the beach and sells out in three cities in the tests. In a fourth he does so after the line has been held, dragged about, or both, for 75 seconds. In slow/sell_out.stet he wins cities 1 to 500, and sells each out again after one such kind of meddling. He still reaches the beach after every hold. But dragging the line aimlessly while it's served wastes meat, and in 46 of those 167 nights he sells out short.
+- *Only tested:* It can be done *by dawn*. Musa has just the player's moves, and he reaches the beach and sells out in three cities in the tests. In a fourth he does so after the line has been held, dragged about, or both, for 75 seconds. In slow/sell_out.stet he wins cities 1 to 500, and sells each out again after one such kind of meddling. He still reaches the beach after every hold. But dragging the line aimlessly while it's served wastes meat, and in 44 of those 167 nights he sells out short.
 
 **It's the counter that has to reach the beach.**
-- *Proved of `Night.step`:* The far side counts as reached just when the counter has ended a tick of the night on the beach. It goes no further than the last stick has carried it.
+- *Proved:* The far side counts as reached just when the counter has ended a tick of the night on the beach. It goes no further than the last stick has carried it.
 - *Only tested:* The verdict that follows from that, and the distance on the closing card.
 
 **An empty cart goes where it's sent.**
 - *Only tested:* It reaches a mark that's 10 m away across open ground within 12 seconds, in any direction, however long it has been pushed before. It rolls at most 1.8 m a second, and leaves no lamps.
 
-The proofs are about calls that return, and don't rule out a panic or an endless loop. None is about the picture, the controls, or the verdict on a night. Tests in a browser look for the crowds, the line, the smoke, the cart, its trail and the town where the rules have them, and read the figures on the page. They also tap, swipe, drag, scroll, pinch and use the keys, and follow Musa to the next city. A wisp is drawn as a puff a few meters wide, so someone at the edge of a cloud may not have smelled it yet. The grains of pepper are the wisps' true places.
+The proofs are about calls that return, and don't rule out a panic or an endless loop. None is about the picture, the controls, or the verdict on a night. Tests in a browser look for the crowds, the line, the smoke, the cart, its trail and the town where the rules have them, and read the figures on the page. They also tap, swipe, drag, scroll, pinch and use the keys, and follow Musa to the next city. A wisp is drawn as a puff a few meters wide, so someone at the edge of a cloud may not have smelled it yet. The grains of pepper are the wisps' true places. The cart is drawn larger than its grill, so it can hide people who have stepped clear.
 
 ## The code
 
