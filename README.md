@@ -4,7 +4,7 @@ You run one suya grill in a Nigerian city where thirty thousand people are out f
 
 - **Tap** to turn a row of skewers, which releases a cloud. Each of the three rows then needs nine seconds. People in line step clear of the grill, so no cloud waits more than three seconds at a stretch, unless you're dragging the line across the grill or buildings leave no room to step aside. Then it waits, none of it is lost, and the page says why.
 - **Swipe** to fan a gust from the grill. Start anywhere but on the lantern or its mark. The keys fan four ways, at one strength.
-- **Drag the green lantern** at the tail to bend the line. It grows toward where you let go, and with nobody in line the cart creeps straight there, and stops about three meters short. A customer may have a long chase while you keep dragging the tail away.
+- **Drag the green lantern** at the tail to bend the line. It grows toward where you let go, and with nobody in line the cart creeps there without curling, and stops about three meters short. A customer may have a long chase while you keep dragging the tail away.
 - **Hold the line** to stop serving and keep your wall. People wait from 45 to 90 seconds. A long line is served faster than a short one.
 - Scroll or pinch to zoom. The pause button lists the keys, which can make each of these moves, and `?city=7` in the address picks a city.
 
