@@ -6,6 +6,7 @@ import ../rules/ground { Ground }
 import ../rules/routes { Routes }
 import ../rules/stall { stock }
 import ./clearance
+import ./orders { CrowdOrder }
 import ./people { Person }
 import ./plan { Plan, shore_x }
 
@@ -18,6 +19,7 @@ pub type City {
   pub readonly ground: Ground,
   pub readonly start: Point,
   pub readonly people: List<Person>,
+  pub readonly orders: List<CrowdOrder>,
   to_start: Routes,
 }
   claim @people.size == 30_000 and @people.size >= stock
@@ -32,7 +34,8 @@ pub fn City.new(seed: u32) -> City {
   start = Point.near(plan.start)
   to_start = Routes.complete(ground, start.cell())
   everyone = people.gather(plan, ground, to_start, edit rng)
-  City { seed, plan, clearance: room, ground, start, people: everyone, to_start }
+  ordered = orders.choose(seed, plan.venues)
+  City { seed, plan, clearance: room, ground, start, people: everyone, orders: ordered, to_start }
 }
 
 fn open_ground(plan: Plan, room: [F32]) -> Ground {
