@@ -48,6 +48,7 @@ pub fn Crowd.sniff(edit self, smoke: Smoke, tick: Size) -> List<Customer> {
   }
 
   claim identical(@people, old @people)
+  claim every customer in result { customer.occasion == @people[customer.number].occasion }
 
   customers = @find_smellers(smoke, tick)
   for customer in customers { @has_smelled[customer.number] = true }
@@ -74,6 +75,7 @@ pub spec fn times_in(customers: [Customer], number: Int) -> Int {
 fn Crowd.find_smellers(self, smoke: Smoke, tick: Size) -> List<Customer> {
   claim @are_the_smellers(result, smoke, tick)
   claim every number: Int { times_in(result, number) == Int(includes(result, number)) }
+  claim every customer in result { customer.occasion == @people[customer.number].occasion }
 
   var customers = List<Customer>()
   for number in tick % breath_ticks..@people.size by breath_ticks {

@@ -1,13 +1,14 @@
 import shading { Vec2 }
 import ../town/people { Person }
+import ../town/venues { Occasion }
 import ./crowd { Crowd, Customer }
 import ./grid { Point }
 import ./night { Night }
 import ./smoke { Smoke }
 
 // Even a test can only get customers by putting smoke under their noses.
-pub fn customers_at(place: Vec2, count: Size) -> List<Customer> {
-  var crowd = Crowd(List.filled(count, Person { spot: Point.near(place) }))
+pub fn customers_at(place: Vec2, count: Size, occasion: Occasion? = none) -> List<Customer> {
+  var crowd = Crowd(List.filled(count, Person { spot: Point.near(place), occasion }))
   var smoke = Smoke(), customers = List<Customer>()
   smoke.release(Point.near(place))
   for tick in 0..60 { customers.append(crowd.sniff(smoke, tick)) }
@@ -26,8 +27,14 @@ pub fn gaps(counter: Point, places: [Point]) -> List<Int> {
 }
 
 // A plain list of who's in line, kept by watching each person come and go. `joined_at` has the tick
-// for everyone who has ever joined. People are known by their numbers.
-pub type Ledger { waiting: List<Int> = [], joined_at: Map<Int, Int> = Map() }
+// for everyone who has ever joined. People are known by their numbers. It keeps its own count of the
+// money too, a payment at a time.
+pub type Ledger {
+  waiting: List<Int> = [],
+  joined_at: Map<Int, Int> = Map(),
+  served_in_time: List<Int> = [0, 0, 0],
+  naira: Int = 0,
+}
 
 pub fn Ledger.new() -> Ledger { Ledger {} }
 
@@ -41,8 +48,10 @@ pub fn Ledger.follow(edit self, night: Night) {
     expect waited <= 90 * 60
     if gone.is_fed {
       expect place == 0 and night.is_serving
+      @take_payment(night, gone.customer.number)
     } else {
       expect waited >= 45 * 60 or stall.meat == 0
+      if stall.meat > 0 and night.now < 8 * 60 * 60 { @naira -= 200 }
     }
   }
 
@@ -55,6 +64,18 @@ pub fn Ledger.follow(edit self, night: Night) {
 
   expect stall.queue.map(order => Int(order.customer.number)) == @waiting
   expect gaps(night.cart.counter(), night.line.places) == []
+  expect night.books.takings().total() == @naira
+  expect night.books.entries.map(entry => entry.count) == @served_in_time.map(n => min(n, 150))
+}
+
+fn Ledger.take_payment(edit self, night: Night, number: Int) {
+  @naira += 500
+  for k, order in night.books.entries {
+    if night.crowd.people[number].occasion == order.occasion and night.now < order.due {
+      @served_in_time[k] += 1
+      if @served_in_time[k] == 150 { @naira += 100_000 }
+    }
+  }
 }
 
 // Those who have joined or are on their way are just those who have smelled the smoke, once each.

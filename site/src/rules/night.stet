@@ -5,6 +5,7 @@ import ../town/city { City }
 import ../town/plan { beach_x }
 import ../town/venues { Occasion }
 import ./air { Air }
+import ./books { Books, Entry, OrderState, Sale }
 import ./cart { Cart, Stop }
 import ./crowd { Crowd, Customer, times_in }
 import ./followers { Follower, set_off, times_among }
@@ -39,6 +40,7 @@ pub type Night {
   pub readonly lantern: Lantern,
   pub readonly cart: Cart,
   pub readonly grill: Grill,
+  pub readonly books: Books,
   pub readonly departures: List<Departure> = [],
   pub readonly fed: Map<Occasion, Int> = Map(),
   pub readonly has_crossed: Bool = false,
@@ -55,6 +57,8 @@ pub type Night {
     times_among(@followers, number) + times_in(@line.stall.arrivals, number)
       == Int(@crowd.is_customer(number))
   }
+  // Every stick that's sold is in the books.
+  claim @books.sold == @line.stall.sold
 
 pub fn Night.new(city: City) -> Night {
   // So what's proved of the city is true of the night that's played in it.
@@ -63,6 +67,7 @@ pub fn Night.new(city: City) -> Night {
   claim result.line.stall.meat == 3_000 and result.smoke.wisps.is_empty()
   claim every number: Int { not result.crowd.is_customer(number) }
   claim not result.has_crossed and result.ended_at is none
+  claim result.books.are_for(city.orders) and result.books.gave_up == 0
 
   street = city.plan.streets[0]
   heading = (street.to - street.from).normalize_or_zero()
@@ -80,6 +85,7 @@ pub fn Night.new(city: City) -> Night {
     lantern: Lantern(heading),
     cart,
     grill: Grill(),
+    books: Books(city.orders),
     to_tail: Routes(city.start.cell()),
   }
 }
@@ -90,6 +96,14 @@ pub fn Night.outcome(self) -> Outcome? {
   }
 
   if @now >= dawn_tick { :dawn } else { none }
+}
+
+pub fn Night.state_of(self, entry: Entry) -> OrderState {
+  entry.state(@now, @outcome() is not none)
+}
+
+pub fn Night.waiting_from(self, occasion: Occasion) -> Int {
+  @line.stall.queue.count(order => order.customer.occasion == occasion)
 }
 
 pub fn Night.tail(self) -> Point { @line.places.last() else @cart.counter() }
@@ -173,6 +187,27 @@ pub fn Night.step(edit self) {
     @cart.counter() == if sales == 1 { (old @line.places)[0] } else { old @cart.counter() }
   }
 
+  // The books have each sale, with its buyer's crowd and its time, and no other.
+  claim @books.have_the_orders_of(old @books)
+  claim @books.sales
+    == if sales == 1 {
+      old @books.sales + [Sale { buyer: (old @line.stall.queue)[0].customer.occasion, tick: @now }]
+    } else {
+      old @books.sales
+    }
+
+  // Just those are paid whose patience runs out before the meat or the night does.
+  claim @books.gave_up
+    == old @books.gave_up
+      + if @line.stall.meat > 0 and @now < dawn_tick {
+        unserved.count(order => order.leaves_at <= @now)
+      } else {
+        0
+      }
+
+  // Nothing is earned or paid once the night has ended.
+  claim if old @line.stall.meat == 0 or old @now >= dawn_tick { identical(@books, old @books) }
+
   @now += 1
   @serve()
   prove @line.stall.queue == unserved
@@ -210,6 +245,7 @@ fn Night.serve(edit self) {
   @next_sale = @now + serving_ticks(@line.places.size)
   @cart.roll_to(Stop { at: served.from, has_lamp: true })
   if served.customer.occasion is some(occasion) { @fed.get_or_insert(occasion, 0) += 1 }
+  @books.record_sale(Sale { buyer: served.customer.occasion, tick: @now })
   @departures.push(served)
 }
 
@@ -221,15 +257,17 @@ fn serving_ticks(waiting: Int) -> Int { max(6, 32 - waiting / 4) }
 fn patience(customer: Customer) -> Int { (45 + customer.number * 7 % 46) * ticks_per_second }
 
 fn Night.lose_the_impatient(edit self) {
-  @departures.append(@line.send_home(@now))
+  leavers = @line.send_home(@now)
+  if @outcome() is none { @books.pay_for_waiting(leavers.size) }
+  @departures.append(leavers)
   @departures.retain(gone => @now < gone.tick + departure_ticks)
 }
 
 fn Night.bring_followers(edit self) {
   claim identical(@line, old @line) or @has_one_newcomer(old @line)
   claim identical(
-    (@now, @walls, @smoke, @crowd, @cart, @departures, @has_crossed, @ended_at),
-    old (@now, @walls, @smoke, @crowd, @cart, @departures, @has_crossed, @ended_at),
+    (@now, @walls, @smoke, @crowd, @cart, @books, @departures, @has_crossed, @ended_at),
+    old (@now, @walls, @smoke, @crowd, @cart, @books, @departures, @has_crossed, @ended_at),
   )
 
   if @now % ticks_between_searches == 0 {
@@ -279,8 +317,8 @@ fn Night.blow_smoke(edit self) {
   claim @smoke_kept_out(old @smoke) and @only_smoke_lured(old @crowd)
   claim @walls.ground == old @walls.ground and @walls.line == @line.places
   claim identical(
-    (@now, @line, @cart, @departures, @has_crossed, @ended_at),
-    old (@now, @line, @cart, @departures, @has_crossed, @ended_at),
+    (@now, @line, @cart, @books, @departures, @has_crossed, @ended_at),
+    old (@now, @line, @cart, @books, @departures, @has_crossed, @ended_at),
   )
 
   @walls.set_line(@line.places)

@@ -1,6 +1,8 @@
 import math { tau }
 import random
 import shading { Vec2, direction, vec2 }
+import ../town/orders { CrowdOrder }
+import ./books { Takings }
 import ./grid { Step }
 import ./ground { Ground }
 import ./helpers { customers_at, gaps }
@@ -372,4 +374,125 @@ test "in an alley with no room to step aside, the cloud waits and none of it is 
   _ = night.line.send_home(dawn_tick)
   run_for(edit night, 2)
   expect night.smoke.wisps.size == 300
+}
+
+// ## Orders and takings
+
+const one_am = 180 * ticks_per_second
+
+// Nobody else is about. The cart is on the beach, and the wedding's order is due at 1 am.
+fn night_with_orders() -> Night {
+  var night = Night(City(1))
+  (night.walls, night.crowd) = (Walls(Ground(_ => true)), Crowd([]))
+  night.cart = Cart(Point.near(vec2(beach_x + 1, 160)), vec2(1, 0))
+  night.books = Books([
+    CrowdOrder { occasion: :wedding, due: one_am },
+    CrowdOrder { occasion: :football, due: 2 * one_am },
+    CrowdOrder { occasion: :vigil, due: 2 * one_am - 1800 },
+  ])
+  night
+}
+
+fn line_up(edit night: Night, count: Size, occasion: Occasion?, leaves_at: Int = dawn_tick) {
+  for customer in customers_at(vec2(5, 5), count, occasion: occasion) {
+    night.line.join(customer, night.tail(), leaves_at)
+  }
+}
+
+// Each of these sales takes one tick.
+fn sell(edit night: Night, count: Size) {
+  for _ in 0..count {
+    night.next_sale = 0
+    night.step()
+  }
+}
+
+fn sell_to(edit night: Night, count: Size, occasion: Occasion?) {
+  for _ in 0..count {
+    line_up(edit night, 1, occasion)
+    sell(edit night, 1)
+  }
+}
+
+// The wedding's count and state, and the takings.
+fn wedding_and_takings(night: Night) -> (Int, OrderState, Int) {
+  entry = night.books.entries[0]
+  (entry.count, night.state_of(entry), night.books.takings().total())
+}
+
+test "only its own crowd counts toward an order, and they wait their turn" {
+  var night = night_with_orders()
+  sell_to(edit night, 10, :wedding)
+  for buyer in [none, some(Occasion.football), some(:wedding)] { line_up(edit night, 1, buyer) }
+  expect night.waiting_from(:wedding) == 1
+  for (count, naira) in [(10, 5_500), (10, 6_000), (11, 6_500)] {
+    sell(edit night, 1)
+    expect wedding_and_takings(night) == (count, :open, naira)
+  }
+}
+
+test "the 150th sale fills an order in the last tick before it's due, and it pays once" {
+  var night = night_with_orders()
+  sell_to(edit night, 149, :wedding)
+  night.now = one_am - 2
+  expect wedding_and_takings(night) == (149, :open, 74_500)
+  sell_to(edit night, 1, :wedding)
+  expect night.now == one_am - 1 and wedding_and_takings(night) == (150, :filled, 175_000)
+  sell_to(edit night, 1, :wedding)
+  expect wedding_and_takings(night) == (150, :filled, 175_500)
+}
+
+test "nor does an order that's filled early count or pay for more" {
+  var night = night_with_orders()
+  sell_to(edit night, 300, :wedding)
+  expect wedding_and_takings(night) == (150, :filled, 250_000)
+}
+
+test "a sale in the tick when an order falls due is too late" {
+  var night = night_with_orders()
+  sell_to(edit night, 149, :wedding)
+  night.now = one_am - 1
+  expect wedding_and_takings(night) == (149, :open, 74_500)
+  sell_to(edit night, 1, :wedding)
+  expect wedding_and_takings(night) == (149, :missed, 75_000)
+}
+
+// It's won with two orders filled. Of the 120 who are left in line, one runs out of patience in the
+// tick of the last sale.
+pub fn night_won(gave_up: Size) -> Night {
+  var night = night_with_orders()
+  line_up(edit night, gave_up, :vigil, leaves_at: 1)
+  night.is_serving = false
+  night.step()
+  night.is_serving = true
+  sell_to(edit night, 150, :wedding)
+  sell_to(edit night, 2849, :football)
+  line_up(edit night, 120, none)
+  line_up(edit night, 1, none, leaves_at: night.now + 1)
+  sell(edit night, 1)
+  night
+}
+
+test "those who give up are paid, and those who are left when the meat is gone aren't" {
+  var night = night_won(40)
+  expect night.outcome() == :crossed and night.line.stall.gone_home == 160
+  expect night.books.entries.map(entry => night.state_of(entry)) == [:filled, :filled, :missed]
+  line_up(edit night, 5, :vigil, leaves_at: night.now + 1)
+  run_for(edit night, 1)
+  expect night.books.takings() == Takings { sticks: 1_500_000, orders: 200_000, paid_out: 8_000 }
+  expect night.books.takings().total() == 1_692_000
+}
+
+test "the takings can be negative, and stop changing at dawn" {
+  var night = night_with_orders()
+  night.is_serving = false
+  line_up(edit night, 29, :wedding, leaves_at: 60)
+  line_up(edit night, 1, none, leaves_at: dawn_tick - 1)
+  line_up(edit night, 1, none, leaves_at: dawn_tick)
+  line_up(edit night, 20, :football, leaves_at: dawn_tick + 600)
+  while night.outcome() is none { night.step() }
+  expect night.line.places.size == 20 and night.books.takings().total() == -6_000
+  expect night.books.entries.all(entry => night.state_of(entry) == :missed)
+  run_for(edit night, 120)
+  expect night.line.places.is_empty() and night.books.takings().total() == -6_000
 }
