@@ -13,7 +13,14 @@ const city_count = 500
 const meddlers: List<Meddling> = [:hold, :drag, :hold_and_drag]
 
 // `longest_wait` is the most ticks at a stretch that a cloud waited while nobody was dragging.
-data Ending { seed: u32, player: Meddling, outcome: Outcome?, seconds: Int, longest_wait: Int }
+data Ending {
+  seed: u32,
+  player: Meddling,
+  outcome: Outcome?,
+  has_filled_all: Bool,
+  seconds: Int,
+  longest_wait: Int,
+}
 
 // The meddling starts at some time in the first three minutes.
 fn play(seed: u32, player: Meddling) -> Ending {
@@ -31,6 +38,7 @@ fn play(seed: u32, player: Meddling) -> Ending {
     seed,
     player,
     outcome: night.outcome(),
+    has_filled_all: night.books.entries.all(entry => night.state_of(entry) == :filled),
     seconds: night.now / ticks_per_second,
     longest_wait,
   }
@@ -44,7 +52,7 @@ fn Ending.is_good(self) -> Bool {
 }
 
 // The players take the cities in turn.
-fn goes_well(title: Str, players: [Meddling]) -> Bool {
+fn goes_well(title: Str, players: [Meddling], least_filled: Int) -> Bool {
   seeds = List.filled_by(city_count, k => u32(k + 1))
   endings = parallel.map(seeds, seed => play(seed, players[Int(seed) % players.size]))
   for ending in endings {
@@ -58,13 +66,15 @@ fn goes_well(title: Str, players: [Meddling]) -> Bool {
   slowest = endings.map(ending => ending.seconds).max() else 0
   Console.print("{title}, he won {wins} of {seeds.size}, and sold out too soon in {short}.")
   longest_wait = grid.seconds(endings.map(ending => ending.longest_wait).max() else 0)
+  filled = endings.count(ending => ending.outcome == :crossed and ending.has_filled_all)
+  Console.print("He won with all three orders filled in {filled}.")
   Console.print("The slowest took {slowest} seconds.")
   Console.print("The longest that a cloud waited was {longest_wait.to_fixed(1)} seconds.")
-  endings.all(ending => ending.is_good())
+  filled >= least_filled and endings.all(ending => ending.is_good())
 }
 
 fn main() -> u8 {
-  alone = goes_well("Left alone", [:hands_off])
-  meddled_with = goes_well("Meddled with", meddlers)
+  alone = goes_well("Left alone", [:hands_off], 400)
+  meddled_with = goes_well("Meddled with", meddlers, 0)
   if alone and meddled_with { 0 } else { 1 }
 }

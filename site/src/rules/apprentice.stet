@@ -4,15 +4,27 @@ import shading { Vec2 }
 import ../town/city { City }
 import ../town/plan { beach_x }
 import ../town/venues { Venue }
-import ./grid { Point }
+import ./books { order_size }
+import ./grid { Cell, Point }
 import ./night { Night }
 import ./routes { Routes, heading_along }
 
 const ticks_between_thoughts = 40
 const ticks_between_clouds = 4 * ticks_between_thoughts
 
-// He makes smoke while fewer people than this are in line or on their way to it.
+// He makes smoke while fewer people than this are in line or on their way to it. While an order is
+// still to come he wants fewer, since its crowd would have to wait behind them.
 const enough_customers = 600
+const enough_beside_an_order = 400
+const enough_before_an_order = 200
+
+// Smoke is worth fanning to a crowd whose middle is this many steps away.
+const smoke_range = 95
+
+// He goes this many steps out of his way for a crowd that hasn't ordered, and fewer if that would
+// keep an order waiting.
+const longest_detour: F32 = 200
+const longest_detour_before_an_order: F32 = 40
 
 // How many steps of a route he counts on the line to cover for each stick that's left.
 const steps_per_stick: F32 = 0.33
@@ -42,18 +54,44 @@ fn middle_of(venue: Venue) -> Point { Point.near(venue.center + Vec2 { x: 8, y: 
 pub fn Apprentice.play(edit self, edit night: Night) {
   if night.now % ticks_between_thoughts != 0 or night.outcome() is not none { return }
   @lead_line(edit night)
-  if wants_smoke(night) {
+  if @wants_smoke(night) {
     night.turn_skewers()
   } else if night.grill.turned_at.any(tick => night.now - tick <= ticks_between_clouds) {
     night.fan(@aim(night), 0.8)
   }
 }
 
-// He makes smoke as fast as he can while the line is short, and then eases off.
-fn wants_smoke(night: Night) -> Bool {
+// Whether this venue's order is open, and needs more people than are in line or on their way.
+fn Apprentice.is_short_of(self, k: Int, night: Night) -> Bool {
+  occasion = @venues[k].occasion
+  entry = night.books.entries.first_where(order => order.occasion == occasion) else return false
+  night.state_of(entry) == :open
+    and entry.count
+        + night.waiting_from(occasion)
+        + night.followers.count(follower => follower.customer.occasion == occasion)
+      < order_size
+}
+
+// The venues that he still has to lure people from, from west to east.
+fn Apprentice.errands(self, night: Night) -> List<Int> {
+  List.filled_by(@venues.size, k => k).filter(k => @is_short_of(k, night))
+}
+
+fn Apprentice.errand_in_range(self, night: Night) -> Int? {
+  @errands(night).first_where(k => is_in_range(@to_venues[k], night))
+}
+
+fn is_in_range(routes: Routes, night: Night) -> Bool {
+  routes.distance(night.cart.grill().cell()) is some(steps) and steps <= smoke_range
+}
+
+// He makes smoke as fast as he can for an order or while the line is short, and then eases off.
+fn Apprentice.wants_smoke(self, night: Night) -> Bool {
   customers = night.line.places.size + night.followers.size
-  pause = ticks_between_clouds * (1 + customers / 150)
-  night.now % pause == 0 and customers < min(enough_customers, night.line.stall.meat)
+  if night.now % ticks_between_clouds != 0 or customers >= night.line.stall.meat { return false }
+  if @errand_in_range(night) is not none { return customers < enough_beside_an_order }
+  enough = if @errands(night).is_empty() { enough_customers } else { enough_before_an_order }
+  night.now % (ticks_between_clouds * (1 + customers / 150)) == 0 and customers < enough
 }
 
 fn Apprentice.lead_line(edit self, edit night: Night) {
@@ -72,24 +110,44 @@ fn Apprentice.lead_line(edit self, edit night: Night) {
 }
 
 // A venue is worth it if it's still ahead, and there's meat enough to go on from it to the beach.
+// One that hasn't ordered has to leave enough for those that have.
 fn Apprentice.is_worth_visiting(self, k: Int, night: Night) -> Bool {
-  (tail, venue) = (night.tail(), @venues[k])
-  there = @to_venues[k].distance(tail.cell()) else return false
-  onward = @to_beach.distance(middle_of(venue).cell()) else return false
-  direct = @to_beach.distance(tail.cell()) else return false
+  (tail, venue, errands) = (night.tail(), @venues[k], @errands(night))
+  later = if errands.has(k) { List<Int>() } else { errands.filter(errand => errand > k) }
+  direct = @steps_to_beach(tail.cell(), later) else return false
+  detour = F32((@steps_to_beach(tail.cell(), [k] + later) else return false) - direct)
   spare = F32(night.line.stall.meat - night.line.places.size) * steps_per_stick - F32(direct)
-  venue.distance_to(tail.place()) > 0
-    and venue.center.x > tail.place().x - 40
-    and F32(there + onward - direct) < min(spare, 200)
+  if detour >= spare { return false }
+
+  // The line has to go well in among those who have ordered, or it would wall the smoke off.
+  if errands.has(k) {
+    return (tail.place() - middle_of(venue).place()).length() > 12
+  }
+
+  longest = if later.is_empty() { longest_detour } else { longest_detour_before_an_order }
+  venue.distance_to(tail.place()) > 0 and venue.center.x > tail.place().x - 40 and detour < longest
 }
 
-// He fans toward a crowd if there's one in range, and otherwise up the road ahead. A short line may
-// mean that the smoke isn't getting to the crowd, so he then sends every other cloud up the road.
+fn Apprentice.steps_to_beach(self, from: Cell, by_way_of: [Int]) -> Int? {
+  var steps = 0, at = from
+  for k in by_way_of {
+    steps += try @to_venues[k].distance(at)
+    at = @to_venues[k].goal
+  }
+
+  steps + try @to_beach.distance(at)
+}
+
+// He fans toward a crowd if there's one in range, and otherwise up the road ahead. One that has
+// ordered comes first. A short line may mean that the smoke isn't getting to the crowd, so he then
+// sends every other cloud up the road.
 fn Apprentice.aim(self, night: Night) -> Vec2 {
   grill = night.cart.grill()
   tries_the_road = night.line.places.size < 100 and night.now / ticks_between_clouds % 2 == 1
-  crowd = @to_venues.find_last_where(routes => routes.distance(grill.cell()) is some(0..=95))
-  path = if crowd is some(k) and not tries_the_road {
+  nearby = @to_venues.find_last_where(routes => is_in_range(routes, night))
+  path = if @errand_in_range(night) is some(k) {
+    @to_venues[k].path(grill.cell(), 40)
+  } else if nearby is some(k) and not tries_the_road {
     @to_venues[k].path(grill.cell(), 40)
   } else {
     @to_beach.path(grill.cell(), 40)

@@ -34,11 +34,12 @@ fn let_the_last_arrive(take night: Night, edit ledger: Ledger) {
 }
 
 // slow/sell_out.stet does the same for hundreds of cities.
-test "the first city can be crossed and sold out by dawn" {
+test "the first city can be crossed and sold out by dawn, with all three orders filled" {
   set_time_limit(5m)
   night = play_a_night(1)
   expect night.outcome() == :crossed and night.line.stall.sold == 3000
   expect night.fed.size >= 4
+  expect night.books.entries.map(entry => night.state_of(entry)) == [:filled, :filled, :filled]
 
   // The cart has rolled the whole way, without a jump.
   trail = night.cart.trail

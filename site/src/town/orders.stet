@@ -10,7 +10,7 @@ const half_hour = 30 * ticks_per_second
 
 // When each square's order would be due, from west to east, in half hours after 10 pm. The further
 // the cart has to roll, the longer it's given. The westernmost square never orders.
-const due_times = [4, 5, 6, 9, 10, 11, 12]
+const due_times = [5, 6, 8, 9, 10, 11, 12]
 
 // `due` is the first tick that's too late.
 pub data CrowdOrder { occasion: Occasion, due: Int }
