@@ -12,7 +12,7 @@ The page opens with Musa, the apprentice, at the grill. Any move of yours takes 
 
 The far side is reached when the cart's counter gets to the beach. The line's tail getting there isn't enough. Selling out short of the beach ends the night as a loss, and wasting meat by dragging is a fair way to lose.
 
-**Orders.** Three crowds each order 150 sticks, due at different times from 12:30 am to 4 am. The city's number settles them. None is the westernmost crowd, and one at least is the bus park, the wedding or the football. A sale counts if the buyer is of that crowd and the clock is short of the due time. An order is missed if its time comes or the night ends first, which costs nothing.
+**Orders.** Three crowds each order 150 sticks, due at different times up to 4 am. The city's number settles them, and picks three that the cart has the meat and the time to call on. None is the westernmost crowd, and one at least is the bus park, the wedding or the football. A sale counts if the buyer is of that crowd and the clock is short of the due time. An order is missed if its time comes or the night ends first, which costs nothing.
 
 **Takings.** You earn ₦500 a stick and ₦100,000 for each filled order, and pay ₦200 to each person whose patience runs out while you have meat. They stop changing when the night ends, so nobody is paid who gives up in the very tick of the last sale or of dawn. "Gone home" counts everyone who left unserved, paid or not.
 

@@ -18,6 +18,7 @@ data Ending {
   player: Meddling,
   outcome: Outcome?,
   has_filled_all: Bool,
+  has_funneled: Bool,
   seconds: Int,
   longest_wait: Int,
 }
@@ -26,10 +27,12 @@ data Ending {
 fn play(seed: u32, player: Meddling) -> Ending {
   city = City(seed)
   var night = Night(city), musa = Apprentice(city), waited = 0, longest_wait = 0
+  var has_funneled = false
   while night.outcome() is none {
     musa.play(edit night)
     player.play(edit night, Int(seed) % 179 * ticks_per_second)
     night.step()
+    if musa.funneling_to() is not none { has_funneled = true }
     waited = if night.is_smothered() and not night.lantern.is_held { waited + 1 } else { 0 }
     longest_wait = max(longest_wait, waited)
   }
@@ -39,6 +42,7 @@ fn play(seed: u32, player: Meddling) -> Ending {
     player,
     outcome: night.outcome(),
     has_filled_all: night.books.entries.all(entry => night.state_of(entry) == :filled),
+    has_funneled,
     seconds: night.now / ticks_per_second,
     longest_wait,
   }
@@ -68,6 +72,7 @@ fn goes_well(title: Str, players: [Meddling], least_filled: Int) -> Bool {
   longest_wait = grid.seconds(endings.map(ending => ending.longest_wait).max() else 0)
   filled = endings.count(ending => ending.outcome == :crossed and ending.has_filled_all)
   Console.print("He won with all three orders filled in {filled}.")
+  Console.print("He showed a funnel in {endings.count(ending => ending.has_funneled)}.")
   Console.print("The slowest took {slowest} seconds.")
   Console.print("The longest that a cloud waited was {longest_wait.to_fixed(1)} seconds.")
   filled >= least_filled and endings.all(ending => ending.is_good())

@@ -55,24 +55,39 @@ pub fn Game.resize(edit self, aspect: F32) { @camera.aspect = aspect }
 pub fn Game.apply(edit self, input: Input) {
   // The player takes over from the apprentice by making any move. A press isn't one yet, since it
   // may be the start of a pinch.
-  if input is :turn_skewers | :fan(_) | :lead(_) | :bend(_) | :toggle_serving {
-    @is_watching = false
-  }
+  if input is :turn_skewers | :fan(_) | :lead(_) | :bend(_) { @take_over() }
 
   match input {
     :press(hand) => @gesture.press(hand, @camera, @night)
-    :move(hand) => if @gesture.move(hand, @camera, edit @night) { @is_watching = false }
-    :lift => if @gesture.lift(@camera, edit @night) { @is_watching = false }
+    :move(hand) => if @gesture.move(hand, @camera, edit @night) { @take_over() }
+    :lift => if @gesture.lift(@camera, edit @night) { @take_over() }
     :cancel => @gesture.cancel(edit @night)
     :turn_skewers => @night.turn_skewers()
     :fan(heading) => @night.fan(heading, 0.8)
     :lead(heading) => @lead(heading)
     :bend(heading) => @bend(heading)
-    :toggle_serving => @night.is_serving = not @night.is_serving
-    :toggle_apprentice => (@is_watching, @night.is_serving) = (not @is_watching, true)
+    :toggle_serving => @serve_or_hold(not @night.is_serving)
+    :toggle_apprentice => if @is_watching {
+      @take_over()
+    } else {
+      (@is_watching, @night.is_serving) = (true, true)
+    }
     :toggle_whole_town => @shows_whole_town = not @shows_whole_town
     :zoom(factor) => @zoom = (@zoom * factor).clamp(0.4, 3)
   }
+}
+
+// He may be in the middle of a funnel, so he lets go of the line and lifts his hold.
+fn Game.take_over(edit self) {
+  if not @is_watching { return }
+  (@is_watching, @night.is_serving) = (false, true)
+  @night.let_go()
+  @apprentice.step_back()
+}
+
+fn Game.serve_or_hold(edit self, is_serving: Bool) {
+  @take_over()
+  @night.is_serving = is_serving
 }
 
 fn Game.lead(edit self, heading: Vec2) {

@@ -43,9 +43,37 @@ test "any move takes over from the apprentice, and looking around doesn't" {
   )
   expect not game.is_watching
 
-  // He never touches the hold, so it's lifted for him.
+  // He only lifts a hold of his own, so the player's is lifted for him.
   game.apply(:toggle_apprentice)
   expect game.is_watching and game.night.is_serving
+}
+
+// He's holding service, and is in the middle of bending the line.
+pub fn game_in_a_funnel() -> Game {
+  var game = Game(1, 1.6, true)
+  while not game.night.lantern.is_held { game.step() }
+  game
+}
+
+test "a player who takes over in the middle of a funnel isn't left with his hold or his grip" {
+  set_time_limit(120s)
+  var game = game_in_a_funnel()
+  expect not game.night.is_serving
+  inputs: List<Input> = each(
+    [Input.turn_skewers],
+    [Input.toggle_serving],
+    [Input.toggle_apprentice],
+    [Input.press(vec2(0.05, 0.05)), :lift],
+  )
+
+  apply_all(edit game, inputs)
+  run_for(edit game, 1)
+  expect not game.is_watching and game.night.is_serving and not game.night.lantern.is_held
+
+  // Nor does he take it up again where he left off.
+  game.apply(:toggle_apprentice)
+  run_for(edit game, 1)
+  expect game.night.is_serving and not game.night.lantern.is_held
 }
 
 test "a pinch only zooms, and leaves the apprentice playing" {

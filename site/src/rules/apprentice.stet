@@ -2,10 +2,12 @@
 // that he sells out is one that a player can.
 import shading { Vec2 }
 import ../town/city { City }
-import ../town/plan { beach_x }
-import ../town/venues { Venue }
+import ../town/plan { Plan }
+import ../town/venues { Occasion, Venue }
 import ./books { order_size }
-import ./grid { Cell, Point }
+import ./corner { last_corner }
+import ./funnel { Funnel }
+import ./grid { Cell, ticks_per_second }
 import ./night { Night }
 import ./routes { Routes, heading_along }
 
@@ -27,33 +29,99 @@ const longest_detour: F32 = 200
 const longest_detour_before_an_order: F32 = 40
 
 // How many steps of a route he counts on the line to cover for each stick that's left.
-const steps_per_stick: F32 = 0.33
+const steps_per_stick: F32 = 0.36
+
+// A funnel takes time and meat, so he only sets one up while he has this much of each to spare.
+const funnel_ticks = 50 * ticks_per_second
+const funnel_steps: F32 = 40
 
 // He leads the line to the venue `visiting`, or to the beach once that's past the last of them.
+// `surveyed` is the last venue whose way he has looked along for a corner, and `funnel` is for that
+// one. He shows one funnel a night.
 pub type Apprentice {
   venues: List<Venue>,
   to_venues: List<Routes>,
   to_beach: Routes,
+  plan: Plan,
   visiting: Int = 0,
+  surveyed: Int? = none,
+  funnel: Funnel? = none,
+  has_funneled: Bool = false,
 }
 
 pub fn Apprentice.new(city: City) -> Apprentice {
   venues = city.plan.venues
-  landing = Vec2 { x: beach_x + 8, y: venues[venues.size - 1].center.y }
   Apprentice {
     venues,
-    to_venues: venues.map(venue => Routes.complete(city.ground, middle_of(venue).cell())),
-    to_beach: Routes.complete(city.ground, Point.near(landing).cell()),
+    plan: city.plan,
+    to_venues: venues.map(venue => Routes.complete(city.ground, venue.middle().cell())),
+    to_beach: Routes.complete(city.ground, city.plan.landing().cell()),
   }
 }
 
-// No venue has anything solid here.
-fn middle_of(venue: Venue) -> Point { Point.near(venue.center + Vec2 { x: 8, y: 0 }) }
+// The crowd that he's holding service for, while he bends the line and funnels smoke to it.
+pub fn Apprentice.funneling_to(self) -> Occasion? {
+  if @funnel is some(funnel) and funnel.is_on_show() { funnel.crowd } else { none }
+}
 
-// Call this before each of the night's steps.
-pub fn Apprentice.play(edit self, edit night: Night) {
-  if night.now % ticks_between_thoughts != 0 or night.outcome() is not none { return }
-  @lead_line(edit night)
+// Call this before each of the night's steps. Returns whether he has made a move.
+pub fn Apprentice.play(edit self, edit night: Night) -> ignorable Bool {
+  claim result or identical(night, old night)
+
+  if night.outcome() is not none { return false }
+  is_thinking = night.now % ticks_between_thoughts == 0
+  if is_thinking and not @is_busy() {
+    @lead_line(edit night)
+    @plan_funnel(edit night)
+    if not @is_busy() { @tend_grill(edit night) }
+  }
+
+  if not @is_busy() { return is_thinking }
+  if edit @funnel is some(funnel) { funnel.play(edit night) }
+  if @funneling_to() is not none { @has_funneled = true }
+  if is_thinking and @funnel?.is_tail_free(night) == true { @lead_line(edit night) }
+  true
+}
+
+fn Apprentice.is_busy(self) -> Bool { @funnel?.is_under_way() == true }
+
+// The player may go anywhere before he's asked to play again, so he forgets any funnel.
+pub fn Apprentice.step_back(edit self) { (@funnel, @surveyed) = (none, none) }
+
+fn Apprentice.plan_funnel(edit self, edit night: Night) {
+  if @has_funneled or not @can_afford_funnel(night) {
+    @funnel = none
+    return
+  }
+
+  if @surveyed != @visiting {
+    path = @to_venues[@visiting].path(night.tail().cell())
+    venue = @venues[@visiting]
+    corner = last_corner(path, venue, @plan, night.walls.ground)
+    (@surveyed, @funnel) = (@visiting, corner.map(found => Funnel(venue.occasion, found)))
+  }
+
+  if edit @funnel is some(funnel) { funnel.prepare(edit night) }
+  if @funnel?.is_over() == true { @funnel = none }
+}
+
+fn Apprentice.can_afford_funnel(self, night: Night) -> Bool {
+  errands = @errands(night)
+  if errands.first() != @visiting { return false }
+  steps = @steps_to_beach(night.tail().cell(), errands) else return false
+  occasion = @venues[@visiting].occasion
+  F32(steps) + funnel_steps < steps_left(night)
+    and night.books.entries.any(
+      entry => entry.occasion == occasion and night.now + funnel_ticks < entry.due
+    )
+}
+
+// How much further he counts on the tail to go.
+fn steps_left(night: Night) -> F32 {
+  F32(night.line.stall.meat - night.line.places.size) * steps_per_stick
+}
+
+fn Apprentice.tend_grill(self, edit night: Night) {
   if @wants_smoke(night) {
     night.turn_skewers()
   } else if night.grill.turned_at.any(tick => night.now - tick <= ticks_between_clouds) {
@@ -89,6 +157,7 @@ fn is_in_range(routes: Routes, night: Night) -> Bool {
 fn Apprentice.wants_smoke(self, night: Night) -> Bool {
   customers = night.line.places.size + night.followers.size
   if night.now % ticks_between_clouds != 0 or customers >= night.line.stall.meat { return false }
+  if @funnel?.has_room_for_more(night) == false { return false }
   if @errand_in_range(night) is not none { return customers < enough_beside_an_order }
   enough = if @errands(night).is_empty() { enough_customers } else { enough_before_an_order }
   night.now % (ticks_between_clouds * (1 + customers / 150)) == 0 and customers < enough
@@ -116,13 +185,11 @@ fn Apprentice.is_worth_visiting(self, k: Int, night: Night) -> Bool {
   later = if errands.has(k) { List<Int>() } else { errands.filter(errand => errand > k) }
   direct = @steps_to_beach(tail.cell(), later) else return false
   detour = F32((@steps_to_beach(tail.cell(), [k] + later) else return false) - direct)
-  spare = F32(night.line.stall.meat - night.line.places.size) * steps_per_stick - F32(direct)
+  spare = steps_left(night) - F32(direct)
   if detour >= spare { return false }
 
   // The line has to go well in among those who have ordered, or it would wall the smoke off.
-  if errands.has(k) {
-    return (tail.place() - middle_of(venue).place()).length() > 12
-  }
+  if errands.has(k) { return tail.distance_to(venue.middle()) > 12 }
 
   longest = if later.is_empty() { longest_detour } else { longest_detour_before_an_order }
   venue.distance_to(tail.place()) > 0 and venue.center.x > tail.place().x - 40 and detour < longest

@@ -1,8 +1,9 @@
-import ./grid { ticks_per_second }
+import ../town/plan { beach_x }
 import ./helpers { Ledger }
 import ./meddling { Meddling, meddling_ticks }
 
-const meddling_starts = 60 * ticks_per_second
+// He has some 500 customers then, in the city that's meddled with.
+const meddling_starts = 130 * ticks_per_second
 
 // The ledger checks every tick.
 fn play_a_night(seed: u32, player: Meddling = :hands_off) -> Night {
@@ -14,7 +15,11 @@ fn play_a_night(seed: u32, player: Meddling = :hands_off) -> Night {
     player.play(edit night, meddling_starts)
     night.step()
     ledger.follow(night)
-    if night.lantern.is_held and night.line.places.size > 50 { ticks_dragged += 1 }
+    is_meddling = player.drags and meddling_starts < night.now <= meddling_starts + meddling_ticks
+    is_his_own = musa.funneling_to() is not none and not is_meddling
+    if night.lantern.is_held and night.line.places.size > 50 and not is_his_own {
+      ticks_dragged += 1
+    }
   }
 
   expect ticks_dragged == if player.drags { meddling_ticks } else { 0 }
@@ -67,7 +72,7 @@ test "no cloud waits over three seconds in the first twenty cities, whether or n
   var night = Night(city), musa = Apprentice(city), waited = 0
   while night.outcome() is none {
     musa.play(edit night)
-    night.is_serving = not (is_held_up and night.now / ticks_per_second % 60 >= 40)
+    if is_held_up { night.is_serving = night.now / ticks_per_second % 60 < 40 }
     (pent_up, sold) = (night.grill.pent_up, night.line.stall.sold)
     night.step()
     waited = if 0 < pent_up == night.grill.pent_up { waited + 1 } else { 0 }

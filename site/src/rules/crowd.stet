@@ -23,6 +23,15 @@ pub fn Crowd.new(take people: List<Person>) -> Crowd {
   Crowd { has_smelled: List.filled(people.size, false), people }
 }
 
+pub fn Crowd.lured_from(self, occasion: Occasion) -> Int {
+  var lured = 0
+  for number, person in @people {
+    if @has_smelled[number] and person.occasion == occasion { lured += 1 }
+  }
+
+  lured
+}
+
 pub spec fn Crowd.is_customer(self, number: Int) -> Bool {
   0 <= number < @people.size and @has_smelled[number]
 }

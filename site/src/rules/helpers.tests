@@ -27,8 +27,8 @@ pub fn gaps(counter: Point, places: [Point]) -> List<Int> {
 }
 
 // A plain list of who's in line, kept by watching each person come and go. `joined_at` has the tick
-// for everyone who has ever joined. People are known by their numbers. It keeps its own count of the
-// money too, a payment at a time.
+// for everyone who has ever joined. People are known by their numbers. It keeps its own count of
+// the money too, a payment at a time.
 pub type Ledger {
   waiting: List<Int> = [],
   joined_at: Map<Int, Int> = Map(),

@@ -1,5 +1,6 @@
-// What a player can do to spoil the apprentice's night. He never holds service or keeps hold of the
-// tail, so the tests and slow/sell_out.stet use this to do those for him. The page doesn't use it.
+// What a player can do to spoil the apprentice's night. He only holds service or keeps hold of the
+// tail for a moment, so the tests and slow/sell_out.stet use this to overdo those. The page doesn't
+// use it.
 import math { tau }
 import shading { direction, random }
 import ./grid { ticks_per_second }
@@ -19,7 +20,8 @@ pub table Meddling | holds: Bool | drags: Bool {
 // Call this after the apprentice has played, and before the night's step. It begins at the tick
 // `from`, and yanks the tail every way, with no care for the buildings.
 pub fn Meddling.play(self, edit night: Night, from: Int) {
-  is_on = from <= night.now < from + meddling_ticks
+  if self == :hands_off or not (from <= night.now <= from + meddling_ticks) { return }
+  is_on = night.now < from + meddling_ticks
   night.is_serving = not (is_on and @holds)
   if is_on and @drags {
     yank = direction(random(night.now / ticks_between_yanks) * tau) * 20

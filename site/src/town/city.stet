@@ -34,7 +34,7 @@ pub fn City.new(seed: u32) -> City {
   start = Point.near(plan.start)
   to_start = Routes.complete(ground, start.cell())
   everyone = people.gather(plan, ground, to_start, edit rng)
-  ordered = orders.choose(seed, plan.venues)
+  ordered = orders.choose(seed, plan, ground)
   City { seed, plan, clearance: room, ground, start, people: everyone, orders: ordered, to_start }
 }
 

@@ -1,13 +1,12 @@
 import ./city { City }
-import ./plan { Plan }
 
 test "three crowds order, at different half hours up to 4 am, and never the westernmost" (
   seed: u32,
 ) {
-  var rng = random.new(seed)
-  venues = Plan(edit rng).venues
+  set_time_limit(120s)
+  city = City(seed)
+  (venues, orders) = (city.plan.venues, city.orders)
   westernmost = venues.min_by(venue => venue.center.x.to_int_clamped(0, 999))?.occasion
-  orders = choose(seed, venues)
   expect orders.size == 3
   expect Set.of(orders.map(order => order.occasion)).size == 3
   expect Set.of(orders.map(order => order.due)).size == 3

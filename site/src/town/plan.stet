@@ -2,6 +2,7 @@
 // The grill starts in the west, and the far side is the lagoon's beach in the east.
 import random { Rng }
 import shading { Vec2, sin, vec2 }
+import ../rules/grid { Point }
 import ./shapes { between, scatter }
 import ./venues { Occasion, Venue }
 
@@ -40,6 +41,11 @@ pub fn Plan.new(edit rng: Rng) -> Plan {
   }
 
   Plan { start: streets[0].from.mix(streets[0].to, 0.5), streets, venues }
+}
+
+// A place on the beach that's beside the last crowd, where any meat that's left can be sold.
+pub fn Plan.landing(self) -> Point {
+  Point.near(vec2(beach_x + 8, @venues[@venues.size - 1].center.y))
 }
 
 fn column(junction: Int) -> Int { junction % junctions_across }

@@ -2,6 +2,7 @@
 import math { tau }
 import random { Rng }
 import shading { Vec2, direction, vec2 }
+import ../rules/grid { Point }
 import ./shapes { Plot, between, scatter }
 
 pub table Occasion | title: Str {
@@ -50,6 +51,9 @@ pub fn Venue.new(occasion: Occasion, center: Vec2, edit rng: Rng) -> Venue {
 }
 
 pub fn Venue.distance_to(self, place: Vec2) -> F32 { shapes.to_box(place - @center, half_size, 12) }
+
+// No venue has anything solid here.
+pub fn Venue.middle(self) -> Point { Point.near(@center + vec2(8, 0)) }
 
 // Whether one of the crowd would stand here.
 pub fn Venue.has_room_at(self, place: Vec2) -> Bool {
