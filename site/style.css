@@ -1,45 +1,71 @@
 @import "stet/look";
 @palette { color: #f5a524; gray: warm }
 
-:root { --radius: 0.7rem; --font-heading: Georgia, "Times New Roman", serif; --gold: #ffcf70; }
+:root { --radius: 0.7rem; --font-heading: Georgia, "Times New Roman", serif; --gold: #ffcf70; --side: 13rem; }
 html, body { margin: 0; height: 100%; overflow: hidden; background: #07060d; }
 main { user-select: none; }
 canvas { position: fixed; inset: 0; width: 100%; height: 100%; touch-action: none; cursor: crosshair; }
 h1 { margin: 0; color: var(--gold); font-size: 2rem; font-style: italic; line-height: 1.1; }
 
 .panel {
-  position: fixed; box-sizing: border-box; margin: 0; color: #f6ead8;
+  box-sizing: border-box; margin: 0; color: #f6ead8;
   background: rgb(14 9 20 / 0.84); border: 1px solid rgb(255 200 120 / 0.2); border-radius: 1rem;
 }
+.panel dt { color: #bfae9c; font-size: 0.65rem; letter-spacing: 0.06em; text-transform: uppercase; }
+.panel dd { margin: 0; color: var(--gold); font-size: 1.15rem; font-weight: 600; font-variant-numeric: tabular-nums; }
+.no-gpu { position: fixed; inset: auto 0 1rem; margin-inline: auto; width: fit-content; padding: 1.1rem 1.4rem; }
 
-/* These are centered across the window. */
-.tally, .buttons, .advice, .notice { inset-inline: 0; margin-inline: auto; width: fit-content; max-width: calc(100% - 1rem); }
+/* Each panel has its own part of a grid, so none covers another. A touch goes through to the town. */
+.overlay {
+  position: fixed; inset: 0.6rem; display: grid; gap: 0.4rem; pointer-events: none;
+  grid-template: "tally side" auto "stage side" 1fr "foot side" auto / minmax(0, 1fr) var(--side);
+}
+.overlay > aside { grid-area: side; display: grid; gap: 0.4rem; align-content: start; }
+.overlay > footer { grid-area: foot; display: grid; gap: 0.4rem; justify-items: center; }
+.buttons, .notice { pointer-events: auto; }
 
-.tally { top: 0.6rem; display: flex; gap: 1.5rem; padding: 0.4rem 1.2rem; text-align: center; white-space: nowrap; pointer-events: none; }
-.tally dt { color: #bfae9c; font-size: 0.65rem; letter-spacing: 0.06em; text-transform: uppercase; }
-.tally dd { margin: 0; color: var(--gold); font-size: 1.15rem; font-weight: 600; font-variant-numeric: tabular-nums; }
+.tally { grid-area: tally; justify-self: center; display: flex; gap: 1.5rem; padding: 0.4rem 1.2rem; text-align: center; white-space: nowrap; }
 .tally .vane { display: grid; place-items: center; height: 1.5em; }
 
-.buttons { bottom: 0.6rem; display: flex; gap: 0.25rem; padding: 0.35rem; }
+.takings { display: flex; justify-content: space-between; align-items: baseline; padding: 0.3rem 0.7rem; white-space: nowrap; }
+
+.orders { display: grid; gap: 0.35rem; padding: 0.45rem 0.6rem; font-size: 0.78rem; line-height: 1.25; white-space: nowrap; }
+.orders li { display: grid; grid-template-columns: 2.2em auto 1fr; column-gap: 0.4em; margin: 0; font-variant-numeric: tabular-nums; }
+.orders .order-badge { grid-row: span 2; align-self: center; }
+.orders .crowd { font-weight: 600; }
+.orders .due, .orders .state { text-align: end; }
+.orders .due { grid-column: 3; }
+.orders .count, .orders .state { color: var(--order); }
+.orders .state { grid-area: 2 / 2 / auto / -1; }
+.orders .count { grid-area: 2 / 2; }
+.order-open { --order: #7fd8ff; }
+.order-filled { --order: #8be36b; }
+.order-missed { --order: #b0a6b4; }
+.order-badge { padding-inline: 0.3em; border-radius: 1em; color: #0e0914; background: var(--order); font: 700 1em/1.5 var(--font-sans); text-align: center; }
+
+.buttons { display: flex; gap: 0.25rem; padding: 0.35rem; }
 .buttons [aria-pressed="true"] { color: var(--gold); background: rgb(245 165 36 / 0.22); }
-.buttons span:has(svg) { display: flex; margin-inline: -0.15rem; }
+.buttons .flames, .buttons .flames span { display: flex; }
 .buttons .spent { opacity: 0.25; }
 
-.advice { bottom: 4.3rem; padding: 0.35rem 1rem; text-align: center; pointer-events: none; }
+.advice { padding: 0.35rem 1rem; text-align: center; }
 .advice:empty { opacity: 0; }
 
-.notice { bottom: 1rem; display: grid; gap: 0.7rem; justify-items: center; width: 36rem; padding: 1.1rem 1.4rem; text-align: center; }
+.notice { display: grid; gap: 0.7rem; justify-items: center; width: min(36rem, 100%); padding: 1.1rem 1.4rem; text-align: center; }
 .notice p { margin: 0; }
 .notice .row { justify-content: center; }
-.ending { bottom: 0.6rem; display: flex; flex-wrap: wrap; justify-content: center; gap: 0.7rem 2rem; width: fit-content; padding-block: 0.7rem; }
+.ending { gap: 0.5rem; padding-block: 0.7rem; }
+.reckoning { display: flex; flex-wrap: wrap; justify-content: center; gap: 0.2rem 1.5em; margin: 0; }
+.reckoning div:not(:last-child) dd { color: inherit; font-weight: 400; }
 
-.sign { translate: -50% -50%; padding: 0.1rem 0.7rem; font: italic 0.95rem/1.4 var(--font-heading); white-space: nowrap; pointer-events: none; }
+.sign { position: fixed; translate: -50% -50%; padding: 0.1rem 0.7rem; font: italic 0.95rem/1.4 var(--font-heading); white-space: nowrap; pointer-events: none; }
 .sign.fed { color: var(--gold); }
 .sign.fed::after { content: " ✓"; }
 
-.toasts { --toasts-inset: 4.6rem auto auto 0.6rem; max-width: min(20rem, 55vw); }
+.toasts { --toasts-inset: auto 0.6rem 0.6rem auto; width: var(--side); gap: 0.25rem; padding: 0; }
+.toast { padding: 0.3rem 0.3rem 0.3rem 0.6rem; font-size: 0.8rem; line-height: 1.25; }
 
-.town-map { top: 0.6rem; right: 0.6rem; width: 13rem; pointer-events: none; stroke-linecap: round; stroke-linejoin: round; }
+.town-map { width: 100%; stroke-linecap: round; stroke-linejoin: round; }
 .town-map line { stroke: #3b3350; stroke-width: 8; }
 .town-map polyline { fill: none; stroke-width: 5; }
 .town-map .beach { fill: #1d5670; }
@@ -49,14 +75,28 @@ h1 { margin: 0; color: var(--gold); font-size: 2rem; font-style: italic; line-he
 .town-map .queue { stroke: #8dffd0; }
 .town-map .cart { fill: #ff5a2a; }
 
-@media (max-width: 62rem) {
-  .town-map { top: 4.6rem; width: 8rem; border-radius: 0.6rem; }
+@media (max-width: 54rem), (max-height: 32rem) {
+  h1 { font-size: 1.4rem; }
+  .panel dt { letter-spacing: 0; text-transform: none; }
+  .panel dd { font-size: 0.9rem; }
+  .sign { padding-inline: 0.35rem; font-size: 0.65rem; }
+  .tally { gap: 0.8rem; padding: 0.25rem 0.7rem; }
+  .orders { gap: 0.2rem; padding-block: 0.3rem; font-size: 0.72rem; }
+  .buttons { gap: 0; padding: 0.25rem; }
+  .buttons button { flex-direction: column; gap: 0.1rem; height: 2.9rem; padding: 0 0.35rem; font-size: 0.7rem; }
+  .advice { padding-inline: 0.7rem; font-size: 0.8rem; line-height: 1.25; }
+  .notice { gap: 0.5rem; padding: 0.7rem 0.8rem; font-size: 0.85rem; }
 }
 
-@media (max-width: 40rem), (max-height: 32rem) {
-  h1 { font-size: 1.4rem; }
-  .sign { padding-inline: 0.35rem; font-size: 0.65rem; }
-  .tally { gap: 0.7rem; padding-inline: 0.7rem; }
-  .tally dt { font-size: 0.55rem; }
-  .tally dd { font-size: 0.9rem; }
+/* On a phone that's upright, the side panels go along the top, with the toasts below them. */
+@media (max-width: 40rem) and (orientation: portrait) {
+  .overlay { inset: 0.4rem; grid-template: "tally" 2.9rem "side" 6.9rem "toasts" 3.4rem "stage" 1fr "foot" auto / minmax(0, 1fr); }
+  .overlay > aside { grid-template: auto 1fr / minmax(0, 1fr) 8.4rem; align-content: stretch; }
+  .tally { justify-self: stretch; justify-content: space-between; gap: 0; }
+  .orders { grid-area: 1 / 1 / span 2; }
+  .takings { padding: 0.15rem 0.45rem; border-radius: 0.6rem; }
+  .takings dd { font-size: 0.8rem; }
+  .town-map { border-radius: 0.6rem; }
+  .toasts { --toasts-inset: 11rem auto auto 0.4rem; width: fit-content; }
+  .toast { padding-block: 0; font-size: 0.72rem; }
 }

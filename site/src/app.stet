@@ -3,7 +3,7 @@ import widgets/toasts { ToastList }
 import ./bearings { Signs, TownMap }
 import ./cards { Ending, Help, Welcome }
 import ./controls { Canvas }
-import ./hud { Buttons, Tally }
+import ./hud { Buttons, Orders, TakingsSoFar, Tally }
 import ./session
 import ./status { Status }
 
@@ -11,7 +11,7 @@ view Page() {
   <main class="dark" on.keydown={controls.press_key(event)}>
     <Canvas/>
     if session.has_gpu == false {
-      <p class="notice panel">"This page needs a browser with WebGPU."</p>
+      <p class="no-gpu panel">"This page needs a browser with WebGPU."</p>
     } else if session.status is some(status) {
       <Overlay status={status}/>
     }
@@ -22,18 +22,26 @@ view Page() {
 
 view Overlay(status: Status) {
   <Signs signs={session.signs} fed={status.fed}/>
-  if session.plan is some(plan)
-      and session.progress is some(progress)
-      and not status.shows_whole_town {
-    <TownMap plan={plan} progress={progress} fed={status.fed}/>
-  }
-  <Tally status={status}/>
-  if status.outcome is some(outcome) {
-    <Ending outcome={outcome} status={status}/>
-  } else if session.shows_welcome {
-    <Welcome/>
-  } else {
-    <p class="advice panel" role="status">{status.advice?.text else ""}</p>
-    <Buttons status={status}/>
-  }
+  <div class="overlay">
+    <Tally status={status}/>
+    <aside>
+      <TakingsSoFar total={status.takings.total()}/>
+      <Orders orders={status.orders}/>
+      if session.plan is some(plan)
+          and session.progress is some(progress)
+          and not status.shows_whole_town {
+        <TownMap plan={plan} progress={progress} fed={status.fed}/>
+      }
+    </aside>
+    <footer>
+      if status.outcome is some(outcome) {
+        <Ending outcome={outcome} status={status}/>
+      } else if session.shows_welcome {
+        <Welcome/>
+      } else {
+        <p class="advice panel" role="status">{status.advice?.text else ""}</p>
+        <Buttons status={status}/>
+      }
+    </footer>
+  </div>
 }

@@ -70,6 +70,12 @@ fn watch(seconds: Int) -> (BrowserTab, Game) {
 
 fn tally(tab: BrowserTab) -> List<Text> { tab.texts(css(".tally dd"))[..5] }
 
+fn takings(tab: BrowserTab) -> Text { tab.texts(css(".takings dd"))[0] }
+
+fn orders(tab: BrowserTab) -> List<Text> {
+  tab.texts(css(".orders li > *")).chunks(5).map(parts => parts.join(" | "))
+}
+
 fn drag(tab: BrowserTab, from: Vec2, to: Vec2) {
   tab.point_at(css("canvas"), F64(from.x), F64(from.y))
   tab.pointer_down()
@@ -168,6 +174,7 @@ test "the crowds, line, smoke, cart, houses and buses are drawn where the rules 
   expect tally(tab)
     == ["10:18 pm", (3000 - stall.sold).with_commas(), "{stall.queue.size}", "0", "{to_beach} m"]
 
+  expect takings(tab) == "₦{(stall.sold * 500).with_commas()}"
   expect tab.count(css(".town-map .venue.fed")) == night.fed.size
   expect tab.attribute(css(".town-map .trail"), "points")?.starts_with("34,") == true
 
@@ -222,6 +229,13 @@ test "a player taps, swipes, drags and holds the line, and can pause and move on
   tab.click("Light the coals")
   wait(300ms)
   expect tally(tab) == ["10:00 pm", "3,000", "0", "0", "500 m"]
+  expect takings(tab) == "₦0"
+  expect orders(tab) == [
+    "1 | Wedding | by 12:30 am | 0/150 | Open, 0 in line",
+    "2 | Dambe ring | by 1:00 am | 0/150 | Open, 0 in line",
+    "3 | Vigil | by 3:00 am | 0/150 | Open, 0 in line",
+  ]
+
   expect tab.is_visible("Tap anywhere to turn a row of skewers.")
 
   tab.press("h")
@@ -344,6 +358,8 @@ test "a power cut darkens the town, and dawn brightens it and ends the night" {
   square = color_at(tab, twin, twin.city.plan.venues[0].center)
   wait(141s)
   draw(tab, 500ms)
+  expect tab.is_visible("Wedding order missed.")
+  expect orders(tab).map(order => order.ends_with("Missed")) == [true, false, false]
   expect tab.is_visible("NEPA don take light. The power is out.")
   expect Int(color_at(tab, twin, twin.city.plan.venues[0].center).g) < Int(square.g) - 20
 
@@ -351,6 +367,8 @@ test "a power cut darkens the town, and dawn brightens it and ends the night" {
   draw(tab, 500ms)
   expect Int(color_at(tab, twin, vec2(572, 100)).g) > Int(lagoon.g) + 30
   expect tab.is_visible("Day don break") and tally(tab)[0] == "6:00 am"
+  expect orders(tab).all(order => order.ends_with("0/150 | Missed"))
+  expect tab.texts(css(".reckoning dd")) == ["₦0", "₦0", "₦0", "₦0"]
 
   // Unlike the apprentice, a player isn't moved on to the next city.
   wait(25s)

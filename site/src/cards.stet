@@ -2,10 +2,11 @@
 import widgets/dialog { Dialog }
 import widgets/shortcuts
 import ./controls
+import ./rules/books { Takings, apology, order_bonus, order_size, stick_price }
 import ./rules/night { Outcome }
 import ./rules/stall { stock }
 import ./session
-import ./status { Status }
+import ./status { Status, naira }
 import ./town/venues { Occasion }
 
 pub view Welcome() {
@@ -36,6 +37,10 @@ pub view Help() {
         "Each sale rolls your cart one step up the line, and you have {stock.with_commas()} sticks to reach the beach in the east. A long line is served faster."
       </li>
       <li><b>"Hold the line"</b> " to keep your wall standing. People wait about a minute."</li>
+      <li>
+        "You earn {naira(stick_price)} a stick, and {naira(order_bonus)} for each " <b>"order"</b>
+        " of {order_size} that's served to its crowd in time. Each person who gives up waiting costs you {naira(apology)}."
+      </li>
     </ul>
     <details><summary>"Keys"</summary><shortcuts.Sheet commands={controls.keys}/></details>
     <footer>
@@ -60,6 +65,15 @@ fn verdict(outcome: Outcome, status: Status) -> Text {
   }
 }
 
+fn reckoning(takings: Takings) -> List<(Text, Text)> {
+  [
+    ("Sticks", naira(takings.sticks)),
+    ("Orders", naira(takings.orders)),
+    ("Paid out", naira(takings.paid_out)),
+    ("Total", naira(takings.total())),
+  ]
+}
+
 // This isn't a dialog, so that the night's handwriting can be seen behind it.
 pub view Ending(outcome: Outcome, status: Status) {
   <section class="notice ending panel" role="status">
@@ -67,6 +81,11 @@ pub view Ending(outcome: Outcome, status: Status) {
       <h1>{headline(outcome)}</h1>
       <p>"{verdict(outcome, status)} Crowds fed: {status.fed.size} of {Occasion.all.size}."</p>
     </hgroup>
+    <dl class="reckoning">
+      for (name, amount) in reckoning(status.takings) key name {
+        <div><dt>{name}</dt><dd>{amount}</dd></div>
+      }
+    </dl>
     <div class="row">
       <button on.click={session.light_the_coals()}>"Play this city"</button>
       <button class="primary" on.click={session.next_city()}>"Next city"</button>

@@ -1,4 +1,4 @@
-import ./game { Game, game_with_the_last_stick }
+import ./game { Game, game_with_the_last_stick, game_won }
 
 test "each ending gives the figure that decided it" {
   status = Status { ..Status(Game(1, 1.6, false)), clock: "3:20 am", meters_to_go: 42, meat: 1 }
@@ -16,4 +16,13 @@ test "the closing card measures from the counter, though the tail was on the bea
   outcome = status.outcome else panic("the night goes on")
   expect headline(outcome) == "Sold out too soon"
   expect verdict(outcome, status) == "The meat ran out 5 m from the beach."
+}
+
+test "the closing card has the three parts of the takings, and their total" {
+  expect reckoning(Status(game_won(40)).takings) == [
+    ("Sticks", "₦1,500,000"),
+    ("Orders", "₦200,000"),
+    ("Paid out", "₦8,000"),
+    ("Total", "₦1,692,000"),
+  ]
 }

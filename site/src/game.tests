@@ -2,7 +2,7 @@ import shading { direction, vec2 }
 import ./picture/guide
 import ./rules/grid { Point }
 import ./rules/helpers { Ledger, gaps }
-import ./rules/night { night_with_the_last_stick }
+import ./rules/night { night_with_the_last_stick, night_won }
 
 // The line has to be tight after every tick.
 fn run_for(edit game: Game, ticks: Int) {
@@ -382,3 +382,5 @@ fn inputs_for(whim: Whim, game: Game) -> List<Input> {
 pub fn game_with_the_last_stick(meters_short: F32) -> Game {
   Game { ..Game(1, 1.6, false), night: night_with_the_last_stick(meters_short) }
 }
+
+pub fn game_won(gave_up: Size) -> Game { Game { ..Game(7, 1.6, false), night: night_won(gave_up) } }

@@ -1,15 +1,16 @@
 // The figures and buttons that are shown over the picture.
 import icons { Icon }
+import ./rules/books { order_size }
 import ./rules/grill { row_count }
 import ./session
-import ./status { Status }
+import ./status { OrderStatus, Status, naira }
 
 pub view Tally(status: Status) {
   <dl class="tally panel">
     <div><dt>"Dawn at 6"</dt><dd>{status.clock}</dd></div>
     <div><dt>"Sticks left"</dt><dd>{status.meat.with_commas()}</dd></div>
     <div><dt>"In line"</dt><dd>{status.waiting.with_commas()}</dd></div>
-    <div class="wide-only"><dt>"Gone home"</dt><dd>{status.gone_home.with_commas()}</dd></div>
+    <div><dt>"Gone home"</dt><dd>{status.gone_home.with_commas()}</dd></div>
     <div>
       <dt>"Far side"</dt>
       <dd>
@@ -25,6 +26,30 @@ pub view Tally(status: Status) {
   </dl>
 }
 
+pub view TakingsSoFar(total: Int) {
+  <dl class="takings panel"><dt>"Takings"</dt><dd>{naira(total)}</dd></dl>
+}
+
+pub view Orders(orders: [OrderStatus]) {
+  <ol class="orders panel" aria-label="Orders">
+    for order in orders {
+      <li class="order-{order.state.name}">
+        <b class="order-badge">{order.badge()}</b>
+        <span class="crowd">{order.occasion.title}</span>
+        <span class="due">"by {order.due}"</span>
+        <span class="count">"{order.count}/{order_size}"</span>
+        <span class="state">
+          match order.state {
+            :open => "Open, {order.in_line.with_commas()} in line"
+            :filled => "Filled"
+            :missed => "Missed"
+          }
+        </span>
+      </li>
+    }
+  </ol>
+}
+
 pub view Buttons(status: Status) {
   <nav class="buttons panel" aria-label="Grill">
     <button
@@ -33,10 +58,12 @@ pub view Buttons(status: Status) {
       disabled={status.rows_ready == 0}
       on.click={session.send(:turn_skewers)}
     >
-      for row in 0..row_count {
-        <span class.spent={row >= status.rows_ready}><Icon name={icons.flame}/></span>
-      }
-      <span class="wide-only">"Turn skewers"</span>
+      <span class="flames">
+        for row in 0..row_count {
+          <span class.spent={row >= status.rows_ready}><Icon name={icons.flame}/></span>
+        }
+      </span>
+      <span>"Turn skewers"</span>
     </button>
     <Toggle
       label="Hold the line"
@@ -68,6 +95,6 @@ pub view Buttons(status: Status) {
 view Toggle(label: Str, is_on: Bool, children: view(), on.toggle) {
   <button class="ghost" aria-label={label} aria-pressed={is_on} on.click={on.toggle()}>
     children()
-    <span class="wide-only">{label}</span>
+    <span>{label}</span>
   </button>
 }

@@ -1,10 +1,21 @@
 // What the page says about a game, in plain values.
 import ./game { Game }
+import ./rules/books { OrderState, Takings }
 import ./rules/grid { ticks_per_second }
 import ./rules/night { Night, Outcome }
 import ./town/plan { beach_x }
 import ./town/power
 import ./town/venues { Occasion }
+
+// Orders are numbered from 1, as they fall due.
+pub data OrderStatus {
+  key occasion: Occasion,
+  number: Int,
+  due: Text,
+  count: Int,
+  state: OrderState,
+  in_line: Int,
+}
 
 // `breeze_degrees` is where it's blowing to, clockwise from east.
 pub data Status {
@@ -18,6 +29,8 @@ pub data Status {
   rows_ready: Int,
   breeze_degrees: Int,
   fed: List<Occasion>,
+  orders: List<OrderStatus>,
+  takings: Takings,
   advice: Advice?,
   outcome: Outcome?,
   has_power: Bool,
@@ -43,6 +56,8 @@ pub fn Status.new(game: Game) -> Status {
       .to_degrees()
       .to_int_clamped(-180, 180),
     fed: night.fed.keys(),
+    orders: orders(night),
+    takings: night.books.takings(),
     advice: if game.is_watching { none } else { advice(night) },
     outcome: night.outcome(),
     has_power: power.is_on(night.now),
@@ -50,6 +65,34 @@ pub fn Status.new(game: Game) -> Status {
     is_watching: game.is_watching,
     shows_whole_town: game.shows_whole_town or night.outcome() is not none,
   }
+}
+
+fn orders(night: Night) -> List<OrderStatus> {
+  List.filled_by(night.books.entries.size, k => {
+    entry = night.books.entries[k]
+    OrderStatus {
+      occasion: entry.occasion,
+      number: k + 1,
+      due: clock(entry.due),
+      count: entry.count,
+      state: night.state_of(entry),
+      in_line: night.waiting_from(entry.occasion),
+    }
+  })
+}
+
+// It stands for the order wherever it's shown, and doesn't rely on color.
+pub fn OrderStatus.badge(self) -> Text {
+  match @state {
+    :open => "{@number}"
+    :filled => "{@number}✓"
+    :missed => "{@number}✕"
+  }
+}
+
+pub fn naira(amount: Int) -> Text {
+  sign = if amount < 0 { "−" } else { "" }
+  "{sign}₦{amount.abs().with_commas()}"
 }
 
 fn clock(tick: Int) -> Text {

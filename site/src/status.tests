@@ -10,6 +10,12 @@ test clock {
   dawn_tick => "6:00 am"
 }
 
+test naira {
+  0         => "₦0"
+  1_692_000 => "₦1,692,000"
+  -6_000    => "−₦6,000"
+}
+
 test "the advice teaches each move in turn" {
   var game = Game(1, 1.6, false)
   expect Status(game).advice == :turn

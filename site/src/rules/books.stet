@@ -5,9 +5,9 @@ import ../town/venues { Occasion }
 pub const order_size = 150
 
 // These are in naira.
-const stick_price = 500
-const order_bonus = 100_000
-const apology = 200
+pub const stick_price = 500
+pub const order_bonus = 100_000
+pub const apology = 200
 
 // `count` is the sales that have gone toward the order.
 pub data Entry { key occasion: Occasion, due: Int, count: Int = 0 }
