@@ -48,8 +48,9 @@ h1 { margin: 0; color: var(--gold); font-size: 2rem; font-style: italic; line-he
 .buttons .flames, .buttons .flames span { display: flex; }
 .buttons .spent { opacity: 0.25; }
 
-.advice { padding: 0.35rem 1rem; text-align: center; }
-.advice:empty { opacity: 0; }
+.advice { display: grid; align-items: end; min-height: 2.3rem; }
+.advice p { padding: 0.35rem 1rem; text-align: center; }
+.advice p:empty { opacity: 0; }
 
 .notice { display: grid; gap: 0.7rem; justify-items: center; width: min(36rem, 100%); padding: 1.1rem 1.4rem; text-align: center; }
 .notice p { margin: 0; }
@@ -84,7 +85,8 @@ h1 { margin: 0; color: var(--gold); font-size: 2rem; font-style: italic; line-he
   .orders { gap: 0.2rem; padding-block: 0.3rem; font-size: 0.72rem; }
   .buttons { gap: 0; padding: 0.25rem; }
   .buttons button { flex-direction: column; gap: 0.1rem; height: 2.9rem; padding: 0 0.35rem; font-size: 0.7rem; }
-  .advice { padding-inline: 0.7rem; font-size: 0.8rem; line-height: 1.25; }
+  .advice { min-height: 2.9rem; }
+  .advice p { padding-inline: 0.7rem; font-size: 0.8rem; line-height: 1.25; }
   .notice { gap: 0.5rem; padding: 0.7rem 0.8rem; font-size: 0.85rem; }
 }
 

@@ -36,11 +36,11 @@ view Overlay(status: Status) {
     <footer>
       if status.outcome is some(outcome) {
         <Ending outcome={outcome} status={status}/>
-      } else if session.shows_welcome {
-        <Welcome/>
       } else {
-        <p class="advice panel" role="status">{status.advice?.text else ""}</p>
-        <Buttons status={status}/>
+        <div class="advice">
+          <p class="panel" role="status">{status.caption else status.advice?.text else ""}</p>
+        </div>
+        if session.shows_welcome { <Welcome/> } else { <Buttons status={status}/> }
       }
     </footer>
   </div>

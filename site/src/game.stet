@@ -37,7 +37,7 @@ pub type Game {
   pub readonly camera: Camera,
   pub readonly is_watching: Bool,
   pub readonly shows_whole_town: Bool = false,
-  apprentice: Apprentice,
+  pub readonly apprentice: Apprentice,
   gesture: Gesture = :idle,
   zoom: F32 = 1,
   bend_ends_at: Int? = none,

@@ -1,5 +1,6 @@
 // What the page says about a game, in plain values.
 import ./game { Game }
+import ./rules/apprentice { Apprentice }
 import ./rules/books { OrderState, Takings }
 import ./rules/grid { ticks_per_second }
 import ./rules/night { Night, Outcome }
@@ -32,6 +33,7 @@ pub data Status {
   orders: List<OrderStatus>,
   takings: Takings,
   advice: Advice?,
+  caption: Text?,
   outcome: Outcome?,
   has_power: Bool,
   is_serving: Bool,
@@ -59,6 +61,7 @@ pub fn Status.new(game: Game) -> Status {
     orders: orders(night),
     takings: night.books.takings(),
     advice: if game.is_watching { none } else { advice(night) },
+    caption: caption(game.apprentice),
     outcome: night.outcome(),
     has_power: power.is_on(night.now),
     is_serving: night.is_serving,
@@ -99,6 +102,12 @@ fn clock(tick: Int) -> Text {
   minutes = 22 * 60 + tick / ticks_per_second
   half = if minutes < 24 * 60 { "pm" } else { "am" }
   "{(minutes / 60 - 1) % 12 + 1}:{(minutes % 60).zero_pad(2)} {half}"
+}
+
+fn caption(musa: Apprentice) -> Text? {
+  if musa.is_sizing_up() { return "Musa holds the line, and sizes up the corner." }
+  crowd = (try musa.funneling_to()).title.lower_ascii()
+  "Musa holds the line and bends it, to funnel smoke round the corner to the {crowd} crowd."
 }
 
 pub table Advice | text: Str {

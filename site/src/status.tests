@@ -1,5 +1,5 @@
 import shading { Vec2, vec2 }
-import ./game { Input }
+import ./game { Input, game_in_a_funnel }
 import ./rules/night { dawn_tick }
 
 test clock {
@@ -25,6 +25,21 @@ test "the advice teaches each move in turn" {
   expect Status(game).advice == :drag
   game.apply(:lead(vec2(1, 0)))
   expect Status(game).advice == :find_a_crowd
+}
+
+test "a caption says what Musa's bend is for, until he has done or the player takes over" {
+  set_time_limit(120s)
+  var game = game_in_a_funnel()
+  expect Status(game).caption
+    == "Musa holds the line and bends it, to funnel smoke round the corner to the wedding crowd."
+
+  if each(false, true) { game.apply(:turn_skewers) }
+  while not game.night.is_serving {
+    expect Status(game).caption is not none
+    game.step()
+  }
+
+  expect Status(game).caption is none
 }
 
 fn drag_for(edit game: Game, offset: Vec2, ticks: Int) {

@@ -64,6 +64,9 @@ pub fn Apprentice.funneling_to(self) -> Occasion? {
   if @funnel is some(funnel) and funnel.is_on_show() { funnel.crowd } else { none }
 }
 
+// Whether he's holding service while he thinks about a bend.
+pub fn Apprentice.is_sizing_up(self) -> Bool { @funnel?.is_in_rehearsal() == true }
+
 // Call this before each of the night's steps. Returns whether he has made a move.
 pub fn Apprentice.play(edit self, edit night: Night) -> ignorable Bool {
   claim result or identical(night, old night)

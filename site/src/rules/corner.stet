@@ -40,8 +40,8 @@ pub fn Corner.stand(self) -> Vec2 { @junction - @ahead * 14 - @aside * 2 }
 
 pub fn Corner.distance_to_stand(self, point: Point) -> F32 { (point.place() - @stand()).length() }
 
-// The grill has to be round the corner from the crowd. The line starts at the counter, and the smoke
-// has to rise on the inside of its curve.
+// The grill has to be round the corner from the crowd. The line starts at the counter, and the
+// smoke has to rise on the inside of its curve.
 pub fn Corner.suits(self, cart: Cart) -> Bool {
   grill = cart.grill().place()
   (@junction - grill).dot(@ahead) > 10 and (grill - cart.counter().place()).dot(@aside) > 0.5

@@ -43,6 +43,8 @@ pub fn Funnel.new(crowd: Occasion, corner: Corner) -> Funnel { Funnel { crowd, c
 
 pub fn Funnel.is_under_way(self) -> Bool { @stage is :rehearsing(_) | :showing(_) }
 
+pub fn Funnel.is_in_rehearsal(self) -> Bool { @stage is :rehearsing(_) }
+
 pub fn Funnel.is_on_show(self) -> Bool { @stage is :showing(tick) and tick <= serve_tick }
 
 pub fn Funnel.is_over(self) -> Bool { @stage is :over }
