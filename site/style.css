@@ -59,7 +59,8 @@ h1 { margin: 0; color: var(--gold); font-size: 2rem; font-style: italic; line-he
 .reckoning { display: flex; flex-wrap: wrap; justify-content: center; gap: 0.2rem 1.5em; margin: 0; }
 .reckoning div:not(:last-child) dd { color: inherit; font-weight: 400; }
 
-.sign { position: fixed; translate: -50% -50%; padding: 0.1rem 0.7rem; font: italic 0.95rem/1.4 var(--font-heading); white-space: nowrap; pointer-events: none; }
+.sign { position: fixed; translate: -50% -50%; padding: 0.1rem 0.7rem; font: italic 0.95rem/1.4 var(--font-heading); text-align: center; white-space: nowrap; pointer-events: none; }
+.sign small { display: block; color: var(--order); font: 0.85em/1.5 var(--font-sans); }
 .sign.fed { color: var(--gold); }
 .sign.fed::after { content: " ✓"; }
 
@@ -74,7 +75,9 @@ h1 { margin: 0; color: var(--gold); font-size: 2rem; font-style: italic; line-he
 .town-map .venue.fed { fill: #8a5a22; }
 .town-map .trail { stroke: var(--gold); }
 .town-map .queue { stroke: #8dffd0; }
-.town-map .cart { fill: #ff5a2a; }
+.town-map g rect { fill: var(--order); }
+.town-map g text { fill: #0e0914; font: 700 52px var(--font-sans); text-anchor: middle; dominant-baseline: central; }
+.town-map .cart { fill: #ff5a2a; stroke: white; stroke-width: 5; }
 
 @media (max-width: 54rem), (max-height: 32rem) {
   h1 { font-size: 1.4rem; }

@@ -21,7 +21,7 @@ view Page() {
 }
 
 view Overlay(status: Status) {
-  <Signs signs={session.signs} fed={status.fed}/>
+  <Signs signs={session.signs} fed={status.fed} orders={status.orders}/>
   <div class="overlay">
     <Tally status={status}/>
     <aside>
@@ -30,7 +30,7 @@ view Overlay(status: Status) {
       if session.plan is some(plan)
           and session.progress is some(progress)
           and not status.shows_whole_town {
-        <TownMap plan={plan} progress={progress} fed={status.fed}/>
+        <TownMap plan={plan} progress={progress} fed={status.fed} orders={status.orders}/>
       }
     </aside>
     <footer>

@@ -230,6 +230,8 @@ test "a player taps, swipes, drags and holds the line, and can pause and move on
   wait(300ms)
   expect tally(tab) == ["10:00 pm", "3,000", "0", "0", "500 m"]
   expect takings(tab) == "₦0"
+  expect tab.texts(css(".town-map .order-open")) == ["1", "2", "3"]
+  expect tab.attribute(css(".town-map text", text: "1"), "x") == "129"
   expect orders(tab) == [
     "1 | Wedding | by 12:30 am | 0/150 | Open, 0 in line",
     "2 | Dambe ring | by 1:00 am | 0/150 | Open, 0 in line",
@@ -348,7 +350,7 @@ test "a power cut darkens the town, and dawn brightens it and ends the night" {
 
   wait(10s)
   draw(tab, 500ms)
-  expect tab.texts(css(".sign"))[..3] == ["Bus park", "Wedding", "Concert"]
+  expect tab.texts(css(".sign"))[..3] == ["Bus park", "Wedding1 0/150", "Concert"]
   lagoon = color_at(tab, twin, vec2(572, 100))
   expect lagoon.b > lagoon.r
   for prop in twin.city.plan.venues.flat_map(venue => venue.props) {
@@ -360,6 +362,7 @@ test "a power cut darkens the town, and dawn brightens it and ends the night" {
   draw(tab, 500ms)
   expect tab.is_visible("Wedding order missed.")
   expect orders(tab).map(order => order.ends_with("Missed")) == [true, false, false]
+  expect tab.texts(css(".sign small")) == ["1✕ Missed", "2 0/150", "3 0/150"]
   expect tab.is_visible("NEPA don take light. The power is out.")
   expect Int(color_at(tab, twin, twin.city.plan.venues[0].center).g) < Int(square.g) - 20
 
@@ -475,6 +478,13 @@ test "Musa goes on to play the next city 20 seconds after he wins" {
   expect becomes_true(3s, () => tab.is_visible("Suya don finish!"))
   wait(19s)
   expect tab.address() == "/" and tally(tab)[1] == "0" and tally(tab)[4] == "Reached"
+  expect tab.texts(css(".sign small")) == ["1✓ Filled", "2✓ Filled", "3✓ Filled"]
+  expect orders(tab).all(order => order.ends_with("150/150 | Filled"))
+  paid_out = twin.night.books.gave_up * 200
+  total = "₦{(1_800_000 - paid_out).with_commas()}"
+  expect paid_out > 0 and takings(tab) == total
+  expect tab.texts(css(".reckoning dd"))
+    == ["₦1,500,000", "₦300,000", "₦{paid_out.with_commas()}", total]
 
   wait(2s)
   expect tab.address() == "/?city=2" and tally(tab)[..2] == ["10:00 pm", "3,000"]

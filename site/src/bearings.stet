@@ -1,7 +1,9 @@
 // Helps the player find their way, with a small map and a sign over each crowd that's in view.
 import shading { Vec2, vec2 }
 import ./game { Game }
+import ./rules/books { order_size }
 import ./rules/grid { Point, columns, rows }
+import ./status { OrderStatus }
 import ./town/plan { Plan, beach_x }
 import ./town/venues { Occasion, half_size }
 
@@ -39,20 +41,31 @@ fn sketch(points: [Point]) -> Text {
   text
 }
 
-pub view Signs(signs: [Sign], fed: [Occasion]) {
+pub view Signs(signs: [Sign], fed: [Occasion], orders: [OrderStatus]) {
   for sign in signs {
+    ordered = orders.first_where(order => order.occasion == sign.occasion)
     <p
       class="sign panel"
-      class.fed={fed.has(sign.occasion)}
+      class.fed={fed.has(sign.occasion) and ordered is none}
       style.left="{sign.at.x * 100}%"
       style.top="{sign.at.y * 100}%"
     >
       {sign.occasion.title}
+      if ordered is some(order) {
+        <small class="order-{order.state.name}">
+          <b class="order-badge">{order.badge()}</b>
+          match order.state {
+            :open => " {order.count}/{order_size}"
+            :filled => " Filled"
+            :missed => " Missed"
+          }
+        </small>
+      }
     </p>
   }
 }
 
-pub view TownMap(plan: Plan, progress: Progress, fed: [Occasion]) {
+pub view TownMap(plan: Plan, progress: Progress, fed: [Occasion], orders: [OrderStatus]) {
   <svg
     class="town-map panel"
     viewBox="0 0 {columns} {rows}"
@@ -79,6 +92,18 @@ pub view TownMap(plan: Plan, progress: Progress, fed: [Occasion]) {
     }
     <polyline class="trail" points={progress.trail}/>
     <polyline class="queue" points={progress.line}/>
-    <circle class="cart" cx={F64(progress.cart.x)} cy={F64(progress.cart.y)} r="8"/>
+    for order in orders {
+      venue = plan.venues.first_where(square => square.occasion == order.occasion) else continue
+      <OrderMark order={order} at={venue.center}/>
+    }
+    <circle class="cart" cx={F64(progress.cart.x)} cy={F64(progress.cart.y)} r="11"/>
   </svg>
+}
+
+view OrderMark(order: OrderStatus, at: Vec2) {
+  width = if order.state == :open { 68.0 } else { 100.0 }
+  <g class="order-{order.state.name}">
+    <rect x={F64(at.x) - width / 2} y={F64(at.y) - 34} width={width} height="68" rx="34"/>
+    <text x={F64(at.x)} y={F64(at.y)}>{order.badge()}</text>
+  </g>
 }
