@@ -7,7 +7,7 @@ import ./grid { Point }
 import ./ground { Ground }
 
 // `ahead` is the way along the street that comes up to it, and `aside` is the way to the square.
-// `far_side` is at the mouth of the side street, on the curb that's passed last.
+// `far_side` is the corner of the building beyond the side street's mouth.
 pub data Corner { junction: Vec2, ahead: Vec2, aside: Vec2, far_side: Vec2, square: Vec2 }
 
 // The last corner on this path to a venue, if the path turns there and could have gone straight on.
@@ -21,7 +21,7 @@ pub fn last_corner(path: [Vec2], venue: Venue, plan: Plan, ground: Ground) -> Co
   aside = (outer.from - junction).normalize_or_zero()
   if ahead.dot(aside).abs() > 0.5 or ground.sight(junction, ahead, 20) < 20 { return none }
 
-  far_side = junction + ahead * (outer.half_width - 1) + aside * 6
+  far_side = junction + ahead * (outer.half_width + 2) + aside * (approach.half_width + 1)
   Corner { junction, ahead, aside, far_side, square: venue.center }
 }
 

@@ -8,7 +8,7 @@ fn smellers_from(night: Night, crowd: Occasion) -> Int {
     .count(k => night.crowd.has_smelled[k] and night.crowd.people[k].occasion == crowd)
 }
 
-// He funnels in two more of the first twenty cities, later in the night.
+// He funnels in three more of the first twenty cities, later in the night.
 test "in ten of the first twenty cities, his bend takes smoke round a corner to an open order" {
   set_time_limit(5m)
   city = City(each(1, 2, 3, 4, 7, 9, 10, 11, 12, 14))
