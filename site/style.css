@@ -15,11 +15,13 @@ h1 { margin: 0; color: var(--gold); font-size: 2rem; font-style: italic; line-he
 .panel dd { margin: 0; color: var(--gold); font-size: 1.15rem; font-weight: 600; font-variant-numeric: tabular-nums; }
 .no-gpu { position: fixed; inset: auto 0 1rem; margin-inline: auto; width: fit-content; padding: 1.1rem 1.4rem; }
 
-/* Each panel has its own part of a grid, so none covers another. A touch goes through to the town. */
+/* Each panel has its own part of a grid, so none covers another. The camera keeps the cart and the
+   lantern on the stage, which is what's left. A touch goes through to the town. */
 .overlay {
   position: fixed; inset: 0.6rem; display: grid; gap: 0.4rem; pointer-events: none;
   grid-template: "tally side" auto "stage side" 1fr "foot side" auto / minmax(0, 1fr) var(--side);
 }
+.stage { grid-area: stage; }
 .overlay > aside { grid-area: side; display: grid; gap: 0.4rem; align-content: start; }
 .overlay > footer { grid-area: foot; display: grid; gap: 0.4rem; justify-items: center; }
 .buttons, .notice { pointer-events: auto; }
@@ -59,7 +61,7 @@ h1 { margin: 0; color: var(--gold); font-size: 2rem; font-style: italic; line-he
 .reckoning { display: flex; flex-wrap: wrap; justify-content: center; gap: 0.2rem 1.5em; margin: 0; }
 .reckoning div:not(:last-child) dd { color: inherit; font-weight: 400; }
 
-.sign { position: fixed; translate: -50% -50%; padding: 0.1rem 0.7rem; font: italic 0.95rem/1.4 var(--font-heading); text-align: center; white-space: nowrap; pointer-events: none; }
+.sign { position: fixed; translate: -50% -50%; padding: 0.1em 0.6em; font: italic 1em/1.4 var(--font-heading); text-align: center; white-space: nowrap; pointer-events: none; }
 .sign small { display: block; color: var(--order); font: 0.85em/1.5 var(--font-sans); }
 .sign.fed { color: var(--gold); }
 .sign.fed::after { content: " ✓"; }
@@ -83,7 +85,6 @@ h1 { margin: 0; color: var(--gold); font-size: 2rem; font-style: italic; line-he
   h1 { font-size: 1.4rem; }
   .panel dt { letter-spacing: 0; text-transform: none; }
   .panel dd { font-size: 0.9rem; }
-  .sign { padding-inline: 0.35rem; font-size: 0.65rem; }
   .tally { gap: 0.8rem; padding: 0.25rem 0.7rem; }
   .orders { gap: 0.2rem; padding-block: 0.3rem; font-size: 0.72rem; }
   .buttons { gap: 0; padding: 0.25rem; }

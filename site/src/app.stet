@@ -33,6 +33,7 @@ view Overlay(status: Status) {
         <TownMap plan={plan} progress={progress} fed={status.fed} orders={status.orders}/>
       }
     </aside>
+    <div class="stage"></div>
     <footer>
       if status.outcome is some(outcome) {
         <Ending outcome={outcome} status={status}/>

@@ -2,11 +2,15 @@
 // the same game beside it.
 import random
 import shading { Vec2, vec2 }
-import test_tabs { BrowserTab, TestColor, becomes_true, css, open_blank_tab, open_tab, wait }
+import test_tabs {
+  BoundingBox, BrowserTab, TestColor, becomes_true, css, open_blank_tab, open_tab, wait,
+}
 import ./bearings
 import ./controls
 import ./game { Game, Input }
 import ./picture/figure { Figure }
+import ./picture/guide { lantern_place }
+import ./picture/stage { Stage }
 import ./rules/grid
 import ./town/houses { Compounds }
 
@@ -18,10 +22,10 @@ const window_size: Vec2 = vec2(800, 500)
 const settling_time = 5s
 
 // The first frame has to be drawn, since that's when the town's lamplight is worked out.
-fn open_page() -> BrowserTab {
+fn open_page(size: Vec2 = window_size) -> BrowserTab {
   tab = open_blank_tab()
   tab.add_gpu()
-  tab.resize(800, 500)
+  tab.resize(size.x.to_int_clamped(0, 9999), size.y.to_int_clamped(0, 9999))
   tab.set_frame_rate(10)
   tab.visit("/")
   draw(tab)
@@ -35,13 +39,30 @@ fn draw(tab: BrowserTab, time: Duration = 200ms) {
   tab.set_gpu_drawing(false)
 }
 
+// The twin's camera has to keep clear of the same panels.
+fn twin_of(tab: BrowserTab, is_watching: Bool) -> Game {
+  stage = stage_of(tab)
+  var twin = Game(1, stage.window.x / stage.window.y, is_watching)
+  twin.stage = stage
+  twin
+}
+
+fn stage_of(tab: BrowserTab) -> Stage {
+  (box, all) = (tab.bounding_box(css(".stage")), tab.bounding_box(css("canvas")))
+  Stage(
+    vec2(F32(box.x), F32(box.y)),
+    vec2(F32(box.width), F32(box.height)),
+    vec2(F32(all.width), F32(all.height)),
+  )
+}
+
 fn color_at(tab: BrowserTab, twin: Game, place: Vec2) -> TestColor {
   pixel = twin.camera.uv_of(place) * window_size
   tab.color_at(css("canvas"), F64(pixel.x), F64(pixel.y))
 }
 
 fn is_in_view(twin: Game, place: Vec2) -> Bool {
-  (twin.camera.uv_of(place) - 0.5).max_abs_component() < 0.48
+  twin.stage.inset(0.02).has(twin.camera.uv_of(place))
 }
 
 // Whether three in four of some places that are in view have the right color. The others may be
@@ -63,7 +84,7 @@ fn watch(seconds: Int) -> (BrowserTab, Game) {
   tab = open_page()
   wait(1s * seconds - 400ms)
   draw(tab)
-  var twin = Game(1, 1.6, true)
+  var twin = twin_of(tab, true)
   for _ in 0..seconds * 60 { twin.step() }
   (tab, twin)
 }
@@ -94,8 +115,8 @@ fn open_still_game() -> BrowserTab {
   tab
 }
 
-fn still_twin(zoom: F32) -> Game {
-  var twin = Game(1, 1.6, false)
+fn still_twin(tab: BrowserTab, zoom: F32) -> Game {
+  var twin = twin_of(tab, false)
   twin.apply(:zoom(zoom))
   for _ in 0..300 { twin.step() }
   twin
@@ -163,16 +184,27 @@ test "the streets are drawn, and are drawn again after the GPU is lost" {
   expect color_at(tab, twin, twin.city.start.place()).r > 10
 }
 
-test "the crowds, line, smoke, cart, houses and buses are drawn where the rules have them" {
+test "the crowds, line, smoke, cart and houses are drawn where the rules have them" {
   set_time_limit(10m)
-  (tab, twin) = watch(18)
+
+  // His first clouds are still thick.
+  (tab, early) = watch(5)
+  wisps = early.night.smoke.wisps.filter(wisp => wisp.life > 300).map(wisp => wisp.at.place() + 0.4)
+  expect mostly_shows(tab, early, wisps, is_golden)
+  expect smokiest_yards(early).all(yard => color_at(tab, early, yard).r < 85)
+
+  // Five seconds later, the cart has left a trail.
+  wait(4800ms)
+  draw(tab)
+  var twin = copy early
+  for _ in 0..300 { twin.step() }
   night = twin.night
 
   stall = night.line.stall
   to_beach = (538 - night.cart.counter().place().x).ceil().to_fixed(0)
   expect stall.sold > 0
   expect tally(tab)
-    == ["10:18 pm", (3000 - stall.sold).with_commas(), "{stall.queue.size}", "0", "{to_beach} m"]
+    == ["10:10 pm", (3000 - stall.sold).with_commas(), "{stall.queue.size}", "0", "{to_beach} m"]
 
   expect takings(tab) == "₦{(stall.sold * 500).with_commas()}"
   expect tab.count(css(".town-map .venue.fed")) == night.fed.size
@@ -200,10 +232,6 @@ test "the crowds, line, smoke, cart, houses and buses are drawn where the rules 
   in_line = night.line.places.map(at => at.place() - vec2(0, 0.6))
   expect mostly_shows(tab, twin, in_line, color => max(color.r, max(color.g, color.b)) > 140)
 
-  wisps = night.smoke.wisps.filter(wisp => wisp.life > 300).map(wisp => wisp.at.place() + 0.4)
-  expect mostly_shows(tab, twin, wisps, is_golden)
-  expect smokiest_yards(twin).all(yard => color_at(tab, twin, yard).r < 85)
-
   trail = night.cart.trail[..night.cart.trail.size - 14].filter(stop => stop.has_lamp)
   expect mostly_shows(tab, twin, trail.map(stop => stop.at.place()), color => color.r > 225)
   expect is_red(color_at(tab, twin, night.cart.shown_at - vec2(0, 1.2)))
@@ -212,13 +240,24 @@ test "the crowds, line, smoke, cart, houses and buses are drawn where the rules 
   var rng = random.stream(1, 2)
   roofs = Compounds(twin.city, edit rng).houses.map(house => house.center - vec2(0, 1.5))
   expect mostly_shows(tab, twin, roofs, color => max(color.r, color.b) > 45)
+}
 
+test "and so are the buses" {
+  set_time_limit(10m)
+  tab = open_still_game()
+  for _ in 0..4 { tab.press("o") }
+  wait(settling_time)
+  draw(tab, 500ms)
+
+  // The buses are beside the buttons, and so off the stage.
+  var twin = still_twin(tab, 0.4096)
+  twin.stage = Stage.whole(window_size)
   buses = twin.city.plan.venues[0].props.map(bus => bus.plot.center + vec2(1.1, -0.85))
   expect mostly_shows(
     tab,
     twin,
     buses,
-    color => is_golden(color) and Int(color.g) > Int(color.b) + 60,
+    color => color.r > color.g and Int(color.g) > Int(color.b) + 40,
   )
 }
 
@@ -267,7 +306,7 @@ test "a player taps, swipes, drags and holds the line, and can pause and move on
 test "the page blames the line while its tail is kept on the grill, and it steps off once let go" {
   set_time_limit(10m)
   (tab, canvas) = (open_still_game(), css("canvas"))
-  var twin = still_twin(1)
+  var twin = still_twin(tab, 1)
   for key in ["h", "t", "right"] { tab.press(key) }
   for input in [Input.toggle_serving, :turn_skewers, :fan(vec2(1, 0))] { twin.apply(input) }
   wait(25s)
@@ -298,7 +337,7 @@ test "a player with only a keyboard can turn, fan, bend the line and zoom" {
   tab = open_still_game()
   for key in ["i", "o", "o", "o", "o"] { tab.press(key) }
   wait(settling_time)
-  expect shows_first_sign(tab, still_twin(0.512))
+  expect shows_first_sign(tab, still_twin(tab, 0.512))
 
   tab.press("t")
   tab.press("right")
@@ -344,13 +383,13 @@ test "a power cut darkens the town, and dawn brightens it and ends the night" {
   tab.set_frame_rate(4)
   tab.press("h")
   tab.click("Whole town")
-  var twin = Game(1, 1.6, false)
+  wait(10s)
+  var twin = twin_of(tab, false)
   twin.apply(:toggle_whole_town)
   for _ in 0..600 { twin.step() }
 
-  wait(10s)
   draw(tab, 500ms)
-  expect tab.texts(css(".sign"))[..3] == ["Bus park", "Wedding1 0/150", "Concert"]
+  expect tab.texts(css(".sign"))[..3] == ["Bus park", "Wedding 1 0/150", "Concert"]
   lagoon = color_at(tab, twin, vec2(572, 100))
   expect lagoon.b > lagoon.r
   for prop in twin.city.plan.venues.flat_map(venue => venue.props) {
@@ -367,6 +406,8 @@ test "a power cut darkens the town, and dawn brightens it and ends the night" {
   expect Int(color_at(tab, twin, twin.city.plan.venues[0].center).g) < Int(square.g) - 20
 
   wait(334s)
+  twin.stage = stage_of(tab)
+  for _ in 0..300 { twin.step() }
   draw(tab, 500ms)
   expect Int(color_at(tab, twin, vec2(572, 100)).g) > Int(lagoon.g) + 30
   expect tab.is_visible("Day don break") and tally(tab)[0] == "6:00 am"
@@ -384,12 +425,12 @@ test "the wheel zooms in and out, as far as its limits" {
   for _ in 0..12 { tab.scroll_by(css("canvas"), 0, -300) }
   wait(settling_time)
   draw(tab, 500ms)
-  expect shows_cart_and_lantern(tab, still_twin(3))
-  expect not shows_cart_and_lantern(tab, still_twin(1))
+  expect shows_cart_and_lantern(tab, still_twin(tab, 3))
+  expect not shows_cart_and_lantern(tab, still_twin(tab, 1))
 
   for _ in 0..24 { tab.scroll_by(css("canvas"), 0, 300) }
   wait(settling_time)
-  expect shows_first_sign(tab, still_twin(0.4))
+  expect shows_first_sign(tab, still_twin(tab, 0.4))
 }
 
 test "a pinch zooms by as much as the fingers close, and isn't a tap or a swipe" {
@@ -402,7 +443,8 @@ test "a pinch zooms by as much as the fingers close, and isn't a tap or a swipe"
   tab.finger_up()
   tab.finger_up(finger: 2)
   wait(settling_time)
-  expect shows_first_sign(tab, still_twin(0.5)) and not shows_first_sign(tab, still_twin(0.4))
+  expect shows_first_sign(tab, still_twin(tab, 0.5))
+    and not shows_first_sign(tab, still_twin(tab, 0.4))
   expect not has_turned_or_fanned(tab)
 }
 
@@ -434,7 +476,7 @@ test "a pinch can start and end on one spot, and be interrupted" {
   tab.finger_move(canvas, 300, 150, finger: 2)
   tab.cancel_touch()
   wait(settling_time)
-  expect shows_first_sign(tab, still_twin(0.4))
+  expect shows_first_sign(tab, still_twin(tab, 0.4))
 
   // No finger is thought to be still down, so the next one is a tap.
   tab.finger_down(canvas, 100, 150)
@@ -445,7 +487,8 @@ test "a pinch can start and end on one spot, and be interrupted" {
 
 test "a second finger ends a drag where it is, and the first doesn't take it up again" {
   set_time_limit(10m)
-  (tab, canvas, twin) = (open_still_game(), css("canvas"), still_twin(1))
+  (tab, canvas) = (open_still_game(), css("canvas"))
+  twin = still_twin(tab, 1)
   tail = twin.camera.uv_of(twin.night.tail().place()) * window_size
   mark = twin.camera.uv_of(twin.night.tail().place() + vec2(12, 0)) * window_size
   expect tally(tab)[4] == "500 m"
@@ -493,4 +536,61 @@ test "Musa goes on to play the next city 20 seconds after he wins" {
   expect tab.count(css(".town-map line")) == streets and streets != twin.city.plan.streets.size
   wait(10s)
   expect tally(tab)[1] != "3,000"
+}
+
+// Whether it has text that's large enough to read, and is all in the window.
+fn is_legible(box: BoundingBox, size: Vec2) -> Bool {
+  box.height >= 11
+    and box.width >= 6
+    and box.x >= 0
+    and box.y >= 0
+    and box.x + box.width <= F64(size.x)
+    and box.y + box.height <= F64(size.y)
+}
+
+test "in Musa's first minute, no panel hides the cart or the lantern, or overlaps another" {
+  set_time_limit(20m)
+  (size, is_card_open) = (each(vec2(960, 600), vec2(390, 780)), each(true, false))
+  tab = open_page(size: size)
+  tab.set_frame_rate(4)
+  if not is_card_open { tab.click("Watch Musa, the apprentice") }
+  var twin = twin_of(tab, true), saw_caption = false, saw_toast = false
+  for _ in 0..12 { twin.step() }
+  for _ in 0..60 {
+    wait(1s)
+    for _ in 0..60 {
+      twin.step()
+      ends = [twin.night.cart.shown_at, lantern_place(twin.night)]
+      expect ends.all(end => twin.stage.inset(0.05).has(twin.camera.uv_of(end)))
+    }
+
+    expect stage_of(tab) == twin.stage
+    panels = tab.bounding_boxes(css(".panel:not(:empty), .toast"))
+    for place in [twin.night.cart.shown_at, lantern_place(twin.night)] {
+      at = twin.camera.uv_of(place) * size
+      ring = BoundingBox { x: F64(at.x) - 15, y: F64(at.y) - 15, width: 30, height: 30 }
+      expect is_legible(ring, size) and not panels.any(panel => panel.overlaps(ring))
+    }
+
+    for k, panel in panels { expect not panels[..k].any(other => other.overlaps(panel)) }
+    if tab.has_text(css(".advice"), "funnel smoke round the corner") { saw_caption = true }
+    if tab.count(css(".toast")) > 0 { saw_toast = true }
+  }
+
+  expect saw_caption and saw_toast and tab.is_visible("Follow the Suya Smoke") == is_card_open
+  expect orders(tab)[0].ends_with("Open, {twin.night.waiting_from(:wedding)} in line")
+  if is_card_open { return }
+
+  names: List<Text> = ["Turn skewers", "Hold the line", "Whole town", "Let Musa play"]
+  expect tab.texts(css(".buttons button > span:not(.flames)")) == names
+  expect tab.is_visible("Gone home") and tab.is_visible("Takings")
+  words =
+    tab.bounding_boxes(css(".buttons span, .tally dt, .tally dd, .takings > *, .orders li > *"))
+  expect words.size > 30 and words.all(box => is_legible(box, size))
+  for panel in [".tally", ".takings", ".orders", ".buttons"] {
+    expect not tab.overflows_horizontally(css(panel))
+  }
+
+  // That leaves half of the window's height to play in.
+  expect twin.stage.to.y - twin.stage.from.y > 0.5
 }

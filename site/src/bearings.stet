@@ -1,27 +1,66 @@
 // Helps the player find their way, with a small map and a sign over each crowd that's in view.
 import shading { Vec2, vec2 }
 import ./game { Game }
+import ./picture/guide { lantern_place }
+import ./picture/stage { Stage }
 import ./rules/books { order_size }
 import ./rules/grid { Point, columns, rows }
 import ./status { OrderStatus }
 import ./town/plan { Plan, beach_x }
-import ./town/venues { Occasion, half_size }
+import ./town/venues { Occasion, Venue, half_size }
 
-// `at` runs from (0, 0) to (1, 1) across the window.
-pub data Sign { key occasion: Occasion, at: Vec2 }
+// `at` runs from (0, 0) to (1, 1) across the window, and `font_size` is in pixels.
+pub data Sign { key occasion: Occasion, at: Vec2, font_size: F32 }
 
 // These are lists of points, as SVG writes them.
 pub data Progress { trail: Text, line: Text, cart: Vec2 }
 
-// A sign hangs over the top of its square, clear of the gate, and slides along it to stay in the
-// window.
+// A sign hangs over the top of its square, clear of the gate, and slides along it to stay on the
+// stage. It moves up or down to keep off the cart, the lantern and the other signs, and those of
+// the crowds that have ordered choose first.
 pub fn signs(game: Game) -> List<Sign> {
-  game.city.plan.venues.filter_map(venue => {
-    over_the_top = game.camera.uv_of(venue.center - vec2(17, half_size.y - 1))
-    at = over_the_top.max(vec2(0.1, 0.2)).min(vec2(0.9, 0.84))
-    is_in_view = venue.distance_to(game.camera.place_at(at)) < 4
-    if is_in_view { Sign { occasion: venue.occasion, at } } else { none }
+  (stage, camera, night) = (game.stage, game.camera, game.night)
+  font_size = (min(stage.window.x, stage.window.y) / 40).clamp(11, 15)
+  em = vec2(font_size, font_size) / stage.window
+  var taken = [night.cart.shown_at, lantern_place(night)].map(place => Patch {
+    at: camera.uv_of(place),
+    reach: em * 2.4,
   })
+
+  var hung = List<Sign>()
+  for venue in game.city.plan.venues.sorted_by(square => not has_ordered(square, game)) {
+    reach = em * sign_size(venue, game) / 2
+    over_the_top = camera.uv_of(venue.center - vec2(17, half_size.y - 1))
+    hook = over_the_top.max(stage.from + reach).min(stage.to - reach)
+    if venue.distance_to(camera.place_at(hook)) >= 4 { continue }
+    places =
+      [0, -1, 1, -2, 2, -3, 3, -4, 4].map(k => Patch { at: hook + vec2(0, F32(k) * em.y), reach })
+    free = places.first_where(patch => patch.fits(stage, taken)) else continue
+    taken.push(free)
+    hung.push(Sign { occasion: venue.occasion, at: free.at, font_size })
+  }
+
+  game.city.plan.venues.filter_map(
+    venue => hung.first_where(sign => sign.occasion == venue.occasion)
+  )
+}
+
+fn has_ordered(venue: Venue, game: Game) -> Bool {
+  game.city.orders.any(order => order.occasion == venue.occasion)
+}
+
+// It's no larger than this, in ems. An order takes a second row.
+fn sign_size(venue: Venue, game: Game) -> Vec2 {
+  width = F32(venue.occasion.title.size) * 0.52 + 2.4
+  if has_ordered(venue, game) { vec2(max(width, 6.6), 3.2) } else { vec2(width, 1.9) }
+}
+
+// A rectangle of the window, which extends by `reach` each way.
+data Patch { at: Vec2, reach: Vec2 }
+
+fn Patch.fits(self, stage: Stage, taken: [Patch]) -> Bool {
+  stage.from.y + @reach.y <= @at.y <= stage.to.y - @reach.y
+    and taken.all(other => ((other.at - @at) / (other.reach + @reach)).max_abs_component() >= 1)
 }
 
 pub fn Progress.new(game: Game) -> Progress {
@@ -48,6 +87,7 @@ pub view Signs(signs: [Sign], fed: [Occasion], orders: [OrderStatus]) {
       class="sign panel"
       class.fed={fed.has(sign.occasion) and ordered is none}
       style.left="{sign.at.x * 100}%"
+      style.font-size="{sign.font_size}px"
       style.top="{sign.at.y * 100}%"
     >
       {sign.occasion.title}
@@ -102,6 +142,7 @@ pub view TownMap(plan: Plan, progress: Progress, fed: [Occasion], orders: [Order
 
 view OrderMark(order: OrderStatus, at: Vec2) {
   width = if order.state == :open { 68.0 } else { 100.0 }
+
   <g class="order-{order.state.name}">
     <rect x={F64(at.x) - width / 2} y={F64(at.y) - 34} width={width} height="68" rx="34"/>
     <text x={F64(at.x)} y={F64(at.y)}>{order.badge()}</text>

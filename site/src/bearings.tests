@@ -14,3 +14,14 @@ test "a crowd has a sign over it only while it's in view" {
 test "a sketch has every sixth point, in cells" {
   expect sketch(List.filled_by(13, k => Point.near(vec2(F32(k), 50)))) == "0,50 6,50 12,50 "
 }
+
+test "on a phone, each order has its sign when the whole town is shown" (seed: u32) {
+  set_time_limit(120s)
+  var game = Game(seed, 0.5, false)
+  game.stage = Stage(vec2(6, 236), vec2(378, 425), vec2(390, 780))
+  game.apply(:toggle_whole_town)
+  for _ in 0..200 { game.step() }
+  for order in game.city.orders {
+    expect signs(game).any(sign => sign.occasion == order.occasion)
+  }
+}

@@ -1,7 +1,8 @@
 // A night that's being played, whoever is playing it, and the camera that watches.
-import shading { Vec2 }
+import shading { Vec2, vec2 }
 import ./gesture { Gesture }
 import ./picture/camera { Camera }
+import ./picture/stage { Stage }
 import ./rules/apprentice { Apprentice }
 import ./rules/grid { Point }
 import ./rules/night { Night }
@@ -35,6 +36,7 @@ pub type Game {
   pub readonly city: City,
   pub readonly night: Night,
   pub readonly camera: Camera,
+  pub stage: Stage,
   pub readonly is_watching: Bool,
   pub readonly shows_whole_town: Bool = false,
   pub readonly apprentice: Apprentice,
@@ -47,7 +49,8 @@ pub type Game {
 pub fn Game.new(seed: u32, aspect: F32, is_watching: Bool) -> Game {
   city = City(seed)
   start = camera.following(city.start.place(), city.start.place(), 1, aspect)
-  Game { night: Night(city), camera: start, is_watching, apprentice: Apprentice(city), city }
+  stage = Stage.whole(vec2(aspect, 1) * 600)
+  Game { night: Night(city), camera: start, stage, is_watching, apprentice: Apprentice(city), city }
 }
 
 pub fn Game.resize(edit self, aspect: F32) { @camera.aspect = aspect }
@@ -118,11 +121,31 @@ pub fn Game.step(edit self) {
   @gesture.hold(@camera, edit @night)
   @night.step()
 
-  // The camera slows during a drag, so that the street doesn't slide away under the hand.
-  @camera.glide(@wanted_camera(), if @night.lantern.is_held { 0.004 } else { 0.03 })
+  @camera.glide(@wanted_camera(), @camera_speed())
 }
 
 fn Game.wanted_camera(self) -> Camera {
-  if @shows_whole_town or @night.outcome() is not none { return camera.whole_town(@camera.aspect) }
-  camera.following(@night.cart.shown_at, @night.tail().place(), @zoom, @camera.aspect)
+  if @is_zoomed_out() { return camera.whole_town(@camera.aspect, @stage) }
+  (cart, tail) = (@night.cart.shown_at, @night.tail().place())
+
+  // A funnel is no lesson unless the crowd at the end of it can be seen.
+  crowd = @city.plan.venues.find_where(venue => venue.occasion == @apprentice.funneling_to())
+  focus = if crowd is some(k) { @city.plan.venues[k].center } else { tail }
+  camera.following(cart, focus, @zoom, @camera.aspect).staging(cart, @far_end(), @stage.inset(0.16))
+}
+
+fn Game.is_zoomed_out(self) -> Bool { @shows_whole_town or @night.outcome() is not none }
+
+// Someone who zooms in may lose sight of the tail.
+fn Game.far_end(self) -> Vec2 {
+  if @zoom > 1 { @night.cart.shown_at } else { @night.tail().place() }
+}
+
+// The camera slows during the player's drag, so that the street doesn't slide away under the hand.
+// It hurries when an end of the line is about to go behind a panel.
+fn Game.camera_speed(self) -> F32 {
+  if @night.lantern.is_held and not @is_watching { return 0.004 }
+  ends = [@night.cart.shown_at, @far_end()]
+  has_room = ends.all(end => @stage.inset(0.11).has(@camera.uv_of(end)))
+  if has_room or @is_zoomed_out() { 0.03 } else { 0.12 }
 }

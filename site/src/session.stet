@@ -2,12 +2,15 @@
 import browser
 import gpu
 import graphics
+import page
 import router
+import shading { vec2 }
 import widgets/toasts
 import ./bearings { Progress, Sign }
 import ./game { Game, Input }
 import ./news
 import ./picture/scene { Scene }
+import ./picture/stage { Stage }
 import ./rules/grid { ticks_per_second }
 import ./status { Status }
 import ./town/plan { Plan }
@@ -96,6 +99,7 @@ task play {
     if @has_gpu != true { continue }
 
     game.resize(fit_to_window(canvas))
+    if measure_stage() is some(stage) { game.stage = stage }
     for input in replace(edit @inputs, []) { game.apply(input) }
     if not @is_paused { unspent += elapsed }
     while unspent >= tick_ms {
@@ -123,4 +127,14 @@ fn report(game: Game) {
 fn fit_to_window(canvas: HTMLCanvasElement) -> F32 {
   graphics.resize_to_display(canvas, most_pixels: 3_000_000)
   F32(max(canvas.width, 1)) / F32(max(canvas.height, 1))
+}
+
+// The style sheet says where the panels go, and leaves this element between them.
+fn measure_stage() -> Stage? {
+  (box, all) = (try page.rect(".stage"), try page.rect("canvas"))
+  Stage(
+    vec2(F32(box.x), F32(box.y)),
+    vec2(F32(box.width), F32(box.height)),
+    vec2(F32(all.width), F32(all.height)),
+  )
 }
