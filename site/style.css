@@ -57,6 +57,7 @@ h1 { margin: 0; color: var(--gold); font-size: 2rem; font-style: italic; line-he
 .notice { display: grid; gap: 0.7rem; justify-items: center; width: min(36rem, 100%); padding: 1.1rem 1.4rem; text-align: center; }
 .notice p { margin: 0; }
 .notice .row { justify-content: center; }
+.best { color: var(--gold); }
 .ending { gap: 0.5rem; padding-block: 0.7rem; }
 .reckoning { display: flex; flex-wrap: wrap; justify-content: center; gap: 0.2rem 1.5em; margin: 0; }
 .reckoning div:not(:last-child) dd { color: inherit; font-weight: 400; }

@@ -22,12 +22,12 @@ const window_size: Vec2 = vec2(800, 500)
 const settling_time = 5s
 
 // The first frame has to be drawn, since that's when the town's lamplight is worked out.
-fn open_page(size: Vec2 = window_size) -> BrowserTab {
+fn open_page(size: Vec2 = window_size, address: Str = "/") -> BrowserTab {
   tab = open_blank_tab()
   tab.add_gpu()
   tab.resize(size.x.to_int_clamped(0, 9999), size.y.to_int_clamped(0, 9999))
   tab.set_frame_rate(10)
-  tab.visit("/")
+  tab.visit(address)
   draw(tab)
   tab
 }
@@ -413,6 +413,7 @@ test "a power cut darkens the town, and dawn brightens it and ends the night" {
   expect tab.is_visible("Day don break") and tally(tab)[0] == "6:00 am"
   expect orders(tab).all(order => order.ends_with("0/150 | Missed"))
   expect tab.texts(css(".reckoning dd")) == ["₦0", "₦0", "₦0", "₦0"]
+  expect tab.stored(:local, "bests") is none and tab.count(css(".best")) == 0
 
   // Unlike the apprentice, a player isn't moved on to the next city.
   wait(25s)
@@ -523,6 +524,8 @@ test "Musa goes on to play the next city 20 seconds after he wins" {
   expect tab.address() == "/" and tally(tab)[1] == "0" and tally(tab)[4] == "Reached"
   expect tab.texts(css(".sign small")) == ["1✓ Filled", "2✓ Filled", "3✓ Filled"]
   expect orders(tab).all(order => order.ends_with("150/150 | Filled"))
+  expect tab.is_visible("Musa helped win this night, so it doesn't count toward your best.")
+  expect tab.stored(:local, "bests") is none
   paid_out = twin.night.books.gave_up * 200
   total = "₦{(1_800_000 - paid_out).with_commas()}"
   expect paid_out > 0 and takings(tab) == total
@@ -593,4 +596,48 @@ test "in Musa's first minute, no panel hides the cart or the lantern, or overlap
 
   // That leaves half of the window's height to play in.
   expect twin.stage.to.y - twin.stage.from.y > 0.5
+}
+
+// This simple way of playing happens to be enough in city 5.
+fn win_city_5(tab: BrowserTab) {
+  tab.click("Whole town")
+  wait(settling_time)
+  var twin = Game(5, 1.6, false)
+  twin.stage = stage_of(tab)
+  twin.apply(:toggle_whole_town)
+  for _ in 0..300 { twin.step() }
+  lantern = twin.camera.uv_of(lantern_place(twin.night)) * window_size
+  drag(tab, lantern, twin.camera.uv_of(twin.city.plan.landing().place()) * window_size)
+  while tab.count(css(".ending")) == 0 {
+    figures = tally(tab)
+    if figures[2].to_int() is some(0..200) { tab.press("t") }
+    wait(1s)
+    tab.press(if figures[4] == "Reached" { "left" } else { "right" })
+    wait(2s)
+  }
+
+  expect tab.is_visible("Suya don finish!")
+}
+
+test "a win of my own is remembered for its city, though what was saved before can't be read" {
+  set_time_limit(40m)
+  tab = open_page(address: "/?city=5")
+  tab.set_frame_rate(4)
+  tab.store(:local, "bests", "not what was saved")
+  wait(5s)
+  expect tab.is_visible("Follow the Suya Smoke") and tab.count(css(".best")) == 0
+
+  // Musa has been playing, but this starts over.
+  tab.click("Light the coals")
+  wait(500ms)
+  win_city_5(tab)
+  best = "Your best in this city is {takings(tab)}."
+  expect tab.texts(css(".best")) == ["A new best! {best}"]
+
+  tab.reload()
+  wait(500ms)
+  expect tab.is_visible("Follow the Suya Smoke") and tab.texts(css(".best")) == [best]
+  tab.visit("/?city=6")
+  wait(500ms)
+  expect tab.is_visible("Follow the Suya Smoke") and tab.count(css(".best")) == 0
 }

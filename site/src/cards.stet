@@ -9,6 +9,8 @@ import ./session
 import ./status { Status, naira }
 import ./town/venues { Occasion }
 
+fn best_so_far(best: Int) -> Text { "Your best in this city is {naira(best)}." }
+
 pub view Welcome() {
   <section class="notice panel">
     <h1>"Follow the Suya Smoke"</h1>
@@ -16,6 +18,7 @@ pub view Welcome() {
       "Thirty thousand people are out tonight, and whoever smells your grill joins the line. "
       "Bend it to steer the smoke, follow it to the lagoon, and sell out by dawn."
     </p>
+    if session.best is some(best) { <p class="best">{best_so_far(best)}</p> }
     <div class="row">
       <button class="primary" on.click={session.light_the_coals()}>"Light the coals"</button>
       <button on.click={session.close_welcome()}>"Watch Musa, the apprentice"</button>
@@ -74,6 +77,18 @@ fn reckoning(takings: Takings) -> List<(Text, Text)> {
   ]
 }
 
+fn about_the_best(status: Status, best: Int?, is_new: Bool, is_unsaved: Bool) -> List<Text> {
+  var remarks = List<Text>()
+  if status.outcome == :crossed and status.had_help {
+    remarks.push("Musa helped win this night, so it doesn't count toward your best.")
+  }
+
+  if is_new { remarks.push("A new best!") }
+  if best is some(amount) { remarks.push(best_so_far(amount)) }
+  if is_new and is_unsaved { remarks.push("This browser couldn't save it.") }
+  remarks
+}
+
 // This isn't a dialog, so that the night's handwriting can be seen behind it.
 pub view Ending(outcome: Outcome, status: Status) {
   <section class="notice ending panel" role="status">
@@ -86,6 +101,9 @@ pub view Ending(outcome: Outcome, status: Status) {
         <div><dt>{name}</dt><dd>{amount}</dd></div>
       }
     </dl>
+    remarks =
+      about_the_best(status, session.best, session.is_new_best == true, session.is_best_unsaved)
+    if not remarks.is_empty() { <p class="best">{remarks.join(" ")}</p> }
     <div class="row">
       <button on.click={session.light_the_coals()}>"Play this city"</button>
       <button class="primary" on.click={session.next_city()}>"Next city"</button>

@@ -32,12 +32,14 @@ const lead_distance = 10
 const bend_distance = 5
 const bend_ticks = 30
 
+// `had_help` is whether the apprentice has made any move tonight.
 pub type Game {
   pub readonly city: City,
   pub readonly night: Night,
   pub readonly camera: Camera,
   pub stage: Stage,
   pub readonly is_watching: Bool,
+  pub readonly had_help: Bool = false,
   pub readonly shows_whole_town: Bool = false,
   pub readonly apprentice: Apprentice,
   gesture: Gesture = :idle,
@@ -116,7 +118,7 @@ fn Game.furthest_open(self, from: Vec2, heading: Vec2, most_cells: Int) -> Vec2 
 
 pub fn Game.step(edit self) {
   // He waits while a hand is down, so as not to use up the row or the gust that it's going for.
-  if @is_watching and @gesture is :idle { @apprentice.play(edit @night) }
+  if @is_watching and @gesture is :idle and @apprentice.play(edit @night) { @had_help = true }
   if @bend_ends_at == @night.now { @night.let_go() }
   @gesture.hold(@camera, edit @night)
   @night.step()

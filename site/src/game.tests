@@ -76,6 +76,24 @@ test "a player who takes over in the middle of a funnel isn't left with his hold
   expect game.night.is_serving and not game.night.lantern.is_held
 }
 
+test "a night has had help just when the apprentice has made a move in it" {
+  var game = Game(1, 1.6, false)
+  run_for(edit game, 1)
+
+  // He's between two thoughts.
+  game.apply(:toggle_apprentice)
+  run_for(edit game, 30)
+  game.apply(:toggle_apprentice)
+  run_for(edit game, 60)
+  expect not game.had_help and not game.night.lantern.was_ever_pulled
+
+  game.apply(:toggle_apprentice)
+  run_for(edit game, 300)
+  game.apply(:turn_skewers)
+  run_for(edit game, 60)
+  expect game.had_help and not game.is_watching
+}
+
 test "a pinch only zooms, and leaves the apprentice playing" {
   var game = Game(1, 1.6, true)
   apply_all(edit game, [:press(vec2(0.2, 0.3)), :cancel, :zoom(0.5), :lift, :lift])

@@ -5,13 +5,16 @@ import graphics
 import page
 import router
 import shading { vec2 }
+import storage
 import widgets/toasts
 import ./bearings { Progress, Sign }
+import ./bests { Bests }
 import ./game { Game, Input }
 import ./news
 import ./picture/scene { Scene }
 import ./picture/stage { Stage }
 import ./rules/grid { ticks_per_second }
+import ./rules/night { Outcome }
 import ./status { Status }
 import ./town/plan { Plan }
 
@@ -39,6 +42,14 @@ pub var is_paused = false
 live seed: u32 = u32.of(router.query("city")?.to_int() else 1) else 1
 var attempt = 0
 var starts_watching = true
+
+// The closing card says if a save has failed.
+live bests = storage.slot("bests", Bests {}, shows_notice: false)
+pub live best: Int? = @bests.value.by_city.get(@seed)
+pub live is_best_unsaved = @bests.has_failed
+
+// This is none until the night has ended.
+pub var is_new_best: Bool? = none
 
 pub fn send(input: Input) {
   @inputs.push(input)
@@ -86,7 +97,7 @@ task play {
   run while @screen is some(canvas)
   restart on @seed, @attempt
 
-  (@is_scene_stale, @inputs) = (true, [])
+  (@is_scene_stale, @inputs, @is_new_best) = (true, [], none)
   var game = Game(@seed, fit_to_window(canvas), @starts_watching)
   @plan = game.city.plan
   var scene: Scene? = none
@@ -120,7 +131,18 @@ fn report(game: Game) {
     for item in news.between(before, latest) { toasts.show(item) }
   }
 
+  if @is_new_best is none and latest.outcome is some(outcome) {
+    @is_new_best = save_if_best(game.city.seed, latest.takings.total(), outcome, game.had_help)
+  }
+
   (@status, @signs) = (latest, bearings.signs(game))
+}
+
+// Nothing is written for any other night. Another tab may have done better meanwhile.
+fn save_if_best(city: u32, takings: Int, outcome: Outcome, had_help: Bool) -> Bool {
+  var known = copy @bests.value
+  known.record(city, takings, outcome, had_help)
+    and @bests.change(saved => saved.record(city, takings, outcome, had_help))
 }
 
 // Returns the canvas's width over its height.

@@ -38,6 +38,7 @@ pub data Status {
   has_power: Bool,
   is_serving: Bool,
   is_watching: Bool,
+  had_help: Bool,
   shows_whole_town: Bool,
 }
 
@@ -66,6 +67,7 @@ pub fn Status.new(game: Game) -> Status {
     has_power: power.is_on(night.now),
     is_serving: night.is_serving,
     is_watching: game.is_watching,
+    had_help: game.had_help,
     shows_whole_town: game.shows_whole_town or night.outcome() is not none,
   }
 }

@@ -1,0 +1,24 @@
+// The most that the player has taken in each city.
+import json { Json }
+import ./rules/night { Outcome }
+
+pub data Bests { by_city: Map<u32, Int> = Map() }
+Bests is Json
+
+// Returns whether this night is a new best. `had_help` is whether the apprentice made any move.
+pub fn Bests.record(edit self, city: u32, takings: Int, outcome: Outcome, had_help: Bool) -> Bool {
+  spec is_more = if (old @by_city).get(city) is some(best) { takings > best }
+  claim result == (outcome == :crossed and not had_help and is_more)
+  claim if result { @by_city.get(city) == takings } else { identical(self, old self) }
+
+  // No best is ever lost or lowered, and no other city gets one.
+  claim every other, best in old @by_city { @by_city.get(other) is some(now) and now >= best }
+  claim every other: u32 {
+    other == city or @by_city.get(other) == (old @by_city).get(other)
+  }
+
+  if outcome != :crossed or had_help { return false }
+  if @by_city.get(city) is some(best) and takings <= best { return false }
+  @by_city[city] = takings
+  true
+}
