@@ -36,7 +36,7 @@ pub type Books {
   // An order counts the sales to its own crowd that were in time, and stops at 150.
   claim every entry in @entries { entry.count == min(served_in_time(@sales, entry), 150) }
 
-spec fn served_in_time(sales: [Sale], entry: Entry) -> Int {
+pub spec fn served_in_time(sales: [Sale], entry: Entry) -> Int {
   sales.count(sale => sale.buyer == some(entry.occasion) and sale.tick < entry.due)
 }
 
@@ -80,16 +80,15 @@ pub fn Books.pay_for_waiting(edit self, people: Size) { @gave_up += people }
 // These are in naira.
 pub data Takings { sticks: Int, orders: Int, paid_out: Int }
 
-pub fn Takings.total(self) -> Int {
-  claim result == @sticks + @orders - @paid_out
-
-  @sticks + @orders - @paid_out
-}
+pub fn Takings.total(self) -> Int { @sticks + @orders - @paid_out }
 
 // They're worked out afresh each time, so no order can be paid for twice.
 pub fn Books.takings(self) -> Takings {
+  spec filled = @entries.count(entry => served_in_time(@sales, entry) >= 150)
+
   claim result.sticks == 500 * @sales.size and result.paid_out == 200 * @gave_up
-  claim result.orders == 100_000 * @entries.count(entry => served_in_time(@sales, entry) >= 150)
+  claim result.orders == 100_000 * filled
+  claim result.total() == 500 * @sales.size + 100_000 * filled - 200 * @gave_up
 
   Takings {
     sticks: @sold * stick_price,

@@ -5,7 +5,7 @@ import ../town/city { City }
 import ../town/plan { beach_x }
 import ../town/venues { Occasion }
 import ./air { Air }
-import ./books { Books, Entry, OrderState, Sale }
+import ./books { Books, Entry, OrderState, Sale, served_in_time }
 import ./cart { Cart, Stop }
 import ./crowd { Crowd, Customer, times_in }
 import ./followers { Follower, set_off, times_among }
@@ -59,6 +59,8 @@ pub type Night {
   }
   // Every stick that's sold is in the books.
   claim @books.sold == @line.stall.sold
+  // No more people are paid than have gone home.
+  claim 0 <= @books.gave_up <= @line.stall.gone_home
 
 pub fn Night.new(city: City) -> Night {
   // So what's proved of the city is true of the night that's played in it.
@@ -99,6 +101,13 @@ pub fn Night.outcome(self) -> Outcome? {
 }
 
 pub fn Night.state_of(self, entry: Entry) -> OrderState {
+  spec is_short = served_in_time(@books.sales, entry) < 150
+  spec is_too_late = @now >= entry.due or @now >= dawn_tick or @line.stall.meat == 0
+
+  claim if @books.entries.has(entry) {
+    (result == :filled) == not is_short and (result == :missed) == (is_short and is_too_late)
+  }
+
   entry.state(@now, @outcome() is not none)
 }
 
