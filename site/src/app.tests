@@ -641,3 +641,35 @@ test "a win of my own is remembered for its city, though what was saved before c
   wait(500ms)
   expect tab.is_visible("Follow the Suya Smoke") and tab.count(css(".best")) == 0
 }
+
+fn is_bright_red(color: TestColor) -> Bool { color.r > 200 and color.r > color.g * 2 }
+
+test "those who are about to give up are flagged, and so is the cart, in the power cut too" {
+  set_time_limit(20m)
+  tab = open_still_game()
+  var twin = still_twin(tab, 1)
+  for key in ["h", "t", "right"] { tab.press(key) }
+  for input in [Input.toggle_serving, :turn_skewers, :fan(vec2(1, 0))] { twin.apply(input) }
+
+  // The flags are over their heads, and each has a white mark down its middle.
+  for (seconds, is_anyone_red) in [(30, false), (20, true)] {
+    wait(1s * seconds - 500ms)
+    draw(tab, 500ms)
+    for _ in 0..seconds * 60 { twin.step() }
+    (line, unit) = (twin.night.line, twin.camera.height / 800)
+    by_patience =
+      List.filled_by(line.places.size, k => k).sorted_by(k => line.stall.queue[k].leaves_at)
+    flags = by_patience
+      .filter(k => line.stall.queue[k].leaves_at > twin.night.now + 60)[..8]
+      .map(k => line.places[k].place() + vec2(unit * 3, -1.6 - unit * 6))
+    expect mostly_shows(tab, twin, flags, color => is_bright_red(color) == is_anyone_red)
+  }
+
+  wait(96s)
+  draw(tab, 500ms)
+  for _ in 0..96 * 60 { twin.step() }
+  expect tab.is_visible("NEPA don take light. The power is out.")
+  pointer =
+    color_at(tab, twin, twin.night.cart.shown_at - vec2(0, 4 + twin.camera.height / 800 * 15))
+  expect min(pointer.r, min(pointer.g, pointer.b)) > 200
+}

@@ -132,7 +132,7 @@ fn Game.wanted_camera(self) -> Camera {
 
   // A funnel is no lesson unless the crowd at the end of it can be seen.
   crowd = @city.plan.venues.find_where(venue => venue.occasion == @apprentice.funneling_to())
-  focus = if crowd is some(k) { @city.plan.venues[k].center } else { tail }
+  focus = if crowd is some(k) { cart.mix(@city.plan.venues[k].center, 0.5) } else { tail }
   camera.following(cart, focus, @zoom, @camera.aspect).staging(cart, @far_end(), @stage.inset(0.16))
 }
 

@@ -14,7 +14,7 @@ import ./figure { Figure }
 import ./shot { Shot }
 
 // People in line fidget and turn red for this long before they go home.
-const warning_ticks = 600
+pub const warning_ticks = 600
 
 pub fn townsfolk(people: [Person]) -> gpu.Buffer<Figure> {
   figures = List.filled_by(people.size, number => {

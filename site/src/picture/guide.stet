@@ -12,8 +12,7 @@ pub fn lantern_place(night: Night) -> Vec2 { night.tail().place() - vec2(0, 0.8)
 pub fn draw(edit pass: RenderPass, shot: Shot, night: Night) {
   if night.outcome() is not none { return }
 
-  // These keep their size on the screen, however far the camera is.
-  unit = min(shot.view.size.x * 1.6, shot.view.size.y) / 800
+  unit = shot.screen_unit()
   pulse = if night.lantern.is_held { 12 } else { 17 + sin(shot.seconds * 4) * 2 }
   var rings: List<Ring> = [
     Ring { center: lantern_place(night), radius: 0, half_width: unit * 5 },

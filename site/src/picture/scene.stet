@@ -16,6 +16,7 @@ import ./grill_cart
 import ./guide
 import ./haze { Haze }
 import ./lamps { Lamp }
+import ./markers
 import ./props { Props }
 import ./roofs { Roofs }
 import ./shot { Shot }
@@ -101,11 +102,12 @@ fn Scene.draw_town(self, edit pass: RenderPass, shot: Shot, lights: Texture, nig
   )
 }
 
-// The grill and the guide go over the smoke, so that the player never loses them.
+// The grill, the markers and the guide go over the smoke, so that the player never loses them.
 fn draw_trade(edit pass: RenderPass, shot: Shot, smoke: Haze, night: Night) {
   smoke.draw(edit pass, shot)
   haze.draw_gusts(edit pass, shot, night.air.gusts)
   lamps.draw_bulbs(edit pass, shot, gpu.Buffer.of(trail.oil_lamps(night, shot)))
   grill_cart.draw(edit pass, shot, night)
+  markers.draw(edit pass, shot, night)
   guide.draw(edit pass, shot, night)
 }

@@ -26,6 +26,9 @@ pub fn Shot.new(view: Camera2d, pixels_high: Int, tick: Int) -> Shot {
   }
 }
 
+// This many cells are the same size on the screen, however far the camera is.
+pub fn Shot.screen_unit(self) -> F32 { min(@view.size.x * 1.6, @view.size.y) / 800 }
+
 // How much of a pixel a shape covers, given the distance to its edge.
 pub fn Shot.cover(self, distance: F32) -> F32 { saturate(0.5 - distance / @pixel) }
 
