@@ -5,27 +5,28 @@ You run one suya grill in a Nigerian city where thirty thousand people are out f
 - **Tap** to turn a row of skewers, which releases a cloud. Each of the three rows then needs nine seconds. People in line step clear of the grill, so no cloud waits more than three seconds at a stretch, unless you're dragging the line across the grill or buildings leave no room to step aside. Then it waits, none of it is lost, and the page says why.
 - **Swipe** to fan a gust from the grill. Start anywhere but on the lantern or its mark. The keys fan four ways, at one strength.
 - **Drag the green lantern** at the tail to bend the line. It grows toward where you let go, and with nobody in line the cart creeps there without curling, and stops about three meters short. A customer may have a long chase while you keep dragging the tail away.
-- **Hold the line** to stop serving and keep your wall. People wait from 45 to 90 seconds. A long line is served faster than a short one.
+- **Hold the line** to stop serving and keep your wall. People wait from 45 to 90 seconds, and have a red flag over them for the last ten. A long line is served faster than a short one.
 - Scroll or pinch to zoom. The pause button lists the keys, which can make each of these moves, and `?city=7` in the address picks a city.
 
-The page opens with Musa, the apprentice, at the grill. Any move of yours takes over from him.
+The page opens with Musa, the apprentice, at the grill. Any move of yours takes over from him. The cart has a white ring round it, and the camera keeps it and the lantern out from under the panels.
 
 The far side is reached when the cart's counter gets to the beach. The line's tail getting there isn't enough. Selling out short of the beach ends the night as a loss, and wasting meat by dragging is a fair way to lose.
 
-**Orders.** Three crowds each order 150 sticks, due at different times up to 4 am. The city's number settles them, and picks three that the cart has the meat and the time to call on. None is the westernmost crowd, and one at least is the bus park, the wedding or the football. A sale counts if the buyer is of that crowd and the clock is short of the due time. An order is missed if its time comes or the night ends first, which costs nothing.
+**Orders.** Three crowds each order 150 sticks, due at different times up to 4 am. The city's number settles them, and picks three that the cart has the meat and the time to call on. None is the westernmost crowd, and one at least is the bus park, the wedding or the football. A sale counts if the buyer is of that crowd and the clock is short of the due time. An order is missed if its time comes or the night ends first, which costs nothing. Each has a number, by which it's marked on the small map and on its crowd's sign, with ✓ once it's filled and ✕ once it's missed.
 
 **Takings.** You earn ₦500 a stick and ₦100,000 for each filled order, and pay ₦200 to each person whose patience runs out while you have meat. They stop changing when the night ends, so nobody is paid who gives up in the very tick of the last sale or of dawn. "Gone home" counts everyone who left unserved, paid or not.
 
-**Your best** takings for each city are kept in the browser. Only a won night in which Musa made no move counts, and a tie isn't a new best. He moves as soon as the page opens, so press "Light the coals" or "Start over" for a night of your own.
+**Your best** takings for each city are kept in the browser. Only a won night in which Musa made no move counts, and a tie isn't a new best. He moves as soon as the page opens, so press "Light the coals" or "Start over" for a night of your own. If the browser can't save a new best, the closing card says so.
 
-**Musa** goes for the orders. Where a crowd that has one is round a corner, he may hold service and bend the line to funnel smoke to it, and a caption says so. If you take over just then, he lets go of the line and service resumes.
+**Musa** goes for the orders. Where a crowd that has one is round a corner, he may hold service and bend the line to funnel smoke to it, once a night, and a caption says so. He first takes four seconds to play it through in his head, and drops the idea unless it would lure many more. If you take over just then, he lets go of the line and service resumes.
 
 It's written in Stet, and needs a browser that has WebGPU.
 
     stet run      # serves it at http://127.0.0.1:8080
     stet prove
     stet test
-    stet build slow/sell_out.stet -o tmp/sell_out && tmp/sell_out    # plays 1,000 nights, in about fifteen minutes
+    stet build slow/sell_out.stet -o tmp/sell_out && tmp/sell_out    # plays 1,000 nights, in about twenty minutes
+    stet build slow/aimless.stet -o tmp/aimless && tmp/aimless       # plays 60 without aiming, in about one
 
 ## Its rules
 
@@ -51,16 +52,31 @@ What's proved of people, smoke and the beach is proved of `Night.step`, the tick
 
 **Every city can be sold out.**
 - *Proved:* For every seed, the city has 30,000 people, which is more than there are sticks, and the spot where each stands or starts their stroll is joined to the grill by open ground.
-- *Only tested:* It can be done *by dawn*. Musa has just the player's moves, and he reaches the beach and sells out in three cities in the tests. In a fourth he does so after the line has been held, dragged about, or both, for 75 seconds. In slow/sell_out.stet he wins cities 1 to 500, and sells each out again after one such kind of meddling. He still reaches the beach after every hold. But dragging the line aimlessly while it's served wastes meat, and in 44 of those 167 nights he sells out short.
+- *Only tested:* It can be done *by dawn*. Musa has just the player's moves, and he reaches the beach and sells out in three cities in the tests. In a fourth he does so after the line has been held, dragged about, or both, for 75 seconds. In slow/sell_out.stet he wins cities 1 to 500, and sells each out again after one such kind of meddling. He still reaches the beach after every hold. But dragging the line aimlessly while it's served wastes meat, and in 2 of those 167 nights he sells out short.
 
 **It's the counter that has to reach the beach.**
 - *Proved:* The far side counts as reached just when the counter has ended a tick of the night on the beach. It goes no further than the last stick has carried it.
 - *Only tested:* The verdict that follows from that, and the distance on the closing card.
 
+**An order is filled exactly when 150 of its own crowd have been served in time, and it pays once.**
+- *Proved:* The books have each sale, with its time and the crowd of whoever was first in line, and no other. An order is filled just when they have 150 to its crowd before it's due, and missed just when they don't and its time or the night has run out. The night's orders are the city's, and never change.
+- *Only tested:* Which crowds order and when, and that the clock on the page shows the due time in that same tick. A player who marks the beach, taps and fans east fills all three in 2 of cities 1 to 60.
+
+**The takings are what sticks and orders earned, less what was paid to those who gave up.**
+- *Proved:* They're ₦500 for each stick that's sold and ₦100,000 for each filled order, less ₦200 for each person whose patience ran out before the meat or the night did. They don't change once the night has ended.
+- *Only tested:* The figures and announcements on the page.
+
+**Only a win of your own can be your best.**
+- *Proved:* A night is recorded just when it's a win without help that beats that city's best, and no best is lowered or lost by it. Musa never changes the night without reporting a move.
+- *Only tested:* That the page passes on his report, the verdict and the takings, and that the browser keeps the result.
+
+**Musa fills the orders, and shows a funnel.**
+- *Only tested:* He wins with all three filled in city 1, and in 466 of cities 1 to 500. He funnels in 352 of those 500, and in 13 of cities 1 to 20. The tests replay ten of the 13 without the bend, and it always lures at least half as many again, and 30 more. In city 1 it lures 457 of the wedding, against none.
+
 **An empty cart goes where it's sent.**
 - *Only tested:* It reaches a mark that's 10 m away across open ground within 12 seconds, in any direction, however long it has been pushed before. It rolls at most 1.8 m a second, and leaves no lamps.
 
-The proofs are about calls that return, and don't rule out a panic or an endless loop. None is about the picture, the controls, or the verdict on a night. Tests in a browser look for the crowds, the line, the smoke, the cart, its trail and the town where the rules have them, and read the figures on the page. They also tap, swipe, drag, scroll, pinch and use the keys, and follow Musa to the next city. A wisp is drawn as a puff a few meters wide, so someone at the edge of a cloud may not have smelled it yet. The grains of pepper are the wisps' true places. The cart is drawn larger than its grill, so it can hide people who have stepped clear.
+The proofs are about calls that return, and don't rule out a panic or an endless loop. None is about the picture, the controls, or the verdict on a night. Tests in a browser look for the crowds, the line, the smoke, the cart, its trail and the town where the rules have them, and read the figures on the page. They also tap, swipe, drag, scroll, pinch and use the keys, follow Musa to the next city, win a night and reload, and check that no panel hides the cart or the lantern on a laptop or a phone. A wisp is drawn as a puff a few meters wide, so someone at the edge of a cloud may not have smelled it yet. The grains of pepper are the wisps' true places. The cart is drawn larger than its grill, so it can hide people who have stepped clear.
 
 ## The code
 
@@ -69,4 +85,4 @@ The proofs are about calls that return, and don't rule out a panic or an endless
 - site/src/picture has the shaders. Start with scene.stet.
 - site/src has the page. session.stet runs game.stet, and app.stet shows it.
 
-The page uses Stet's look, icons, dialog, toasts, shortcuts and gestures. It leaves extra/zoomable, since the camera follows the line by itself and the GPU redraws each zoom, and tooltips, since all but the pause button have their names on them wherever there's room. The opening and closing cards aren't dialogs, because the city behind them has to stay bright and open to a touch.
+The page uses Stet's look, icons, storage, dialog, toasts, shortcuts and gestures. It leaves extra/zoomable, since the camera follows the line by itself and the GPU redraws each zoom, and tooltips, since all but the pause button have their names on them. It leaves extra/data_table too, since the three orders are a short list with nothing to sort or filter. The opening and closing cards aren't dialogs, because the city behind them has to stay bright and open to a touch.
