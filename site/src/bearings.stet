@@ -15,27 +15,38 @@ pub data Sign { key occasion: Occasion, at: Vec2, font_size: F32 }
 // These are lists of points, as SVG writes them.
 pub data Progress { trail: Text, line: Text, cart: Vec2 }
 
+// The ways that a sign may be moved, in ems, with the smallest first.
+const nudges: List<Vec2> = List
+  .filled_by(99, k => vec2(F32(k % 9 - 4) * 2, F32(k / 9 - 5)))
+  .sorted_by(nudge => nudge.length_squared().to_int_clamped(0, 999))
+
 // A sign hangs over the top of its square, clear of the gate, and slides along it to stay on the
-// stage. It moves up or down to keep off the cart, the lantern and the other signs, and those of
+// stage. It moves aside to keep off the cart, the lantern and the other signs, and those of
 // the crowds that have ordered choose first.
 pub fn signs(game: Game) -> List<Sign> {
   (stage, camera, night) = (game.stage, game.camera, game.night)
   font_size = (min(stage.window.x, stage.window.y) / 40).clamp(11, 15)
   em = vec2(font_size, font_size) / stage.window
-  var taken = [night.cart.shown_at, lantern_place(night)].map(place => Patch {
+  ends = [night.cart.shown_at, lantern_place(night)].map(place => Patch {
     at: camera.uv_of(place),
     reach: em * 2.4,
   })
 
-  var hung = List<Sign>()
+  var hung = List<Sign>(), taken = List<Patch>()
   for venue in game.city.plan.venues.sorted_by(square => not has_ordered(square, game)) {
     reach = em * sign_size(venue, game) / 2
     over_the_top = camera.uv_of(venue.center - vec2(17, half_size.y - 1))
     hook = over_the_top.max(stage.from + reach).min(stage.to - reach)
     if venue.distance_to(camera.place_at(hook)) >= 4 { continue }
-    places =
-      [0, -1, 1, -2, 2, -3, 3, -4, 4].map(k => Patch { at: hook + vec2(0, F32(k) * em.y), reach })
-    free = places.first_where(patch => patch.fits(stage, taken)) else continue
+    places = nudges.map(nudge => Patch { at: hook + nudge * em, reach })
+    var found = places.first_where(patch => patch.fits(stage, taken) and patch.fits(stage, ends))
+
+    // The small map is hidden in the view of the whole town, so an order can't do without its sign.
+    if found is none and game.is_zoomed_out() and has_ordered(venue, game) {
+      found = places.first_where(patch => patch.fits(stage, taken))
+    }
+
+    free = found else continue
     taken.push(free)
     hung.push(Sign { occasion: venue.occasion, at: free.at, font_size })
   }
@@ -59,7 +70,7 @@ fn sign_size(venue: Venue, game: Game) -> Vec2 {
 data Patch { at: Vec2, reach: Vec2 }
 
 fn Patch.fits(self, stage: Stage, taken: [Patch]) -> Bool {
-  stage.from.y + @reach.y <= @at.y <= stage.to.y - @reach.y
+  @at.max(stage.from + @reach).min(stage.to - @reach) == @at
     and taken.all(other => ((other.at - @at) / (other.reach + @reach)).max_abs_component() >= 1)
 }
 

@@ -25,3 +25,22 @@ test "on a phone, each order has its sign when the whole town is shown" (seed: u
     expect signs(game).any(sign => sign.occasion == order.occasion)
   }
 }
+
+// The cart and the lantern once crowded out the last order's sign, at the edge of a small stage.
+test "each order keeps its sign in the view of the whole town, wherever the cart has got to" {
+  set_time_limit(5m)
+  stage = each(
+    Stage(vec2(10, 62), vec2(566, 200), vec2(800, 500)),
+    Stage(vec2(6, 236), vec2(378, 300), vec2(390, 780)),
+  )
+
+  var game = Game(1, stage.window.x / stage.window.y, true)
+  game.stage = stage
+  game.apply(:toggle_whole_town)
+  while game.night.outcome() is none {
+    for _ in 0..200 { game.step() }
+    for order in game.city.orders {
+      expect signs(game).any(sign => sign.occasion == order.occasion)
+    }
+  }
+}

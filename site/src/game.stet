@@ -136,7 +136,7 @@ fn Game.wanted_camera(self) -> Camera {
   camera.following(cart, focus, @zoom, @camera.aspect).staging(cart, @far_end(), @stage.inset(0.16))
 }
 
-fn Game.is_zoomed_out(self) -> Bool { @shows_whole_town or @night.outcome() is not none }
+pub fn Game.is_zoomed_out(self) -> Bool { @shows_whole_town or @night.outcome() is not none }
 
 // Someone who zooms in may lose sight of the tail.
 fn Game.far_end(self) -> Vec2 {
