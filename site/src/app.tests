@@ -21,14 +21,16 @@ const window_size: Vec2 = vec2(800, 500)
 // The camera has stopped gliding after this long.
 const settling_time = 5s
 
-// The first frame has to be drawn, since that's when the town's lamplight is worked out.
-fn open_page(size: Vec2 = window_size, address: Str = "/") -> BrowserTab {
+// The first frame has to be drawn, since that's when the town's lamplight is worked out. A test
+// that never looks at the picture can save the time.
+fn open_page(size: Vec2 = window_size, address: Str = "/", is_drawn: Bool = true) -> BrowserTab {
   tab = open_blank_tab()
   tab.add_gpu()
   tab.resize(size.x.to_int_clamped(0, 9999), size.y.to_int_clamped(0, 9999))
   tab.set_frame_rate(10)
+  tab.set_gpu_drawing(is_drawn)
   tab.visit(address)
-  draw(tab)
+  if is_drawn { draw(tab) } else { wait(200ms) }
   tab
 }
 
@@ -412,7 +414,10 @@ test "a power cut darkens the town, and dawn brightens it and ends the night" {
   expect Int(color_at(tab, twin, vec2(572, 100)).g) > Int(lagoon.g) + 30
   expect tab.is_visible("Day don break") and tally(tab)[0] == "6:00 am"
   expect orders(tab).all(order => order.ends_with("0/150 | Missed"))
-  expect tab.texts(css(".reckoning dd")) == ["₦0", "₦0", "₦0", "₦0"]
+
+  // Musa had turned a row before service was held, and all 94 who smelled it gave up.
+  expect tally(tab)[3] == "94" and takings(tab) == "−₦18,800"
+  expect tab.texts(css(".reckoning dd")) == ["₦0", "₦0", "₦18,800", "−₦18,800"]
   expect tab.stored(:local, "bests") is none and tab.count(css(".best")) == 0
 
   // Unlike the apprentice, a player isn't moved on to the next city.
@@ -554,7 +559,7 @@ fn is_legible(box: BoundingBox, size: Vec2) -> Bool {
 test "in Musa's first minute, no panel hides the cart or the lantern, or overlaps another" {
   set_time_limit(20m)
   (size, is_card_open) = (each(vec2(960, 600), vec2(390, 780)), each(true, false))
-  tab = open_page(size: size)
+  tab = open_page(size: size, is_drawn: false)
   tab.set_frame_rate(4)
   if not is_card_open { tab.click("Watch Musa, the apprentice") }
   var twin = twin_of(tab, true), saw_caption = false, saw_toast = false
@@ -621,7 +626,7 @@ fn win_city_5(tab: BrowserTab) {
 
 test "a win of my own is remembered for its city, though what was saved before can't be read" {
   set_time_limit(40m)
-  tab = open_page(address: "/?city=5")
+  tab = open_page(address: "/?city=5", is_drawn: false)
   tab.set_frame_rate(4)
   tab.store(:local, "bests", "not what was saved")
   wait(5s)
