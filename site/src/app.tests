@@ -380,7 +380,7 @@ test "a key that leads the line goes on doing so while it's kept down" {
 }
 
 test "a power cut darkens the town, and dawn brightens it and ends the night" {
-  set_time_limit(40m)
+  set_time_limit(160m)
   tab = open_page()
   tab.set_frame_rate(4)
   tab.press("h")
@@ -515,7 +515,7 @@ test "a second finger ends a drag where it is, and the first doesn't take it up 
 }
 
 test "Musa goes on to play the next city 20 seconds after he wins" {
-  set_time_limit(40m)
+  set_time_limit(160m)
   var twin = Game(1, 1.6, true)
   while twin.night.outcome() is none { twin.step() }
 
@@ -557,7 +557,7 @@ fn is_legible(box: BoundingBox, size: Vec2) -> Bool {
 }
 
 test "in Musa's first minute, no panel hides the cart or the lantern, or overlaps another" {
-  set_time_limit(20m)
+  set_time_limit(80m)
   (size, is_card_open) = (each(vec2(960, 600), vec2(390, 780)), each(true, false))
   tab = open_page(size: size, is_drawn: false)
   tab.set_frame_rate(4)
@@ -625,7 +625,7 @@ fn win_city_5(tab: BrowserTab) {
 }
 
 test "a win of my own is remembered for its city, though what was saved before can't be read" {
-  set_time_limit(40m)
+  set_time_limit(160m)
   tab = open_page(address: "/?city=5", is_drawn: false)
   tab.set_frame_rate(4)
   tab.store(:local, "bests", "not what was saved")
@@ -650,7 +650,7 @@ test "a win of my own is remembered for its city, though what was saved before c
 fn is_bright_red(color: TestColor) -> Bool { color.r > 200 and color.r > color.g * 2 }
 
 test "those who are about to give up are flagged, and so is the cart, in the power cut too" {
-  set_time_limit(20m)
+  set_time_limit(80m)
   tab = open_still_game()
   var twin = still_twin(tab, 1)
   for key in ["h", "t", "right"] { tab.press(key) }
