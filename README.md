@@ -14,6 +14,8 @@ The far side is reached when the cart's counter gets to the beach. The line's ta
 
 **Orders.** Three crowds each order 150 sticks, due at different times up to 4 am. The city's number settles them, and picks three that the cart has the meat and the time to call on. None is the westernmost crowd, and one at least is the bus park, the wedding or the football. A sale counts if the buyer is of that crowd and the clock is short of the due time. An order is missed if its time comes or the night ends first, which costs nothing. Each has a number, by which it's marked on the small map and on its crowd's sign, with ✓ once it's filled and ✕ once it's missed.
 
+**Rush.** Once a night, you can rush an open order, if its count and its people in line come to 150 or more and there are at most 1,000 in line. It then has a "Rush" button, which the key with its number also presses. Otherwise that key does nothing. Nobody jumps the queue: the whole line is served in its order, at up to 60 people a second, so anyone who's ahead of the order's people buys a stick too. These are ordinary sales, and no patience or due time changes. The rush ends when its order is filled or missed, when you hold the line, or after 20 seconds, and it's spent even if it fails. Meanwhile the order reads "Rushing", and the camera keeps the cart in view. Rushing lifts a hold and takes over from Musa. He never rushes, and if you hand back to him during yours, he starts no funnel until it's over. A night with a rush can still be your best.
+
 **Takings.** You earn ₦500 a stick and ₦100,000 for each filled order, and pay ₦200 to each person whose patience runs out while you have meat. They stop changing when the night ends, so nobody is paid who gives up in the very tick of the last sale or of dawn. "Gone home" counts everyone who left unserved, paid or not.
 
 **Your best** takings for each city are kept in the browser. Only a won night in which Musa made no move counts, and a tie isn't a new best. He moves as soon as the page opens, so press "Light the coals" or "Start over" for a night of your own. If the browser can't save a new best, the closing card says so.
