@@ -75,7 +75,8 @@ pub fn Game.apply(edit self, input: Input) {
     :toggle_apprentice => if @is_watching {
       @take_over()
     } else {
-      (@is_watching, @night.is_serving) = (true, true)
+      @is_watching = true
+      @night.serve_or_hold(true)
     }
     :toggle_whole_town => @shows_whole_town = not @shows_whole_town
     :zoom(factor) => @zoom = (@zoom * factor).clamp(0.4, 3)
@@ -85,14 +86,15 @@ pub fn Game.apply(edit self, input: Input) {
 // He may be in the middle of a funnel, so he lets go of the line and lifts his hold.
 fn Game.take_over(edit self) {
   if not @is_watching { return }
-  (@is_watching, @night.is_serving) = (false, true)
+  @is_watching = false
+  @night.serve_or_hold(true)
   @night.let_go()
   @apprentice.step_back()
 }
 
 fn Game.serve_or_hold(edit self, is_serving: Bool) {
   @take_over()
-  @night.is_serving = is_serving
+  @night.serve_or_hold(is_serving)
 }
 
 fn Game.lead(edit self, heading: Vec2) {

@@ -72,7 +72,7 @@ test "no cloud waits over three seconds in the first twenty cities, whether or n
   var night = Night(city), musa = Apprentice(city), waited = 0
   while night.outcome() is none {
     musa.play(edit night)
-    if is_held_up { night.is_serving = night.now / ticks_per_second % 60 < 40 }
+    if is_held_up { night.serve_or_hold(night.now / ticks_per_second % 60 < 40) }
     (pent_up, sold) = (night.grill.pent_up, night.line.stall.sold)
     night.step()
     waited = if 0 < pent_up == night.grill.pent_up { waited + 1 } else { 0 }

@@ -85,12 +85,12 @@ pub fn Funnel.prepare(edit self, edit night: Night) {
 // Call this at each tick while it's under way.
 pub fn Funnel.play(edit self, edit night: Night) {
   if edit @stage is :rehearsing(rehearsal) {
-    night.is_serving = false
+    night.serve_or_hold(false)
     rehearsal.advance(@corner)
     if rehearsal.tick < last_tick { return }
     is_worth_it = rehearsal.is_convincing(@crowd, night)
     @stage = if is_worth_it { :showing(0) } else { :gathering }
-    night.is_serving = not is_worth_it
+    night.serve_or_hold(not is_worth_it)
   } else if @stage is :showing(tick) {
     @stage = if tick < last_tick { :showing(tick + 1) } else { :over }
     bend(edit night, @corner, tick)
@@ -112,7 +112,7 @@ fn bend(edit night: Night, corner: Corner, tick: Int) {
 
 // He fans straight up the street, so it's the line that turns the smoke.
 fn work_grill(edit night: Night, corner: Corner, tick: Int) {
-  night.is_serving = tick >= serve_tick
+  night.serve_or_hold(tick >= serve_tick)
   if cloud_ticks.has(tick) { night.turn_skewers() }
   if let_go_tick <= tick < serve_tick and (tick - let_go_tick) % ticks_between_gusts == 0 {
     night.fan(corner.ahead, 0.8)

@@ -35,7 +35,7 @@ test "in ten of the first twenty cities, his bend takes smoke round a corner to 
     musa.play(edit night)
     if night.grill.turned_at != turned_at { unbent.turn_skewers() }
     if night.air.fanned_at != fanned_at { unbent.fan(night.air.fanned_toward, 0.8) }
-    unbent.is_serving = night.is_serving
+    unbent.serve_or_hold(night.is_serving)
     if night.lantern.is_held {
       ticks_dragged += 1
       expect not night.is_serving and night.line.stall.sold == sold

@@ -22,7 +22,7 @@ pub table Meddling | holds: Bool | drags: Bool {
 pub fn Meddling.play(self, edit night: Night, from: Int) {
   if self == :hands_off or not (from <= night.now <= from + meddling_ticks) { return }
   is_on = night.now < from + meddling_ticks
-  night.is_serving = not (is_on and @holds)
+  night.serve_or_hold(not (is_on and @holds))
   if is_on and @drags {
     yank = direction(random(night.now / ticks_between_yanks) * tau) * 20
     night.pull_tail(night.tail().place() + yank)

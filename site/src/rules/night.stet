@@ -45,7 +45,7 @@ pub type Night {
   pub readonly fed: Map<Occasion, Int> = Map(),
   pub readonly has_crossed: Bool = false,
   pub readonly ended_at: Size? = none,
-  pub is_serving: Bool = true,
+  pub readonly is_serving: Bool = true,
   next_sale: Int = 0,
   to_tail: Routes,
   breathed: ProofOnly<List<Mote>> = proof_only([]),
@@ -147,6 +147,12 @@ pub fn Night.let_go(edit self) {
   claim identical(self, Night { ..old self, lantern: @lantern })
 
   @lantern.let_go()
+}
+
+pub fn Night.serve_or_hold(edit self, is_serving: Bool) {
+  claim identical(self, Night { ..old self, is_serving })
+
+  @is_serving = is_serving
 }
 
 // ## A tick
