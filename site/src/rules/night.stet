@@ -1,11 +1,12 @@
 // One night's trade, from ten o'clock until dawn. This ties the other rules together, and has the
-// player's four moves: turning the skewers, fanning, pulling the line's tail, and holding service.
+// player's five moves: turning the skewers, fanning, pulling the line's tail, holding service, and
+// rushing an order.
 import shading { Vec2 }
 import ../town/city { City }
 import ../town/plan { beach_x }
 import ../town/venues { Occasion }
 import ./air { Air }
-import ./books { Books, Entry, OrderState, Sale, served_in_time }
+import ./books { Books, Entry, OrderState, Sale, order_size, served_in_time }
 import ./cart { Cart, Stop }
 import ./crowd { Crowd, Customer, times_in }
 import ./followers { Follower, set_off, times_among }
@@ -23,6 +24,13 @@ import ./walls { Walls }
 pub const dawn_tick = 8 * 60 * ticks_per_second
 pub const departure_ticks = 4 * ticks_per_second
 const ticks_between_searches = 15
+
+// A rush sells a stick in each tick, so that's time enough to serve the longest line in its order.
+pub const rush_seconds = 20
+pub const longest_line_to_rush = 1_000
+
+// `order` is a position in the books' entries, and `ends_at` is the last tick of the rush.
+pub type Rush = unused | under_way(order: Int, ends_at: Int) | spent
 
 // `crossed` is a win: sold out, with the far side reached.
 pub type Outcome = crossed | sold_out_short | dawn
@@ -46,6 +54,7 @@ pub type Night {
   pub readonly has_crossed: Bool = false,
   pub readonly ended_at: Size? = none,
   pub readonly is_serving: Bool = true,
+  pub readonly rush: Rush = :unused,
   next_sale: Int = 0,
   to_tail: Routes,
   breathed: ProofOnly<List<Mote>> = proof_only([]),
@@ -115,6 +124,16 @@ pub fn Night.waiting_from(self, occasion: Occasion) -> Int {
   @line.stall.queue.count(order => order.customer.occasion == occasion)
 }
 
+pub fn Night.can_rush(self, order: Int) -> Bool {
+  entry = @books.entries.get(order) else return false
+  @rush is :unused
+    and @state_of(entry) == :open
+    and entry.count + @waiting_from(entry.occasion) >= order_size
+    and @line.stall.queue.size <= longest_line_to_rush
+}
+
+pub fn Night.is_rushing(self) -> Bool { @rush is :under_way(_, _) }
+
 pub fn Night.tail(self) -> Point { @line.places.last() else @cart.counter() }
 
 // Smoke can't rise while the line is standing on the grill, so it waits for them to step aside.
@@ -150,9 +169,17 @@ pub fn Night.let_go(edit self) {
 }
 
 pub fn Night.serve_or_hold(edit self, is_serving: Bool) {
-  claim identical(self, Night { ..old self, is_serving })
+  claim identical(self, Night { ..old self, is_serving, rush: @rush })
 
+  if not is_serving and @is_rushing() { @rush = :spent }
   @is_serving = is_serving
+}
+
+pub fn Night.start_rush(edit self, order: Int) {
+  claim identical(self, Night { ..old self, is_serving: @is_serving, rush: @rush })
+
+  if not @can_rush(order) { return }
+  (@is_serving, @rush) = (true, :under_way(order, @now + rush_seconds * ticks_per_second))
 }
 
 // ## A tick
@@ -231,6 +258,7 @@ pub fn Night.step(edit self) {
   @move_line()
   @move_cart()
   @blow_smoke()
+  @end_rush_if_over()
   if @ended_at is none and @outcome() is not none { @ended_at = @now }
 }
 
@@ -251,17 +279,26 @@ spec fn Night.only_smoke_lured(self, before: Crowd) -> Bool {
 }
 
 spec fn Night.is_sale_due(self, tick: Int) -> Bool {
-  @is_serving and @next_sale <= tick < dawn_tick and @line.stall.meat > 0 and @line.places.size > 0
+  @is_serving
+    and (@next_sale <= tick or @is_rushing())
+    and tick < dawn_tick
+    and @line.stall.meat > 0
+    and @line.places.size > 0
 }
 
 fn Night.serve(edit self) {
-  if not @is_serving or @now >= dawn_tick or @now < @next_sale { return }
+  if not @is_serving or @now >= dawn_tick or (@now < @next_sale and not @is_rushing()) { return }
   served = @line.serve(@now) else return
   @next_sale = @now + serving_ticks(@line.places.size)
   @cart.roll_to(Stop { at: served.from, has_lamp: true })
   if served.customer.occasion is some(occasion) { @fed.get_or_insert(occasion, 0) += 1 }
   @books.record_sale(Sale { buyer: served.customer.occasion, tick: @now })
   @departures.push(served)
+}
+
+fn Night.end_rush_if_over(edit self) {
+  :under_way(order, ends_at) = @rush else return
+  if @now >= ends_at or @state_of(@books.entries[order]) != :open { @rush = :spent }
 }
 
 // The mallam chats when trade is slow and hurries when it's brisk, so a short line has time to

@@ -496,3 +496,152 @@ test "the takings can be negative, and stop changing at dawn" {
   run_for(edit night, 120)
   expect night.line.places.is_empty() and night.books.takings().total() == -6_000
 }
+
+// ## A rush
+
+// It's 11 pm, so the wedding's order has two hours to go, and it stands at `count`. The line is
+// empty, and the cart is in the north-west of a town that has no buildings.
+pub fn night_with_the_wedding_at(count: Size) -> Night {
+  var night = night_with_orders()
+  night.cart = Cart(Point.near(vec2(40, 40)), vec2(1, 0))
+  sell_to(edit night, count, :wedding)
+  night.now = 60 * ticks_per_second
+  night
+}
+
+// They stand in a line that runs east, and each has this many seconds of patience.
+pub fn queue_up(edit night: Night, count: Size, occasion: Occasion?, seconds: Int = 40) {
+  for customer in customers_at(vec2(5, 5), count, occasion: occasion) {
+    place = Point.near(night.tail().place() + vec2(0.475, 0))
+    night.line.join(customer, place, night.now + seconds * ticks_per_second)
+  }
+}
+
+pub fn night_with_guests(count: Size, in_line: Size) -> Night {
+  var night = night_with_the_wedding_at(count)
+  queue_up(edit night, in_line, :wedding)
+  night
+}
+
+// Returns how many ticks it lasted.
+fn rush_the_wedding(edit night: Night) -> Int {
+  start = night.now
+  night.start_rush(0)
+  while night.is_rushing() { step_with_no_gap(edit night) }
+  night.now - start
+}
+
+fn ticks_to_next_sale(edit night: Night) -> Int {
+  (start, sold) = (night.now, night.line.stall.sold)
+  while night.line.stall.sold == sold { night.step() }
+  night.now - start
+}
+
+test "150 guests take about 38 seconds, or under 20 in a rush, which makes ordinary sales" {
+  var night = night_with_guests(0, 150)
+  var left_alone = copy night
+  run_for(edit left_alone, 36)
+  expect wedding_and_takings(left_alone).1 == :open
+  run_for(edit left_alone, 3)
+  expect wedding_and_takings(left_alone) == (150, :filled, 175_000)
+
+  places = copy night.line.places
+  expect rush_the_wedding(edit night) <= 20 * 60
+  expect wedding_and_takings(night) == (150, :filled, 175_000)
+  expect night.cart.trail.filter(stop => stop.has_lamp).map(stop => stop.at) == places
+}
+
+test "an order at 100 can be rushed with from 50 to 1,000 of its crowd in line" {
+  expect [49, 50, 1000, 1001].map(guests => night_with_guests(100, guests).can_rush(0))
+    == [false, true, true, false]
+}
+
+test "other people count toward the thousand, and not toward the order" {
+  (guests, others, can_rush) = each((49, 500, false), (50, 950, true), (50, 951, false))
+  var night = night_with_guests(100, guests)
+  queue_up(edit night, others, :vigil)
+  expect night.can_rush(0) == can_rush
+}
+
+test "an order that's filled, missed or not in the books can't be rushed" {
+  var missed = night_with_guests(100, 60)
+  missed.now = one_am
+  var (night, order) = each(
+    (night_with_guests(150, 60), 0),
+    (missed, 0),
+    (night_with_guests(100, 60), -1),
+    (night_with_guests(100, 60), 3),
+  )
+
+  night.serve_or_hold(false)
+  night.start_rush(order)
+  expect not night.can_rush(order) and night.rush == :unused and not night.is_serving
+}
+
+test "a rush ends with the sale that fills its order, and there's no other that night" {
+  var night = night_with_guests(140, 400)
+  _ = rush_the_wedding(edit night)
+  expect night.line.stall.sold == 150 and wedding_and_takings(night).1 == :filled
+  expect ticks_to_next_sale(edit night) == 6
+
+  queue_up(edit night, 150, :football)
+  night.start_rush(1)
+  expect not night.can_rush(1) and night.rush == :spent
+}
+
+test "a rush lifts a hold, and another hold ends it for good" {
+  var night = night_with_guests(0, 150)
+  night.serve_or_hold(false)
+  night.start_rush(0)
+  run_for(edit night, 1)
+  expect night.is_serving and night.line.stall.sold == 60
+
+  // It makes no difference if the hold is lifted before the next tick.
+  night.serve_or_hold(false)
+  held_for = each(0, 5)
+  run_for(edit night, held_for)
+  expect not night.is_rushing() and wedding_and_takings(night) == (60, :open, 30_000)
+  night.serve_or_hold(true)
+  expect ticks_to_next_sale(edit night) == if held_for == 0 { 10 } else { 1 }
+  expect ticks_to_next_sale(edit night) == 10 and not night.can_rush(0)
+}
+
+test "a rush that sells the last stick ends the night, and those who are left cost nothing" {
+  var night = night_with_the_wedding_at(0)
+  sell_to(edit night, 2900, none)
+  queue_up(edit night, 150, :wedding)
+  expect rush_the_wedding(edit night) == 100 and night.outcome() == :sold_out_short
+  expect wedding_and_takings(night) == (100, :missed, 2900 * 500 + 50_000)
+  expect night.line.stall.gone_home == 50
+}
+
+test "a rush doesn't put off the due time, and ends then" {
+  var night = night_with_the_wedding_at(0)
+  night.now = one_am - 100
+  queue_up(edit night, 150, :wedding)
+  expect rush_the_wedding(edit night) == 100
+  expect wedding_and_takings(night) == (99, :missed, 50_000)
+}
+
+test "guests at the back of a thousand are reached in time, and nobody is passed over" {
+  var night = night_with_the_wedding_at(0)
+  queue_up(edit night, 850, none)
+  queue_up(edit night, 150, :wedding)
+  before = copy night.line.stall.queue
+  night.start_rush(0)
+  for _ in 0..20 * 60 {
+    step_with_no_gap(edit night)
+    expect night.line.stall.queue == before[night.line.stall.sold..]
+  }
+
+  expect wedding_and_takings(night) == (150, :filled, 600_000)
+}
+
+test "a rush that loses a guest goes on for 20 seconds, and is spent" {
+  var night = night_with_guests(0, 149)
+  queue_up(edit night, 1, :wedding, seconds: 2)
+  expect rush_the_wedding(edit night) == 20 * 60
+  expect wedding_and_takings(night) == (149, :open, 149 * 500 - 200)
+  queue_up(edit night, 5, :wedding)
+  expect not night.can_rush(0)
+}
