@@ -7,6 +7,9 @@ import ./rope { spacing }
 // The grill is this many stops behind the counter, so that the line doesn't smother its smoke.
 const cart_length = 7
 
+// A grill that lingers is never left more than this many cells from the counter.
+const longest_lag: F32 = 12
+
 pub data Stop { at: Point, has_lamp: Bool }
 
 // The cart moves a stop at a time, and `shown_at` glides after it.
@@ -25,13 +28,15 @@ pub fn Cart.new(start: Point, heading: Vec2) -> Cart {
   Cart { trail, shown_at: start.place(), grill_at: start }
 }
 
-pub fn Cart.roll_to(edit self, stop: Stop) {
+// With `lingers`, the grill stays where it is for now, and catches up at a later stop.
+pub fn Cart.roll_to(edit self, stop: Stop, lingers: Bool = false) {
   // So the cart never jumps, and its trail is unbroken.
   proved require stop.at.touches(@counter())
   claim @counter() == stop.at
 
   @trail.push(stop)
-  @grill_at = place_for_grill(@trail, stop.at)
+  can_stay = not stop.at.covers(@grill_at.cell()) and stop.at.distance_to(@grill_at) <= longest_lag
+  if not (lingers and can_stay) { @grill_at = place_for_grill(@trail, stop.at) }
 }
 
 // The head of the line is tied to the counter, so it couldn't step off a grill that was under that.

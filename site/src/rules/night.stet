@@ -290,7 +290,11 @@ fn Night.serve(edit self) {
   if not @is_serving or @now >= dawn_tick or (@now < @next_sale and not @is_rushing()) { return }
   served = @line.serve(@now) else return
   @next_sale = @now + serving_ticks(@line.places.size)
-  @cart.roll_to(Stop { at: served.from, has_lamp: true })
+
+  // Where the line lies along the trail, a rushing grill would be under someone new in each tick,
+  // and nobody would have time to step off it.
+  lingers = @is_rushing() and @is_smothered()
+  @cart.roll_to(Stop { at: served.from, has_lamp: true }, lingers: lingers)
   if served.customer.occasion is some(occasion) { @fed.get_or_insert(occasion, 0) += 1 }
   @books.record_sale(Sale { buyer: served.customer.occasion, tick: @now })
   @departures.push(served)

@@ -645,3 +645,38 @@ test "a rush that loses a guest goes on for 20 seconds, and is spent" {
   queue_up(edit night, 5, :wedding)
   expect not night.can_rush(0)
 }
+
+// The guests are at the back, so the rush takes the cart along all of the line.
+fn rush_through(corners: [Vec2], ground: Ground) -> Night {
+  var night = night_with_line_through(corners, ground)
+  queue_up(edit night, 150, :wedding)
+  for _ in 0..3 { night.turn_skewers() }
+  night.start_rush(0)
+  expect night.is_rushing()
+  night
+}
+
+fn coil(radius: F32) -> List<Vec2> { List.filled_by(120, k => direction(F32(k) / 2) * radius) }
+
+test "no cloud waits over three seconds in a rush along a line that doubles back or coils" {
+  set_time_limit(120s)
+  corners: List<Vec2> = each([vec2(190, 0), vec2(0, 0)], coil(2), coil(4), coil(6))
+  var night = rush_through(corners, Ground(_ => true))
+  while night.is_rushing() {
+    night.turn_skewers()
+    expect_no_long_wait(edit night)
+    night.step()
+  }
+
+  expect night.books.entries[0].count == 150 and night.now <= 20 * 60
+}
+
+test "in an alley with no room to step aside, a rush doesn't leave the grill behind" {
+  set_time_limit(120s)
+  alley = Ground(place => (place.y - coals.y).abs() < 0.5)
+  var night = rush_through([vec2(60, 0), vec2(0, 0)], alley)
+  while night.is_rushing() {
+    night.step()
+    expect night.cart.grill().distance_to(night.cart.counter()) <= 12
+  }
+}
