@@ -9,7 +9,7 @@ import ./rules/night { Night }
 import ./town/city { City }
 
 // The pointer's places run from (0, 0) to (1, 1) across the window. `fan`, `lead` and `bend` are
-// for keys, and have a heading.
+// for keys, and have a heading. Orders are numbered from 1.
 pub type Input =
   | press(Vec2)
   | move(Vec2)
@@ -19,6 +19,7 @@ pub type Input =
   | fan(Vec2)
   | lead(Vec2)
   | bend(Vec2)
+  | rush(order_number: Int)
   | toggle_serving
   | toggle_apprentice
   | toggle_whole_town
@@ -71,6 +72,7 @@ pub fn Game.apply(edit self, input: Input) {
     :fan(heading) => @night.fan(heading, 0.8)
     :lead(heading) => @lead(heading)
     :bend(heading) => @bend(heading)
+    :rush(number) => @rush(number - 1)
     :toggle_serving => @serve_or_hold(not @night.is_serving)
     :toggle_apprentice => if @is_watching {
       @take_over()
@@ -95,6 +97,13 @@ fn Game.take_over(edit self) {
 fn Game.serve_or_hold(edit self, is_serving: Bool) {
   @take_over()
   @night.serve_or_hold(is_serving)
+}
+
+// It's only a move if the order can be rushed.
+fn Game.rush(edit self, order: Int) {
+  if not @night.can_rush(order) { return }
+  @take_over()
+  @night.start_rush(order)
 }
 
 fn Game.lead(edit self, heading: Vec2) {

@@ -2,7 +2,7 @@ import shading { direction, vec2 }
 import ./picture/guide
 import ./rules/grid { Point }
 import ./rules/helpers { Ledger, gaps }
-import ./rules/night { night_with_the_last_stick, night_won }
+import ./rules/night { night_with_guests, night_with_the_last_stick, night_won }
 
 // The line has to be tight after every tick.
 fn run_for(edit game: Game, ticks: Int) {
@@ -402,3 +402,66 @@ pub fn game_with_the_last_stick(meters_short: F32) -> Game {
 }
 
 pub fn game_won(gave_up: Size) -> Game { Game { ..Game(7, 1.6, false), night: night_won(gave_up) } }
+
+// The wedding's order is the first. It stands at `count`, and its guests are all the line.
+pub fn game_with_guests(count: Size, in_line: Size, is_watching: Bool = false) -> Game {
+  Game { ..Game(1, 1.6, is_watching), night: night_with_guests(count, in_line) }
+}
+
+test "a rush takes over from the apprentice, and isn't his help" {
+  var game = game_with_guests(100, 60, is_watching: true)
+  game.apply(:rush(1))
+  expect not game.is_watching
+  run_for(edit game, 20 * 60)
+  expect game.night.books.entries[0].count == 150 and not game.had_help
+}
+
+test "the key of an order that can't be rushed leaves him playing" {
+  (guests, number) = each((49, 1), (60, 2), (60, 3))
+  var game = game_with_guests(100, guests, is_watching: true)
+  game.apply(:rush(number))
+  expect game.is_watching and game.night.rush == :unused
+}
+
+test "a rush goes on through every move but a hold" {
+  var game = game_with_guests(0, 150)
+  apply_all(edit game, [:toggle_serving, :rush(1)])
+  input = each(Input.turn_skewers, :bend(vec2(0, 1)), :rush(1), :toggle_apprentice, :toggle_serving)
+  for _ in 0..2 {
+    run_for(edit game, 50)
+    game.apply(input)
+  }
+
+  run_for(edit game, 50)
+  expect (game.night.books.entries[0].count == 150) == (input != :toggle_serving)
+  expect game.night.rush == :spent
+}
+
+test "left alone, the apprentice never rushes, and wins city 5 with what he always has" {
+  set_time_limit(5m)
+  var game = Game(5, 1.6, true), could_have = false
+  while game.night.outcome() is none {
+    game.step()
+    if [0, 1, 2].any(order => game.night.can_rush(order)) { could_have = true }
+  }
+
+  expect could_have and game.night.rush == :unused
+  expect game.night.outcome() == :crossed and game.night.books.takings().total() == 1_694_800
+}
+
+// The ledger checks every tick.
+test "in a real night, a rush fills its order in turn, and he can then go on and win" {
+  set_time_limit(5m)
+  var game = Game(6, 1.6, true), ledger = Ledger()
+  order = each(0, 1, 2)
+  while not game.night.can_rush(order) {
+    expect game.night.outcome() is none
+    follow_for(edit game, edit ledger, 1)
+  }
+
+  apply_all(edit game, [:rush(order + 1), :toggle_apprentice])
+  follow_for(edit game, edit ledger, 20 * 60)
+  expect game.night.books.entries[order].count == 150 and game.night.rush == :spent
+  while game.night.outcome() is none { follow_for(edit game, edit ledger, 1) }
+  expect game.night.outcome() == :crossed
+}

@@ -92,7 +92,8 @@ fn Apprentice.is_busy(self) -> Bool { @funnel?.is_under_way() == true }
 pub fn Apprentice.step_back(edit self) { (@funnel, @surveyed) = (none, none) }
 
 fn Apprentice.plan_funnel(edit self, edit night: Night) {
-  if @has_funneled or not @can_afford_funnel(night) {
+  // A funnel would hold the line, and so end a rush that the player has left him.
+  if @has_funneled or night.is_rushing() or not @can_afford_funnel(night) {
     @funnel = none
     return
   }

@@ -1,6 +1,7 @@
 import ../town/plan { beach_x }
 import ./helpers { Ledger }
 import ./meddling { Meddling, meddling_ticks }
+import ./night { in_a_rush }
 
 // He has some 500 customers then, in the city that's meddled with.
 const meddling_starts = 130 * ticks_per_second
@@ -78,5 +79,24 @@ test "no cloud waits over three seconds in the first twenty cities, whether or n
     waited = if 0 < pent_up == night.grill.pent_up { waited + 1 } else { 0 }
     expect waited <= 3 * ticks_per_second
     expect night.is_serving or night.line.stall.sold == sold
+  }
+}
+
+test "he doesn't hold the line for a funnel while the player's rush is on" {
+  set_time_limit(5m)
+  city = City(1)
+  var night = Night(city), musa = Apprentice(city)
+  loop {
+    var (rushed, his_twin) = (in_a_rush(night), copy musa)
+    his_twin.play(edit rushed)
+    expect rushed.is_serving and rushed.is_rushing()
+    musa.play(edit night)
+    if not night.is_serving { return }
+    for _ in 1..ticks_between_thoughts {
+      night.step()
+      musa.play(edit night)
+    }
+
+    night.step()
   }
 }

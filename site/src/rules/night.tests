@@ -523,6 +523,11 @@ pub fn night_with_guests(count: Size, in_line: Size) -> Night {
   night
 }
 
+// Its first order is being rushed, whoever is in line.
+pub fn in_a_rush(night: Night) -> Night {
+  Night { ..night, rush: :under_way(0, night.now + 20 * ticks_per_second) }
+}
+
 // Returns how many ticks it lasted.
 fn rush_the_wedding(edit night: Night) -> Int {
   start = night.now
