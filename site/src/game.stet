@@ -132,9 +132,16 @@ pub fn Game.step(edit self) {
   if @is_watching and @gesture is :idle and @apprentice.play(edit @night) { @had_help = true }
   if @bend_ends_at == @night.now { @night.let_go() }
   @gesture.hold(@camera, edit @night)
+  was_rushing = @night.is_rushing()
   @night.step()
 
   @camera.glide(@wanted_camera(), @camera_speed())
+
+  // A rushing cart can outrun a camera that's zoomed in, or has slowed for a drag.
+  cart = @night.cart.shown_at
+  if was_rushing {
+    @camera = @camera.staging(cart, cart, @stage.inset(@rush_margin()))
+  }
 }
 
 fn Game.wanted_camera(self) -> Camera {
@@ -148,6 +155,11 @@ fn Game.wanted_camera(self) -> Camera {
 }
 
 pub fn Game.is_zoomed_out(self) -> Bool { @shows_whole_town or @night.outcome() is not none }
+
+// The whole town only just fits on the stage, so a wide margin would push it off.
+fn Game.rush_margin(self) -> F32 {
+  if @is_zoomed_out() { 0.05 } else { 0.16 }
+}
 
 // Someone who zooms in may lose sight of the tail.
 fn Game.far_end(self) -> Vec2 {

@@ -465,3 +465,26 @@ test "in a real night, a rush fills its order in turn, and he can then go on and
   while game.night.outcome() is none { follow_for(edit game, edit ledger, 1) }
   expect game.night.outcome() == :crossed
 }
+
+test "the camera keeps the cart on the stage all through a rush, even zoomed in or in a drag" {
+  set_time_limit(120s)
+  var game = game_with_guests(0, 150)
+  game.resize(each(Screen.phone, :laptop).aspect)
+  game.stage = Stage { from: vec2(0.02, 0.3), to: vec2(0.76, 0.85), window: vec2(960, 600) }
+  apply_all(edit game, [:toggle_serving, each(Input.zoom(1), :zoom(3), :toggle_whole_town)])
+  run_for(edit game, 200)
+
+  // The camera hardly moves by itself while a hand has the tail.
+  if each(false, true) {
+    tail = game.camera.uv_of(guide.lantern_place(game.night))
+    apply_all(edit game, [:press(tail), :move(tail + 0.1)])
+    expect game.night.lantern.is_held
+  }
+
+  game.apply(:rush(1))
+  for _ in 0..150 {
+    expect game.night.is_rushing()
+    game.step()
+    expect game.stage.inset(0.04).has(game.camera.uv_of(game.night.cart.shown_at))
+  }
+}
