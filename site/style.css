@@ -24,7 +24,7 @@ h1 { margin: 0; color: var(--gold); font-size: 2rem; font-style: italic; line-he
 .stage { grid-area: stage; }
 .overlay > aside { grid-area: side; display: grid; gap: 0.4rem; align-content: start; }
 .overlay > footer { grid-area: foot; display: grid; gap: 0.4rem; justify-items: center; }
-.buttons, .notice { pointer-events: auto; }
+.buttons, .notice, .orders button { pointer-events: auto; }
 
 .tally { grid-area: tally; justify-self: center; display: flex; gap: 1.5rem; padding: 0.4rem 1.2rem; text-align: center; white-space: nowrap; }
 .tally .vane { display: grid; place-items: center; height: 1.5em; }
@@ -40,6 +40,7 @@ h1 { margin: 0; color: var(--gold); font-size: 2rem; font-style: italic; line-he
 .orders .count, .orders .state { color: var(--order); }
 .orders .state { grid-area: 2 / 2 / auto / -1; }
 .orders .count { grid-area: 2 / 2; }
+.orders button { grid-area: 3 / 2 / auto / -1; height: 1.75rem; min-height: 0; margin-top: 0.2rem; padding: 0 0.4em; font-size: 1em; font-weight: 700; }
 .order-open { --order: #7fd8ff; }
 .order-filled { --order: #8be36b; }
 .order-missed { --order: #b0a6b4; }
@@ -100,7 +101,8 @@ h1 { margin: 0; color: var(--gold); font-size: 2rem; font-style: italic; line-he
   .overlay { inset: 0.4rem; grid-template: "tally" 2.9rem "side" 6.9rem "toasts" 3.4rem "stage" 1fr "foot" auto / minmax(0, 1fr); }
   .overlay > aside { grid-template: auto 1fr / minmax(0, 1fr) 8.4rem; align-content: stretch; }
   .tally { justify-self: stretch; justify-content: space-between; gap: 0; }
-  .orders { grid-area: 1 / 1 / span 2; }
+  .orders { grid-area: 1 / 1 / span 2; padding-inline: 0.4rem; }
+  .orders button { grid-area: 1 / 4 / span 2; height: auto; margin: 0; }
   .takings { padding: 0.15rem 0.45rem; border-radius: 0.6rem; }
   .takings dd { font-size: 0.8rem; }
   .town-map { border-radius: 0.6rem; }

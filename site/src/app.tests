@@ -96,7 +96,7 @@ fn tally(tab: BrowserTab) -> List<Text> { tab.texts(css(".tally dd"))[..5] }
 fn takings(tab: BrowserTab) -> Text { tab.texts(css(".takings dd"))[0] }
 
 fn orders(tab: BrowserTab) -> List<Text> {
-  tab.texts(css(".orders li > *")).chunks(5).map(parts => parts.join(" | "))
+  tab.texts(css(".orders li > :not(button)")).chunks(5).map(parts => parts.join(" | "))
 }
 
 fn drag(tab: BrowserTab, from: Vec2, to: Vec2) {
@@ -677,4 +677,77 @@ test "those who are about to give up are flagged, and so is the cart, in the pow
   pointer =
     color_at(tab, twin, twin.night.cart.shown_at - vec2(0, 4 + twin.camera.height / 800 * 15))
   expect min(pointer.r, min(pointer.g, pointer.b)) > 200
+}
+
+// Musa has been playing city 10, whose first order has the longest name and the longest due time.
+// Some 300 are in line, and enough of them are from the night market.
+fn open_with_a_rush_button(size: Vec2 = window_size) -> BrowserTab {
+  tab = open_page(size: size, address: "/?city=10", is_drawn: false)
+  tab.set_frame_rate(4)
+  expect not tab.is_visible("Rush")
+  expect becomes_true(45s, () => tab.is_visible("Rush"))
+  tab
+}
+
+test "the Rush button can be read and pressed, hides no figure, and doesn't turn the skewers" {
+  set_time_limit(80m)
+  size = each(vec2(960, 600), vec2(390, 780))
+  tab = open_with_a_rush_button(size: size)
+  tab.click("Watch Musa, the apprentice")
+
+  // A press that got through to the town would have a row to turn.
+  expect becomes_true(20s, () => tab.count(css(".spent")) < 3)
+  (button, panel) = (tab.bounding_box("Rush"), tab.bounding_box(css(".orders")))
+  expect is_legible(button, size) and min(button.width, button.height) >= 24
+  expect button.x + button.width <= panel.x + panel.width
+  expect not tab.overflows_horizontally("Rush") and not tab.overflows_horizontally(css(".orders"))
+  figures = tab.bounding_boxes(css(".orders li > :not(button)"))
+  expect figures.size == 15 and not figures.any(figure => figure.overlaps(button))
+  panels = tab.bounding_boxes(css(".panel:not(:empty), .toast"))
+  for k, one in panels { expect not panels[..k].any(other => other.overlaps(one)) }
+
+  spent = tab.count(css(".spent"))
+  tab.point_at("Rush", button.width / 2, button.height / 2)
+  tab.pointer_down()
+  tab.pointer_up()
+  wait(500ms)
+  expect orders(tab).map(order => order.ends_with("| Rushing")) == [true, false, false]
+  expect tab.count(css(".spent")) <= spent and not tab.is_visible("Rush")
+  expect tab.attribute("Let Musa play", "aria-pressed") == "false"
+
+  expect becomes_true(19s, () => orders(tab)[0].ends_with("150/150 | Filled"))
+  wait(1s)
+  expect tab.texts(css(".toast")).count(toast => toast.contains("Night market order filled!")) == 1
+
+  // The keys still work, though the button that had the focus has gone.
+  tab.press("h")
+  wait(500ms)
+  expect tab.attribute("Hold the line", "aria-pressed") == "true"
+}
+
+test "an order's key presses its button or does nothing, and each night has one rush" {
+  set_time_limit(80m)
+  tab = open_with_a_rush_button()
+  for key in ["2", "3"] { tab.press(key) }
+  wait(500ms)
+  expect tab.is_visible("Follow the Suya Smoke") and tab.is_visible("Rush")
+
+  tab.press("1")
+  wait(500ms)
+  expect tab.is_visible("Rushing") and tab.attribute("Let Musa play", "aria-pressed") == "false"
+  tab.press("h")
+  wait(500ms)
+  held = orders(tab)[0]
+  expect held.contains("| Open, ") and not tab.is_visible("Rush")
+  tab.press("1")
+  wait(500ms)
+  expect orders(tab)[0].split('|').list()[3] == held.split('|').list()[3]
+  expect tab.attribute("Hold the line", "aria-pressed") == "true"
+
+  tab.click("Pause and help")
+  expect tab.has_text(css("dialog"), "Rush an order once a night")
+  tab.click("Start over")
+  wait(500ms)
+  tab.click("Let Musa play")
+  expect becomes_true(120s, () => tab.is_visible("Rush"))
 }

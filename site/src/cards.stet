@@ -3,7 +3,7 @@ import widgets/dialog { Dialog }
 import widgets/shortcuts
 import ./controls
 import ./rules/books { Takings, apology, order_bonus, order_size, stick_price }
-import ./rules/night { Outcome }
+import ./rules/night { Outcome, longest_line_to_rush, rush_seconds }
 import ./rules/stall { stock }
 import ./session
 import ./status { Status, naira }
@@ -43,6 +43,10 @@ pub view Help() {
       <li>
         "You earn {naira(stick_price)} a stick, and {naira(order_bonus)} for each " <b>"order"</b>
         " of {order_size} that's served to its crowd in time. Each person who gives up waiting costs you {naira(apology)}."
+      </li>
+      <li>
+        <b>"Rush"</b>
+        " an order once a night, when enough of its people are in line to fill it and the line is {longest_line_to_rush.with_commas()} or fewer. Press its button or its number, and everyone is served in turn at top speed until it's filled, for up to {rush_seconds} seconds. Holding the line ends it."
       </li>
     </ul>
     <details><summary>"Keys"</summary><shortcuts.Sheet commands={controls.keys}/></details>

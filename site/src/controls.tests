@@ -68,3 +68,8 @@ test "each key fans, leads or bends the way that its label says, and then lets g
     expect (bent.tail().place() - tail).dot(heading) > 2 and not bent.lantern.is_held
   }
 }
+
+test "the keys 1, 2 and 3 each rush the order with that number" {
+  number = each(1..=3)
+  expect keys.filter(key => key.keys == "{number}").map(key => key.id) == [:rush(number)]
+}

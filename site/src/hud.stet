@@ -40,11 +40,22 @@ pub view Orders(orders: [OrderStatus]) {
         <span class="count">"{order.count}/{order_size}"</span>
         <span class="state">
           match order.state {
+            :open if order.is_rushing => "Rushing"
             :open => "Open, {order.in_line.with_commas()} in line"
             :filled => "Filled"
             :missed => "Missed"
           }
         </span>
+        if order.can_rush {
+          <button
+            class="primary"
+            aria-keyshortcuts="{order.number}"
+            aria-description={order.occasion.title}
+            on.click={session.send(:rush(order.number))}
+          >
+            "Rush"
+          </button>
+        }
       </li>
     }
   </ol>

@@ -16,6 +16,8 @@ pub data OrderStatus {
   count: Int,
   state: OrderState,
   in_line: Int,
+  can_rush: Bool,
+  is_rushing: Bool,
 }
 
 // `breeze_degrees` is where it's blowing to, clockwise from east.
@@ -82,6 +84,8 @@ fn orders(night: Night) -> List<OrderStatus> {
       count: entry.count,
       state: night.state_of(entry),
       in_line: night.waiting_from(entry.occasion),
+      can_rush: night.can_rush(k),
+      is_rushing: night.rush is :under_way(order, _) and order == k,
     }
   })
 }

@@ -1,6 +1,6 @@
 import shading { Vec2, vec2 }
 import ./game { Input, game_in_a_funnel }
-import ./rules/night { dawn_tick }
+import ./rules/night { dawn_tick, night_with_guests, queue_up }
 
 test clock {
   0         => "10:00 pm"
@@ -90,4 +90,13 @@ test "wherever the line stands, a turned row makes smoke or the advice says why 
   game.apply(:turn_skewers)
   for _ in 0..10 { game.step() }
   expect blames_the_line(game) == game.night.smoke.wisps.is_empty()
+}
+
+test "each order that can be rushed has a button, until one is, and only that one is rushing" {
+  var night = night_with_guests(100, 50)
+  queue_up(edit night, 150, :football)
+  expect orders(night).map(order => order.can_rush) == [true, true, false]
+  night.start_rush(1)
+  expect orders(night).map(order => order.is_rushing) == [false, true, false]
+  expect not orders(night).any(order => order.can_rush)
 }
