@@ -3,7 +3,8 @@ import widgets/dialog { Dialog }
 import widgets/shortcuts
 import ./controls
 import ./rules/books { Takings, apology, order_bonus, order_size, stick_price }
-import ./rules/night { Outcome, longest_line_to_rush, rush_seconds }
+import ./rules/night { Outcome }
+import ./rules/rush { longest_line_to_rush, rush_seconds }
 import ./rules/stall { stock }
 import ./session
 import ./status { Status, naira }

@@ -71,6 +71,10 @@ pub fn Apprentice.is_sizing_up(self) -> Bool { @funnel?.is_in_rehearsal() == tru
 pub fn Apprentice.play(edit self, edit night: Night) -> ignorable Bool {
   claim result or identical(night, old night)
 
+  // He never rushes, and he only ends a rush if he was already in the middle of a funnel.
+  claim night.rush == old night.rush
+    or (old night.is_rushing() and old @is_busy() and night.rush == :spent)
+
   if night.outcome() is not none { return false }
   is_thinking = night.now % ticks_between_thoughts == 0
   if is_thinking and not @is_busy() {

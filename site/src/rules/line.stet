@@ -74,6 +74,10 @@ pub fn Line.send_one_home(edit self, now: Int) -> Departure? {
 pub fn Line.send_home(edit self, now: Int) -> List<Departure> {
   claim @is_what_remains_of(old self, now)
   claim every order in @stall.queue { @stall.keeps(order, now) }
+  claim if @stall.meat > 0 {
+    @stall.queue == (old @stall.queue).filter(order => now < order.leaves_at)
+  }
+
   claim @stall.gone_home == old @stall.gone_home + result.size
   claim if @stall.meat > 0 {
     result.size == (old @stall.queue).count(order => order.leaves_at <= now)
@@ -82,6 +86,11 @@ pub fn Line.send_home(edit self, now: Int) -> List<Departure> {
   var departures = List<Departure>()
   while @send_one_home(now) is some(gone) {
     invariant @stall.gone_home == old @stall.gone_home + departures.size
+    invariant if @stall.meat > 0 {
+      @stall.queue.filter(order => now < order.leaves_at)
+        == (old @stall.queue).filter(order => now < order.leaves_at)
+    }
+
     invariant if @stall.meat > 0 {
       departures.size + @stall.queue.count(order => order.leaves_at <= now)
         == (old @stall.queue).count(order => order.leaves_at <= now)

@@ -16,6 +16,10 @@ import ./lantern { Lantern }
 import ./line { Departure, Line }
 import ./mote { Mote }
 import ./routes { Routes }
+import ./rush {
+  Rush, a_sale_brings_guests_nearer, first, guests_among, longest_line_to_rush, loses_a_guest,
+  rush_seconds,
+}
 import ./smoke { Smoke }
 import ./stall { Order }
 import ./walls { Walls }
@@ -24,13 +28,6 @@ import ./walls { Walls }
 pub const dawn_tick = 8 * 60 * ticks_per_second
 pub const departure_ticks = 4 * ticks_per_second
 const ticks_between_searches = 15
-
-// A rush sells a stick in each tick, so that's time enough to serve the longest line in its order.
-pub const rush_seconds = 20
-pub const longest_line_to_rush = 1_000
-
-// `order` is a position in the books' entries, and `ends_at` is the last tick of the rush.
-pub type Rush = unused | under_way(order: Int, ends_at: Int) | spent
 
 // `crossed` is a win: sold out, with the far side reached.
 pub type Outcome = crossed | sold_out_short | dawn
@@ -70,6 +67,8 @@ pub type Night {
   claim @books.sold == @line.stall.sold
   // No more people are paid than have gone home.
   claim 0 <= @books.gave_up <= @line.stall.gone_home
+  // A rush is for one of the night's orders, and the line is never held during one.
+  claim if @rush is :under_way(order, _) { 0 <= order < @books.entries.size and @is_serving }
 
 pub fn Night.new(city: City) -> Night {
   // So what's proved of the city is true of the night that's played in it.
@@ -77,7 +76,7 @@ pub fn Night.new(city: City) -> Night {
   claim result.cart.grill() == city.start and city.ground.is_open(city.start)
   claim result.line.stall.meat == 3_000 and result.smoke.wisps.is_empty()
   claim every number: Int { not result.crowd.is_customer(number) }
-  claim not result.has_crossed and result.ended_at is none
+  claim not result.has_crossed and result.ended_at is none and result.rush == :unused
   claim result.books.are_for(city.orders) and result.books.gave_up == 0
 
   street = city.plan.streets[0]
@@ -125,6 +124,13 @@ pub fn Night.waiting_from(self, occasion: Occasion) -> Int {
 }
 
 pub fn Night.can_rush(self, order: Int) -> Bool {
+  claim result
+    == (@rush == :unused
+      and @line.stall.queue.size <= 1_000
+      and @books.entries.get(order) is some(entry)
+      and @state_of(entry) == :open
+      and entry.count + guests_among(@line.stall.queue, entry.occasion) >= 150)
+
   entry = @books.entries.get(order) else return false
   @rush is :unused
     and @state_of(entry) == :open
@@ -133,6 +139,16 @@ pub fn Night.can_rush(self, order: Int) -> Bool {
 }
 
 pub fn Night.is_rushing(self) -> Bool { @rush is :under_way(_, _) }
+
+// A rush is on and has time left, and those whom it will reach in that time are enough to fill its
+// order.
+spec fn Night.is_rush_on_course(self) -> Bool {
+  :under_way(order, ends_at) = @rush else return false
+  (entry, queue) = (@books.entries[order], @line.stall.queue)
+  @now < ends_at
+    and @state_of(entry) == :open
+    and entry.count + guests_among(first(queue, ends_at - @now), entry.occasion) >= 150
+}
 
 pub fn Night.tail(self) -> Point { @line.places.last() else @cart.counter() }
 
@@ -170,6 +186,7 @@ pub fn Night.let_go(edit self) {
 
 pub fn Night.serve_or_hold(edit self, is_serving: Bool) {
   claim identical(self, Night { ..old self, is_serving, rush: @rush })
+  claim @rush == if old @rush is :under_way(_, _) and not is_serving { :spent } else { old @rush }
 
   if not is_serving and @is_rushing() { @rush = :spent }
   @is_serving = is_serving
@@ -177,6 +194,11 @@ pub fn Night.serve_or_hold(edit self, is_serving: Bool) {
 
 pub fn Night.start_rush(edit self, order: Int) {
   claim identical(self, Night { ..old self, is_serving: @is_serving, rush: @rush })
+  claim if (old self).can_rush(order) {
+    @rush == :under_way(order, @now + 20 * 60) and @is_rush_on_course()
+  } else {
+    identical(self, old self)
+  }
 
   if not @can_rush(order) { return }
   (@is_serving, @rush) = (true, :under_way(order, @now + rush_seconds * ticks_per_second))
@@ -250,11 +272,44 @@ pub fn Night.step(edit self) {
   // Nothing is earned or paid once the night has ended.
   claim if old @line.stall.meat == 0 or old @now >= dawn_tick { identical(@books, old @books) }
 
+  // A rush goes on just while its order is open and it has time left, and then it's spent for good.
+  claim @rush
+    == if old @rush is :under_way(order, ends_at)
+        and (@state_of(@books.entries[order]) != :open or @now >= ends_at) {
+          :spent
+        } else {
+          old @rush
+        }
+
+  // It stays on course until its order is filled or missed, unless one of its people gives up. So
+  // its time can't run out while the order is open.
+  claim if old @rush is :under_way(order, _) and (old self).is_rush_on_course() {
+    @state_of(@books.entries[order]) != :open
+      or @is_rush_on_course()
+      or loses_a_guest(unserved, @books.entries[order].occasion, @now)
+  }
+
+  // The usual pace is counted from the last sale, rushed or not.
+  claim @next_sale
+    == if sales == 1 { @now + max(6, 32 - unserved.size / 4) } else { old @next_sale }
+
   @now += 1
   @serve()
   prove @line.stall.queue == unserved
   @lose_the_impatient()
+  spec stayed = @line.stall.queue
   @bring_followers()
+  proof if old @rush is :under_way(order, ends_at) {
+    a_sale_brings_guests_nearer(
+      old @line.stall.queue,
+      stayed,
+      @line.stall.queue,
+      ends_at - old @now,
+      (old @books.entries)[order].occasion,
+      @now,
+    )
+  }
+
   @move_line()
   @move_cart()
   @blow_smoke()
@@ -280,7 +335,7 @@ spec fn Night.only_smoke_lured(self, before: Crowd) -> Bool {
 
 spec fn Night.is_sale_due(self, tick: Int) -> Bool {
   @is_serving
-    and (@next_sale <= tick or @is_rushing())
+    and (@next_sale <= tick or @rush is :under_way(_, _))
     and tick < dawn_tick
     and @line.stall.meat > 0
     and @line.places.size > 0
@@ -288,12 +343,12 @@ spec fn Night.is_sale_due(self, tick: Int) -> Bool {
 
 fn Night.serve(edit self) {
   if not @is_serving or @now >= dawn_tick or (@now < @next_sale and not @is_rushing()) { return }
-  served = @line.serve(@now) else return
-  @next_sale = @now + serving_ticks(@line.places.size)
 
   // Where the line lies along the trail, a rushing grill would be under someone new in each tick,
   // and nobody would have time to step off it.
   lingers = @is_rushing() and @is_smothered()
+  served = @line.serve(@now) else return
+  @next_sale = @now + serving_ticks(@line.places.size)
   @cart.roll_to(Stop { at: served.from, has_lamp: true }, lingers: lingers)
   if served.customer.occasion is some(occasion) { @fed.get_or_insert(occasion, 0) += 1 }
   @books.record_sale(Sale { buyer: served.customer.occasion, tick: @now })
@@ -321,6 +376,7 @@ fn Night.lose_the_impatient(edit self) {
 
 fn Night.bring_followers(edit self) {
   claim identical(@line, old @line) or @has_one_newcomer(old @line)
+  claim (@rush, @next_sale) == old (@rush, @next_sale)
   claim identical(
     (@now, @walls, @smoke, @crowd, @cart, @books, @departures, @has_crossed, @ended_at),
     old (@now, @walls, @smoke, @crowd, @cart, @books, @departures, @has_crossed, @ended_at),
@@ -372,6 +428,7 @@ fn Night.move_cart(edit self) {
 fn Night.blow_smoke(edit self) {
   claim @smoke_kept_out(old @smoke) and @only_smoke_lured(old @crowd)
   claim @walls.ground == old @walls.ground and @walls.line == @line.places
+  claim (@rush, @next_sale) == old (@rush, @next_sale)
   claim identical(
     (@now, @line, @cart, @books, @departures, @has_crossed, @ended_at),
     old (@now, @line, @cart, @books, @departures, @has_crossed, @ended_at),
