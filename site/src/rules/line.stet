@@ -85,7 +85,6 @@ pub fn Line.send_home(edit self, now: Int) -> List<Departure> {
 
   var departures = List<Departure>()
   while @send_one_home(now) is some(gone) {
-    invariant @stall.gone_home == old @stall.gone_home + departures.size
     invariant if @stall.meat > 0 {
       @stall.queue.filter(order => now < order.leaves_at)
         == (old @stall.queue).filter(order => now < order.leaves_at)

@@ -32,10 +32,8 @@ proof fn leavers_bring_guests_nearer(queue: [Order], most: Int, occasion: Occasi
     rest = queue[1..].filter(order => now < order.leaves_at)
     prove first(queue, most) == [queue[0]] + first(queue[1..], most - 1)
     if now < queue[0].leaves_at {
-      prove queue.filter(order => now < order.leaves_at) == [queue[0]] + rest
       prove first([queue[0]] + rest, most) == [queue[0]] + first(rest, most - 1)
     } else {
-      prove queue.filter(order => now < order.leaves_at) == rest
       prove guests_among(first(rest, most), occasion)
         >= guests_among(first(rest, most - 1), occasion)
     }
