@@ -39,8 +39,7 @@ What's proved of people, smoke and the beach is proved of `Night.step`, the tick
 - *Only tested:* Smoke comes only from turned skewers, everyone breathes five times a second, strollers are where their walk has taken them, and each customer does get to the tail.
 
 **They're served strictly in order.**
-- *Proved:* People join at the back, a sale goes to whoever is at the front, and nobody who's waiting has been passed over. Nothing is sold while the line is held, or from dawn on. Each person has from 45 to 90 seconds of patience, and goes home unserved exactly when that or the meat runs out. The sticks that are sold and left always add up to 3,000, and everyone who joined is waiting, served or gone home.
-- *Only tested:* How long the cart takes between sales.
+- *Proved:* People join at the back, a sale goes to whoever is at the front, and nobody who's waiting has been passed over. Nothing is sold while the line is held, or from dawn on. Each person has from 45 to 90 seconds of patience, and goes home unserved exactly when that or the meat runs out. The sticks that are sold and left always add up to 3,000, and everyone who joined is waiting, served or gone home. Outside a rush, a sale is followed by a wait of 32 ticks, less one for every four people in line, and never under six. A tick is a sixtieth of a second.
 
 **Smoke never passes through a building or a tightly packed line.** Here "within half a meter" means both across and down.
 - *Proved of the smoke:* Every wisp starts at the grill, and moves at most half a meter in a tick. No part of its move is in a building or within half a meter of anyone in line, so it can't get between two people who stand within half a meter of each other. A wisp that the line steps onto is put out.
@@ -50,7 +49,7 @@ What's proved of people, smoke and the beach is proved of `Night.step`, the tick
 
 **People in line step clear of the grill,** whether or not service is held. Someone is on it if they're within half a meter of the square meter that its smoke rises from.
 - *Proved:* All that's proved above of the order, the line and the smoke also holds while they step aside.
-- *Only tested:* That they do step aside, and the limit of three seconds. In slow/sell_out.stet's thousand nights, no cloud waits a whole second unless the tail is being dragged. On open ground, anyone over 10 m along the line from the grill moves less than a meter. Where the only way round is past a building's corner, the line behind may have to step up further. A drag that's too gentle to move the line at the grill leaves it free to step aside. Where the trail doubles back, the grill moves along it to keep out from under the counter, which the first in line can't leave.
+- *Only tested:* That they do step aside, and the limit of three seconds. In slow/sell_out.stet's thousand nights, no cloud waits a whole second unless the tail is being dragged. On open ground, anyone over 10 m along the line from the grill moves less than a meter. Where the only way round is past a building's corner, the line behind may have to step up further. A drag that's too gentle to move the line at the grill leaves it free to step aside. Where the trail doubles back, the grill moves along it to keep out from under the counter, which the first in line can't leave. In a rush it lingers while people step off it, and then catches up with the counter, which it never trails by over 12 m.
 
 **Every city can be sold out.**
 - *Proved:* For every seed, the city has 30,000 people, which is more than there are sticks, and the spot where each stands or starts their stroll is joined to the grill by open ground.
@@ -63,6 +62,10 @@ What's proved of people, smoke and the beach is proved of `Night.step`, the tick
 **An order is filled exactly when 150 of its own crowd have been served in time, and it pays once.**
 - *Proved:* The books have each sale, with its time and the crowd of whoever was first in line, and no other. An order is filled just when they have 150 to its crowd before it's due, and missed just when they don't and its time or the night has run out. The night's orders are the city's, and never change.
 - *Only tested:* Which crowds order and when, and that the clock on the page shows the due time in that same tick. A player who marks the beach, taps and fans east fills all three in 2 of cities 1 to 60.
+
+**A rush fills its order within 20 seconds, and there's at most one a night.**
+- *Proved:* An order can be rushed just when it's open, its count and its people in line come to 150, at most 1,000 are in line, and the night hasn't had a rush. Trying any other changes nothing. The rush then fills it within 20 seconds, unless one of its people gives up, the line is held, or its time, the meat or the night runs out first. It ends just when its order is filled or missed, the line is held or the 20 seconds are up, and is then spent for the night. Musa never starts one. All that's proved above of the queue, the smoke and the books also holds during a rush.
+- *Only tested:* The button, the keys, the camera, taking over from Musa, and that he doesn't hold the line during a rush. A night without a rush is only compared with how it used to play by its result: Musa wins city 5 with ₦1,694,800, as he did.
 
 **The takings are what sticks and orders earned, less what was paid to those who gave up.**
 - *Proved:* They're ₦500 for each stick that's sold and ₦100,000 for each filled order, less ₦200 for each person whose patience ran out before the meat or the night did. They don't change once the night has ended.
@@ -78,7 +81,7 @@ What's proved of people, smoke and the beach is proved of `Night.step`, the tick
 **An empty cart goes where it's sent.**
 - *Only tested:* It reaches a mark that's 10 m away across open ground within 12 seconds, in any direction, however long it has been pushed before. It rolls at most 1.8 m a second, and leaves no lamps.
 
-The proofs are about calls that return, and don't rule out a panic or an endless loop. None is about the picture, the controls, or the verdict on a night. Tests in a browser look for the crowds, the line, the smoke, the cart, its trail and the town where the rules have them, and read the figures on the page. They also tap, swipe, drag, scroll, pinch and use the keys, follow Musa to the next city, win a night and reload, and check that no panel hides the cart or the lantern on a laptop or a phone. A wisp is drawn as a puff a few meters wide, so someone at the edge of a cloud may not have smelled it yet. The grains of pepper are the wisps' true places. The cart is drawn larger than its grill, so it can hide people who have stepped clear.
+The proofs are about calls that return, and don't rule out a panic or an endless loop. None is about the picture, the controls, or the verdict on a night. Tests in a browser look for the crowds, the line, the smoke, the cart, its trail and the town where the rules have them, and read the figures on the page. They also tap, swipe, drag, scroll, pinch and use the keys, rush an order, follow Musa to the next city, win a night and reload, and check that no panel hides the cart or the lantern on a laptop or a phone. A wisp is drawn as a puff a few meters wide, so someone at the edge of a cloud may not have smelled it yet. The grains of pepper are the wisps' true places. The cart is drawn larger than its grill, so it can hide people who have stepped clear.
 
 ## The code
 
