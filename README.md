@@ -32,23 +32,25 @@ It's written in Stet, and needs a browser that has WebGPU.
 
 ## Its rules
 
-What's proved of people, smoke and the beach is proved of `Night.step`, the tick that the page runs, and it's proved that no move of the player's changes the smoke, the crowd or the line between ticks.
+The game advances in ticks, sixty to a second of its own clock. The proofs cover each tick (`Night.step`) and each of the player's moves, none of which can change the smoke, the crowd or the line between ticks. They don't rule out a crash or an endless loop. None covers the picture, the controls, the figures on the page, or whether a night is called a win.
+
+The cart has two ends: the *grill*, where smoke rises, and the *counter*, where people are served. "Half a meter" means up to that much east or west, and up to that much north or south.
 
 **People join only when smoke reaches them.**
 - *Proved:* A person becomes a customer exactly when they first take a breath in a square meter that has a wisp of smoke in it. Each customer is either on their way to the line or has joined it, just once, and nobody else ever joins.
-- *Only tested:* Smoke comes only from turned skewers, everyone breathes five times a second, strollers are where their walk has taken them, and each customer does get to the tail.
+- *Only tested:* Turning the skewers makes smoke and nothing else does, everyone breathes five times a second, strollers are where their walk has taken them, and each customer does get to the tail.
 
 **They're served strictly in order.**
-- *Proved:* People join at the back, a sale goes to whoever is at the front, and nobody who's waiting has been passed over. Nothing is sold while the line is held, or from dawn on. Each person has from 45 to 90 seconds of patience, and goes home unserved exactly when that or the meat runs out. The sticks that are sold and left always add up to 3,000, and everyone who joined is waiting, served or gone home. Outside a rush, a sale is followed by a wait of 32 ticks, less one for every four people in line, and never under six. A tick is a sixtieth of a second.
+- *Proved:* People join at the back, a sale goes to whoever is at the front, and nobody who's waiting has been passed over. Nothing is sold while the line is held, or from dawn on. Each person has from 45 to 90 seconds of patience, and goes home unserved exactly when that or the meat runs out. The sticks that are sold and left always add up to 3,000, and everyone who joined is waiting, served or gone home. Outside a rush, a sale is followed by a wait of 32 ticks, less one for every four people in line, and never under six.
 
-**Smoke never passes through a building or a tightly packed line.** Here "within half a meter" means both across and down.
+**Smoke never passes through a building or a tightly packed line.**
 - *Proved of the smoke:* Every wisp starts at the grill, and moves at most half a meter in a tick. No part of its move is in a building or within half a meter of anyone in line, so it can't get between two people who stand within half a meter of each other. A wisp that the line steps onto is put out.
 - *Proved of the line:* It never has a gap, even for a tick, whoever leaves and however it's dragged. Everyone in it is on open ground, within half a meter of the person in front or of the counter. When someone goes home, those behind step up a place at once. No place in the line moves over half a meter in a tick, and nor does the counter from one stop to the next.
-- *Checked as each night begins:* The grill and the counter start on open ground. The proofs rest on that, and the page panics if it's false.
+- *Checked as each night begins:* The grill and the counter start on open ground. The proofs rest on that, and the night doesn't start if it's false.
 - *Only tested:* The line shelters from the breeze and the fan, and funnels smoke round a corner.
 
 **People in line step clear of the grill,** whether or not service is held. Someone is on it if they're within half a meter of the square meter that its smoke rises from.
-- *Proved:* All that's proved above of the order, the line and the smoke also holds while they step aside.
+- *Proved:* Stepping aside breaks none of the rules above about serving, the line or the smoke.
 - *Only tested:* That they do step aside, and the limit of three seconds. In slow/sell_out.stet's thousand nights, no cloud waits a whole second unless the tail is being dragged. On open ground, anyone over 10 m along the line from the grill moves less than a meter. Where the only way round is past a building's corner, the line behind may have to step up further. A drag that's too gentle to move the line at the grill leaves it free to step aside. Where the trail doubles back, the grill moves along it to keep out from under the counter, which the first in line can't leave. In a rush it lingers while people step off it, and then catches up with the counter, which it never trails by over 12 m.
 
 **Every city can be sold out.**
@@ -60,20 +62,21 @@ What's proved of people, smoke and the beach is proved of `Night.step`, the tick
 - *Only tested:* The verdict that follows from that, and the distance on the closing card.
 
 **An order is filled exactly when 150 of its own crowd have been served in time, and it pays once.**
-- *Proved:* The books have each sale, with its time and the crowd of whoever was first in line, and no other. An order is filled just when they have 150 to its crowd before it's due, and missed just when they don't and its time or the night has run out. The night's orders are the city's, and never change.
-- *Only tested:* Which crowds order and when, and that the clock on the page shows the due time in that same tick. A player who marks the beach, taps and fans east fills all three in 2 of cities 1 to 60.
+- *Proved:* Every sale is recorded, with its time and its buyer's crowd, and nothing else is. An order is filled exactly when 150 sales to its crowd came before its due time. It's missed exactly when it's short of that and its time or the night has run out. The night's orders are the city's, and never change.
+- *Only tested:* Which crowds order and when, and that an order falls due just as the page's clock shows its time. Nothing proves that a city's three orders can all be filled. A player who marks the beach, taps and fans east fills all three in 2 of cities 1 to 60.
 
-**A rush fills its order within 20 seconds, and there's at most one a night.**
-- *Proved:* An order can be rushed just when it's open, its count and its people in line come to 150, at most 1,000 are in line, and the night hasn't had a rush. Trying any other changes nothing. The rush then fills it within 20 seconds, unless one of its people gives up, the line is held, or its time, the meat or the night runs out first. It ends just when its order is filled or missed, the line is held or the 20 seconds are up, and is then spent for the night. Musa never starts one. All that's proved above of the queue, the smoke and the books also holds during a rush.
-- *Only tested:* The button, the keys, the camera, taking over from Musa, and that he doesn't hold the line during a rush. A night without a rush is only compared with how it used to play by its result: Musa wins city 5 with ₦1,694,800, as he did.
+**A rush fills its order within 20 seconds if its people, its time and the meat last, and there's at most one a night.**
+- *Proved:* An order can be rushed exactly when it's open, its count and its people in line come to 150 or more, at most 1,000 are in line, and the night hasn't had a rush. Trying to rush any other order changes nothing. A rush fills its order within 20 seconds, unless one of its people gives up, you hold the line, or its time, the meat or the night runs out first. It ends exactly when its order is filled or missed, you hold the line or the 20 seconds are up, and is then spent for the night. Musa never starts one. A rush breaks none of the proved rules above.
+- *Not promised:* That there's time or meat enough when the button shows. Everyone who's ahead of the order's people takes a tick and a stick, so a late rush can end before any of them is served.
+- *Only tested:* The button, the keys, the camera, taking over from Musa, and that he doesn't hold the line during a rush. That a night without a rush plays as it used to is tested by one result: Musa still wins city 5 with ₦1,694,800.
 
 **The takings are what sticks and orders earned, less what was paid to those who gave up.**
 - *Proved:* They're ₦500 for each stick that's sold and ₦100,000 for each filled order, less ₦200 for each person whose patience ran out before the meat or the night did. They don't change once the night has ended.
 - *Only tested:* The figures and announcements on the page.
 
 **Only a win of your own can be your best.**
-- *Proved:* A night is recorded just when it's a win without help that beats that city's best, and no best is lowered or lost by it. Musa never changes the night without reporting a move.
-- *Only tested:* That the page passes on his report, the verdict and the takings, and that the browser keeps the result.
+- *Proved:* A night becomes its city's best exactly when it's a win, Musa didn't help, and it beats the best so far. That never lowers or loses another best. Whenever Musa changes anything, he reports that he has helped.
+- *Only tested:* That the page gives that rule the right verdict, takings and report of help, and that the browser keeps the best. One that it couldn't save still shows as your best until you reload, and is then lost.
 
 **Musa fills the orders, and shows a funnel.**
 - *Only tested:* He wins with all three filled in city 1, and in 466 of cities 1 to 500. He funnels in 352 of those 500, and in 13 of cities 1 to 20. The tests replay ten of the 13 without the bend, and it always lures at least half as many again, and 30 more. In city 1 it lures 457 of the wedding, against none.
@@ -81,7 +84,7 @@ What's proved of people, smoke and the beach is proved of `Night.step`, the tick
 **An empty cart goes where it's sent.**
 - *Only tested:* It reaches a mark that's 10 m away across open ground within 12 seconds, in any direction, however long it has been pushed before. It rolls at most 1.8 m a second, and leaves no lamps.
 
-The proofs are about calls that return, and don't rule out a panic or an endless loop. None is about the picture, the controls, or the verdict on a night. Tests in a browser look for the crowds, the line, the smoke, the cart, its trail and the town where the rules have them, and read the figures on the page. They also tap, swipe, drag, scroll, pinch and use the keys, rush an order, follow Musa to the next city, win a night and reload, and check that no panel hides the cart or the lantern on a laptop or a phone. A wisp is drawn as a puff a few meters wide, so someone at the edge of a cloud may not have smelled it yet. The grains of pepper are the wisps' true places. The cart is drawn larger than its grill, so it can hide people who have stepped clear.
+**The page** is only tested. Tests in a browser look for the crowds, the line, the smoke, the cart, its trail and the town where the rules have them, and read the figures on the page. They also tap, swipe, drag, scroll, pinch and use the keys, rush an order, follow Musa to the next city, win a night and reload, and check that no panel hides the cart or the lantern on a laptop (960 by 600) or a phone (390 by 780). A wisp is drawn as a puff a few meters wide, so someone at the edge of a cloud may not have smelled it yet. The grains of pepper are the wisps' true places. The cart is drawn larger than its grill, so it can hide people who have stepped clear.
 
 ## The code
 
