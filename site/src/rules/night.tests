@@ -685,3 +685,36 @@ test "in an alley with no room to step aside, a rush doesn't leave the grill beh
     expect night.cart.grill().distance_to(night.cart.counter()) <= 12
   }
 }
+
+// ## The ends of the beach
+
+fn is_heaped(night: Night) -> Bool {
+  (places, counter) = (night.line.places, night.cart.counter())
+  places.size >= 100 and places.all(place => place.distance_to(counter) <= 10)
+}
+
+// The player marks the beach once, and then only taps and fans. Returns where the cart went.
+fn play_with_no_heap(city: City) -> List<Point> {
+  var night = Night(city)
+  night.pull_tail(city.plan.landing().place())
+  night.let_go()
+  while night.outcome() is none {
+    beat = night.now % (3 * ticks_per_second)
+    if beat == 0 and night.line.places.size < 300 { night.turn_skewers() }
+    if beat == ticks_per_second {
+      night.fan(vec2(if night.has_crossed { -1 } else { 1 }, 0), 0.8)
+    }
+
+    night.step()
+    expect not is_heaped(night)
+  }
+
+  night.cart.trail.map(stop => stop.at)
+}
+
+test "a cart that follows its line to the north end of the beach comes away again" {
+  set_time_limit(5m)
+  trail = play_with_no_heap(City(6))
+  arrival = trail.find_where(stop => stop.place().y < 12) else panic("it never got there")
+  expect trail[arrival..].any(stop => stop.distance_to(trail[arrival]) > 50)
+}
