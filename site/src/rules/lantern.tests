@@ -1,10 +1,21 @@
+import math { tau }
+import random
+import ../town/city { City }
+import ../town/plan { beach_x }
+import ../town/shapes { between }
+
 // A street that goes east along y = 100, and has a side street that goes north at x = 60.
 fn junction() -> Ground {
   Ground(place => (place.y - 100).abs() < 6 or ((place.x - 60).abs() < 6 and place.y < 100))
 }
 
-fn grow(edit lantern: Lantern, ground: Ground, people: Int) -> List<Vec2> {
-  var tail = Point.near(vec2(20, 100)), places = List<Vec2>()
+fn grow(
+  edit lantern: Lantern,
+  ground: Ground,
+  people: Int,
+  from: Vec2 = vec2(20, 100),
+) -> List<Vec2> {
+  var tail = Point.near(from), places = List<Vec2>()
   for k in 0..people {
     if k % 5 == 0 {
       var routes = Routes(tail.cell())
@@ -38,4 +49,28 @@ test "a hand over a roof marks the street beside it" {
   var lantern = Lantern(vec2(1, 0))
   lantern.pull(junction(), Point.near(vec2(20, 100)), vec2(20, 50))
   expect lantern.mark == vec2(20, 94)
+}
+
+// Any hundred people in a row may be the whole line, once those in front have been served.
+test "however a line comes to an end of the beach, it stays spread out there and comes away" (
+  seed: u32,
+) {
+  set_time_limit(120s)
+  ground = City(seed).ground
+  var rng = random.new(seed)
+  for _ in 0..50 {
+    edge: F32 = if rng.chance(0.5) { 0 } else { grid.rows }
+    from = vec2(beach_x + between(edit rng, 0, 22), (edge - between(edit rng, 0, 40)).abs())
+    if not ground.is_open(Point.near(from)) { continue }
+    var lantern = Lantern(direction(between(edit rng, 0, tau)))
+    lantern.strokes = rng.below(5000)
+    places = grow(edit lantern, ground, 600, from: from)
+    for k in 0..400 {
+      if (places[k].y - edge).abs() > 12 { continue }
+      expect places[k..k + 200].any(place => (place.y - edge).abs() > 15)
+      for first in max(k - 99, 0)..=k by 11 {
+        expect places[first..first + 100].any(place => (place - places[first]).length() > 10)
+      }
+    }
+  }
 }

@@ -718,3 +718,37 @@ test "a cart that follows its line to the north end of the beach comes away agai
   arrival = trail.find_where(stop => stop.place().y < 12) else panic("it never got there")
   expect trail[arrival..].any(stop => stop.distance_to(trail[arrival]) > 50)
 }
+
+test "a line that's left to itself never heaps up in the first forty cities" {
+  set_time_limit(20m)
+  _ = play_with_no_heap(City(u32(each(1..=40))))
+}
+
+// They come one at a time, and each stands where the lantern says.
+fn let_join(edit night: Night, count: Size) {
+  for customer in customers_at(vec2(5, 5), count) {
+    night.followers.push(Follower { customer, at: night.tail() })
+    step_with_no_gap(edit night)
+  }
+}
+
+test "a line that's dragged to either end of the beach and let go turns, and goes on growing" {
+  set_time_limit(120s)
+  (edge, outward) = each((F32(0), vec2(0, -1)), (F32(grid.rows), vec2(0, 1)))
+  end = vec2(beach_x + F32(each(1, 8, 15)), edge)
+  var night = Night(City(6))
+  (night.crowd, night.is_serving) = (Crowd([]), false)
+  night.cart = Cart(Point.near(end - outward * 20), outward)
+  let_join(edit night, 60)
+  night.pull_tail(end + outward * 30)
+  run_for(edit night, 5)
+  expect (night.tail().place() - end).length() < 1
+
+  night.let_go()
+  let_join(edit night, 300)
+  places = night.line.places
+  expect places.size == 360 and (night.tail().place().y - edge).abs() > 20
+  for k in 0..=260 {
+    expect places[k..k + 100].any(place => place.distance_to(places[k]) > 10)
+  }
+}
