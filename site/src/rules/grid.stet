@@ -23,6 +23,11 @@ pub data Step { x: Stride, y: Stride }
 
 pub fn seconds(ticks: Int) -> F32 { F32(ticks) / ticks_per_second }
 
+pub fn is_in_town(place: Vec2) -> Bool { 0 <= place.x < columns and 0 <= place.y < rows }
+
+// How far it is to the north or the south edge, where the beach ends. It's negative beyond them.
+pub fn distance_to_an_end(place: Vec2) -> F32 { min(place.y, rows - place.y) }
+
 // The nearest point that's inside the town.
 pub fn Point.clamped(x: Int, y: Int) -> Point {
   Point { x: x.clamp(0, columns * cell_size - 1), y: y.clamp(0, rows * cell_size - 1) }

@@ -23,12 +23,21 @@ pub fn Ground.walk(self, from: Point, step: Step) -> Point {
 }
 
 // How far someone at `from` can see along a direction of length 1, up to `limit` cells. People walk
-// where they can see, so this doesn't look between two buildings that meet at a corner.
-pub fn Ground.sight(self, from: Vec2, direction: Vec2, limit: F32) -> F32 {
+// where they can see, so this doesn't look between two buildings that meet at a corner, or out of
+// town unless it's asked to.
+pub fn Ground.sight(
+  self,
+  from: Vec2,
+  direction: Vec2,
+  limit: F32,
+  looks_out_of_town: Bool = false,
+) -> F32 {
   var seen: F32 = 0
   var last = Point.near(from)
   while seen < limit {
-    next = Point.near(from + direction * (seen + 0.5))
+    place = from + direction * (seen + 0.5)
+    if not (looks_out_of_town or grid.is_in_town(place)) { return seen }
+    next = Point.near(place)
     if not @is_open(next) or not @is_open(Point { x: next.x, y: last.y }) { return seen }
     (seen, last) = (seen + 0.5, next)
   }

@@ -17,3 +17,11 @@ test "there's no view between two buildings that meet at a corner" {
   ground = Ground(place => (place.x < 10) == (place.y < 10))
   expect not ground.can_see(vec2(9.9, 9.9), vec2(15, 15))
 }
+
+test "the edge of town cuts off the view, on every side" {
+  ground = Ground(_ => true)
+  for way in [vec2(-1, 0), vec2(0, -1)] {
+    expect ground.sight(vec2(4.25, 4.25), way, 20) == 4
+    expect ground.sight(vec2(grid.columns, grid.rows) - 4.25, -way, 20) == 4
+  }
+}

@@ -1,15 +1,19 @@
 // The last person in line holds a lantern, and each newcomer stands just beyond it. It moves like
 // the nib of a pen: it keeps to a course, and curls from side to side as it goes.
 import shading { Vec2, direction, mix, noise, smoothstep, vec2 }
-import ./grid { Point, Step }
+import ./grid { Point, Step, distance_to_an_end }
 import ./ground { Ground }
 import ./rope { spacing }
 import ./routes { Routes, heading_along }
 
 const stroke_length = spacing * 0.99
 
+// The line has to double back at either end of the beach, and loops on top of that would tie it in
+// a knot. So it doesn't loop within this many cells of an end.
+const turning_room: F32 = 19
+
 // `mark` is where the player has pulled the lantern. The line grows toward it along `path`, even
-// after it's let go. `strokes` counts the places that it has given out.
+// after it's let go. `strokes` counts the places that it has given out since its flourish began.
 pub type Lantern {
   pub readonly mark: Vec2? = none,
   pub readonly is_held: Bool = false,
@@ -54,6 +58,7 @@ pub fn Lantern.next_place(edit self, ground: Ground, tail: Point) -> Point {
   claim result.touches(tail) and (result == tail or ground.is_open(result))
 
   @strokes += 1
+  if distance_to_an_end(tail.place()) < turning_room { @keep_from_looping(tail.place()) }
   @set_course(ground, tail.place())
   wanted = (@course + @flourish()).normalize_or_zero()
   @heading = turn_aside(ground, tail.place(), turn_toward(@heading, wanted, 0.27), 2)
@@ -68,6 +73,14 @@ pub fn Lantern.next_stop(edit self, ground: Ground, counter: Point) -> Point {
   @strokes += 1
   @face(turn_toward(@heading, @way_to_mark(ground, counter.place()), 0.6))
   ground.walk(counter, Step.along(@heading * stroke_length))
+}
+
+// A line that's growing fast can pass its mark between two searches, and would come round again.
+fn Lantern.keep_from_looping(edit self, tail: Vec2) {
+  @strokes = 0
+  if @mark is some(mark) and (mark - tail).length() < 3 and not @is_held {
+    (@mark, @path) = (none, [])
+  }
 }
 
 fn Lantern.set_course(edit self, ground: Ground, tail: Vec2) {

@@ -735,7 +735,7 @@ fn let_join(edit night: Night, count: Size) {
 test "a line that's dragged to either end of the beach and let go turns, and goes on growing" {
   set_time_limit(120s)
   (edge, outward) = each((F32(0), vec2(0, -1)), (F32(grid.rows), vec2(0, 1)))
-  end = vec2(beach_x + F32(each(1, 8, 15)), edge)
+  end = vec2(beach_x + F32(each(0..18)), edge)
   var night = Night(City(6))
   (night.crowd, night.is_serving) = (Crowd([]), false)
   night.cart = Cart(Point.near(end - outward * 20), outward)

@@ -127,6 +127,7 @@ fn lean(places: [Vec2], k: Int, ground: Ground, pull: Vec2) -> Vec2 {
   along = places[min(k + 6, places.size - 1)] - places[max(k - 6, 0)]
   sideways = along.normalize_or_zero().perpendicular()
   part = sideways * pull.dot(sideways)
-  has_room = ground.is_open(Point.near(places[k] + part.normalize_or_zero() * 1.5))
+  beside = places[k] + part.normalize_or_zero() * 1.5
+  has_room = grid.is_in_town(beside) and ground.is_open(Point.near(beside))
   if has_room { part } else { Vec2.zero() }
 }

@@ -30,3 +30,8 @@ test "strollers keep moving, and keep to the streets" {
     expect strollers.all(person => city.clearance[person.at(tick).cell()] > -0.75)
   }
 }
+
+// Smoke reaches the edge of town from far away, so a changed walk there could change any night.
+test "a city's people take the walks that they always have" {
+  expect City(6).people.sum(person => person.at(600).x + person.at(600).y) == 13_936_747_449
+}

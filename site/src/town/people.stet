@@ -63,7 +63,8 @@ fn footballer(venue: Venue, edit rng: Rng) -> Person {
   Person { spot: Point.near(venue.center + from), stroll, occasion: venue.occasion }
 }
 
-// The longest of a few random walks is likely to be along the street.
+// The longest of a few random walks is likely to be along the street. One that heads out of town
+// ends at the nearest point of the edge.
 fn stroller(plan: Plan, ground: Ground, edit rng: Rng) -> Person? {
   middle = vec2(columns, rows) / 2
   place = middle + scatter(edit rng, middle)
@@ -73,7 +74,7 @@ fn stroller(plan: Plan, ground: Ground, edit rng: Rng) -> Person? {
   var span = Vec2.zero()
   for _ in 0..6 {
     heading = direction(between(edit rng, 0, tau))
-    length = ground.sight(place, heading, 30) - 1
+    length = ground.sight(place, heading, 30, looks_out_of_town: true) - 1
     if length > span.length() { span = Point.near(place + heading * length).place() - place }
   }
 
