@@ -751,3 +751,20 @@ test "an order's key presses its button or does nothing, and each night has one 
   tab.click("Let Musa play")
   expect becomes_true(120s, () => tab.is_visible("Rush"))
 }
+
+test "the sand is drawn up to each end of the beach, and no further" {
+  set_time_limit(10m)
+  tab = open_still_game()
+  tab.click("Whole town")
+  wait(settling_time)
+  draw(tab, 500ms)
+  var twin = still_twin(tab, 1)
+  twin.apply(:toggle_whole_town)
+  for _ in 0..330 { twin.step() }
+  for (edge, inward) in [(F32(0), vec2(0, 3)), (F32(grid.rows), vec2(0, -3))] {
+    for x in [543, 547, 551] {
+      end = vec2(F32(x), edge)
+      expect color_at(tab, twin, end + inward).r > color_at(tab, twin, end - inward).r + 20
+    }
+  }
+}
