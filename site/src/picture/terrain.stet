@@ -2,7 +2,7 @@
 import gpu
 import graphics { RenderPass, Texture }
 import shading { Quad, Rgb, Vec2, abs, fract, noise, rgb, rgba, sin, smoothstep, vec2 }
-import ../rules/grid { columns, rows }
+import ../rules/grid { columns, distance_to_an_end, rows }
 import ../town/city { City }
 import ../town/plan { Street, beach_x, shore_x }
 import ../town/shapes
@@ -67,11 +67,13 @@ fn land_color(map: Texture, shot: Shot, place: Vec2) -> Rgb {
     .mix(tarmac, smoothstep(-1.2, -1.7, here.g + patches + grit * 0.5))
     .mix(rgb(0.5, 0.38, 0.24), smoothstep(beach_x - 5, beach_x + 3, place.x + patches * 4))
 
-  // Each block is a walled compound, and the street is darker at the foot of its wall.
-  shaded = street * (0.45 + 0.55 * smoothstep(-0.2, 1.8, here.r))
+  // Each block is a walled compound, and the street is darker at the foot of its wall. Another
+  // wall closes each end of the beach.
+  clearance = min(here.r, distance_to_an_end(place))
+  shaded = street * (0.45 + 0.55 * smoothstep(-0.2, 1.8, clearance))
   yard = rgb(0.05, 0.075, 0.05).mix(rgb(0.11, 0.08, 0.06), patches)
-  compound = rgb(0.46, 0.4, 0.35).mix(yard, shot.cover(here.r + 0.45))
-  shaded.mix(compound, shot.cover(here.r)) * (0.92 + grit * 0.16)
+  compound = rgb(0.46, 0.4, 0.35).mix(yard, shot.cover(clearance + 0.45))
+  shaded.mix(compound, shot.cover(clearance)) * (0.92 + grit * 0.16)
 }
 
 // Waves roll in along the shore, and their crests catch the sky.
