@@ -488,3 +488,31 @@ test "the camera keeps the cart on the stage all through a rush, even zoomed in 
     expect game.stage.inset(0.04).has(game.camera.uv_of(game.night.cart.shown_at))
   }
 }
+
+// These are about what the panels leave.
+const laptop_stage = Stage(vec2(10, 76), vec2(726, 414), vec2(960, 600))
+const phone_stage = Stage(vec2(6, 236), vec2(378, 422), vec2(390, 780))
+
+fn watched_on(stage: Stage, seed: u32) -> Game {
+  Game { ..Game(seed, stage.window.x / stage.window.y, true), stage }
+}
+
+// The key repeats 30 times a second, and has hold of the tail for a moment after it's let go.
+fn bend_in_sight(take game: Game, compass: Compass, seconds: Int) -> Game {
+  for tick in 0..seconds * 60 + bend_ticks {
+    if tick % 2 == 0 and tick <= seconds * 60 { game.apply(:bend(vec2(compass.x, compass.y))) }
+    game.step()
+    for end in [game.night.cart.shown_at, guide.lantern_place(game.night)] {
+      expect game.stage.inset(0.04).has(game.camera.uv_of(end))
+    }
+  }
+
+  game
+}
+
+test "the lantern stays in sight while Shift+D is kept down in city 4" {
+  set_time_limit(120s)
+  var game = watched_on(laptop_stage, 4)
+  run_for(edit game, 60 * 60)
+  _ = bend_in_sight(game, :east, 3)
+}
