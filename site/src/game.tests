@@ -516,3 +516,30 @@ test "the lantern stays in sight while Shift+D is kept down in city 4" {
   run_for(edit game, 60 * 60)
   _ = bend_in_sight(game, :east, 3)
 }
+
+test "any bend key keeps the cart and the lantern in sight, in Musa's first minute in ten cities" {
+  set_time_limit(10m)
+  var game = watched_on(each(laptop_stage, phone_stage), u32(each(1..=10)))
+  for _ in 0..3 {
+    run_for(edit game, 20 * 60)
+    for compass in Compass.all { _ = bend_in_sight(game, compass, 5) }
+  }
+}
+
+type Glance = straight_on | further_out | whole_town
+type Bends = List<(Glance, Compass, u8)> where it.size <= 6
+
+test "any run of bend keys keeps them in sight, unless the player has zoomed in" (
+  seed: u32,
+  is_phone: Bool,
+  bends: Bends,
+) {
+  set_time_limit(5m)
+  var game = watched_on(if is_phone { phone_stage } else { laptop_stage }, seed)
+  run_for(edit game, 8 * 60)
+  for (glance, compass, seconds) in bends {
+    if glance == :further_out { game.apply(:zoom(0.8)) }
+    if glance == :whole_town { game.apply(:toggle_whole_town) }
+    game = bend_in_sight(game, compass, seconds % 4)
+  }
+}
