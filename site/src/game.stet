@@ -2,6 +2,7 @@
 import shading { Vec2, vec2 }
 import ./gesture { Gesture }
 import ./picture/camera { Camera }
+import ./picture/guide { lantern_place }
 import ./picture/stage { Stage }
 import ./rules/apprentice { Apprentice }
 import ./rules/grid { Point }
@@ -142,6 +143,15 @@ pub fn Game.step(edit self) {
   if was_rushing {
     @camera = @camera.staging(cart, cart, @stage.inset(@rush_margin()))
   }
+
+  // Someone who bends by the keys has no pointer to show them where the tail has got to.
+  if @is_bending_by_key() and @zoom <= 1 {
+    @camera = @camera.staging(cart, lantern_place(@night), @stage.inset(0.05))
+  }
+}
+
+fn Game.is_bending_by_key(self) -> Bool {
+  @bend_ends_at is some(end) and @night.now <= end and @gesture is not :dragging(_)
 }
 
 fn Game.wanted_camera(self) -> Camera {
@@ -169,7 +179,7 @@ fn Game.far_end(self) -> Vec2 {
 // The camera slows during the player's drag, so that the street doesn't slide away under the hand.
 // It hurries when an end of the line is about to go behind a panel.
 fn Game.camera_speed(self) -> F32 {
-  if @night.lantern.is_held and not @is_watching { return 0.004 }
+  if @night.lantern.is_held and not @is_watching and not @is_bending_by_key() { return 0.004 }
   ends = [@night.cart.shown_at, @far_end()]
   has_room = ends.all(end => @stage.inset(0.11).has(@camera.uv_of(end)))
   if has_room or @is_zoomed_out() { 0.03 } else { 0.12 }
