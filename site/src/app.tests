@@ -1,11 +1,13 @@
 // These open the page in a tab that has a GPU. To know where to look in the picture, a test plays
 // the same game beside it.
+import json
 import random
 import shading { Vec2, vec2 }
 import test_tabs {
   BoundingBox, BrowserTab, TestColor, becomes_true, css, open_blank_tab, open_tab, wait,
 }
 import ./bearings
+import ./bests { Bests }
 import ./controls
 import ./game { Game, Input }
 import ./picture/figure { Figure }
@@ -18,6 +20,9 @@ with test_tabs
 
 const window_size: Vec2 = vec2(800, 500)
 
+// A frame takes less time in a small window, even if nothing is drawn.
+const tiny_window: Vec2 = vec2(80, 50)
+
 // The camera has stopped gliding after this long.
 const settling_time = 5s
 
@@ -26,12 +31,16 @@ const settling_time = 5s
 fn open_page(size: Vec2 = window_size, address: Str = "/", is_drawn: Bool = true) -> BrowserTab {
   tab = open_blank_tab()
   tab.add_gpu()
-  tab.resize(size.x.to_int_clamped(0, 9999), size.y.to_int_clamped(0, 9999))
+  resize(tab, size)
   tab.set_frame_rate(10)
   tab.set_gpu_drawing(is_drawn)
   tab.visit(address)
   if is_drawn { draw(tab) } else { wait(200ms) }
   tab
+}
+
+fn resize(tab: BrowserTab, size: Vec2) {
+  tab.resize(size.x.to_int_clamped(0, 9999), size.y.to_int_clamped(0, 9999))
 }
 
 // The test's GPU is slow, so it only draws when there's something to look at.
@@ -613,6 +622,7 @@ fn win_city_5(tab: BrowserTab) {
   for _ in 0..300 { twin.step() }
   lantern = twin.camera.uv_of(lantern_place(twin.night)) * window_size
   drag(tab, lantern, twin.camera.uv_of(twin.city.plan.landing().place()) * window_size)
+  resize(tab, tiny_window)
   while tab.count(css(".ending")) == 0 {
     figures = tally(tab)
     if figures[2].to_int() is some(0..200) { tab.press("t") }
@@ -621,6 +631,7 @@ fn win_city_5(tab: BrowserTab) {
     wait(2s)
   }
 
+  resize(tab, window_size)
   expect tab.is_visible("Suya don finish!")
 }
 
@@ -767,4 +778,40 @@ test "the sand is drawn up to each end of the beach, and no further" {
       expect color_at(tab, twin, end + inward).r > color_at(tab, twin, end - inward).r + 20
     }
   }
+}
+
+// City 6 has a best that was saved earlier. Returns the tab, and what it says of city 5's.
+fn win_with_the_storage_full() -> (BrowserTab, Text) {
+  tab = open_page(address: "/?city=5", is_drawn: false)
+  tab.set_frame_rate(4)
+  tab.store(:local, "bests", json.encode(Bests { by_city: Map.of([u32(6)], city => (city, 600)) }))
+  tab.set_storage_full(true)
+  tab.click("Light the coals")
+  wait(500ms)
+  win_city_5(tab)
+  best = "Your best in this city is {takings(tab)}."
+  expect tab.texts(css(".best")) == ["A new best! {best} This browser couldn't save it."]
+  (tab, best)
+}
+
+fn win_city_5_again(tab: BrowserTab) {
+  tab.click("Play this city")
+  wait(500ms)
+  win_city_5(tab)
+}
+
+test "an unsaved best is saved by the next win, beside what another tab has saved meanwhile" {
+  set_time_limit(160m)
+  (tab, best) = win_with_the_storage_full()
+  tab.set_storage_full(false)
+  tab.store(:local, "bests", json.encode(Bests { by_city: Map.of([u32(6)], city => (city, 700)) }))
+  win_city_5_again(tab)
+  expect tab.texts(css(".best")) == [best]
+
+  tab.reload()
+  wait(500ms)
+  expect tab.texts(css(".best")) == [best]
+  tab.visit("/?city=6")
+  wait(500ms)
+  expect tab.texts(css(".best")) == ["Your best in this city is ₦700."]
 }
