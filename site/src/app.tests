@@ -815,3 +815,24 @@ test "an unsaved best is saved by the next win, beside what another tab has save
   wait(500ms)
   expect tab.texts(css(".best")) == ["Your best in this city is ₦700."]
 }
+
+fn idle_until_dawn(tab: BrowserTab) {
+  resize(tab, tiny_window)
+  wait(482s)
+  resize(tab, window_size)
+}
+
+test "every closing card that shows an unsaved best says so, and no other does" {
+  set_time_limit(160m)
+  (tab, best) = win_with_the_storage_full()
+  warning = "{best} This browser couldn't save it."
+  win_city_5_again(tab)
+  expect tab.texts(css(".best")) == [warning]
+
+  tab.click("Play this city")
+  idle_until_dawn(tab)
+  expect tab.is_visible("Day don break") and tab.texts(css(".best")) == [warning]
+  tab.click("Next city")
+  idle_until_dawn(tab)
+  expect tab.texts(css(".ending .best")) == ["Your best in this city is ₦600."]
+}

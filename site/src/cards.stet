@@ -83,6 +83,9 @@ fn reckoning(takings: Takings) -> List<(Text, Text)> {
 }
 
 fn about_the_best(status: Status, best: Int?, is_new: Bool, is_unsaved: Bool) -> List<Text> {
+  // However the night ended, a best that isn't saved is never shown without a warning.
+  claim if best is not none and is_unsaved { result.has("This browser couldn't save it.") }
+
   var remarks = List<Text>()
   if status.outcome == :crossed and status.had_help {
     remarks.push("Musa helped win this night, so it doesn't count toward your best.")
