@@ -5,7 +5,10 @@ import ./rules/night { Outcome }
 pub data Bests { by_city: Map<u32, Int> = Map() }
 Bests is Json
 
-// Returns whether this night is a new best. `had_help` is whether the apprentice made any move.
+// `had_help` is whether the apprentice made any move.
+pub fn is_own_win(outcome: Outcome, had_help: Bool) -> Bool { outcome == :crossed and not had_help }
+
+// Returns whether this night is a new best.
 pub fn Bests.record(edit self, city: u32, takings: Int, outcome: Outcome, had_help: Bool) -> Bool {
   spec is_more = if (old @by_city).get(city) is some(best) { takings > best }
   claim result == (outcome == :crossed and not had_help and is_more)
@@ -17,8 +20,15 @@ pub fn Bests.record(edit self, city: u32, takings: Int, outcome: Outcome, had_he
     other == city or @by_city.get(other) == (old @by_city).get(other)
   }
 
-  if outcome != :crossed or had_help { return false }
+  if not is_own_win(outcome, had_help) { return false }
   if @by_city.get(city) is some(best) and takings <= best { return false }
   @by_city[city] = takings
   true
+}
+
+// It has the better of the two in each city.
+pub fn Bests.merged_with(self, others: Bests) -> Bests {
+  var merged = self
+  for city, takings in others.by_city { _ = merged.record(city, takings, :crossed, false) }
+  merged
 }

@@ -93,7 +93,7 @@ fn about_the_best(status: Status, best: Int?, is_new: Bool, is_unsaved: Bool) ->
 
   if is_new { remarks.push("A new best!") }
   if best is some(amount) { remarks.push(best_so_far(amount)) }
-  if is_new and is_unsaved { remarks.push("This browser couldn't save it.") }
+  if best is not none and is_unsaved { remarks.push("This browser couldn't save it.") }
   remarks
 }
 

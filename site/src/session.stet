@@ -8,7 +8,7 @@ import shading { vec2 }
 import storage
 import widgets/toasts
 import ./bearings { Progress, Sign }
-import ./bests { Bests }
+import ./bests { Bests, is_own_win }
 import ./game { Game, Input }
 import ./news
 import ./picture/scene { Scene }
@@ -43,10 +43,13 @@ live seed: u32 = u32.of(router.query("city")?.to_int() else 1) else 1
 var attempt = 0
 var starts_watching = true
 
-// The closing card says if a save has failed.
+// A slot keeps a value that it couldn't save, and then stops hearing of other tabs' saves. So a
+// second one, which is only read, says what the browser really has.
 live bests = storage.slot("bests", Bests {}, shows_notice: false)
-pub live best: Int? = @bests.value.by_city.get(@seed)
-pub live is_best_unsaved = @bests.has_failed
+live saved_bests = storage.slot("bests", Bests {})
+live known_bests = @bests.value.merged_with(@saved_bests.value)
+pub live best: Int? = @known_bests.by_city.get(@seed)
+pub live is_best_unsaved = @best != @saved_bests.value.by_city.get(@seed)
 
 // This is none until the night has ended.
 pub var is_new_best: Bool? = none
@@ -132,17 +135,20 @@ fn report(game: Game) {
   }
 
   if @is_new_best is none and latest.outcome is some(outcome) {
-    @is_new_best = save_if_best(game.city.seed, latest.takings.total(), outcome, game.had_help)
+    @is_new_best = record_night(game.city.seed, latest.takings.total(), outcome, game.had_help)
   }
 
   (@status, @signs) = (latest, bearings.signs(game))
 }
 
-// Nothing is written for any other night. Another tab may have done better meanwhile.
-fn save_if_best(city: u32, takings: Int, outcome: Outcome, had_help: Bool) -> Bool {
-  var known = copy @bests.value
-  known.record(city, takings, outcome, had_help)
-    and @bests.change(saved => saved.record(city, takings, outcome, had_help))
+// Returns whether it's a new best. Each win of the player's own saves, since an earlier save may
+// have failed. Nothing is written for any other night.
+fn record_night(city: u32, takings: Int, outcome: Outcome, had_help: Bool) -> Bool {
+  @saved_bests.read_again()
+  var known = copy @known_bests
+  is_new = known.record(city, takings, outcome, had_help)
+  if is_own_win(outcome, had_help) { @bests.set(known) }
+  is_new
 }
 
 // Returns the canvas's width over its height.
