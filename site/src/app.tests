@@ -836,3 +836,29 @@ test "every closing card that shows an unsaved best says so, and no other does" 
   idle_until_dawn(tab)
   expect tab.texts(css(".ending .best")) == ["Your best in this city is ₦600."]
 }
+
+fn is_inside(box: BoundingBox, panel: BoundingBox) -> Bool {
+  panel.x <= box.x <= panel.x + panel.width - box.width
+    and panel.y <= box.y <= panel.y + panel.height - box.height
+}
+
+fn expect_figures_in_their_panels(tab: BrowserTab, size: Vec2) {
+  for (panel, parts) in [(".orders", "li > *"), (".takings", "> *"), (".tally", "> *")] {
+    (box, figures) = (tab.bounding_box(css(panel)), tab.bounding_boxes(css("{panel} {parts}")))
+    expect figures.all(figure => is_inside(figure, box) and is_legible(figure, size))
+  }
+
+  expect not tab.overflows_horizontally(css(".orders, .orders li > *"))
+  panels = tab.bounding_boxes(css(".overlay .panel:not(:empty)"))
+  for k, one in panels { expect not panels[..k].any(other => other.overlaps(one)) }
+}
+
+test "on a narrow phone, the orders stay in their panel beside a Rush button" {
+  set_time_limit(80m)
+  tab = open_with_a_rush_button()
+  tab.click("Watch Musa, the apprentice")
+  for size in [vec2(390, 780), vec2(360, 640), vec2(320, 660)] {
+    resize(tab, size)
+    expect_figures_in_their_panels(tab, size)
+  }
+}
