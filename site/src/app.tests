@@ -862,3 +862,30 @@ test "on a narrow phone, the orders stay in their panel beside a Rush button" {
     expect_figures_in_their_panels(tab, size)
   }
 }
+
+// The two smallest windows that README.md allows, and some larger ones, of which most are small.
+fn windows() -> List<Vec2> {
+  var rng = random.new(1), sizes = List<Vec2>()
+  for smallest in [vec2(320, 560), vec2(568, 280)] {
+    for k in 0..24 {
+      sizes.push(smallest + vec2(F32(rng.below(k * k + 1)), F32(rng.below(k * k / 2 + 1))))
+    }
+  }
+
+  sizes
+}
+
+test "in any window, every figure is in its panel, with a Rush button or without" {
+  set_time_limit(80m)
+  tab = if each(true, false) {
+    open_with_a_rush_button()
+  } else {
+    open_page(address: "/?city=10", is_drawn: false)
+  }
+
+  tab.click("Watch Musa, the apprentice")
+  for size in windows() {
+    resize(tab, size)
+    expect_figures_in_their_panels(tab, size)
+  }
+}
