@@ -96,16 +96,26 @@ h1 { margin: 0; color: var(--gold); font-size: 2rem; font-style: italic; line-he
   .notice { gap: 0.5rem; padding: 0.7rem 0.8rem; font-size: 0.85rem; }
 }
 
-/* On a phone that's upright, the side panels go along the top, with the toasts below them. */
+/* On a phone that's upright, the side panels go along the top, with the toasts below them. The
+   map and the takings give way, so that an order always has room for its Rush button. */
 @media (max-width: 40rem) and (orientation: portrait) {
   .overlay { inset: 0.4rem; grid-template: "tally" 2.9rem "side" 6.9rem "toasts" 3.4rem "stage" 1fr "foot" auto / minmax(0, 1fr); }
-  .overlay > aside { grid-template: auto 1fr / minmax(0, 1fr) 8.4rem; align-content: stretch; }
+  .overlay > aside { grid-template: auto 1fr / minmax(14.1rem, 1fr) minmax(0, 8.4rem); align-content: stretch; }
   .tally { justify-self: stretch; justify-content: space-between; gap: 0; }
   .orders { grid-area: 1 / 1 / span 2; padding-inline: 0.4rem; }
   .orders button { grid-area: 1 / 4 / span 2; height: auto; margin: 0; }
-  .takings { padding: 0.15rem 0.45rem; border-radius: 0.6rem; }
+  .takings { flex-wrap: wrap; padding: 0.15rem 0.45rem; border-radius: 0.6rem; }
   .takings dd { font-size: 0.8rem; }
   .town-map { border-radius: 0.6rem; }
   .toasts { --toasts-inset: 11rem auto auto 0.4rem; width: fit-content; }
   .toast { padding-block: 0; font-size: 0.72rem; }
+}
+
+/* The narrowest windows have no width to spare between things. */
+@media (max-width: 23rem), (max-width: 38rem) and (orientation: landscape) {
+  .tally { justify-self: stretch; justify-content: space-between; gap: 0; }
+  .buttons button { padding-inline: 0.15rem; font-size: 0.66rem; }
+}
+@media (max-width: 23rem) {
+  .takings { justify-content: space-around; column-gap: 0.2rem; padding-inline: 0; }
 }
