@@ -889,3 +889,23 @@ test "in any window, every figure is in its panel, with a Rush button or without
     expect_figures_in_their_panels(tab, size)
   }
 }
+
+// The pointer can't be put on a button that something else covers.
+fn expect_buttons_in_reach(tab: BrowserTab, size: Vec2, names: [Str]) {
+  resize(tab, size)
+  for name in names {
+    box = tab.bounding_box(name)
+    expect is_legible(box, size) and min(box.width, box.height) >= 24
+    tab.point_at(name, box.width / 2, box.height / 2)
+  }
+}
+
+test "the closing card of a win that couldn't be saved has its buttons in reach" {
+  set_time_limit(160m)
+  (tab, _) = win_with_the_storage_full()
+  for size in windows() {
+    expect_buttons_in_reach(tab, size, ["Play this city", "Next city"])
+    expect is_inside(tab.bounding_box(css(".best")), tab.bounding_box(css(".ending")))
+    expect_figures_in_their_panels(tab, size)
+  }
+}
