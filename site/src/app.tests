@@ -909,3 +909,26 @@ test "the closing card of a win that couldn't be saved has its buttons in reach"
     expect_figures_in_their_panels(tab, size)
   }
 }
+
+test "in any window, every button is in reach on the opening card, in play and in the help" {
+  set_time_limit(80m)
+  tab = open_with_a_rush_button()
+  for size in windows() {
+    expect_buttons_in_reach(tab, size, ["Light the coals", "Watch Musa, the apprentice", "Rush"])
+  }
+
+  tab.click("Watch Musa, the apprentice")
+  in_play = [
+    "Rush", "Turn skewers", "Hold the line", "Whole town", "Let Musa play", "Pause and help",
+  ]
+  expect tab.count(css(".overlay button")) == in_play.size
+  for size in windows() { expect_buttons_in_reach(tab, size, in_play) }
+
+  // The help is long, and its buttons are at its end.
+  tab.click("Pause and help")
+  for size in windows() {
+    resize(tab, size)
+    tab.scroll_by(css("dialog"), 0, 2000)
+    expect_buttons_in_reach(tab, size, ["Next city", "Start over", "Back to the grill"])
+  }
+}
