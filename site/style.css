@@ -119,3 +119,18 @@ h1 { margin: 0; color: var(--gold); font-size: 2rem; font-style: italic; line-he
 @media (max-width: 23rem) {
   .takings { justify-content: space-around; column-gap: 0.2rem; padding-inline: 0; }
 }
+
+/* On a small phone that's sideways, a card needs all the height under the tally. The map shrinks
+   and the toasts move over, to leave the side to the orders and their buttons. */
+@media (max-height: 22.4rem) and (orientation: landscape) {
+  h1 { font-size: 1.1rem; }
+  .overlay { inset-block: 0.3rem; row-gap: 0.15rem; }
+  .overlay > aside { grid-template-rows: auto auto minmax(0, 1fr); min-height: 0; }
+  .overlay > footer { gap: 0.15rem; }
+  .town-map { max-height: 100%; }
+  .notice { gap: 0.25rem; padding: 0.4rem 0.5rem; font-size: 0.75rem; line-height: 1.25; }
+  .notice button { height: 2rem; min-height: 0; padding-inline: 0.6rem; font-size: 0.8rem; }
+  .reckoning { column-gap: 1em; }
+  .toasts { --toasts-inset: 3.3rem auto auto 0.6rem; width: fit-content; }
+  .toast { padding-block: 0; font-size: 0.72rem; }
+}
