@@ -8,9 +8,9 @@ You run one suya grill in a Nigerian city where thirty thousand people are out f
 - **Hold the line** to stop serving and keep your wall. People wait from 45 to 90 seconds, and have a red flag over them for the last ten. A long line is served faster than a short one.
 - Scroll or pinch to zoom. The pause button lists the keys, which can make each of these moves, and `?city=7` in the address picks a city.
 
-The page opens with Musa, the apprentice, at the grill. Any move of yours takes over from him. The cart has a white ring round it, and the camera keeps it and the lantern out from under the panels.
+The page opens with Musa, the apprentice, at the grill. Any move of yours takes over from him. The cart has a white ring round it, and the camera keeps it and the lantern out from under the panels, also while a bend key is kept down. You can lose sight of the lantern by zooming in, or in a drag with the pointer, for which the camera slows.
 
-The far side is reached when the cart's counter gets to the beach. The line's tail getting there isn't enough. Selling out short of the beach ends the night as a loss, and wasting meat by dragging is a fair way to lose.
+The far side is reached when the cart's counter gets to the beach. The line's tail getting there isn't enough. Selling out short of the beach ends the night as a loss, and wasting meat by dragging is a fair way to lose. A wall closes each end of the beach, and the line turns aside there as it does at a building. It doesn't loop within 19 m of the north or south edge, and takes up its curls again as it comes away.
 
 **Orders.** Three crowds each order 150 sticks, due at different times up to 4 am. The city's number settles them, and picks three that the cart has the meat and the time to call on. None is the westernmost crowd, and one at least is the bus park, the wedding or the football. A sale counts if the buyer is of that crowd and the clock is short of the due time. An order is missed if its time comes or the night ends first, which costs nothing. Each has a number, by which it's marked on the small map and on its crowd's sign, with ✓ once it's filled and ✕ once it's missed.
 
@@ -18,11 +18,11 @@ The far side is reached when the cart's counter gets to the beach. The line's ta
 
 **Takings.** You earn ₦500 a stick and ₦100,000 for each filled order, and pay ₦200 to each person whose patience runs out while you have meat. They stop changing when the night ends, so nobody is paid who gives up in the very tick of the last sale or of dawn. "Gone home" counts everyone who left unserved, paid or not.
 
-**Your best** takings for each city are kept in the browser. Only a won night in which Musa made no move counts, and a tie isn't a new best. He moves as soon as the page opens, so press "Light the coals" or "Start over" for a night of your own. If the browser can't save a new best, the closing card says so.
+**Your best** takings for each city are kept in the browser. Only a won night in which Musa made no move counts, and a tie isn't a new best. He moves as soon as the page opens, so press "Light the coals" or "Start over" for a night of your own. Each win of your own saves your bests again, even if it only ties or falls short. Whenever the closing card shows a best that isn't saved, it says so.
 
 **Musa** goes for the orders. Where a crowd that has one is round a corner, he may hold service and bend the line to funnel smoke to it, once a night, and a caption says so. He first takes four seconds to play it through in his head, and drops the idea unless it would lure many more. If you take over just then, he lets go of the line and service resumes.
 
-It's written in Stet, and needs a browser that has WebGPU.
+It's written in Stet, and needs a browser that has WebGPU. Every button can be reached, and every order read, in a window from 320 by 560 upright, or from 568 by 280 sideways. The help scrolls.
 
     stet run      # serves it at http://127.0.0.1:8080
     stet prove
@@ -53,6 +53,9 @@ The cart has two ends: the *grill*, where smoke rises, and the *counter*, where 
 - *Proved:* Stepping aside breaks none of the rules above about serving, the line or the smoke.
 - *Only tested:* That they do step aside, and the limit of three seconds. In slow/sell_out.stet's thousand nights, no cloud waits a whole second unless the tail is being dragged. On open ground, anyone over 10 m along the line from the grill moves less than a meter. Where the only way round is past a building's corner, the line behind may have to step up further. A drag that's too gentle to move the line at the grill leaves it free to step aside. Where the trail doubles back, the grill moves along it to keep out from under the counter, which the first in line can't leave. In a rush it lingers while people step off it, and then catches up with the counter, which it never trails by over 12 m.
 
+**A line that's left to itself never piles up against the edge of town.**
+- *Only tested:* However the line comes to an end of the beach, no hundred people in a row there are all within 10 m of the first, and it comes away again. In cities 1 to 40, a player who marks the beach and then only taps and fans never has a line of 100 or more that's all within 10 m of the counter.
+
 **Every city can be sold out.**
 - *Proved:* For every seed, the city has 30,000 people, which is more than there are sticks, and the spot where each stands or starts their stroll is joined to the grill by open ground.
 - *Only tested:* It can be done *by dawn*. Musa has just the player's moves, and he reaches the beach and sells out in three cities in the tests. In a fourth he does so after the line has been held, dragged about, or both, for 75 seconds. In slow/sell_out.stet he wins cities 1 to 500, and sells each out again after one such kind of meddling. He still reaches the beach after every hold. But dragging the line aimlessly while it's served wastes meat, and in 2 of those 167 nights he sells out short.
@@ -75,8 +78,8 @@ The cart has two ends: the *grill*, where smoke rises, and the *counter*, where 
 - *Only tested:* The figures and announcements on the page.
 
 **Only a win of your own can be your best.**
-- *Proved:* A night becomes its city's best exactly when it's a win, Musa didn't help, and it beats the best so far. That never lowers or loses another best. Whenever Musa changes anything, he reports that he has helped.
-- *Only tested:* That the page gives that rule the right verdict, takings and report of help, and that the browser keeps the best. One that it couldn't save still shows as your best until you reload, and is then lost.
+- *Proved:* A night becomes its city's best exactly when it's a win, Musa didn't help, and it beats the best so far. That never lowers or loses another best. Whenever Musa changes anything, he reports that he has helped. Given a best that's unsaved, the closing card's words always include the warning.
+- *Only tested:* That the page gives that rule the right verdict, takings and report of help, that the browser keeps the best, and telling whether it has. One that it couldn't save still shows as your best, and is lost if you reload before another win has saved it.
 
 **Musa fills the orders, and shows a funnel.**
 - *Only tested:* He wins with all three filled in city 1, and in 466 of cities 1 to 500. He funnels in 352 of those 500, and in 13 of cities 1 to 20. The tests replay ten of the 13 without the bend, and it always lures at least half as many again, and 30 more. In city 1 it lures 457 of the wedding, against none.
@@ -84,7 +87,7 @@ The cart has two ends: the *grill*, where smoke rises, and the *counter*, where 
 **An empty cart goes where it's sent.**
 - *Only tested:* It reaches a mark that's 10 m away across open ground within 12 seconds, in any direction, however long it has been pushed before. It rolls at most 1.8 m a second, and leaves no lamps.
 
-**The page** is only tested. Tests in a browser look for the crowds, the line, the smoke, the cart, its trail and the town where the rules have them, and read the figures on the page. They also tap, swipe, drag, scroll, pinch and use the keys, rush an order, follow Musa to the next city, win a night and reload, and check that no panel hides the cart or the lantern on a laptop (960 by 600) or a phone (390 by 780). A wisp is drawn as a puff a few meters wide, so someone at the edge of a cloud may not have smelled it yet. The grains of pepper are the wisps' true places. The cart is drawn larger than its grill, so it can hide people who have stepped clear.
+**The page** is only tested. Tests in a browser look for the crowds, the line, the smoke, the cart, its trail and the town where the rules have them, and read the figures on the page. They also tap, swipe, drag, scroll, pinch and use the keys, rush an order, follow Musa to the next city, win a night and reload, and check that no panel hides the cart or the lantern on a laptop (960 by 600) or a phone (390 by 780). They look for the buttons and the orders in 48 windows, from the smallest up. A wisp is drawn as a puff a few meters wide, so someone at the edge of a cloud may not have smelled it yet. The grains of pepper are the wisps' true places. The cart is drawn larger than its grill, so it can hide people who have stepped clear.
 
 ## The code
 
