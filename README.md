@@ -30,6 +30,8 @@ It's written in Stet, and needs a browser that has WebGPU. Every button can be r
     stet build slow/sell_out.stet -o tmp/sell_out && tmp/sell_out    # plays 1,000 nights, in about twenty minutes
     stet build slow/aimless.stet -o tmp/aimless && tmp/aimless       # plays 60 without aiming, in about one
 
+The figures below for 500 cities, 167 nights and a thousand nights are from the last whole run of slow/sell_out.stet, in which the line didn't yet turn at the beach's ends.
+
 ## Its rules
 
 The game advances in ticks, sixty to a second of its own clock. The proofs cover each tick (`Night.step`) and each of the player's moves, none of which can change the smoke, the crowd or the line between ticks. They don't rule out a crash or an endless loop. None covers the picture, the controls, the figures on the page, or whether a night is called a win.
