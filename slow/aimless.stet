@@ -2,7 +2,7 @@
 //
 //     stet build slow/aimless.stet -o tmp/aimless && tmp/aimless
 import parallel
-import ../site/src/rules/aimless { fills_every_order }
+import ../site/src/test_players/aimless { fills_every_order }
 import ../site/src/town/city { City }
 
 fn main() -> u8 {

@@ -5,8 +5,8 @@
 import parallel
 import ../site/src/rules/apprentice { Apprentice }
 import ../site/src/rules/grid { ticks_per_second }
-import ../site/src/rules/meddling { Meddling }
 import ../site/src/rules/night { Night, Outcome }
+import ../site/src/test_players/meddling { Meddling }
 import ../site/src/town/city { City }
 
 const city_count = 500

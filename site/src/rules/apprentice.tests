@@ -1,6 +1,6 @@
+import ../test_players/meddling { Meddling, meddling_ticks }
 import ../town/plan { beach_x }
 import ./helpers { Ledger }
-import ./meddling { Meddling, meddling_ticks }
 import ./night { in_a_rush }
 
 // He has some 500 customers then, in the city that's meddled with.

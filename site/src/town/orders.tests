@@ -1,3 +1,4 @@
+import ../rules/night { Night }
 import ./city { City }
 
 test "three crowds order, at different half hours up to 4 am, and never the westernmost" (
@@ -19,4 +20,10 @@ test "three crowds order, at different half hours up to 4 am, and never the west
 
 test "a city always has the same orders, and the next has others" {
   expect City(7).orders == City(7).orders and City(7).orders != City(8).orders
+}
+
+test "starting over gives the same orders in each of the first sixty cities" {
+  set_time_limit(5m)
+  seed = u32(each(1..=60))
+  expect Night(City(seed)).books.entries == Night(City(seed)).books.entries
 }

@@ -1,10 +1,9 @@
-// A player who pays the orders no heed, to show that they have to be aimed for. The page doesn't
-// use this.
+// A player who pays the orders no heed, to show that they have to be aimed for.
 import shading { vec2 }
+import ../rules/grid { ticks_per_second }
+import ../rules/night { Night }
 import ../town/city { City }
 import ../town/plan { beach_x }
-import ./grid { ticks_per_second }
-import ./night { Night }
 
 const ticks_between_taps = 3 * ticks_per_second
 

@@ -1,10 +1,9 @@
 // What a player can do to spoil the apprentice's night. He only holds service or keeps hold of the
-// tail for a moment, so the tests and slow/sell_out.stet use this to overdo those. The page doesn't
-// use it.
+// tail for a moment, so the tests and slow/sell_out.stet use this to overdo those.
 import math { tau }
 import shading { direction, random }
-import ./grid { ticks_per_second }
-import ./night { Night }
+import ../rules/grid { ticks_per_second }
+import ../rules/night { Night }
 
 // That's long enough for most of a line that's held to go home.
 pub const meddling_ticks = 75 * ticks_per_second
