@@ -1,6 +1,6 @@
 import shading { Vec2, vec2 }
 import ./game { Input, game_in_a_funnel }
-import ./rules/night { dawn_tick, night_with_guests, queue_up }
+import ./rules/night { dawn_tick, join_in_a_row, night_with_guests }
 
 test clock {
   0         => "10:00 pm"
@@ -94,7 +94,7 @@ test "wherever the line stands, a turned row makes smoke or the advice says why 
 
 test "each order that can be rushed has a button, until one is, and only that one is rushing" {
   var night = night_with_guests(100, 50)
-  queue_up(edit night, 150, :football)
+  join_in_a_row(edit night, 150, :football)
   expect orders(night).map(order => order.can_rush) == [true, true, false]
   night.start_rush(1)
   expect orders(night).map(order => order.is_rushing) == [false, true, false]

@@ -2,7 +2,7 @@ import shading { Vec2 }
 import ../town/people { Person }
 import ../town/venues { Occasion }
 import ./crowd { Crowd, Customer }
-import ./grid { Point }
+import ./grid { Point, ticks_per_second }
 import ./night { Night }
 import ./smoke { Smoke }
 
@@ -24,6 +24,15 @@ pub fn gaps(counter: Point, places: [Point]) -> List<Int> {
   }
 
   found
+}
+
+pub fn run_seconds(edit night: Night, seconds: Int) {
+  for _ in 0..seconds * ticks_per_second { night.step() }
+}
+
+pub fn step_with_no_gap(edit night: Night) {
+  night.step()
+  expect gaps(night.cart.counter(), night.line.places) == []
 }
 
 // A plain list of who's in line, kept by watching each person come and go. `joined_at` has the tick
@@ -88,3 +97,5 @@ pub fn Ledger.call_the_roll(self, night: Night) {
   on_their_way = night.followers.map(follower => Int(follower.customer.number))
   expect (@joined_at.keys() + on_their_way).sorted() == smellers
 }
+
+

@@ -5,19 +5,105 @@ import ../town/orders { CrowdOrder }
 import ./books { Takings }
 import ./grid { Step }
 import ./ground { Ground }
-import ./helpers { customers_at, gaps }
+import ./helpers { customers_at, run_seconds, step_with_no_gap }
 
-fn run_for(edit night: Night, seconds: Int) {
-  for _ in 0..seconds * ticks_per_second { night.step() }
+// ## Setting a night up
+// Only this file can write a night's fields, so other files' tests do that through these.
+
+// Nobody is about, so the only customers are those that a test adds.
+pub fn deserted_night(city: City, ground: Ground, cart: Cart) -> Night {
+  var night = Night(city)
+  (night.walls, night.crowd, night.cart) = (Walls(ground), Crowd([]), cart)
+  night
 }
+
+// It's deserted, and the cart faces east.
+pub fn night_on(ground: Ground, grill: Vec2) -> Night {
+  deserted_night(City(1), ground, Cart(Point.near(grill), vec2(1, 0)))
+}
+
+pub fn skip_to(edit night: Night, tick: Size) { night.now = tick }
+
+pub fn replace_orders(edit night: Night, orders: [CrowdOrder]) { night.books = Books(orders) }
+
+// Its first order is being rushed, whoever is in line.
+pub fn in_a_rush(night: Night) -> Night {
+  Night { ..night, rush: :under_way(0, night.now + 20 * ticks_per_second) }
+}
+
+// They all stand where the tail is, so serving them doesn't move the cart.
+pub fn join_in_a_heap(
+  edit night: Night,
+  count: Size,
+  occasion: Occasion?,
+  leaves_at: Int = dawn_tick,
+) {
+  for customer in customers_at(vec2(5, 5), count, occasion: occasion) {
+    night.line.join(customer, night.tail(), leaves_at)
+  }
+}
+
+// Each stands a pace east of the one before.
+pub fn join_in_a_row(
+  edit night: Night,
+  count: Size,
+  occasion: Occasion?,
+  patience_seconds: Int = 40,
+) {
+  for customer in customers_at(vec2(5, 5), count, occasion: occasion) {
+    place = Point.near(night.tail().place() + vec2(0.475, 0))
+    night.line.join(customer, place, night.now + patience_seconds * ticks_per_second)
+  }
+}
+
+// One stands at each of these places, and will wait until dawn.
+pub fn join_at(edit night: Night, places: [Point]) {
+  for k, customer in customers_at(vec2(5, 5), places.size) {
+    night.line.join(customer, places[k], dawn_tick)
+  }
+}
+
+// One comes in each tick, and stands where the lantern says.
+pub fn join_by_the_lantern(edit night: Night, count: Size) {
+  for customer in customers_at(vec2(5, 5), count) {
+    night.followers.push(Follower { customer, at: night.tail() })
+    step_with_no_gap(edit night)
+  }
+}
+
+// Each of these sales takes one tick.
+pub fn sell(edit night: Night, count: Size) {
+  for _ in 0..count {
+    night.next_sale = 0
+    night.step()
+  }
+}
+
+// The cart rolls on, and nobody has had time to step aside.
+pub fn serve_between_ticks(edit night: Night) {
+  served = night.line.serve(night.now) else panic("nobody is in line")
+  night.cart.roll_to(Stop { at: served.from, has_lamp: true })
+}
+
+pub fn send_everyone_home(edit night: Night) { _ = night.line.send_home(dawn_tick) }
+
+// No time passes, and the cart stays where it is.
+fn use_up_sticks(edit night: Night, count: Size) {
+  for customer in customers_at(vec2(5, 5), count) {
+    night.line.join(customer, night.tail(), dawn_tick)
+    _ = night.line.serve(night.now)
+  }
+}
+
+// ## Nights to start from
 
 // Three clouds have been fanned down the first street, and nobody has been served.
 fn night_with_a_line() -> Night {
   var night = Night(City(1))
-  night.is_serving = false
+  night.serve_or_hold(false)
   for _ in 0..3 {
     night.turn_skewers()
-    run_for(edit night, 1)
+    run_seconds(edit night, 1)
     night.fan(vec2(1, 0), 0.6)
   }
 
@@ -25,10 +111,37 @@ fn night_with_a_line() -> Night {
   night
 }
 
+// The cart is a few steps from the beach, and is being pushed there.
+fn night_near_the_beach() -> Night {
+  var night = night_on(Ground(_ => true), vec2(beach_x - 8, 160))
+  night.pull_tail(vec2(beach_x + 12, 160))
+  night
+}
+
+// One stick is left, and service is held. The line runs east for ten meters, and its first person
+// stands this far short of the beach.
+pub fn night_with_the_last_stick(meters_short: F32) -> Night {
+  head = vec2(beach_x - meters_short, 160)
+  var night = night_on(Ground(_ => true), head - vec2(3.6, 0))
+  night.serve_or_hold(false)
+  use_up_sticks(edit night, 2999)
+  join_at(edit night, List.filled_by(25, k => Point.near(head + vec2(F32(k) * 0.4, 0))))
+  night
+}
+
+fn sales_in_three_seconds(waiting: Size) -> Int {
+  var night = Night(City(1))
+  join_in_a_heap(edit night, waiting, none)
+  run_seconds(edit night, 3)
+  night.line.stall.sold
+}
+
+// ## Smoke, serving and the end of the night
+
 test "without smoke nobody comes, however hard you fan" {
   var night = Night(City(1))
   night.fan(vec2(1, 0), 1)
-  run_for(edit night, 20)
+  run_seconds(edit night, 20)
   expect night.followers.is_empty() and night.line.stall.joined == 0
 }
 
@@ -42,8 +155,8 @@ test "everyone who smells the smoke joins the line" {
 test "serving shortens the line from its head, and the cart rolls along it" {
   var night = night_with_a_line()
   before = copy night.line
-  night.is_serving = true
-  run_for(edit night, 3)
+  night.serve_or_hold(true)
+  run_seconds(edit night, 3)
   sold = night.line.stall.sold
   expect sold >= 5 and night.line.places == before.places[sold..]
   expect night.departures.map(gone => gone.customer)
@@ -59,16 +172,6 @@ test "a customer sets off from where they smelled the smoke, and uses it up ther
   follower = night.followers[0]
   expect follower.at == night.crowd.people[follower.customer.number].at(night.now)
   expect not night.smoke.reaches(follower.at.cell())
-}
-
-fn sales_in_three_seconds(waiting: Size) -> Int {
-  var night = Night(City(1))
-  for customer in customers_at(vec2(5, 5), waiting) {
-    night.line.join(customer, night.tail(), dawn_tick)
-  }
-
-  run_for(edit night, 3)
-  night.line.stall.sold
 }
 
 test "a long line is served faster, up to ten people a second" {
@@ -87,9 +190,9 @@ test "people go home if they're kept waiting for 45 to 90 seconds" {
 test "there are three rows to turn, and each needs nine seconds to be ready again" {
   var night = Night(City(1))
   for _ in 0..3 { expect night.turn_skewers() }
-  run_for(edit night, 8)
+  run_seconds(edit night, 8)
   expect not night.turn_skewers()
-  run_for(edit night, 1)
+  run_seconds(edit night, 1)
   expect night.turn_skewers()
 }
 
@@ -98,7 +201,7 @@ test "with no line, the cart creeps toward the mark and leaves no lamps" {
   var night = Night(city)
   night.pull_tail(city.plan.streets[1].to)
   night.let_go()
-  run_for(edit night, 40)
+  run_seconds(edit night, 40)
   expect (night.cart.counter().place() - city.plan.streets[1].to).length() < 5
   expect not night.cart.trail.any(stop => stop.has_lamp)
 }
@@ -134,78 +237,43 @@ test "an empty cart stops at a mark that's still being held" {
   var night = night_near_the_beach()
   mark = night.tail().place() + direction(F32(each(0..8)) * tau / 8) * 10
   night.pull_tail(mark)
-  run_for(edit night, 12)
+  run_seconds(edit night, 12)
   arrival = night.cart.counter()
-  run_for(edit night, 5)
+  run_seconds(edit night, 5)
   expect night.cart.counter() == arrival and (arrival.place() - mark).length() < 4.5
 }
 
 test "nothing is sold or turned after dawn" {
   var night = night_with_a_line()
   expect night.outcome() is none
-  (night.now, night.is_serving) = (dawn_tick - 1, true)
-  run_for(edit night, 1)
+  skip_to(edit night, dawn_tick - 1)
+  night.serve_or_hold(true)
+  run_seconds(edit night, 1)
   expect night.outcome() == :dawn and night.line.stall.sold == 0
   expect not night.turn_skewers()
 }
 
-// The cart is a few steps from the beach, and is being pushed there.
-fn night_near_the_beach() -> Night {
-  var night = Night(City(1))
-  night.walls = Walls(Ground(_ => true))
-  night.cart = Cart(Point.near(vec2(beach_x - 8, 160)), vec2(1, 0))
-  night.pull_tail(vec2(beach_x + 12, 160))
-  night
-}
-
-fn sell_everything(edit night: Night) {
-  for customer in customers_at(vec2(5, 5), 3000) {
-    night.line.join(customer, night.tail(), dawn_tick)
-    _ = night.line.serve(night.now)
-  }
-}
-
 test "a cart that's pushed onto the beach has reached the far side" {
   var night = night_near_the_beach()
-  run_for(edit night, 10)
+  run_seconds(edit night, 10)
   expect night.outcome() is none
-  sell_everything(edit night)
+  use_up_sticks(edit night, 3000)
   expect night.outcome() == :crossed
 }
 
 test "selling out short of the beach ends the night there" {
   var night = night_near_the_beach()
-  sell_everything(edit night)
-  run_for(edit night, 10)
+  use_up_sticks(edit night, 3000)
+  run_seconds(edit night, 10)
   expect night.outcome() == :sold_out_short and night.cart.trail.size == 8
-}
-
-// One stick is left, and service is held. The line runs east for ten meters, and its first person
-// stands this far short of the beach.
-pub fn night_with_the_last_stick(meters_short: F32) -> Night {
-  var night = Night(City(1))
-  head = vec2(beach_x - meters_short, 160)
-  night.walls = Walls(Ground(_ => true))
-  night.cart = Cart(Point.near(head - vec2(3.6, 0)), vec2(1, 0))
-  night.is_serving = false
-  for customer in customers_at(vec2(5, 5), 2999) {
-    night.line.join(customer, night.tail(), dawn_tick)
-    _ = night.line.serve(night.now)
-  }
-
-  for k, customer in customers_at(vec2(5, 5), 25) {
-    night.line.join(customer, Point.near(head + vec2(F32(k) * 0.4, 0)), dawn_tick)
-  }
-
-  night
 }
 
 test "a tail on the beach doesn't win a night whose counter never got there" {
   var night = night_with_the_last_stick(5)
-  run_for(edit night, 1)
+  run_seconds(edit night, 1)
   expect night.tail().place().x > beach_x + 4 and not night.has_crossed
-  night.is_serving = true
-  run_for(edit night, 1)
+  night.serve_or_hold(true)
+  run_seconds(edit night, 1)
   expect night.line.stall.meat == 0 and night.outcome() == :sold_out_short
 }
 
@@ -214,8 +282,8 @@ test "a cart that sells out a step short of the beach isn't pushed over the line
   night.pull_tail(vec2(beach_x + 15, 160))
   night.let_go()
   while night.now < 15 { night.step() }
-  night.is_serving = true
-  run_for(edit night, 1)
+  night.serve_or_hold(true)
+  run_seconds(edit night, 1)
   expect night.outcome() == :sold_out_short
 }
 
@@ -224,9 +292,8 @@ const coals: Vec2 = vec2(100.5, 100.5)
 // Nobody else is about, and service is held. The cart faces east, and the line runs from its
 // counter by way of these corners, which are measured from the grill.
 fn night_with_line_through(corners: [Vec2], ground: Ground) -> Night {
-  var night = Night(City(1))
-  (night.walls, night.crowd, night.is_serving) = (Walls(ground), Crowd([]), false)
-  night.cart = Cart(Point.near(coals), vec2(1, 0))
+  var night = night_on(ground, coals)
+  night.serve_or_hold(false)
   var places = List<Point>(), tail = night.tail()
   for corner in corners {
     way = coals + corner - tail.place()
@@ -236,16 +303,8 @@ fn night_with_line_through(corners: [Vec2], ground: Ground) -> Night {
     }
   }
 
-  for k, customer in customers_at(vec2(5, 5), places.size) {
-    night.line.join(customer, places[k], dawn_tick)
-  }
-
+  join_at(edit night, places)
   night
-}
-
-fn step_with_no_gap(edit night: Night) {
-  night.step()
-  expect gaps(night.cart.counter(), night.line.places) == []
 }
 
 // Smoke rises within three seconds of a tap, and the line is the same but for where it crossed.
@@ -332,20 +391,16 @@ test "no cloud waits over three seconds, however the line is tangled round the c
 
   corners = tangle.map(corner => corner.within(4)) + [vec2(-3, -3), vec2(-25, -3)]
   var night = night_with_line_through(corners, ground)
-  night.is_serving = true
+  night.serve_or_hold(true)
   while night.line.stall.sold < sales % 32 { step_with_no_gap(edit night) }
-  night.is_serving = is_serving
+  night.serve_or_hold(is_serving)
   night.turn_skewers()
   expect_no_long_wait(edit night)
 }
 
 test "nor does one wait while a line that runs straight back is served over the grill" {
   var night = night_with_line_through([vec2(-30, 0)], Ground(_ => true))
-  for _ in 0..each(0..16) {
-    served = night.line.serve(night.now) else panic("nobody is in line")
-    night.cart.roll_to(Stop { at: served.from, has_lamp: true })
-  }
-
+  for _ in 0..each(0..16) { serve_between_ticks(edit night) }
   night.turn_skewers()
   expect_no_long_wait(edit night)
 }
@@ -368,24 +423,24 @@ test "in an alley with no room to step aside, the cloud waits and none of it is 
   var night = night_with_line_through([vec2(-30, 0)], alley)
   before = copy night.line.places
   night.turn_skewers()
-  run_for(edit night, 5)
+  run_seconds(edit night, 5)
   expect night.is_smothered() and night.grill.pent_up == 300 and night.line.places == before
 
-  _ = night.line.send_home(dawn_tick)
-  run_for(edit night, 2)
+  send_everyone_home(edit night)
+  run_seconds(edit night, 2)
   expect night.smoke.wisps.size == 300
 }
 
 // ## Orders and takings
 
 const one_am = 180 * ticks_per_second
+const on_the_beach = vec2(beach_x + 1, 160)
 
-// Nobody else is about. The cart is on the beach, and the wedding's order is due at 1 am.
-fn night_with_orders() -> Night {
-  var night = Night(City(1))
-  (night.walls, night.crowd) = (Walls(Ground(_ => true)), Crowd([]))
-  night.cart = Cart(Point.near(vec2(beach_x + 1, 160)), vec2(1, 0))
-  night.books = Books([
+// Nobody else is about, and the wedding's order is due at 1 am. The cart is on the beach, unless
+// it's given another place.
+fn night_with_orders(grill: Vec2 = on_the_beach) -> Night {
+  var night = night_on(Ground(_ => true), grill)
+  replace_orders(edit night, [
     CrowdOrder { occasion: :wedding, due: one_am },
     CrowdOrder { occasion: :football, due: 2 * one_am },
     CrowdOrder { occasion: :vigil, due: 2 * one_am - 1800 },
@@ -393,23 +448,9 @@ fn night_with_orders() -> Night {
   night
 }
 
-fn line_up(edit night: Night, count: Size, occasion: Occasion?, leaves_at: Int = dawn_tick) {
-  for customer in customers_at(vec2(5, 5), count, occasion: occasion) {
-    night.line.join(customer, night.tail(), leaves_at)
-  }
-}
-
-// Each of these sales takes one tick.
-fn sell(edit night: Night, count: Size) {
-  for _ in 0..count {
-    night.next_sale = 0
-    night.step()
-  }
-}
-
 fn sell_to(edit night: Night, count: Size, occasion: Occasion?) {
   for _ in 0..count {
-    line_up(edit night, 1, occasion)
+    join_in_a_heap(edit night, 1, occasion)
     sell(edit night, 1)
   }
 }
@@ -423,7 +464,10 @@ fn wedding_and_takings(night: Night) -> (Int, OrderState, Int) {
 test "only its own crowd counts toward an order, and they wait their turn" {
   var night = night_with_orders()
   sell_to(edit night, 10, :wedding)
-  for buyer in [none, some(Occasion.football), some(:wedding)] { line_up(edit night, 1, buyer) }
+  for buyer in [none, some(Occasion.football), some(:wedding)] {
+    join_in_a_heap(edit night, 1, buyer)
+  }
+
   expect night.waiting_from(:wedding) == 1
   for (count, naira) in [(10, 5_500), (10, 6_000), (11, 6_500)] {
     sell(edit night, 1)
@@ -434,7 +478,7 @@ test "only its own crowd counts toward an order, and they wait their turn" {
 test "the 150th sale fills an order in the last tick before it's due, and it pays once" {
   var night = night_with_orders()
   sell_to(edit night, 149, :wedding)
-  night.now = one_am - 2
+  skip_to(edit night, one_am - 2)
   expect wedding_and_takings(night) == (149, :open, 74_500)
   sell_to(edit night, 1, :wedding)
   expect night.now == one_am - 1 and wedding_and_takings(night) == (150, :filled, 175_000)
@@ -451,7 +495,7 @@ test "nor does an order that's filled early count or pay for more" {
 test "a sale in the tick when an order falls due is too late" {
   var night = night_with_orders()
   sell_to(edit night, 149, :wedding)
-  night.now = one_am - 1
+  skip_to(edit night, one_am - 1)
   expect wedding_and_takings(night) == (149, :open, 74_500)
   sell_to(edit night, 1, :wedding)
   expect wedding_and_takings(night) == (149, :missed, 75_000)
@@ -461,14 +505,14 @@ test "a sale in the tick when an order falls due is too late" {
 // tick of the last sale.
 pub fn night_won(gave_up: Size) -> Night {
   var night = night_with_orders()
-  line_up(edit night, gave_up, :vigil, leaves_at: 1)
-  night.is_serving = false
+  join_in_a_heap(edit night, gave_up, :vigil, leaves_at: 1)
+  night.serve_or_hold(false)
   night.step()
-  night.is_serving = true
+  night.serve_or_hold(true)
   sell_to(edit night, 150, :wedding)
   sell_to(edit night, 2849, :football)
-  line_up(edit night, 120, none)
-  line_up(edit night, 1, none, leaves_at: night.now + 1)
+  join_in_a_heap(edit night, 120, none)
+  join_in_a_heap(edit night, 1, none, leaves_at: night.now + 1)
   sell(edit night, 1)
   night
 }
@@ -477,23 +521,23 @@ test "those who give up are paid, and those who are left when the meat is gone a
   var night = night_won(40)
   expect night.outcome() == :crossed and night.line.stall.gone_home == 160
   expect night.books.entries.map(entry => night.state_of(entry)) == [:filled, :filled, :missed]
-  line_up(edit night, 5, :vigil, leaves_at: night.now + 1)
-  run_for(edit night, 1)
+  join_in_a_heap(edit night, 5, :vigil, leaves_at: night.now + 1)
+  run_seconds(edit night, 1)
   expect night.books.takings() == Takings { sticks: 1_500_000, orders: 200_000, paid_out: 8_000 }
   expect night.books.takings().total() == 1_692_000
 }
 
 test "the takings can be negative, and stop changing at dawn" {
   var night = night_with_orders()
-  night.is_serving = false
-  line_up(edit night, 29, :wedding, leaves_at: 60)
-  line_up(edit night, 1, none, leaves_at: dawn_tick - 1)
-  line_up(edit night, 1, none, leaves_at: dawn_tick)
-  line_up(edit night, 20, :football, leaves_at: dawn_tick + 600)
+  night.serve_or_hold(false)
+  join_in_a_heap(edit night, 29, :wedding, leaves_at: 60)
+  join_in_a_heap(edit night, 1, none, leaves_at: dawn_tick - 1)
+  join_in_a_heap(edit night, 1, none, leaves_at: dawn_tick)
+  join_in_a_heap(edit night, 20, :football, leaves_at: dawn_tick + 600)
   while night.outcome() is none { night.step() }
   expect night.line.places.size == 20 and night.books.takings().total() == -6_000
   expect night.books.entries.all(entry => night.state_of(entry) == :missed)
-  run_for(edit night, 120)
+  run_seconds(edit night, 120)
   expect night.line.places.is_empty() and night.books.takings().total() == -6_000
 }
 
@@ -502,30 +546,16 @@ test "the takings can be negative, and stop changing at dawn" {
 // It's 11 pm, so the wedding's order has two hours to go, and it stands at `count`. The line is
 // empty, and the cart is in the north-west of a town that has no buildings.
 pub fn night_with_the_wedding_at(count: Size) -> Night {
-  var night = night_with_orders()
-  night.cart = Cart(Point.near(vec2(40, 40)), vec2(1, 0))
+  var night = night_with_orders(grill: vec2(40, 40))
   sell_to(edit night, count, :wedding)
-  night.now = 60 * ticks_per_second
+  skip_to(edit night, 60 * ticks_per_second)
   night
-}
-
-// They stand in a line that runs east, and each has this many seconds of patience.
-pub fn queue_up(edit night: Night, count: Size, occasion: Occasion?, seconds: Int = 40) {
-  for customer in customers_at(vec2(5, 5), count, occasion: occasion) {
-    place = Point.near(night.tail().place() + vec2(0.475, 0))
-    night.line.join(customer, place, night.now + seconds * ticks_per_second)
-  }
 }
 
 pub fn night_with_guests(count: Size, in_line: Size) -> Night {
   var night = night_with_the_wedding_at(count)
-  queue_up(edit night, in_line, :wedding)
+  join_in_a_row(edit night, in_line, :wedding)
   night
-}
-
-// Its first order is being rushed, whoever is in line.
-pub fn in_a_rush(night: Night) -> Night {
-  Night { ..night, rush: :under_way(0, night.now + 20 * ticks_per_second) }
 }
 
 // Returns how many ticks it lasted.
@@ -545,9 +575,9 @@ fn ticks_to_next_sale(edit night: Night) -> Int {
 test "150 guests take about 38 seconds, or under 20 in a rush, which makes ordinary sales" {
   var night = night_with_guests(0, 150)
   var left_alone = copy night
-  run_for(edit left_alone, 36)
+  run_seconds(edit left_alone, 36)
   expect wedding_and_takings(left_alone).1 == :open
-  run_for(edit left_alone, 3)
+  run_seconds(edit left_alone, 3)
   expect wedding_and_takings(left_alone) == (150, :filled, 175_000)
 
   places = copy night.line.places
@@ -564,13 +594,13 @@ test "an order at 100 can be rushed with from 50 to 1,000 of its crowd in line" 
 test "other people count toward the thousand, and not toward the order" {
   (guests, others, can_rush) = each((49, 500, false), (50, 950, true), (50, 951, false))
   var night = night_with_guests(100, guests)
-  queue_up(edit night, others, :vigil)
+  join_in_a_row(edit night, others, :vigil)
   expect night.can_rush(0) == can_rush
 }
 
 test "an order that's filled, missed or not in the books can't be rushed" {
   var missed = night_with_guests(100, 60)
-  missed.now = one_am
+  skip_to(edit missed, one_am)
   var (night, order) = each(
     (night_with_guests(150, 60), 0),
     (missed, 0),
@@ -589,7 +619,7 @@ test "a rush ends with the sale that fills its order, and there's no other that 
   expect night.line.stall.sold == 150 and wedding_and_takings(night).1 == :filled
   expect ticks_to_next_sale(edit night) == 6
 
-  queue_up(edit night, 150, :football)
+  join_in_a_row(edit night, 150, :football)
   night.start_rush(1)
   expect not night.can_rush(1) and night.rush == :spent
 }
@@ -598,13 +628,13 @@ test "a rush lifts a hold, and another hold ends it for good" {
   var night = night_with_guests(0, 150)
   night.serve_or_hold(false)
   night.start_rush(0)
-  run_for(edit night, 1)
+  run_seconds(edit night, 1)
   expect night.is_serving and night.line.stall.sold == 60
 
   // It makes no difference if the hold is lifted before the next tick.
   night.serve_or_hold(false)
   held_for = each(0, 5)
-  run_for(edit night, held_for)
+  run_seconds(edit night, held_for)
   expect not night.is_rushing() and wedding_and_takings(night) == (60, :open, 30_000)
   night.serve_or_hold(true)
   expect ticks_to_next_sale(edit night) == if held_for == 0 { 10 } else { 1 }
@@ -614,7 +644,7 @@ test "a rush lifts a hold, and another hold ends it for good" {
 test "a rush that sells the last stick ends the night, and those who are left cost nothing" {
   var night = night_with_the_wedding_at(0)
   sell_to(edit night, 2900, none)
-  queue_up(edit night, 150, :wedding)
+  join_in_a_row(edit night, 150, :wedding)
   expect rush_the_wedding(edit night) == 100 and night.outcome() == :sold_out_short
   expect wedding_and_takings(night) == (100, :missed, 2900 * 500 + 50_000)
   expect night.line.stall.gone_home == 50
@@ -622,16 +652,16 @@ test "a rush that sells the last stick ends the night, and those who are left co
 
 test "a rush doesn't put off the due time, and ends then" {
   var night = night_with_the_wedding_at(0)
-  night.now = one_am - 100
-  queue_up(edit night, 150, :wedding)
+  skip_to(edit night, one_am - 100)
+  join_in_a_row(edit night, 150, :wedding)
   expect rush_the_wedding(edit night) == 100
   expect wedding_and_takings(night) == (99, :missed, 50_000)
 }
 
 test "guests at the back of a thousand are reached in time, and nobody is passed over" {
   var night = night_with_the_wedding_at(0)
-  queue_up(edit night, 850, none)
-  queue_up(edit night, 150, :wedding)
+  join_in_a_row(edit night, 850, none)
+  join_in_a_row(edit night, 150, :wedding)
   before = copy night.line.stall.queue
   night.start_rush(0)
   for _ in 0..20 * 60 {
@@ -644,17 +674,17 @@ test "guests at the back of a thousand are reached in time, and nobody is passed
 
 test "a rush that loses a guest goes on for 20 seconds, and is spent" {
   var night = night_with_guests(0, 149)
-  queue_up(edit night, 1, :wedding, seconds: 2)
+  join_in_a_row(edit night, 1, :wedding, patience_seconds: 2)
   expect rush_the_wedding(edit night) == 20 * 60
   expect wedding_and_takings(night) == (149, :open, 149 * 500 - 200)
-  queue_up(edit night, 5, :wedding)
+  join_in_a_row(edit night, 5, :wedding)
   expect not night.can_rush(0)
 }
 
 // The guests are at the back, so the rush takes the cart along all of the line.
 fn rush_through(corners: [Vec2], ground: Ground) -> Night {
   var night = night_with_line_through(corners, ground)
-  queue_up(edit night, 150, :wedding)
+  join_in_a_row(edit night, 150, :wedding)
   for _ in 0..3 { night.turn_skewers() }
   night.start_rush(0)
   expect night.is_rushing()
@@ -724,28 +754,20 @@ test "a line that's left to itself never heaps up in the first forty cities" {
   _ = play_with_no_heap(City(u32(each(1..=40))))
 }
 
-// They come one at a time, and each stands where the lantern says.
-fn let_join(edit night: Night, count: Size) {
-  for customer in customers_at(vec2(5, 5), count) {
-    night.followers.push(Follower { customer, at: night.tail() })
-    step_with_no_gap(edit night)
-  }
-}
-
 test "a line that's dragged to either end of the beach and let go turns, and goes on growing" {
   set_time_limit(120s)
   (edge, outward) = each((F32(0), vec2(0, -1)), (F32(grid.rows), vec2(0, 1)))
   end = vec2(beach_x + F32(each(0..18)), edge)
-  var night = Night(City(6))
-  (night.crowd, night.is_serving) = (Crowd([]), false)
-  night.cart = Cart(Point.near(end - outward * 20), outward)
-  let_join(edit night, 60)
+  city = City(6)
+  var night = deserted_night(city, city.ground, Cart(Point.near(end - outward * 20), outward))
+  night.serve_or_hold(false)
+  join_by_the_lantern(edit night, 60)
   night.pull_tail(end + outward * 30)
-  run_for(edit night, 5)
+  run_seconds(edit night, 5)
   expect (night.tail().place() - end).length() < 1
 
   night.let_go()
-  let_join(edit night, 300)
+  join_by_the_lantern(edit night, 300)
   places = night.line.places
   expect places.size == 360 and (night.tail().place().y - edge).abs() > 20
   for k in 0..=260 {
