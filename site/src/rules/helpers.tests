@@ -97,5 +97,3 @@ pub fn Ledger.call_the_roll(self, night: Night) {
   on_their_way = night.followers.map(follower => Int(follower.customer.number))
   expect (@joined_at.keys() + on_their_way).sorted() == smellers
 }
-
-

@@ -1,11 +1,9 @@
-import math { tau }
-import random
 import shading { Vec2, direction, vec2 }
 import ../town/orders { CrowdOrder }
 import ./books { Takings }
-import ./grid { Step }
 import ./ground { Ground }
 import ./helpers { customers_at, run_seconds, step_with_no_gap }
+import ./sidestep { alley, expect_no_long_wait, night_with_line_through }
 
 // ## Setting a night up
 // Only this file can write a night's fields, so other files' tests do that through these.
@@ -112,7 +110,7 @@ fn night_with_a_line() -> Night {
 }
 
 // The cart is a few steps from the beach, and is being pushed there.
-fn night_near_the_beach() -> Night {
+pub fn night_near_the_beach() -> Night {
   var night = night_on(Ground(_ => true), vec2(beach_x - 8, 160))
   night.pull_tail(vec2(beach_x + 12, 160))
   night
@@ -196,53 +194,6 @@ test "there are three rows to turn, and each needs nine seconds to be ready agai
   expect night.turn_skewers()
 }
 
-test "with no line, the cart creeps toward the mark and leaves no lamps" {
-  city = City(1)
-  var night = Night(city)
-  night.pull_tail(city.plan.streets[1].to)
-  night.let_go()
-  run_seconds(edit night, 40)
-  expect (night.cart.counter().place() - city.plan.streets[1].to).length() < 5
-  expect not night.cart.trail.any(stop => stop.has_lamp)
-}
-
-// The pushes go on for three minutes, each from wherever the last one ended.
-test "an empty cart reaches any mark ten meters off across open ground within 12 seconds" (
-  seed: u32,
-) {
-  set_time_limit(120s)
-  var night = Night(City(seed)), rng = random.new(seed)
-  while night.now < 180 * ticks_per_second {
-    (from, start, stops) = (night.tail().place(), night.now, night.cart.trail.size)
-    mark = from + direction(F32(rng.float()) * tau) * 10
-    ground = night.walls.ground
-    if not (ground.is_open(Point.near(mark)) and ground.can_see(from, mark)) { continue }
-    night.pull_tail(mark)
-    night.let_go()
-    while night.lantern.mark is not none {
-      night.step()
-      expect night.now - start <= 12 * ticks_per_second
-    }
-
-    expect (night.tail().place() - mark).length() < 4.5
-
-    // It rolls no more than 48 cm in 16 ticks.
-    trail = night.cart.trail
-    expect trail.size - stops <= (night.now - start).ceil_div(16)
-    for k in stops..trail.size { expect trail[k].at.distance_to(trail[k - 1].at) <= 0.48 }
-  }
-}
-
-test "an empty cart stops at a mark that's still being held" {
-  var night = night_near_the_beach()
-  mark = night.tail().place() + direction(F32(each(0..8)) * tau / 8) * 10
-  night.pull_tail(mark)
-  run_seconds(edit night, 12)
-  arrival = night.cart.counter()
-  run_seconds(edit night, 5)
-  expect night.cart.counter() == arrival and (arrival.place() - mark).length() < 4.5
-}
-
 test "nothing is sold or turned after dawn" {
   var night = night_with_a_line()
   expect night.outcome() is none
@@ -285,150 +236,6 @@ test "a cart that sells out a step short of the beach isn't pushed over the line
   night.serve_or_hold(true)
   run_seconds(edit night, 1)
   expect night.outcome() == :sold_out_short
-}
-
-const coals: Vec2 = vec2(100.5, 100.5)
-
-// Nobody else is about, and service is held. The cart faces east, and the line runs from its
-// counter by way of these corners, which are measured from the grill.
-fn night_with_line_through(corners: [Vec2], ground: Ground) -> Night {
-  var night = night_on(ground, coals)
-  night.serve_or_hold(false)
-  var places = List<Point>(), tail = night.tail()
-  for corner in corners {
-    way = coals + corner - tail.place()
-    for _ in 0..(way.length() / 0.475).round().to_int_clamped(0, 999) {
-      tail = ground.walk(tail, Step.along(way.normalize_or_zero() * 0.475))
-      places.push(tail)
-    }
-  }
-
-  join_at(edit night, places)
-  night
-}
-
-// Smoke rises within three seconds of a tap, and the line is the same but for where it crossed.
-fn expect_line_to_step_aside(take night: Night) {
-  before = copy night.line
-  night.turn_skewers()
-  var has_risen = false
-  for _ in 0..3 * ticks_per_second {
-    step_with_no_gap(edit night)
-    if not night.smoke.wisps.is_empty() { has_risen = true }
-  }
-
-  expect has_risen and night.line.stall.queue == before.stall.queue
-
-  var along: List<F32> = [0], crossings = List<F32>()
-  for k, place in before.places {
-    if k > 0 {
-      along.push(along[k - 1] + place.distance_to(before.places[k - 1]))
-    }
-
-    if (place.place() - coals).max_abs_component() <= 1 { crossings.push(along[k]) }
-  }
-
-  expect not crossings.is_empty()
-  for k, place in before.places {
-    if crossings.all(crossing => (along[k] - crossing).abs() > 10) {
-      expect night.line.places[k].distance_to(place) < 1
-    }
-  }
-}
-
-test "a held line that's left lying across the grill steps aside, and keeps its shape" {
-  corners: List<Vec2> = each(
-    [vec2(-30, 0)],
-    [vec2(15, 0), vec2(15, -15), vec2(0, -15), vec2(0, 25)],
-    [vec2(15, 0), vec2(15, 15), vec2(-20, -20)],
-  )
-
-  expect_line_to_step_aside(night_with_line_through(corners, Ground(_ => true)))
-}
-
-// A place that's up to `reach` meters from the grill each way.
-data Offset { x: u8, y: u8 }
-
-fn Offset.within(self, reach: F32) -> Vec2 { (vec2(F32(@x), F32(@y)) / 127.5 - 1) * reach }
-
-test "so does one that crosses it at any angle, near its head or far from it" (
-  crossing: Offset,
-  angle: u8,
-  run_up: u8,
-) {
-  set_time_limit(120s)
-  (at, heading) = (crossing.within(0.5), direction(F32(angle) / 256 * tau))
-  corners = [at - heading * (2 + F32(run_up) / 10), at, at + heading * 30]
-  expect_line_to_step_aside(night_with_line_through(corners, Ground(_ => true)))
-}
-
-// Runs until the whole cloud is out.
-fn expect_no_long_wait(edit night: Night) {
-  var waited = 0
-  while night.grill.pent_up > 0 {
-    pent_up = night.grill.pent_up
-    step_with_no_gap(edit night)
-    waited = if night.grill.pent_up == pent_up { waited + 1 } else { 0 }
-    expect waited <= 3 * ticks_per_second
-  }
-}
-
-type Tangle = List<Offset> where it.size <= 12
-
-// The sales roll the cart into the tangle, so the counter and the grill can be anywhere in it.
-test "no cloud waits over three seconds, however the line is tangled round the cart" (
-  tangle: Tangle,
-  building_from: u8?,
-  sales: u8,
-  is_serving: Bool,
-) {
-  set_time_limit(120s)
-
-  // A building's corner is beside the cart, and there's always room on the other side.
-  ground = Ground(place => {
-    not (building_from is some(x) and place.x > 96 + F32(x % 8) and place.y > 101)
-  })
-
-  corners = tangle.map(corner => corner.within(4)) + [vec2(-3, -3), vec2(-25, -3)]
-  var night = night_with_line_through(corners, ground)
-  night.serve_or_hold(true)
-  while night.line.stall.sold < sales % 32 { step_with_no_gap(edit night) }
-  night.serve_or_hold(is_serving)
-  night.turn_skewers()
-  expect_no_long_wait(edit night)
-}
-
-test "nor does one wait while a line that runs straight back is served over the grill" {
-  var night = night_with_line_through([vec2(-30, 0)], Ground(_ => true))
-  for _ in 0..each(0..16) { serve_between_ticks(edit night) }
-  night.turn_skewers()
-  expect_no_long_wait(edit night)
-}
-
-test "nor while the tail is held, or is dragged where that doesn't move the line at the grill" (
-  angle: u8,
-  is_pulled: Bool,
-) {
-  set_time_limit(120s)
-  heading = direction(F32(angle) / 256 * tau)
-  corners = [heading * -6, heading * 70, heading * 70 + heading.perpendicular() * 20]
-  var night = night_with_line_through(corners, Ground(_ => true))
-  night.pull_tail(night.tail().place() - heading * if is_pulled { 15 } else { 0 })
-  night.turn_skewers()
-  expect_no_long_wait(edit night)
-}
-
-test "in an alley with no room to step aside, the cloud waits and none of it is lost" {
-  alley = Ground(place => (place.y - coals.y).abs() < 0.5)
-  var night = night_with_line_through([vec2(-30, 0)], alley)
-  before = copy night.line.places
-  night.turn_skewers()
-  run_seconds(edit night, 5)
-  expect night.is_smothered() and night.grill.pent_up == 300 and night.line.places == before
-
-  send_everyone_home(edit night)
-  run_seconds(edit night, 2)
-  expect night.smoke.wisps.size == 300
 }
 
 // ## Orders and takings
@@ -708,69 +515,9 @@ test "no cloud waits over three seconds in a rush along a line that doubles back
 
 test "in an alley with no room to step aside, a rush doesn't leave the grill behind" {
   set_time_limit(120s)
-  alley = Ground(place => (place.y - coals.y).abs() < 0.5)
-  var night = rush_through([vec2(60, 0), vec2(0, 0)], alley)
+  var night = rush_through([vec2(60, 0), vec2(0, 0)], alley())
   while night.is_rushing() {
     night.step()
     expect night.cart.grill().distance_to(night.cart.counter()) <= 12
-  }
-}
-
-// ## The ends of the beach
-
-fn is_heaped(night: Night) -> Bool {
-  (places, counter) = (night.line.places, night.cart.counter())
-  places.size >= 100 and places.all(place => place.distance_to(counter) <= 10)
-}
-
-// The player marks the beach once, and then only taps and fans. Returns where the cart went.
-fn play_with_no_heap(city: City) -> List<Point> {
-  var night = Night(city)
-  night.pull_tail(city.plan.landing().place())
-  night.let_go()
-  while night.outcome() is none {
-    beat = night.now % (3 * ticks_per_second)
-    if beat == 0 and night.line.places.size < 300 { night.turn_skewers() }
-    if beat == ticks_per_second {
-      night.fan(vec2(if night.has_crossed { -1 } else { 1 }, 0), 0.8)
-    }
-
-    night.step()
-    expect not is_heaped(night)
-  }
-
-  night.cart.trail.map(stop => stop.at)
-}
-
-test "a cart that follows its line to the north end of the beach comes away again" {
-  set_time_limit(5m)
-  trail = play_with_no_heap(City(6))
-  arrival = trail.find_where(stop => stop.place().y < 12) else panic("it never got there")
-  expect trail[arrival..].any(stop => stop.distance_to(trail[arrival]) > 50)
-}
-
-test "a line that's left to itself never heaps up in the first forty cities" {
-  set_time_limit(20m)
-  _ = play_with_no_heap(City(u32(each(1..=40))))
-}
-
-test "a line that's dragged to either end of the beach and let go turns, and goes on growing" {
-  set_time_limit(120s)
-  (edge, outward) = each((F32(0), vec2(0, -1)), (F32(grid.rows), vec2(0, 1)))
-  end = vec2(beach_x + F32(each(0..18)), edge)
-  city = City(6)
-  var night = deserted_night(city, city.ground, Cart(Point.near(end - outward * 20), outward))
-  night.serve_or_hold(false)
-  join_by_the_lantern(edit night, 60)
-  night.pull_tail(end + outward * 30)
-  run_seconds(edit night, 5)
-  expect (night.tail().place() - end).length() < 1
-
-  night.let_go()
-  join_by_the_lantern(edit night, 300)
-  places = night.line.places
-  expect places.size == 360 and (night.tail().place().y - edge).abs() > 20
-  for k in 0..=260 {
-    expect places[k..k + 100].any(place => place.distance_to(places[k]) > 10)
   }
 }
