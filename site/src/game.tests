@@ -1,8 +1,10 @@
 import shading { direction, vec2 }
 import ./picture/guide
+import ./rules/books { night_won }
 import ./rules/grid { Point }
 import ./rules/helpers { Ledger, gaps }
-import ./rules/night { night_with_guests, night_with_the_last_stick, night_won }
+import ./rules/night { night_with_the_last_stick }
+import ./rules/rush { night_with_guests }
 
 // The line has to be tight after every tick.
 fn run_for(edit game: Game, ticks: Int) {

@@ -1,6 +1,7 @@
 import shading { Vec2, vec2 }
 import ./game { Input, game_in_a_funnel }
-import ./rules/night { dawn_tick, join_in_a_row, night_with_guests }
+import ./rules/night { dawn_tick, join_in_a_row }
+import ./rules/rush { night_with_guests }
 
 test clock {
   0         => "10:00 pm"
