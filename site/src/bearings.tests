@@ -1,9 +1,11 @@
+import ./game_helpers { game_on, run_ticks }
+
 test "a crowd has a sign over it only while it's in view" {
   var game = Game(1, 1.6, false)
   expect not signs(game).any(sign => sign.occasion == :football)
 
   game.apply(:toggle_whole_town)
-  for _ in 0..300 { game.step() }
+  run_ticks(edit game, 300)
   expect signs(game).size == 8
   for k, sign in signs(game) {
     venue = game.city.plan.venues[k]
@@ -17,10 +19,9 @@ test "a sketch has every sixth point, in cells" {
 
 test "on a phone, each order has its sign when the whole town is shown" (seed: u32) {
   set_time_limit(120s)
-  var game = Game(seed, 0.5, false)
-  game.stage = Stage(vec2(6, 236), vec2(378, 425), vec2(390, 780))
+  var game = game_on(Stage(vec2(6, 236), vec2(378, 425), vec2(390, 780)), seed, false)
   game.apply(:toggle_whole_town)
-  for _ in 0..200 { game.step() }
+  run_ticks(edit game, 200)
   for order in game.city.orders {
     expect signs(game).any(sign => sign.occasion == order.occasion)
   }
@@ -34,11 +35,10 @@ test "each order keeps its sign in the view of the whole town, wherever the cart
     Stage(vec2(6, 236), vec2(378, 300), vec2(390, 780)),
   )
 
-  var game = Game(1, stage.window.x / stage.window.y, true)
-  game.stage = stage
+  var game = game_on(stage, 1, true)
   game.apply(:toggle_whole_town)
   while game.night.outcome() is none {
-    for _ in 0..200 { game.step() }
+    run_ticks(edit game, 200)
     for order in game.city.orders {
       expect signs(game).any(sign => sign.occasion == order.occasion)
     }

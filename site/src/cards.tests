@@ -1,4 +1,5 @@
 import ./game { Game, game_with_the_last_stick, game_won }
+import ./game_helpers { run_ticks }
 
 test "each ending gives the figure that decided it" {
   status = Status { ..Status(Game(1, 1.6, false)), clock: "3:20 am", meters_to_go: 42, meat: 1 }
@@ -9,9 +10,9 @@ test "each ending gives the figure that decided it" {
 
 test "the closing card measures from the counter, though the tail was on the beach" {
   var game = game_with_the_last_stick(5)
-  for _ in 0..60 { game.step() }
+  run_ticks(edit game, 60)
   game.apply(:toggle_serving)
-  for _ in 0..60 { game.step() }
+  run_ticks(edit game, 60)
   status = Status(game)
   outcome = status.outcome else panic("the night goes on")
   expect headline(outcome) == "Sold out too soon"

@@ -1,21 +1,19 @@
 import ./game { Game }
-
-// The line is held, and everyone who smelled the smoke has joined it.
-fn game_with_a_line() -> Game {
-  after(Game(1, 1.6, false), [:toggle_serving, :turn_skewers, :fan(vec2(1, 0))], 1500)
-}
-
-fn after(take game: Game, inputs: [Input], ticks: Int) -> Game {
-  for input in inputs { game.apply(input) }
-  for _ in 0..ticks { game.step() }
-  game
+import ./game_helpers {
+  Compass, apply_all, game_with_a_line, hand_at, hand_at_the_tail, heading_of, run_ticks,
 }
 
 type Effect = smoke | gust | mark | bend | zoom_in | zoom_out
 
+fn a_second_after(inputs: [Input], take game: Game) -> Game {
+  apply_all(edit game, inputs)
+  run_ticks(edit game, 60)
+  game
+}
+
 // What has changed a second after these inputs, in a game that was at rest.
 fn effects_of(inputs: [Input], game: Game) -> List<Effect> {
-  later = after(game, inputs, 60)
+  later = a_second_after(inputs, game)
   Effect.all.filter(effect => match effect {
     :smoke => not later.night.smoke.wisps.is_empty()
     :gust => not later.night.air.gusts.is_empty()
@@ -29,10 +27,16 @@ fn effects_of(inputs: [Input], game: Game) -> List<Effect> {
   })
 }
 
+// Presses the key that has this label on the help sheet.
+fn after_key(game: Game, label: Str) -> Game {
+  key = keys.first_where(command => command.label == label) else panic("no such key")
+  a_second_after([key.id], game)
+}
+
 test "whatever the pointer can do, so can a key" {
   game = game_with_a_line()
   var by_pointer = effects_of([:zoom(2)], game) + effects_of([:zoom(0.5)], game)
-  for from in [vec2(0.1, 0.1), game.camera.uv_of(game.night.tail().place())] {
+  for from in [vec2(0.1, 0.1), hand_at_the_tail(game)] {
     by_pointer += effects_of([:press(from), :lift], game)
     by_pointer += effects_of([:press(from), :move(from - 0.2)], game)
   }
@@ -42,22 +46,17 @@ test "whatever the pointer can do, so can a key" {
   expect Effect.all.filter(effect => not by_key.has(effect)) == []
 }
 
-// Presses the key that has this label on the help sheet.
-fn after_key(game: Game, label: Str) -> Game {
-  key = keys.first_where(command => command.label == label) else panic("no such key")
-  after(game, [key.id], 60)
-}
-
 test "each key fans, leads or bends the way that its label says, and then lets go" {
   // The tail is brought to the middle of the street, where it has slack and room on every side.
   var game = game_with_a_line()
-  middle = game.camera.uv_of(game.night.tail().place() + vec2(-8, 4))
-  game = after(game, [:press(game.camera.uv_of(game.night.tail().place())), :move(middle)], 120)
-  game = after(game, [:lift], 30)
+  middle = hand_at(game, game.night.tail().place() + vec2(-8, 4))
+  apply_all(edit game, [:press(hand_at_the_tail(game)), :move(middle)])
+  run_ticks(edit game, 120)
+  game.apply(:lift)
+  run_ticks(edit game, 30)
   tail = game.night.tail().place()
-  for (name, heading) in [
-    ("north", vec2(0, -1)), ("west", vec2(-1, 0)), ("south", vec2(0, 1)), ("east", vec2(1, 0)),
-  ] {
+  for compass in Compass.all {
+    (name, heading) = (compass.name, heading_of(compass))
     expect after_key(game, "Fan {name}").night.air.fanned_toward == heading
 
     led = after_key(game, "Lead the line {name}").night

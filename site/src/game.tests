@@ -1,22 +1,14 @@
 import shading { direction, vec2 }
+import ./game_helpers {
+  Compass, Screen, apply_all, game_on, game_with_a_line, hand_at, hand_at_the_tail, heading_of,
+  laptop_stage, phone_stage, run_ticks, run_ticks_with_ledger,
+}
 import ./picture/guide
 import ./rules/books { night_won }
 import ./rules/grid { Point }
-import ./rules/helpers { Ledger, gaps }
+import ./rules/helpers { Ledger }
 import ./rules/night { night_with_the_last_stick }
 import ./rules/rush { night_with_guests }
-
-// The line has to be tight after every tick.
-fn run_for(edit game: Game, ticks: Int) {
-  for _ in 0..ticks {
-    game.step()
-    expect gaps(game.night.cart.counter(), game.night.line.places) == []
-  }
-}
-
-fn apply_all(edit game: Game, inputs: [Input]) {
-  for input in inputs { game.apply(input) }
-}
 
 fn is_marked_at(game: Game, place: Vec2) -> Bool {
   game.night.lantern.mark is some(mark) and (mark - place).length() < 0.1
@@ -25,7 +17,7 @@ fn is_marked_at(game: Game, place: Vec2) -> Bool {
 test "a tap turns the skewers, even on the tail, and takes over from the apprentice" {
   var game = Game(1, 1.6, true)
   apply_all(edit game, [:press(vec2(0.1, 0.1)), :lift])
-  apply_all(edit game, [:press(game.camera.uv_of(game.night.tail().place())), :lift])
+  apply_all(edit game, [:press(hand_at_the_tail(game)), :lift])
   expect game.night.grill.rows_ready(0) == 1
   expect game.night.air.gusts.is_empty() and not game.is_watching
 }
@@ -69,30 +61,30 @@ test "a player who takes over in the middle of a funnel isn't left with his hold
   )
 
   apply_all(edit game, inputs)
-  run_for(edit game, 1)
+  run_ticks(edit game, 1)
   expect not game.is_watching and game.night.is_serving and not game.night.lantern.is_held
 
   // Nor does he take it up again where he left off.
   game.apply(:toggle_apprentice)
-  run_for(edit game, 1)
+  run_ticks(edit game, 1)
   expect game.night.is_serving and not game.night.lantern.is_held
 }
 
 test "a night has had help just when the apprentice has made a move in it" {
   var game = Game(1, 1.6, false)
-  run_for(edit game, 1)
+  run_ticks(edit game, 1)
 
   // He's between two thoughts.
   game.apply(:toggle_apprentice)
-  run_for(edit game, 30)
+  run_ticks(edit game, 30)
   game.apply(:toggle_apprentice)
-  run_for(edit game, 60)
+  run_ticks(edit game, 60)
   expect not game.had_help and not game.night.lantern.was_ever_pulled
 
   game.apply(:toggle_apprentice)
-  run_for(edit game, 300)
+  run_ticks(edit game, 300)
   game.apply(:turn_skewers)
-  run_for(edit game, 60)
+  run_ticks(edit game, 60)
   expect game.had_help and not game.is_watching
 }
 
@@ -111,7 +103,7 @@ test "the apprentice leaves just when a touch has turned, fanned or dragged" (
   var game = Game(1, 1.6, true)
   for touch in touches {
     game.apply(match touch {
-      :on_the_lantern => :press(game.camera.uv_of(game.night.tail().place()))
+      :on_the_lantern => :press(hand_at_the_tail(game))
       :elsewhere => :press(vec2(0.05, 0.05))
       :slide(x, y) => :move(vec2(F32(x), F32(y)) / 255)
       :lift => :lift
@@ -130,9 +122,9 @@ test "the apprentice leaves just when a touch has turned, fanned or dragged" (
 
 test "the apprentice doesn't fan just ahead of the swipe that takes over from him" {
   var game = Game(1, 1.6, true)
-  run_for(edit game, 30)
+  run_ticks(edit game, 30)
   game.apply(:press(vec2(0.1, 0.9)))
-  run_for(edit game, 15)
+  run_ticks(edit game, 15)
   apply_all(edit game, [:move(vec2(0.1, 0.8)), :lift])
   expect game.night.air.fanned_at == 45 and game.night.air.fanned_toward == vec2(0, -1)
 }
@@ -143,23 +135,16 @@ test "a swipe anywhere fans once from the grill, the way that it went on the scr
   expect (game.night.air.fanned_toward - vec2(0.6, -0.8)).length() < 0.001
   expect game.night.air.gusts.all(gust => gust.at.distance_to(game.city.start) < 6)
 
-  run_for(edit game, 30)
+  run_ticks(edit game, 30)
   apply_all(edit game, [:move(vec2(0.9, 0.1)), :lift])
   expect game.night.air.fanned_at == 0 and game.night.grill.rows_ready(30) == 3
 }
 
 test "a swipe from the grill fans, though the lantern is beside it" {
   var game = Game(1, 1.6, false)
-  grill = game.camera.uv_of(game.night.cart.shown_at)
+  grill = hand_at(game, game.night.cart.shown_at)
   apply_all(edit game, [:turn_skewers, :press(grill), :move(grill + vec2(0.1, 0)), :lift])
   expect not game.night.air.gusts.is_empty() and game.night.lantern.mark is none
-}
-
-table Screen | aspect: F32 {
-  phone      | 0.46
-  square     | 1
-  laptop     | 1.6
-  wide       | 3.5
 }
 
 // Makes a stroke from a point of the window, and returns whether it fanned and whether it dragged.
@@ -171,8 +156,8 @@ fn stroke_from(take game: Game, hand: Vec2) -> (Bool, Bool) {
 test "the top of the lantern's ring can be grabbed on a phone that's zoomed in" {
   var game = Game(0, Screen.phone.aspect, false)
   game.apply(:zoom(3))
-  run_for(edit game, 200)
-  top = game.camera.uv_of(guide.lantern_place(game.night) - vec2(0, 0.8))
+  run_ticks(edit game, 200)
+  top = hand_at(game, guide.lantern_place(game.night) - vec2(0, 0.8))
   expect stroke_from(game, top) == (false, true)
 }
 
@@ -185,18 +170,17 @@ test "on any screen, a stroke from the lantern's ring drags it, and one from the
   set_time_limit(120s)
   var game = Game(seed, screen.aspect, false)
   game.apply(:zoom(F32(zoom) / 32))
-  run_for(edit game, 200)
+  run_ticks(edit game, 200)
 
   // The ring is at its widest, which is the same on the screen at any zoom.
   size = game.camera.view().size
   ring = min(size.x * 1.6, size.y) / 800 * 19
   lantern = guide.lantern_place(game.night)
-  expect stroke_from(game, game.camera.uv_of(lantern + direction(F32(angle)) * ring))
-    == (false, true)
+  expect stroke_from(game, hand_at(game, lantern + direction(F32(angle)) * ring)) == (false, true)
 
   // From further out, the ring covers the cart.
   if zoom >= 32 {
-    coals = game.camera.uv_of(game.night.cart.shown_at - vec2(0, 1.2))
+    coals = hand_at(game, game.night.cart.shown_at - vec2(0, 1.2))
     expect stroke_from(game, coals) == (true, false)
   }
 }
@@ -212,15 +196,13 @@ test "a key that's held down fans no more than five times a second" {
 }
 
 test "dragging the tail bends the line, and doesn't fan" {
-  var game = Game(1, 1.6, false)
-  apply_all(edit game, [:toggle_serving, :turn_skewers, :fan(vec2(1, 0))])
-  run_for(edit game, 1500)
+  var game = game_with_a_line()
   hand = game.city.start.place() + vec2(6, -5)
   expect (game.night.tail().place() - hand).length() > 10
 
-  apply_all(edit game, [:press(game.camera.uv_of(game.night.tail().place()))])
+  game.apply(:press(hand_at_the_tail(game)))
   for _ in 0..200 {
-    game.apply(:move(game.camera.uv_of(hand)))
+    game.apply(:move(hand_at(game, hand)))
     game.step()
   }
 
@@ -231,16 +213,13 @@ test "dragging the tail bends the line, and doesn't fan" {
 
 test "a canceled drag lets go of the tail, and a canceled tap or swipe does nothing" {
   var game = Game(1, 1.6, false)
-  apply_all(edit game, [
-    :press(game.camera.uv_of(game.night.tail().place())),
-    :move(vec2(0.7, 0.5)),
-  ])
-  run_for(edit game, 1)
+  apply_all(edit game, [:press(hand_at_the_tail(game)), :move(vec2(0.7, 0.5))])
+  run_ticks(edit game, 1)
   expect game.night.lantern.is_held
   mark = game.night.lantern.mark
 
   apply_all(edit game, [:cancel, :move(vec2(0.2, 0.5))])
-  run_for(edit game, 1)
+  run_ticks(edit game, 1)
   expect not game.night.lantern.is_held and game.night.lantern.mark == mark
 
   apply_all(edit game, [:lift, :press(vec2(0.1, 0.1)), :cancel, :lift])
@@ -252,8 +231,8 @@ test "a flick of the lantern that's over within a frame still leads the line" {
   var game = Game(1, 1.6, false)
   tail = game.night.tail().place()
   apply_all(edit game, [
-    :press(game.camera.uv_of(tail)),
-    :move(game.camera.uv_of(tail + vec2(12, 0))),
+    :press(hand_at(game, tail)),
+    :move(hand_at(game, tail + vec2(12, 0))),
     each(Input.lift, :cancel),
   ])
   expect is_marked_at(game, tail + vec2(12, 0))
@@ -270,12 +249,12 @@ test "a drag marks where the hand was last, however its moves fall between the t
   set_time_limit(120s)
   var game = Game(1, 1.6, false)
   tail = game.night.tail().place()
-  game.apply(:press(game.camera.uv_of(tail)))
+  game.apply(:press(hand_at(game, tail)))
   var hand = tail
   for waypoint in earlier + [last] {
     hand = tail + vec2(F32(5 + waypoint.ahead % 10), F32(waypoint.aside % 7) - 3)
-    game.apply(:move(game.camera.uv_of(hand)))
-    run_for(edit game, waypoint.rest % 3)
+    game.apply(:move(hand_at(game, hand)))
+    run_ticks(edit game, waypoint.rest % 3)
   }
 
   game.apply(if is_lifted { :lift } else { :cancel })
@@ -291,13 +270,6 @@ test "leading the line into a wall leaves its mark as far up the street as it wa
   expect game.night.lantern.mark is some(mark) and (mark.x - before.x).abs() < 0.1
 }
 
-table Compass | x: F32 | y: F32 {
-  north       | 0      | -1
-  west        | -1     | 0
-  south       | 0      | 1
-  east        | 1      | 0
-}
-
 test "a key moves the mark straight on for ten meters, unless something is in the way" (
   seed: u32,
   presses: List<Compass>,
@@ -306,7 +278,7 @@ test "a key moves the mark straight on for ten meters, unless something is in th
   var game = Game(seed, 1.6, false)
   for compass in presses {
     from = game.night.lantern.mark else game.night.tail().place()
-    heading = vec2(compass.x, compass.y)
+    heading = heading_of(compass)
     game.apply(:lead(heading))
     mark = game.night.lantern.mark else panic("no mark")
     (along, aside) = ((mark - from).dot(heading), (mark - from).cross(heading))
@@ -316,14 +288,14 @@ test "a key moves the mark straight on for ten meters, unless something is in th
       expect not game.city.ground.is_open(Point.near(mark + heading))
     }
 
-    run_for(edit game, 5)
+    run_ticks(edit game, 5)
   }
 }
 
 // Presses a key, and returns how many ticks pass before its mark has gone.
 fn lead_and_wait(edit game: Game, compass: Compass) -> Int {
   start = game.night.now
-  game.apply(:lead(vec2(compass.x, compass.y)))
+  game.apply(:lead(heading_of(compass)))
   while game.night.lantern.mark is not none and game.night.outcome() is none { game.step() }
   game.night.now - start
 }
@@ -340,10 +312,10 @@ test "an empty cart that has come a long way reaches its next mark within 12 sec
 // How many times larger things look once the camera has settled, in hundredths.
 fn magnified(factors: [F32]) -> Int? {
   var game = Game(1, 1.6, false)
-  run_for(edit game, 400)
+  run_ticks(edit game, 400)
   height = game.camera.height
   for factor in factors { game.apply(:zoom(factor)) }
-  run_for(edit game, 400)
+  run_ticks(edit game, 400)
   (height / game.camera.height * 100).round().to_int()
 }
 
@@ -362,10 +334,10 @@ test "whatever the player does, the line stays tight and everyone is accounted f
 ) {
   set_time_limit(120s)
   var game = Game(seed, 1.6, true), ledger = Ledger()
-  follow_for(edit game, edit ledger, 400)
+  run_ticks_with_ledger(edit game, edit ledger, 400)
   for whim in whims {
     apply_all(edit game, inputs_for(whim, game))
-    follow_for(edit game, edit ledger, 40)
+    run_ticks_with_ledger(edit game, edit ledger, 40)
     game.apply(:lift)
 
     night = game.night
@@ -377,21 +349,11 @@ test "whatever the player does, the line stays tight and everyone is accounted f
   }
 }
 
-fn follow_for(edit game: Game, edit ledger: Ledger, ticks: Int) {
-  for _ in 0..ticks {
-    game.step()
-    ledger.follow(game.night)
-  }
-}
-
 fn inputs_for(whim: Whim, game: Game) -> List<Input> {
   match whim {
     :turn => [:turn_skewers]
     :fan(angle) => [:fan(direction(F32(angle)))]
-    :drag(x, y) => [
-      :press(game.camera.uv_of(game.night.tail().place())),
-      :move(vec2(F32(x), F32(y)) / 128 - 0.5),
-    ]
+    :drag(x, y) => [:press(hand_at_the_tail(game)), :move(vec2(F32(x), F32(y)) / 128 - 0.5)]
     :lead(angle) => [:lead(direction(F32(angle)))]
     :bend(angle) => [:bend(direction(F32(angle)))]
     :hold => [:toggle_serving]
@@ -414,7 +376,7 @@ test "a rush takes over from the apprentice, and isn't his help" {
   var game = game_with_guests(100, 60, is_watching: true)
   game.apply(:rush(1))
   expect not game.is_watching
-  run_for(edit game, 20 * 60)
+  run_ticks(edit game, 20 * 60)
   expect game.night.books.entries[0].count == 150 and not game.had_help
 }
 
@@ -430,11 +392,11 @@ test "a rush goes on through every move but a hold" {
   apply_all(edit game, [:toggle_serving, :rush(1)])
   input = each(Input.turn_skewers, :bend(vec2(0, 1)), :rush(1), :toggle_apprentice, :toggle_serving)
   for _ in 0..2 {
-    run_for(edit game, 50)
+    run_ticks(edit game, 50)
     game.apply(input)
   }
 
-  run_for(edit game, 50)
+  run_ticks(edit game, 50)
   expect (game.night.books.entries[0].count == 150) == (input != :toggle_serving)
   expect game.night.rush == :spent
 }
@@ -458,13 +420,13 @@ test "in a real night, a rush fills its order in turn, and he can then go on and
   order = each(0, 1, 2)
   while not game.night.can_rush(order) {
     expect game.night.outcome() is none
-    follow_for(edit game, edit ledger, 1)
+    run_ticks_with_ledger(edit game, edit ledger, 1)
   }
 
   apply_all(edit game, [:rush(order + 1), :toggle_apprentice])
-  follow_for(edit game, edit ledger, 20 * 60)
+  run_ticks_with_ledger(edit game, edit ledger, 20 * 60)
   expect game.night.books.entries[order].count == 150 and game.night.rush == :spent
-  while game.night.outcome() is none { follow_for(edit game, edit ledger, 1) }
+  while game.night.outcome() is none { run_ticks_with_ledger(edit game, edit ledger, 1) }
   expect game.night.outcome() == :crossed
 }
 
@@ -474,11 +436,11 @@ test "the camera keeps the cart on the stage all through a rush, even zoomed in 
   game.resize(each(Screen.phone, :laptop).aspect)
   game.stage = Stage { from: vec2(0.02, 0.3), to: vec2(0.76, 0.85), window: vec2(960, 600) }
   apply_all(edit game, [:toggle_serving, each(Input.zoom(1), :zoom(3), :toggle_whole_town)])
-  run_for(edit game, 200)
+  run_ticks(edit game, 200)
 
   // The camera hardly moves by itself while a hand has the tail.
   if each(false, true) {
-    tail = game.camera.uv_of(guide.lantern_place(game.night))
+    tail = hand_at(game, guide.lantern_place(game.night))
     apply_all(edit game, [:press(tail), :move(tail + 0.1)])
     expect game.night.lantern.is_held
   }
@@ -491,18 +453,10 @@ test "the camera keeps the cart on the stage all through a rush, even zoomed in 
   }
 }
 
-// These are about what the panels leave.
-const laptop_stage = Stage(vec2(10, 76), vec2(726, 414), vec2(960, 600))
-const phone_stage = Stage(vec2(6, 236), vec2(378, 422), vec2(390, 780))
-
-fn watched_on(stage: Stage, seed: u32) -> Game {
-  Game { ..Game(seed, stage.window.x / stage.window.y, true), stage }
-}
-
 // The key repeats 30 times a second, and has hold of the tail for a moment after it's let go.
 fn bend_in_sight(take game: Game, compass: Compass, seconds: Int) -> Game {
   for tick in 0..seconds * 60 + bend_ticks {
-    if tick % 2 == 0 and tick <= seconds * 60 { game.apply(:bend(vec2(compass.x, compass.y))) }
+    if tick % 2 == 0 and tick <= seconds * 60 { game.apply(:bend(heading_of(compass))) }
     game.step()
     for end in [game.night.cart.shown_at, guide.lantern_place(game.night)] {
       expect game.stage.inset(0.04).has(game.camera.uv_of(end))
@@ -514,16 +468,16 @@ fn bend_in_sight(take game: Game, compass: Compass, seconds: Int) -> Game {
 
 test "the lantern stays in sight while Shift+D is kept down in city 4" {
   set_time_limit(120s)
-  var game = watched_on(laptop_stage, 4)
-  run_for(edit game, 60 * 60)
+  var game = game_on(laptop_stage, 4, true)
+  run_ticks(edit game, 60 * 60)
   _ = bend_in_sight(game, :east, 3)
 }
 
 test "any bend key keeps the cart and the lantern in sight, in Musa's first minute in ten cities" {
   set_time_limit(10m)
-  var game = watched_on(each(laptop_stage, phone_stage), u32(each(1..=10)))
+  var game = game_on(each(laptop_stage, phone_stage), u32(each(1..=10)), true)
   for _ in 0..3 {
-    run_for(edit game, 20 * 60)
+    run_ticks(edit game, 20 * 60)
     for compass in Compass.all { _ = bend_in_sight(game, compass, 5) }
   }
 }
@@ -537,8 +491,8 @@ test "any run of bend keys keeps them in sight, unless the player has zoomed in"
   bends: Bends,
 ) {
   set_time_limit(5m)
-  var game = watched_on(if is_phone { phone_stage } else { laptop_stage }, seed)
-  run_for(edit game, 8 * 60)
+  var game = game_on(if is_phone { phone_stage } else { laptop_stage }, seed, true)
+  run_ticks(edit game, 8 * 60)
   for (glance, compass, seconds) in bends {
     if glance == :further_out { game.apply(:zoom(0.8)) }
     if glance == :whole_town { game.apply(:toggle_whole_town) }

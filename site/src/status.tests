@@ -1,7 +1,27 @@
 import shading { Vec2, vec2 }
-import ./game { Input, game_in_a_funnel }
+import ./game { game_in_a_funnel }
+import ./game_helpers { game_with_a_line, hand_at, hand_at_the_tail, run_ticks }
 import ./rules/night { dawn_tick, join_in_a_row }
 import ./rules/rush { night_with_guests }
+
+fn drag_ticks(edit game: Game, offset: Vec2, ticks: Int) {
+  for _ in 0..ticks {
+    game.apply(:move(hand_at(game, game.night.cart.grill().place() + offset)))
+    game.step()
+  }
+}
+
+// The line is held, and the hand has dragged its tail to this offset from the grill.
+fn game_with_tail_at(offset: Vec2) -> Game {
+  var game = game_with_a_line()
+  game.apply(:press(hand_at_the_tail(game)))
+  drag_ticks(edit game, offset, 300)
+  game
+}
+
+fn blames_the_line(game: Game) -> Bool {
+  Status(game).advice is some(advice) and advice.text.contains("standing on your grill")
+}
 
 test clock {
   0         => "10:00 pm"
@@ -43,32 +63,11 @@ test "a caption says what Musa's bend is for, until he has done or the player ta
   expect Status(game).caption is none
 }
 
-fn drag_for(edit game: Game, offset: Vec2, ticks: Int) {
-  for _ in 0..ticks {
-    game.apply(:move(game.camera.uv_of(game.night.cart.grill().place() + offset)))
-    game.step()
-  }
-}
-
-// The line is held, and the hand has dragged its tail to this offset from the grill.
-fn game_with_tail_at(offset: Vec2) -> Game {
-  var game = Game(1, 1.6, false)
-  for input in [Input.toggle_serving, :turn_skewers, :fan(vec2(1, 0))] { game.apply(input) }
-  for _ in 0..1500 { game.step() }
-  game.apply(:press(game.camera.uv_of(game.night.tail().place())))
-  drag_for(edit game, offset, 300)
-  game
-}
-
-fn blames_the_line(game: Game) -> Bool {
-  Status(game).advice is some(advice) and advice.text.contains("standing on your grill")
-}
-
 test "a player who keeps the tail on the grill is told why no smoke comes, and gets it all later" {
   var game = game_with_tail_at(vec2(0, 0))
   game.apply(:turn_skewers)
   for _ in 0..300 {
-    drag_for(edit game, vec2(0, 0), 1)
+    drag_ticks(edit game, vec2(0, 0), 1)
     expect game.night.smoke.wisps.is_empty() and blames_the_line(game)
   }
 
@@ -89,7 +88,7 @@ test "wherever the line stands, a turned row makes smoke or the advice says why 
   game.apply(:lift)
   expect not blames_the_line(game)
   game.apply(:turn_skewers)
-  for _ in 0..10 { game.step() }
+  run_ticks(edit game, 10)
   expect blames_the_line(game) == game.night.smoke.wisps.is_empty()
 }
 
