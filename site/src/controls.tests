@@ -2,6 +2,7 @@ import ./game { Game }
 import ./game_helpers {
   Compass, apply_all, game_with_a_line, hand_at, hand_at_the_tail, heading_of, run_ticks,
 }
+import ./rules/grid { Point }
 
 type Effect = smoke | gust | mark | bend | zoom_in | zoom_out
 
@@ -31,6 +32,14 @@ fn effects_of(inputs: [Input], game: Game) -> List<Effect> {
 fn after_key(game: Game, label: Str) -> Game {
   key = keys.first_where(command => command.label == label) else panic("no such key")
   a_second_after([key.id], game)
+}
+
+// Presses a key, and returns how many ticks pass before its mark has gone.
+fn lead_and_wait(edit game: Game, compass: Compass) -> Int {
+  start = game.night.now
+  game.apply(:lead(heading_of(compass)))
+  while game.night.lantern.mark is not none and game.night.outcome() is none { game.step() }
+  game.night.now - start
 }
 
 test "whatever the pointer can do, so can a key" {
@@ -71,4 +80,54 @@ test "each key fans, leads or bends the way that its label says, and then lets g
 test "the keys 1, 2 and 3 each rush the order with that number" {
   number = each(1..=3)
   expect keys.filter(key => key.keys == "{number}").map(key => key.id) == [:rush(number)]
+}
+
+test "a key that's held down fans no more than five times a second" {
+  var game = Game(1, 2, false)
+  for _ in 0..60 {
+    game.apply(:fan(vec2(1, 0)))
+    game.step()
+  }
+
+  expect game.night.air.fanned_at == 48
+}
+
+test "leading the line into a wall leaves its mark as far up the street as it was" {
+  var game = Game(1, 1.6, false)
+  for _ in 0..6 { game.apply(:lead(vec2(1, 0))) }
+  before = game.night.lantern.mark else panic("no mark")
+  expect before.x > game.night.tail().place().x + 55
+  game.apply(:lead(vec2(0, 1)))
+  expect game.night.lantern.mark is some(mark) and (mark.x - before.x).abs() < 0.1
+}
+
+test "a key moves the mark straight on for ten meters, unless something is in the way" (
+  seed: u32,
+  presses: List<Compass>,
+) {
+  set_time_limit(120s)
+  var game = Game(seed, 1.6, false)
+  for compass in presses {
+    from = game.night.lantern.mark else game.night.tail().place()
+    heading = heading_of(compass)
+    game.apply(:lead(heading))
+    mark = game.night.lantern.mark else panic("no mark")
+    (along, aside) = ((mark - from).dot(heading), (mark - from).cross(heading))
+    expect -0.01 < along < 10.01 and aside.abs() < 0.01
+    expect game.city.ground.is_open(Point.near(mark))
+    if along < 9.99 {
+      expect not game.city.ground.is_open(Point.near(mark + heading))
+    }
+
+    run_ticks(edit game, 5)
+  }
+}
+
+test "an empty cart that has come a long way reaches its next mark within 12 seconds" {
+  set_time_limit(120s)
+  (seed, last_key) = each((u32(9), Compass.west), (u32(7), Compass.south))
+  var game = Game(seed, 1.6, false)
+  for _ in 0..12 { _ = lead_and_wait(edit game, :east) }
+  expect lead_and_wait(edit game, last_key) <= 12 * 60
+  expect not game.night.cart.trail.any(stop => stop.has_lamp)
 }

@@ -1,0 +1,94 @@
+// Where the camera goes, and what it keeps in sight.
+import shading { vec2 }
+import ./game { Game, Input, game_with_guests }
+import ./game_helpers {
+  Compass, Screen, apply_all, game_on, hand_at, heading_of, laptop_stage, phone_stage, run_ticks,
+}
+import ./picture/guide { lantern_place }
+import ./picture/stage { Stage }
+
+type Glance = straight_on | further_out | whole_town
+type Bends = List<(Glance, Compass, u8)> where it.size <= 6
+
+// How many times larger things look once the camera has settled, in hundredths.
+fn magnified(factors: [F32]) -> Int? {
+  var game = Game(1, 1.6, false)
+  run_ticks(edit game, 400)
+  height = game.camera.height
+  for factor in factors { game.apply(:zoom(factor)) }
+  run_ticks(edit game, 400)
+  (height / game.camera.height * 100).round().to_int()
+}
+
+// The key repeats 30 times a second, and has hold of the tail for 30 ticks after it's let go.
+fn bend_in_sight(take game: Game, compass: Compass, seconds: Int) -> Game {
+  for tick in 0..seconds * 60 + 30 {
+    if tick % 2 == 0 and tick <= seconds * 60 { game.apply(:bend(heading_of(compass))) }
+    game.step()
+    for end in [game.night.cart.shown_at, lantern_place(game.night)] {
+      expect game.stage.inset(0.04).has(game.camera.uv_of(end))
+    }
+  }
+
+  game
+}
+
+test "zooms multiply, and turn back at once from either limit" {
+  expect magnified([1.5, 1.5]) == 225
+  expect magnified([100]) == 300 and magnified([100, 0.5]) == 150
+  expect magnified([0]) == 40 and magnified([0, 2]) == 80
+}
+
+test "the camera keeps the cart on the stage all through a rush, even zoomed in or in a drag" {
+  set_time_limit(120s)
+  var game = game_with_guests(0, 150)
+  game.resize(each(Screen.phone, :laptop).aspect)
+  game.stage = Stage { from: vec2(0.02, 0.3), to: vec2(0.76, 0.85), window: vec2(960, 600) }
+  apply_all(edit game, [:toggle_serving, each(Input.zoom(1), :zoom(3), :toggle_whole_town)])
+  run_ticks(edit game, 200)
+
+  // The camera hardly moves by itself while a hand has the tail.
+  if each(false, true) {
+    tail = hand_at(game, lantern_place(game.night))
+    apply_all(edit game, [:press(tail), :move(tail + 0.1)])
+    expect game.night.lantern.is_held
+  }
+
+  game.apply(:rush(1))
+  for _ in 0..150 {
+    expect game.night.is_rushing()
+    game.step()
+    expect game.stage.inset(0.04).has(game.camera.uv_of(game.night.cart.shown_at))
+  }
+}
+
+test "the lantern stays in sight while Shift+D is kept down in city 4" {
+  set_time_limit(120s)
+  var game = game_on(laptop_stage, 4, true)
+  run_ticks(edit game, 60 * 60)
+  _ = bend_in_sight(game, :east, 3)
+}
+
+test "any bend key keeps the cart and the lantern in sight, in Musa's first minute in ten cities" {
+  set_time_limit(10m)
+  var game = game_on(each(laptop_stage, phone_stage), u32(each(1..=10)), true)
+  for _ in 0..3 {
+    run_ticks(edit game, 20 * 60)
+    for compass in Compass.all { _ = bend_in_sight(game, compass, 5) }
+  }
+}
+
+test "any run of bend keys keeps the cart and the lantern in sight, if the player hasn't zoomed in" (
+  seed: u32,
+  is_phone: Bool,
+  bends: Bends,
+) {
+  set_time_limit(5m)
+  var game = game_on(if is_phone { phone_stage } else { laptop_stage }, seed, true)
+  run_ticks(edit game, 8 * 60)
+  for (glance, compass, seconds) in bends {
+    if glance == :further_out { game.apply(:zoom(0.8)) }
+    if glance == :whole_town { game.apply(:toggle_whole_town) }
+    game = bend_in_sight(game, compass, seconds % 4)
+  }
+}
