@@ -1,15 +1,17 @@
-// These open the page in a tab that has a GPU. To know where to look in the picture, a test plays
-// the same game beside it.
 import json
 import random
 import shading { Vec2, vec2 }
-import test_tabs {
-  BoundingBox, BrowserTab, TestColor, becomes_true, css, open_blank_tab, open_tab, wait,
-}
+import test_tabs { BoundingBox, BrowserTab, TestColor, becomes_true, css, open_tab, wait }
 import ./bearings
 import ./bests { Bests }
 import ./controls
-import ./game { Game, Input }
+import ./game { Game }
+import ./game_helpers { game_on, hand_at_the_tail, run_ticks }
+import ./page_tests/page_helpers {
+  color_at, drag, draw, expect_no_overlap, hold_tap_and_fan_in_both, is_green, is_legible, is_red,
+  open_page, open_still_game, open_undrawn_page, open_with_a_rush_button, orders, panels_and_toasts,
+  resize, settling_time, stage_of, still_twin, takings, tally, twin_of, window_size,
+}
 import ./picture/figure { Figure }
 import ./picture/guide { lantern_place }
 import ./picture/stage { Stage }
@@ -18,59 +20,8 @@ import ./town/houses { Compounds }
 
 with test_tabs
 
-const window_size: Vec2 = vec2(800, 500)
-
 // A frame takes less time in a small window, even if nothing is drawn.
 const tiny_window: Vec2 = vec2(80, 50)
-
-// The camera has stopped gliding after this long.
-const settling_time = 5s
-
-// The first frame has to be drawn, since that's when the town's lamplight is worked out. A test
-// that never looks at the picture can save the time.
-fn open_page(size: Vec2 = window_size, address: Str = "/", is_drawn: Bool = true) -> BrowserTab {
-  tab = open_blank_tab()
-  tab.add_gpu()
-  resize(tab, size)
-  tab.set_frame_rate(10)
-  tab.set_gpu_drawing(is_drawn)
-  tab.visit(address)
-  if is_drawn { draw(tab) } else { wait(200ms) }
-  tab
-}
-
-fn resize(tab: BrowserTab, size: Vec2) {
-  tab.resize(size.x.to_int_clamped(0, 9999), size.y.to_int_clamped(0, 9999))
-}
-
-// The test's GPU is slow, so it only draws when there's something to look at.
-fn draw(tab: BrowserTab, time: Duration = 200ms) {
-  tab.set_gpu_drawing(true)
-  wait(time)
-  tab.set_gpu_drawing(false)
-}
-
-// The twin's camera has to keep clear of the same panels.
-fn twin_of(tab: BrowserTab, is_watching: Bool) -> Game {
-  stage = stage_of(tab)
-  var twin = Game(1, stage.window.x / stage.window.y, is_watching)
-  twin.stage = stage
-  twin
-}
-
-fn stage_of(tab: BrowserTab) -> Stage {
-  (box, all) = (tab.bounding_box(css(".stage")), tab.bounding_box(css("canvas")))
-  Stage(
-    vec2(F32(box.x), F32(box.y)),
-    vec2(F32(box.width), F32(box.height)),
-    vec2(F32(all.width), F32(all.height)),
-  )
-}
-
-fn color_at(tab: BrowserTab, twin: Game, place: Vec2) -> TestColor {
-  pixel = twin.camera.uv_of(place) * window_size
-  tab.color_at(css("canvas"), F64(pixel.x), F64(pixel.y))
-}
 
 fn is_in_view(twin: Game, place: Vec2) -> Bool {
   twin.stage.inset(0.02).has(twin.camera.uv_of(place))
@@ -95,42 +46,9 @@ fn watch(seconds: Int) -> (BrowserTab, Game) {
   tab = open_page()
   wait(1s * seconds - 400ms)
   draw(tab)
-  var twin = twin_of(tab, true)
-  for _ in 0..seconds * 60 { twin.step() }
+  var twin = twin_of(tab, is_watching: true)
+  run_ticks(edit twin, seconds * 60)
   (tab, twin)
-}
-
-fn tally(tab: BrowserTab) -> List<Text> { tab.texts(css(".tally dd"))[..5] }
-
-fn takings(tab: BrowserTab) -> Text { tab.texts(css(".takings dd"))[0] }
-
-fn orders(tab: BrowserTab) -> List<Text> {
-  tab.texts(css(".orders li > :not(button)")).chunks(5).map(parts => parts.join(" | "))
-}
-
-fn drag(tab: BrowserTab, from: Vec2, to: Vec2) {
-  tab.point_at(css("canvas"), F64(from.x), F64(from.y))
-  tab.pointer_down()
-  tab.point_at(css("canvas"), F64(to.x), F64(to.y))
-  wait(200ms)
-  tab.pointer_up()
-  wait(200ms)
-}
-
-// Nothing moves in this game until the test moves it.
-fn open_still_game() -> BrowserTab {
-  tab = open_page()
-  tab.set_frame_rate(4)
-  tab.click("Light the coals")
-  wait(settling_time)
-  tab
-}
-
-fn still_twin(tab: BrowserTab, zoom: F32) -> Game {
-  var twin = twin_of(tab, false)
-  twin.apply(:zoom(zoom))
-  for _ in 0..300 { twin.step() }
-  twin
 }
 
 fn shows_cart_and_lantern(tab: BrowserTab, twin: Game) -> Bool {
@@ -152,13 +70,9 @@ fn has_turned_or_fanned(tab: BrowserTab) -> Bool {
   tab.count(css(".spent")) != 1 or not tab.is_visible("Swipe to fan the smoke down the street.")
 }
 
-fn is_red(color: TestColor) -> Bool { Int(color.r) > Int(color.g) + 40 }
-
 fn is_golden(color: TestColor) -> Bool {
   color.r > 130 and color.r > color.g and Int(color.g) > Int(color.b) + 15
 }
-
-fn is_green(color: TestColor) -> Bool { Int(color.g) > Int(color.r) + 10 }
 
 fn chests_in_green(figures: [Figure]) -> List<Vec2> {
   figures
@@ -208,7 +122,7 @@ test "the crowds, line, smoke, cart and houses are drawn where the rules have th
   wait(4800ms)
   draw(tab)
   var twin = copy early
-  for _ in 0..300 { twin.step() }
+  run_ticks(edit twin, 300)
   night = twin.night
 
   stall = night.line.stall
@@ -318,13 +232,12 @@ test "the page blames the line while its tail is kept on the grill, and it steps
   set_time_limit(10m)
   (tab, canvas) = (open_still_game(), css("canvas"))
   var twin = still_twin(tab, 1)
-  for key in ["h", "t", "right"] { tab.press(key) }
-  for input in [Input.toggle_serving, :turn_skewers, :fan(vec2(1, 0))] { twin.apply(input) }
+  hold_tap_and_fan_in_both(tab, edit twin)
   wait(25s)
-  for _ in 0..25 * 60 { twin.step() }
+  run_ticks(edit twin, 25 * 60)
 
   // The town slides under the hand, which has to keep up with the grill.
-  tail = twin.camera.uv_of(twin.night.tail().place())
+  tail = hand_at_the_tail(twin)
   tab.finger_down(canvas, F64(tail.x * window_size.x), F64(tail.y * window_size.y))
   twin.apply(:press(tail))
   for move in 0..60 {
@@ -333,7 +246,7 @@ test "the page blames the line while its tail is kept on the grill, and it steps
     twin.apply(:move(hand))
     if move == 44 { tab.press("t") }
     wait(250ms)
-    for _ in 0..15 { twin.step() }
+    run_ticks(edit twin, 15)
   }
 
   blame = "The line is standing on your grill, so the smoke has to wait."
@@ -395,9 +308,9 @@ test "a power cut darkens the town, and dawn brightens it and ends the night" {
   tab.press("h")
   tab.click("Whole town")
   wait(10s)
-  var twin = twin_of(tab, false)
+  var twin = twin_of(tab)
   twin.apply(:toggle_whole_town)
-  for _ in 0..600 { twin.step() }
+  run_ticks(edit twin, 600)
 
   draw(tab, 500ms)
   expect tab.texts(css(".sign"))[..3] == ["Bus park", "Wedding 1 0/150", "Concert"]
@@ -418,7 +331,7 @@ test "a power cut darkens the town, and dawn brightens it and ends the night" {
 
   wait(334s)
   twin.stage = stage_of(tab)
-  for _ in 0..300 { twin.step() }
+  run_ticks(edit twin, 300)
   draw(tab, 500ms)
   expect Int(color_at(tab, twin, vec2(572, 100)).g) > Int(lagoon.g) + 30
   expect tab.is_visible("Day don break") and tally(tab)[0] == "6:00 am"
@@ -504,7 +417,7 @@ test "a second finger ends a drag where it is, and the first doesn't take it up 
   set_time_limit(10m)
   (tab, canvas) = (open_still_game(), css("canvas"))
   twin = still_twin(tab, 1)
-  tail = twin.camera.uv_of(twin.night.tail().place()) * window_size
+  tail = hand_at_the_tail(twin) * window_size
   mark = twin.camera.uv_of(twin.night.tail().place() + vec2(12, 0)) * window_size
   expect tally(tab)[4] == "500 m"
   tab.finger_down(canvas, F64(tail.x), F64(tail.y))
@@ -555,24 +468,13 @@ test "Musa goes on to play the next city 20 seconds after he wins" {
   expect tally(tab)[1] != "3,000"
 }
 
-// Whether it has text that's large enough to read, and is all in the window.
-fn is_legible(box: BoundingBox, size: Vec2) -> Bool {
-  box.height >= 11
-    and box.width >= 6
-    and box.x >= 0
-    and box.y >= 0
-    and box.x + box.width <= F64(size.x)
-    and box.y + box.height <= F64(size.y)
-}
-
 test "in Musa's first minute, no panel hides the cart or the lantern, or overlaps another" {
   set_time_limit(80m)
   (size, is_card_open) = (each(vec2(960, 600), vec2(390, 780)), each(true, false))
-  tab = open_page(size: size, is_drawn: false)
-  tab.set_frame_rate(4)
+  tab = open_undrawn_page("/", size: size)
   if not is_card_open { tab.click("Watch Musa, the apprentice") }
-  var twin = twin_of(tab, true), saw_caption = false, saw_toast = false
-  for _ in 0..12 { twin.step() }
+  var twin = twin_of(tab, is_watching: true), saw_caption = false, saw_toast = false
+  run_ticks(edit twin, 12)
   for _ in 0..60 {
     wait(1s)
     for _ in 0..60 {
@@ -582,14 +484,14 @@ test "in Musa's first minute, no panel hides the cart or the lantern, or overlap
     }
 
     expect stage_of(tab) == twin.stage
-    panels = tab.bounding_boxes(css(".panel:not(:empty), .toast"))
+    panels = panels_and_toasts(tab)
     for place in [twin.night.cart.shown_at, lantern_place(twin.night)] {
       at = twin.camera.uv_of(place) * size
       ring = BoundingBox { x: F64(at.x) - 15, y: F64(at.y) - 15, width: 30, height: 30 }
       expect is_legible(ring, size) and not panels.any(panel => panel.overlaps(ring))
     }
 
-    for k, panel in panels { expect not panels[..k].any(other => other.overlaps(panel)) }
+    expect_no_overlap(panels)
     if tab.has_text(css(".advice"), "funnel smoke round the corner") { saw_caption = true }
     if tab.count(css(".toast")) > 0 { saw_toast = true }
   }
@@ -616,10 +518,9 @@ test "in Musa's first minute, no panel hides the cart or the lantern, or overlap
 fn win_city_5(tab: BrowserTab) {
   tab.click("Whole town")
   wait(settling_time)
-  var twin = Game(5, 1.6, false)
-  twin.stage = stage_of(tab)
+  var twin = game_on(stage_of(tab), 5, false)
   twin.apply(:toggle_whole_town)
-  for _ in 0..300 { twin.step() }
+  run_ticks(edit twin, 300)
   lantern = twin.camera.uv_of(lantern_place(twin.night)) * window_size
   drag(tab, lantern, twin.camera.uv_of(twin.city.plan.landing().place()) * window_size)
   resize(tab, tiny_window)
@@ -637,8 +538,7 @@ fn win_city_5(tab: BrowserTab) {
 
 test "a win of my own is remembered for its city, though what was saved before can't be read" {
   set_time_limit(160m)
-  tab = open_page(address: "/?city=5", is_drawn: false)
-  tab.set_frame_rate(4)
+  tab = open_undrawn_page("/?city=5")
   tab.store(:local, "bests", "not what was saved")
   wait(5s)
   expect tab.is_visible("Follow the Suya Smoke") and tab.count(css(".best")) == 0
@@ -664,14 +564,13 @@ test "those who are about to give up are flagged, and so is the cart, in the pow
   set_time_limit(80m)
   tab = open_still_game()
   var twin = still_twin(tab, 1)
-  for key in ["h", "t", "right"] { tab.press(key) }
-  for input in [Input.toggle_serving, :turn_skewers, :fan(vec2(1, 0))] { twin.apply(input) }
+  hold_tap_and_fan_in_both(tab, edit twin)
 
   // The flags are over their heads, and each has a white mark down its middle.
   for (seconds, is_anyone_red) in [(30, false), (20, true)] {
     wait(1s * seconds - 500ms)
     draw(tab, 500ms)
-    for _ in 0..seconds * 60 { twin.step() }
+    run_ticks(edit twin, seconds * 60)
     (line, unit) = (twin.night.line, twin.camera.height / 800)
     by_patience =
       List.filled_by(line.places.size, k => k).sorted_by(k => line.stall.queue[k].leaves_at)
@@ -683,21 +582,11 @@ test "those who are about to give up are flagged, and so is the cart, in the pow
 
   wait(96s)
   draw(tab, 500ms)
-  for _ in 0..96 * 60 { twin.step() }
+  run_ticks(edit twin, 96 * 60)
   expect tab.is_visible("NEPA don take light. The power is out.")
   pointer =
     color_at(tab, twin, twin.night.cart.shown_at - vec2(0, 4 + twin.camera.height / 800 * 15))
   expect min(pointer.r, min(pointer.g, pointer.b)) > 200
-}
-
-// Musa has been playing city 10, whose first order has the longest name and the longest due time.
-// Some 300 are in line, and enough of them are from the night market.
-fn open_with_a_rush_button(size: Vec2 = window_size) -> BrowserTab {
-  tab = open_page(size: size, address: "/?city=10", is_drawn: false)
-  tab.set_frame_rate(4)
-  expect not tab.is_visible("Rush")
-  expect becomes_true(45s, () => tab.is_visible("Rush"))
-  tab
 }
 
 test "the Rush button can be read and pressed, hides no figure, and doesn't turn the skewers" {
@@ -714,8 +603,7 @@ test "the Rush button can be read and pressed, hides no figure, and doesn't turn
   expect not tab.overflows_horizontally("Rush") and not tab.overflows_horizontally(css(".orders"))
   figures = tab.bounding_boxes(css(".orders li > :not(button)"))
   expect figures.size == 15 and not figures.any(figure => figure.overlaps(button))
-  panels = tab.bounding_boxes(css(".panel:not(:empty), .toast"))
-  for k, one in panels { expect not panels[..k].any(other => other.overlaps(one)) }
+  expect_no_overlap(panels_and_toasts(tab))
 
   spent = tab.count(css(".spent"))
   tab.point_at("Rush", button.width / 2, button.height / 2)
@@ -771,7 +659,7 @@ test "the sand is drawn up to each end of the beach, and no further" {
   draw(tab, 500ms)
   var twin = still_twin(tab, 1)
   twin.apply(:toggle_whole_town)
-  for _ in 0..330 { twin.step() }
+  run_ticks(edit twin, 330)
   for (edge, inward) in [(F32(0), vec2(0, 3)), (F32(grid.rows), vec2(0, -3))] {
     for x in [543, 547, 551] {
       end = vec2(F32(x), edge)
@@ -782,8 +670,7 @@ test "the sand is drawn up to each end of the beach, and no further" {
 
 // City 6 has a best that was saved earlier. Returns the tab, and what it says of city 5's.
 fn win_with_the_storage_full() -> (BrowserTab, Text) {
-  tab = open_page(address: "/?city=5", is_drawn: false)
-  tab.set_frame_rate(4)
+  tab = open_undrawn_page("/?city=5")
   tab.store(:local, "bests", json.encode(Bests { by_city: Map.of([u32(6)], city => (city, 600)) }))
   tab.set_storage_full(true)
   tab.click("Light the coals")
@@ -849,8 +736,7 @@ fn expect_figures_in_their_panels(tab: BrowserTab, size: Vec2) {
   }
 
   expect not tab.overflows_horizontally(css(".orders, .orders li > *"))
-  panels = tab.bounding_boxes(css(".overlay .panel:not(:empty)"))
-  for k, one in panels { expect not panels[..k].any(other => other.overlaps(one)) }
+  expect_no_overlap(tab.bounding_boxes(css(".overlay .panel:not(:empty)")))
 }
 
 test "on a narrow phone, the orders stay in their panel beside a Rush button" {
@@ -877,11 +763,7 @@ fn windows() -> List<Vec2> {
 
 test "in any window, every figure is in its panel, with a Rush button or without" {
   set_time_limit(80m)
-  tab = if each(true, false) {
-    open_with_a_rush_button()
-  } else {
-    open_page(address: "/?city=10", is_drawn: false)
-  }
+  tab = if each(true, false) { open_with_a_rush_button() } else { open_undrawn_page("/?city=10") }
 
   tab.click("Watch Musa, the apprentice")
   for size in windows() {
