@@ -5,17 +5,17 @@ import ./picture/stage { Stage }
 import ./rules/helpers { Ledger, gaps }
 
 pub table Screen | aspect: F32 {
-  phone      | 0.46
-  square     | 1
-  laptop     | 1.6
-  wide       | 3.5
+  phone          | 0.46
+  square         | 1
+  laptop         | 1.6
+  wide           | 3.5
 }
 
 pub table Compass | x: F32 | y: F32 {
-  north       | 0      | -1
-  west        | -1     | 0
-  south       | 0      | 1
-  east        | 1      | 0
+  north           | 0      | -1
+  west            | -1     | 0
+  south           | 0      | 1
+  east            | 1      | 0
 }
 
 pub fn heading_of(compass: Compass) -> Vec2 { vec2(compass.x, compass.y) }
