@@ -1,18 +1,43 @@
-// Whole nights on the page. page_tests/ has the rest of its tests, by subject.
+// Opening a city, playing it and moving on. page_tests/ has the page's other tests, by subject.
 import shading { vec2 }
-import test_tabs { becomes_true, css, open_tab, wait }
+import test_tabs { BrowserTab, becomes_true, css, open_tab, wait }
 import ./game { Game }
 import ./game_helpers { hand_at_the_tail, run_ticks }
 import ./page_tests/page_helpers {
-  color_at, drag, draw, hold_tap_and_fan_in_both, is_green, open_page, open_still_game, orders,
-  stage_of, still_twin, takings, tally, twin_of, window_size,
+  color_at, drag, draw, hold_tap_and_fan_in_both, is_green, open_page, open_still_game,
+  open_undrawn_page, orders, stage_of, still_twin, takings, tally, twin_of, window_size,
 }
 import ./rules/grid
 
 with test_tabs
 
+fn ordering_crowds(tab: BrowserTab) -> List<Text> { tab.texts(css(".orders .crowd")) }
+
+fn go_to_the_next_city(tab: BrowserTab) {
+  tab.click("Watch Musa, the apprentice")
+  tab.click("Pause and help")
+  tab.click("Next city")
+  wait(500ms)
+}
+
 test "a browser with no GPU is told so" {
   expect open_tab("/").is_visible("This page needs a browser with WebGPU.")
+}
+
+test "an address that names no city opens city 1, and the next is city 2" {
+  set_time_limit(10m)
+  tab = open_undrawn_page("/?city={each("abc", "-1", "4294967296")}")
+  expect ordering_crowds(tab) == ["Wedding", "Dambe ring", "Vigil"]
+  go_to_the_next_city(tab)
+  expect tab.address() == "/?city=2"
+}
+
+test "the last city is 4294967295, and the next is city 0" {
+  set_time_limit(10m)
+  tab = open_undrawn_page("/?city=4294967295")
+  expect ordering_crowds(tab) == ["Vigil", "Night market", "Bus park"]
+  go_to_the_next_city(tab)
+  expect tab.address() == "/?city=0"
 }
 
 test "a player taps, swipes, drags and holds the line, and can pause and move on" {

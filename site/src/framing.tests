@@ -1,5 +1,5 @@
 // Where the camera goes, and what it keeps in sight.
-import shading { vec2 }
+import shading { Vec2, vec2 }
 import ./game { Game, Input, game_with_guests }
 import ./game_helpers {
   Compass, Screen, apply_all, game_on, hand_at, heading_of, laptop_stage, phone_stage, run_ticks,
@@ -21,14 +21,23 @@ fn magnified(factors: [F32]) -> Int? {
 }
 
 // The key repeats 30 times a second, and has hold of the tail for 30 ticks after it's let go.
-fn bend_in_sight(take game: Game, compass: Compass, seconds: Int) -> Game {
+fn keep_bend_key_down(edit game: Game, compass: Compass, seconds: Int, after_each_tick: fn(Game)) {
   for tick in 0..seconds * 60 + 30 {
     if tick % 2 == 0 and tick <= seconds * 60 { game.apply(:bend(heading_of(compass))) }
     game.step()
-    for end in [game.night.cart.shown_at, lantern_place(game.night)] {
-      expect game.stage.inset(0.04).has(game.camera.uv_of(end))
-    }
+    after_each_tick(game)
   }
+}
+
+fn is_in_sight(game: Game, place: Vec2) -> Bool {
+  game.stage.inset(0.04).has(game.camera.uv_of(place))
+}
+
+fn bend_in_sight(take game: Game, compass: Compass, seconds: Int) -> Game {
+  keep_bend_key_down(edit game, compass, seconds, bent => {
+    expect is_in_sight(bent, bent.night.cart.shown_at)
+    expect is_in_sight(bent, lantern_place(bent.night))
+  })
 
   game
 }
@@ -58,7 +67,7 @@ test "the camera keeps the cart on the stage all through a rush, even zoomed in 
   for _ in 0..150 {
     expect game.night.is_rushing()
     game.step()
-    expect game.stage.inset(0.04).has(game.camera.uv_of(game.night.cart.shown_at))
+    expect is_in_sight(game, game.night.cart.shown_at)
   }
 }
 
@@ -67,6 +76,18 @@ test "the lantern stays in sight while Shift+D is kept down in city 4" {
   var game = game_on(laptop_stage, 4, true)
   run_ticks(edit game, 60 * 60)
   _ = bend_in_sight(game, :east, 3)
+}
+
+test "zoomed in, Shift+D keeps the cart in sight, and the camera doesn't pull back for the lantern" {
+  set_time_limit(120s)
+  var game = game_on(laptop_stage, 4, true)
+  for _ in 0..5 { game.apply(:zoom(1.25)) }
+  run_ticks(edit game, 60 * 60)
+  window = Stage.whole(laptop_stage.window)
+  keep_bend_key_down(edit game, :east, 3, bent => {
+    expect is_in_sight(bent, bent.night.cart.shown_at)
+    expect not window.has(bent.camera.uv_of(lantern_place(bent.night)))
+  })
 }
 
 test "any bend key keeps the cart and the lantern in sight, in Musa's first minute in ten cities" {

@@ -4,6 +4,7 @@ import ./rules/books { night_won }
 import ./rules/helpers { Ledger }
 import ./rules/night { night_with_the_last_stick }
 import ./rules/rush { night_with_guests }
+import ./status { Status }
 
 type Touch = on_the_lantern | elsewhere | slide(u8, u8) | lift | second_finger | pinch | map
 
@@ -157,4 +158,14 @@ test "whatever the player does, the line stays tight and everyone is accounted f
     expect night.line.places.all(place => game.city.ground.is_open(place))
     expect game.city.ground.is_open(night.cart.grill())
   }
+}
+
+test "left alone, the apprentice wins cities 1, 2 and 8 at these times and with these takings" {
+  set_time_limit(5m)
+  (seed, clock, naira) =
+    each((1, "3:33 am", 1_790_400), (2, "3:38 am", 1_797_200), (8, "4:26 am", 1_800_000))
+  var game = Game(u32(seed), 1.6, true)
+  while game.night.outcome() is none { game.step() }
+  status = Status(game)
+  expect status.outcome == :crossed and status.clock == clock and status.takings.total() == naira
 }

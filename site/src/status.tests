@@ -1,8 +1,16 @@
 import shading { Vec2, vec2 }
 import ./game { game_in_a_funnel }
-import ./game_helpers { game_with_a_line, hand_at, hand_at_the_tail, run_ticks }
+import ./game_helpers {
+  apply_all, game_with_a_line, hand_at, hand_at_the_tail, hold_tap_and_fan, run_ticks,
+}
 import ./rules/night { dawn_tick, join_in_a_row }
 import ./rules/rush { night_with_guests }
+
+// Plays on until the clock turns to this time.
+fn status_at(edit game: Game, time: Str) -> Status {
+  while clock(game.night.now) != time { game.step() }
+  Status(game)
+}
 
 fn drag_ticks(edit game: Game, offset: Vec2, ticks: Int) {
   for _ in 0..ticks {
@@ -46,6 +54,41 @@ test "the advice teaches each move in turn" {
   expect Status(game).advice == :drag
   game.apply(:lead(vec2(1, 0)))
   expect Status(game).advice == :find_a_crowd
+}
+
+test "a player who holds the line and waits is told to lead it, to serve it, and to find a crowd" {
+  var game = Game(1, 1.6, false)
+  apply_all(edit game, hold_tap_and_fan + [:lead(vec2(1, 0))])
+  expect status_at(edit game, "10:10 pm").advice?.text
+    == "Your cart follows the line. Drag the lantern on toward the beach."
+  expect status_at(edit game, "10:40 pm").advice?.text
+    == "People are turning red. Serve them before they go home!"
+
+  late = status_at(edit game, "11:55 pm")
+  expect late.gone_home == 137 and game.night.line.stall.joined == 137
+  expect late.advice?.text == "The line is short. Funnel some smoke into a crowd."
+}
+
+test "there's no advice while Musa plays, and whoever takes over a long line is told to ease off" {
+  set_time_limit(120s)
+  var game = Game(1, 1.6, true)
+  while game.night.line.places.size + game.night.followers.size <= 520 { game.step() }
+  expect Status(game).clock == "11:24 pm" and Status(game).advice is none
+  game.apply(:toggle_apprentice)
+  expect Status(game).advice?.text == "That's a long wait. Go easy on the smoke."
+}
+
+test "in city 1, captions follow Musa as he sizes up the corner, funnels, and serves again" {
+  set_time_limit(120s)
+  var game = Game(1, 1.6, true)
+  sizing_up = status_at(edit game, "10:38 pm")
+  expect not sizing_up.is_serving
+  expect sizing_up.caption == "Musa holds the line, and sizes up the corner."
+  expect status_at(edit game, "10:45 pm").caption
+    == "Musa holds the line and bends it, to funnel smoke round the corner to the wedding crowd."
+
+  done = status_at(edit game, "10:55 pm")
+  expect done.caption is none and done.is_serving
 }
 
 test "a caption says what Musa's bend is for, until he has done or the player takes over" {

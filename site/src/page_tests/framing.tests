@@ -4,7 +4,7 @@ import ../game_helpers { run_ticks }
 import ../picture/guide { lantern_place }
 import ./page_helpers {
   expect_no_overlap, is_legible, open_undrawn_page, orders, panels_and_toasts, stage_of, takings,
-  tally, twin_of,
+  tally, tally, twin_of,
 }
 
 with test_tabs
@@ -53,4 +53,22 @@ test "in Musa's first minute, no panel hides the cart or the lantern, or overlap
 
   // That leaves half of the window's height to play in.
   expect twin.stage.to.y - twin.stage.from.y > 0.5
+}
+
+test "the small map goes while the whole town is shown, and Musa plays on" {
+  set_time_limit(10m)
+  tab = open_undrawn_page("/")
+  tab.click("Watch Musa, the apprentice")
+  expect tab.count(css(".town-map")) == 1
+
+  tab.click("Whole town")
+  wait(500ms)
+  sticks_left = tally(tab)[1]
+  wait(10s)
+  expect tab.count(css(".town-map")) == 0
+  expect tab.attribute("Let Musa play", "aria-pressed") == "true" and tally(tab)[1] != sticks_left
+
+  tab.click("Whole town")
+  wait(500ms)
+  expect tab.count(css(".town-map")) == 1
 }

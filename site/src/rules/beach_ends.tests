@@ -13,8 +13,8 @@ fn is_heaped(night: Night) -> Bool {
   places.size >= 100 and places.all(place => place.distance_to(counter) <= 10)
 }
 
-// The player marks the beach once, and then only taps and fans. Returns where the cart went.
-fn play_with_no_heap(city: City) -> List<Point> {
+// The player marks the beach once, and then only taps and fans.
+fn play_with_no_heap(city: City) -> Night {
   var night = Night(city)
   night.pull_tail(city.plan.landing().place())
   night.let_go()
@@ -29,14 +29,22 @@ fn play_with_no_heap(city: City) -> List<Point> {
     expect not is_heaped(night)
   }
 
-  night.cart.trail.map(stop => stop.at)
+  night
 }
 
 test "a cart that follows its line to the north end of the beach comes away again" {
   set_time_limit(5m)
-  trail = play_with_no_heap(City(6))
+  trail = play_with_no_heap(City(6)).cart.trail.map(stop => stop.at)
   arrival = trail.find_where(stop => stop.place().y < 12) else panic("it never got there")
   expect trail[arrival..].any(stop => stop.distance_to(trail[arrival]) > 50)
+}
+
+test "the night in city 6 whose line turns at the north end is won at 3:07 am with ₦1,586,800" {
+  set_time_limit(5m)
+  night = play_with_no_heap(City(6))
+  minutes_after_ten = night.now / ticks_per_second
+  expect night.outcome() == :crossed and minutes_after_ten == 5 * 60 + 7
+  expect night.books.takings().total() == 1_586_800
 }
 
 test "a line that's left to itself never heaps up in the first forty cities" {
