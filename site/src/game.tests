@@ -61,7 +61,7 @@ test "any move takes over from the apprentice, and looking around doesn't" {
   expect game.is_watching and game.night.is_serving
 }
 
-test "a player who takes over in the middle of a funnel isn't left with his hold or his grip" {
+test "a player who takes over in the middle of a funnel isn't left with Musa's hold or his grip" {
   set_time_limit(120s)
   var game = game_in_a_funnel()
   expect not game.night.is_serving

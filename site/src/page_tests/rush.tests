@@ -41,7 +41,7 @@ test "the Rush button can be read and pressed, hides no figure, and doesn't turn
   expect tab.attribute("Hold the line", "aria-pressed") == "true"
 }
 
-test "an order's key presses its button or does nothing, and each night has one rush" {
+test "an order's key presses its Rush button or does nothing, and each night has one rush" {
   set_time_limit(80m)
   tab = open_with_a_rush_button()
   for key in ["2", "3"] { tab.press(key) }

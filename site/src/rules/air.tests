@@ -1,5 +1,19 @@
 import ./ground { Ground }
 
+type Fence = people | houses
+type Radius = Int where 3 <= it <= 8
+
+// A ring round a place, with nothing else in the way.
+fn ring_round(middle: Vec2, radius: F32, fence: Fence) -> Walls {
+  var walls =
+    Walls(Ground(place => fence == :people or ((place - middle).length() - radius).abs() > 0.8))
+  if fence == :people {
+    walls.set_line(List.filled_by(160, k => Point.near(middle + direction(F32(k) / 25) * radius)))
+  }
+
+  walls
+}
+
 test "people in line shelter what's behind them from the breeze" (seed: u16) {
   air = Air(seed)
   (middle, downwind) = (vec2(100, 100), air.breeze.normalize_or_zero())
@@ -37,20 +51,6 @@ test "fanning stirs no air on the far side of a line that runs past the grill" {
   for _ in 0..30 { air.step(walls) }
   expect air.gusts.count(gust => gust.at.place().y > 102) == 0
   expect air.gusts.size == motes_per_gust
-}
-
-type Fence = people | houses
-type Radius = Int where 3 <= it <= 8
-
-// A ring round a place, with nothing else in the way.
-fn ring_round(middle: Vec2, radius: F32, fence: Fence) -> Walls {
-  var walls =
-    Walls(Ground(place => fence == :people or ((place - middle).length() - radius).abs() > 0.8))
-  if fence == :people {
-    walls.set_line(List.filled_by(160, k => Point.near(middle + direction(F32(k) / 25) * radius)))
-  }
-
-  walls
 }
 
 test "however it's fanned, all of a gust stays inside any wall that rings the grill" (

@@ -54,7 +54,7 @@ test "the first city can be crossed and sold out by dawn, with all three orders 
 }
 
 // The line once got stuck at a corner in city 62, and city 79 has a long way with few people on it.
-test "so can the awkward ones" {
+test "two awkward cities can be crossed and sold out by dawn" {
   set_time_limit(5m)
   expect play_a_night(each(62, 79)).outcome() == :crossed
 }
@@ -67,7 +67,7 @@ test "a night can still be won after the line has been held, dragged about, or b
   if player.holds { expect night.line.stall.gone_home > 300 }
 }
 
-test "no cloud waits over three seconds in the first twenty cities, whether or not he's held up" {
+test "no cloud of Musa's waits over three seconds in twenty cities, whether or not he's held up" {
   set_time_limit(5m)
   (city, is_held_up) = (City(u32(each(1..=20))), each(false, true))
   var night = Night(city), musa = Apprentice(city), waited = 0
@@ -82,7 +82,7 @@ test "no cloud waits over three seconds in the first twenty cities, whether or n
   }
 }
 
-test "he doesn't hold the line for a funnel while the player's rush is on" {
+test "Musa doesn't hold the line for a funnel while the player's rush is on" {
   set_time_limit(5m)
   city = City(1)
   var night = Night(city), musa = Apprentice(city)

@@ -1,4 +1,7 @@
-test "holds just what was added since it was last cleared" (before: List<Cell>, after: List<Cell>) {
+test "a set of cells holds just what was added since it was last cleared" (
+  before: List<Cell>,
+  after: List<Cell>,
+) {
   var cells = CellSet()
   for cell in before { cells.add(cell) }
   cells.clear()

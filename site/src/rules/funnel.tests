@@ -9,7 +9,7 @@ fn smellers_from(night: Night, crowd: Occasion) -> Int {
 }
 
 // He funnels in three more of the first twenty cities, later in the night.
-test "in ten of the first twenty cities, his bend takes smoke round a corner to an open order" {
+test "in ten of the first twenty cities, Musa's bend takes smoke round a corner to an open order" {
   set_time_limit(5m)
   city = City(each(1, 2, 3, 4, 7, 9, 10, 11, 12, 14))
   var night = Night(city), musa = Apprentice(city), ledger = Ledger()

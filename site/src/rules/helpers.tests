@@ -1,3 +1,5 @@
+import ./ground { Ground }
+// What the tests of the rules share. night.tests has the helpers that set a night up.
 import shading { Vec2 }
 import ../town/people { Person }
 import ../town/venues { Occasion }
@@ -13,6 +15,11 @@ pub fn customers_at(place: Vec2, count: Size, occasion: Occasion? = none) -> Lis
   smoke.release(Point.near(place))
   for tick in 0..60 { customers.append(crowd.sniff(smoke, tick)) }
   customers.sorted_by(customer => customer.number)
+}
+
+// A street that goes east along y = 100, and has a side street that goes north at x = 60.
+pub fn junction() -> Ground {
+  Ground(place => (place.y - 100).abs() < 6 or ((place.x - 60).abs() < 6 and place.y < 100))
 }
 
 // The places in line that are over half a meter, either way, from the one in front or the counter.

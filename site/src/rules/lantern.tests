@@ -3,11 +3,7 @@ import random
 import ../town/city { City }
 import ../town/plan { beach_x }
 import ../town/shapes { between }
-
-// A street that goes east along y = 100, and has a side street that goes north at x = 60.
-fn junction() -> Ground {
-  Ground(place => (place.y - 100).abs() < 6 or ((place.x - 60).abs() < 6 and place.y < 100))
-}
+import ./helpers { junction }
 
 fn grow(
   edit lantern: Lantern,

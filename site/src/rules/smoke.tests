@@ -1,10 +1,5 @@
 import shading { Vec2, vec2 }
-import ./ground { Ground }
-
-// A street that runs east along y = 100, with a side street that goes north at x = 60.
-fn junction() -> Walls {
-  Walls(Ground(place => (place.y - 100).abs() < 6 or ((place.x - 60).abs() < 6 and place.y < 100)))
-}
+import ./helpers { junction }
 
 // Releases 200 wisps, fans them east twice, and returns where they are five seconds later.
 fn fanned_east(walls: Walls) -> List<Vec2> {
@@ -21,13 +16,13 @@ fn fanned_east(walls: Walls) -> List<Vec2> {
 }
 
 test "fanned smoke goes down the street, and past a side street" {
-  places = fanned_east(junction())
+  places = fanned_east(Walls(junction()))
   expect places.count(place => place.x > 66) > 160
   expect places.count(place => place.y < 94) < 20
 }
 
 test "a line that's bent across the street funnels smoke round the corner" {
-  var walls = junction()
+  var walls = Walls(junction())
   walls.set_line(
     List.filled_by(70, k => Point.near(vec2(46, 86) + direction(F32(k) * 0.0225) * 21))
   )
@@ -37,7 +32,7 @@ test "a line that's bent across the street funnels smoke round the corner" {
 }
 
 test "smoke is smelled where it is, until it's inhaled or fades" {
-  (walls, air) = (junction(), Air(1))
+  (walls, air) = (Walls(junction()), Air(1))
   (here, there) = (Point.near(vec2(25, 99)), Point.near(vec2(26, 99)))
   var smoke = Smoke()
   smoke.release(here)

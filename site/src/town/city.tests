@@ -32,6 +32,6 @@ test "strollers keep moving, and keep to the streets" {
 }
 
 // Smoke reaches the edge of town from far away, so a changed walk there could change any night.
-test "a city's people take the walks that they always have" {
+test "the walks of city 6's people don't change, even those that end at the edge of town" {
   expect City(6).people.sum(person => person.at(600).x + person.at(600).y) == 13_936_747_449
 }
