@@ -136,7 +136,7 @@ fn advice(night: Night) -> Advice? {
   if night.air.fanned_at < 0 { return :fan }
   if not night.lantern.was_ever_pulled { return :drag }
   if not night.is_serving
-      and night.line.stall.queue.any(order => order.leaves_at < night.now + 600) {
+      and night.line.stall.queue.any(queuer => queuer.leaves_at < night.now + 600) {
     return :serve
   }
 

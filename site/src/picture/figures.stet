@@ -57,9 +57,9 @@ pub fn draw_customers(edit pass: RenderPass, shot: Shot, lights: Texture, night:
     figures.push(Figure { ..dressed(follower.customer, follower.at), bounce: 0.2, glow: 0.7 })
   }
 
-  for k, order in night.line.stall.queue {
+  for k, queuer in night.line.stall.queue {
     figures.push(
-      waiting(dressed(order.customer, night.line.places[k]), order.leaves_at - night.now)
+      waiting(dressed(queuer.customer, night.line.places[k]), queuer.leaves_at - night.now)
     )
   }
 

@@ -17,8 +17,8 @@ data Marker { center: Vec2, radius: F32 }
 // A red bubble over each person who's turning red, which swells as their patience runs out.
 fn warnings(night: Night, unit: F32) -> List<Marker> {
   var bubbles = List<Marker>()
-  for k, order in night.line.stall.queue {
-    ticks_left = order.leaves_at - night.now
+  for k, queuer in night.line.stall.queue {
+    ticks_left = queuer.leaves_at - night.now
     if ticks_left >= warning_ticks { continue }
     radius = unit * mix(7.5, 5, F32(ticks_left) / warning_ticks)
     bubbles.push(Marker { center: night.line.places[k].place() - vec2(0, 1.6 + radius), radius })

@@ -22,9 +22,9 @@ pub fn oil_lamps(night: Night, shot: Shot) -> List<Lamp> {
     if stop.has_lamp { lit.push(oil_lamp(stop.at.place(), k, 0.45, shot)) }
   }
 
-  for k, order in night.line.stall.queue {
-    if order.ticket % people_per_lamp != 0 { continue }
-    lit.push(oil_lamp(night.line.places[k].place() - vec2(0.3, 1.9), order.ticket, 0.8, shot))
+  for k, queuer in night.line.stall.queue {
+    if queuer.ticket % people_per_lamp != 0 { continue }
+    lit.push(oil_lamp(night.line.places[k].place() - vec2(0.3, 1.9), queuer.ticket, 0.8, shot))
   }
 
   lit

@@ -71,14 +71,14 @@ pub fn Ledger.follow(edit self, night: Night) {
     }
   }
 
-  for order in stall.queue[@waiting.size..] {
-    number = order.customer.number
+  for queuer in stall.queue[@waiting.size..] {
+    number = queuer.customer.number
     expect night.crowd.has_smelled[number] and not @joined_at.has(number)
     @joined_at[number] = night.now
     @waiting.push(number)
   }
 
-  expect stall.queue.map(order => Int(order.customer.number)) == @waiting
+  expect stall.queue.map(queuer => Int(queuer.customer.number)) == @waiting
   expect gaps(night.cart.counter(), night.line.places) == []
   expect night.books.takings().total() == @naira
   expect night.books.entries.map(entry => entry.count) == @served_in_time.map(n => min(n, 150))

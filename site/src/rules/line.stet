@@ -4,9 +4,9 @@ import ./crowd { Customer }
 import ./grid { Cell, Point }
 import ./ground { Ground }
 import ./rope
-import ./stall { Order, Stall }
+import ./stall { Queuer, Stall }
 
-// The person at `places[k]` has the order `stall.queue[k]`.
+// `stall.queue[k]` is standing at `places[k]`.
 pub type Line { pub readonly stall: Stall, pub readonly places: List<Point> }
   claim @places.size == @stall.queue.size
 
@@ -27,7 +27,7 @@ pub spec fn Line.is_tight(self, ground: Ground, counter: Point) -> Bool {
 pub fn Line.join(edit self, customer: Customer, place: Point, leaves_at: Int) {
   claim @places == old @places + [place]
   claim @stall.queue
-    == old @stall.queue + [Order { ticket: old @stall.joined, customer, leaves_at }]
+    == old @stall.queue + [Queuer { ticket: old @stall.joined, customer, leaves_at }]
 
   @stall.join(customer, leaves_at)
   @places.push(place)
@@ -42,8 +42,8 @@ pub fn Line.serve(edit self, now: Int) -> Departure? {
 
   claim if result is none { identical(self, old self) }
 
-  order = try @stall.serve()
-  Departure { customer: order.customer, from: @places.remove(0), tick: now, is_fed: true }
+  queuer = try @stall.serve()
+  Departure { customer: queuer.customer, from: @places.remove(0), tick: now, is_fed: true }
 }
 
 // Everyone behind the one who leaves steps up a place, so it's the last place that's given up.
@@ -54,45 +54,45 @@ pub fn Line.send_one_home(edit self, now: Int) -> Departure? {
 
   // They leave from their own place, and only when their patience or the meat has run out.
   claim if result is some(gone) {
-    any k, order in old @stall.queue {
-      gone.customer == order.customer
+    any k, queuer in old @stall.queue {
+      gone.customer == queuer.customer
         and gone.from == (old @places)[k]
-        and not @stall.keeps(order, now)
+        and not @stall.keeps(queuer, now)
         and @stall.queue == (old @stall.queue)[..k] + (old @stall.queue)[k + 1..]
     }
   }
 
   claim if result is none { identical(self, old self) }
 
-  (place, order) = try @stall.send_one_home(now)
+  (place, queuer) = try @stall.send_one_home(now)
   from = @places[place]
   @places.truncate(@places.size - 1)
-  Departure { customer: order.customer, from, tick: now, is_fed: false }
+  Departure { customer: queuer.customer, from, tick: now, is_fed: false }
 }
 
 // Sends home everyone who has no more reason to wait.
 pub fn Line.send_home(edit self, now: Int) -> List<Departure> {
   claim @is_what_remains_of(old self, now)
-  claim every order in @stall.queue { @stall.keeps(order, now) }
+  claim every queuer in @stall.queue { @stall.keeps(queuer, now) }
   claim if @stall.meat > 0 {
-    @stall.queue == (old @stall.queue).filter(order => now < order.leaves_at)
+    @stall.queue == (old @stall.queue).filter(queuer => now < queuer.leaves_at)
   }
 
   claim @stall.gone_home == old @stall.gone_home + result.size
   claim if @stall.meat > 0 {
-    result.size == (old @stall.queue).count(order => order.leaves_at <= now)
+    result.size == (old @stall.queue).count(queuer => queuer.leaves_at <= now)
   }
 
   var departures = List<Departure>()
   while @send_one_home(now) is some(gone) {
     invariant if @stall.meat > 0 {
-      @stall.queue.filter(order => now < order.leaves_at)
-        == (old @stall.queue).filter(order => now < order.leaves_at)
+      @stall.queue.filter(queuer => now < queuer.leaves_at)
+        == (old @stall.queue).filter(queuer => now < queuer.leaves_at)
     }
 
     invariant if @stall.meat > 0 {
-      departures.size + @stall.queue.count(order => order.leaves_at <= now)
-        == (old @stall.queue).count(order => order.leaves_at <= now)
+      departures.size + @stall.queue.count(queuer => queuer.leaves_at <= now)
+        == (old @stall.queue).count(queuer => queuer.leaves_at <= now)
     }
 
     departures.push(gone)
@@ -107,9 +107,9 @@ spec fn Line.is_what_remains_of(self, before: Line, now: Int) -> Bool {
     and @places == before.places[..@places.size]
     and @stall.arrivals == before.stall.arrivals
     and @stall.meat == before.stall.meat
-    and (every order in @stall.queue { before.stall.queue.has(order) })
-    and (every order in before.stall.queue {
-      if @stall.keeps(order, now) { @stall.queue.has(order) }
+    and (every queuer in @stall.queue { before.stall.queue.has(queuer) })
+    and (every queuer in before.stall.queue {
+      if @stall.keeps(queuer, now) { @stall.queue.has(queuer) }
     })
 }
 

@@ -21,7 +21,7 @@ import ./rush {
   rush_seconds,
 }
 import ./smoke { Smoke }
-import ./stall { Order }
+import ./stall { Queuer }
 import ./walls { Walls }
 
 // An hour passes in a minute.
@@ -120,7 +120,7 @@ pub fn Night.state_of(self, entry: Entry) -> OrderState {
 }
 
 pub fn Night.waiting_from(self, occasion: Occasion) -> Int {
-  @line.stall.queue.count(order => order.customer.occasion == occasion)
+  @line.stall.queue.count(queuer => queuer.customer.occasion == occasion)
 }
 
 pub fn Night.can_rush(self, order: Int) -> Bool {
@@ -226,13 +226,13 @@ pub fn Night.step(edit self) {
   }
 
   // The others wait until their patience or the meat runs out, and no longer.
-  claim every order in unserved {
-    if @line.stall.keeps(order, @now) { @line.stall.queue.has(order) }
+  claim every queuer in unserved {
+    if @line.stall.keeps(queuer, @now) { @line.stall.queue.has(queuer) }
   }
 
-  claim every order in @line.stall.queue {
-    (unserved.has(order) and @line.stall.keeps(order, @now))
-      or (order.ticket == old @line.stall.joined and 45 * 60 <= order.leaves_at - @now <= 90 * 60)
+  claim every queuer in @line.stall.queue {
+    (unserved.has(queuer) and @line.stall.keeps(queuer, @now))
+      or (queuer.ticket == old @line.stall.joined and 45 * 60 <= queuer.leaves_at - @now <= 90 * 60)
   }
 
   // No place in the line moves so far that it could jump over smoke.
@@ -264,7 +264,7 @@ pub fn Night.step(edit self) {
   claim @books.gave_up
     == old @books.gave_up
       + if @line.stall.meat > 0 and @now < dawn_tick {
-        unserved.count(order => order.leaves_at <= @now)
+        unserved.count(queuer => queuer.leaves_at <= @now)
       } else {
         0
       }
@@ -396,11 +396,11 @@ fn Night.bring_followers(edit self) {
 }
 
 spec fn Night.has_one_newcomer(self, before: Line) -> Bool {
-  order = @line.stall.queue.last() else return false
-  @line.stall.queue == before.stall.queue + [order]
+  queuer = @line.stall.queue.last() else return false
+  @line.stall.queue == before.stall.queue + [queuer]
     and @line.places[..before.places.size] == before.places
-    and order.ticket == before.stall.joined == @line.stall.joined - 1
-    and 45 * 60 <= order.leaves_at - @now <= 90 * 60
+    and queuer.ticket == before.stall.joined == @line.stall.joined - 1
+    and 45 * 60 <= queuer.leaves_at - @now <= 90 * 60
     and @line.stall.meat == before.stall.meat
 }
 
@@ -445,10 +445,10 @@ fn Night.blow_smoke(edit self) {
 }
 
 // Nobody stands in line whom the smoke hasn't reached, or who has had a ticket before.
-pub proof fn nobody_sneaks_in(night: Night, order: Order, earlier: Int) {
-  require night.line.stall.queue.has(order)
-  claim night.crowd.is_customer(order.customer.number)
-  claim if 0 <= earlier < order.ticket {
-    night.line.stall.arrivals[earlier].number != order.customer.number
+pub proof fn nobody_sneaks_in(night: Night, queuer: Queuer, earlier: Int) {
+  require night.line.stall.queue.has(queuer)
+  claim night.crowd.is_customer(queuer.customer.number)
+  claim if 0 <= earlier < queuer.ticket {
+    night.line.stall.arrivals[earlier].number != queuer.customer.number
   }
 }

@@ -145,7 +145,7 @@ test "everyone who smells the smoke joins the line" {
   night = night_with_a_line()
   expect night.line.places.size > 30
   expect night.line.places.size == night.crowd.has_smelled.count(has_smelled => has_smelled)
-  expect night.line.stall.queue.all(order => night.crowd.has_smelled[order.customer.number])
+  expect night.line.stall.queue.all(queuer => night.crowd.has_smelled[queuer.customer.number])
 }
 
 test "serving shortens the line from its head, and the cart rolls along it" {
@@ -156,7 +156,7 @@ test "serving shortens the line from its head, and the cart rolls along it" {
   sold = night.line.stall.sold
   expect sold >= 5 and night.line.places == before.places[sold..]
   expect night.departures.map(gone => gone.customer)
-    == before.stall.queue[..sold].map(order => order.customer)
+    == before.stall.queue[..sold].map(queuer => queuer.customer)
   expect night.cart.trail.filter(stop => stop.has_lamp).map(stop => stop.at)
     == before.places[..sold]
 }

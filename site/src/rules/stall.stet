@@ -1,17 +1,17 @@
-// The queue's order, and the meat. Other modules can only change a Stall through these methods, so
+// The queue, and the meat. Other modules can only change a Stall through these methods, so
 // its rules hold whatever they do.
 import ./crowd { Customer }
 
 // The night begins with this many sticks of suya, and each customer buys one.
 pub const stock = 3_000
 
-// Tickets count up from 0, in the order that people joined. `leaves_at` is the tick when their
-// patience runs out.
-pub data Order { ticket: Int, customer: Customer, leaves_at: Int }
+// One person in the queue. Tickets count up from 0 as people join, and `leaves_at` is the tick when
+// their patience runs out.
+pub data Queuer { ticket: Int, customer: Customer, leaves_at: Int }
 
 // `arrivals` has everyone who has ever joined, by their ticket.
 pub type Stall {
-  pub readonly queue: List<Order> = [],
+  pub readonly queue: List<Queuer> = [],
   pub readonly meat: Size = stock,
   pub readonly sold: Int = 0,
   pub readonly gone_home: Int = 0,
@@ -23,11 +23,11 @@ pub type Stall {
   claim every later in 0..@queue.size {
     every earlier in 0..later { @queue[earlier].ticket < @queue[later].ticket }
   }
-  claim every order in @queue { @last_served < order.ticket < @joined }
+  claim every queuer in @queue { @last_served < queuer.ticket < @joined }
   claim -1 <= @last_served < @joined
   // Each ticket stays with the person who was given it.
   claim @arrivals.size == @joined
-  claim every order in @queue { @arrivals[order.ticket] == order.customer }
+  claim every queuer in @queue { @arrivals[queuer.ticket] == queuer.customer }
   // No stick and no customer is ever lost.
   claim @meat + @sold == stock
   claim @joined == @queue.size + @sold + @gone_home
@@ -35,24 +35,24 @@ pub type Stall {
 pub fn Stall.new() -> Stall { Stall {} }
 
 pub fn Stall.join(edit self, customer: Customer, leaves_at: Int) {
-  claim @queue == old @queue + [Order { ticket: old @joined, customer, leaves_at }]
+  claim @queue == old @queue + [Queuer { ticket: old @joined, customer, leaves_at }]
   claim @meat == old @meat
   claim @arrivals == old @arrivals + [customer]
 
-  @queue.push(Order { ticket: @joined, customer, leaves_at })
+  @queue.push(Queuer { ticket: @joined, customer, leaves_at })
   @joined += 1
   @arrivals = proof_only(@arrivals + [customer])
 }
 
 // Sells a stick to whoever is first.
-pub fn Stall.serve(edit self) -> Order? {
+pub fn Stall.serve(edit self) -> Queuer? {
   claim (result is none) == (old @queue.is_empty() or old @meat == 0)
   claim if result is none { identical(self, old self) }
   claim if result is some(served) { old @queue == [served] + @queue and @meat == old @meat - 1 }
 
   // Nobody is left waiting who came before them.
   claim if result is some(served) {
-    every order in @queue { served.ticket < order.ticket }
+    every queuer in @queue { served.ticket < queuer.ticket }
   }
 
   if @queue.is_empty() or @meat == 0 { return none }
@@ -64,13 +64,13 @@ pub fn Stall.serve(edit self) -> Order? {
 }
 
 // Whether this person still has a reason to wait.
-pub spec fn Stall.keeps(self, order: Order, now: Int) -> Bool {
-  @meat > 0 and now < order.leaves_at
+pub spec fn Stall.keeps(self, queuer: Queuer, now: Int) -> Bool {
+  @meat > 0 and now < queuer.leaves_at
 }
 
-// Sends home one person who has no more reason to wait. Returns their place in the queue, and their
-// order.
-pub fn Stall.send_one_home(edit self, now: Int) -> (Size, Order)? {
+// Sends home one person who has no more reason to wait. Returns their place in the queue, and
+// who they were.
+pub fn Stall.send_one_home(edit self, now: Int) -> (Size, Queuer)? {
   claim if result is some((place, gone)) {
     place <= @queue.size
       and old @queue == @queue[..place] + [gone] + @queue[place..]
@@ -79,12 +79,12 @@ pub fn Stall.send_one_home(edit self, now: Int) -> (Size, Order)? {
 
   claim if result is none { identical(self, old self) }
   claim if result is none {
-    every order in @queue { @meat > 0 and now < order.leaves_at }
+    every queuer in @queue { @meat > 0 and now < queuer.leaves_at }
   }
 
   claim @meat == old @meat
 
-  place = try @queue.find_last_where(order => @meat == 0 or order.leaves_at <= now)
+  place = try @queue.find_last_where(queuer => @meat == 0 or queuer.leaves_at <= now)
   @gone_home += 1
   (place, @queue.remove(place))
 }
