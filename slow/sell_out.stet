@@ -41,7 +41,7 @@ fn play(seed: u32, player: Meddling) -> Ending {
     seed,
     player,
     outcome: night.outcome(),
-    has_filled_all: night.books.entries.all(entry => night.state_of(entry) == :filled),
+    has_filled_all: night.books.orders.all(order => night.state_of(order) == :filled),
     has_funneled,
     seconds: night.now / ticks_per_second,
     longest_wait,

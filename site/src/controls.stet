@@ -21,9 +21,9 @@ pub const keys: List<Command<Input>> = [
   Command { id: :bend(vec2(0, 1)), label: "Bend the line south", keys: "shift+s" },
   Command { id: :bend(vec2(1, 0)), label: "Bend the line east", keys: "shift+d" },
   Command { id: :toggle_serving, label: "Hold the line, or serve again", keys: "h" },
-  Command { id: :rush(1), label: "Rush order 1", keys: "1" },
-  Command { id: :rush(2), label: "Rush order 2", keys: "2" },
-  Command { id: :rush(3), label: "Rush order 3", keys: "3" },
+  Command { id: :rush(order_index: 0), label: "Rush order 1", keys: "1" },
+  Command { id: :rush(order_index: 1), label: "Rush order 2", keys: "2" },
+  Command { id: :rush(order_index: 2), label: "Rush order 3", keys: "3" },
   Command { id: :toggle_whole_town, label: "See the whole town", keys: "m" },
   Command { id: :zoom(1.25), label: "Zoom in", keys: "i" },
   Command { id: :zoom(0.8), label: "Zoom out", keys: "o" },
@@ -39,13 +39,13 @@ pub fn press_key(event: KeyEvent) {
   if event.repeat and input is :toggle_serving | :toggle_whole_town { return }
 
   // Any input that's sent closes the opening card.
-  if input is :rush(number) and not has_rush_button(number) { return }
+  if input is :rush(order_index) and not has_rush_button(order_index) { return }
   session.send(input)
 }
 
-fn has_rush_button(number: Int) -> Bool {
+fn has_rush_button(order_index: Int) -> Bool {
   session.status is some(status)
-    and status.orders.any(order => order.number == number and order.can_rush)
+    and status.orders.any(order => order.index == order_index and order.can_rush)
 }
 
 fn hand(event: PointerEvent) -> Vec2 {

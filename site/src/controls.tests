@@ -79,7 +79,8 @@ test "each key fans, leads or bends the way that its label says, and then lets g
 
 test "the keys 1, 2 and 3 each rush the order with that number" {
   number = each(1..=3)
-  expect keys.filter(key => key.keys == "{number}").map(key => key.id) == [:rush(number)]
+  expect keys.filter(key => key.keys == "{number}").map(key => key.id)
+    == [:rush(order_index: number - 1)]
 }
 
 test "a key that's held down fans no more than five times a second" {

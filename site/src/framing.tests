@@ -63,7 +63,7 @@ test "the camera keeps the cart on the stage all through a rush, even zoomed in 
     expect game.night.lantern.is_held
   }
 
-  game.apply(:rush(1))
+  game.apply(:rush(0))
   for _ in 0..150 {
     expect game.night.is_rushing()
     game.step()

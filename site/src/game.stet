@@ -10,7 +10,7 @@ import ./rules/night { Night }
 import ./town/city { City }
 
 // The pointer's places run from (0, 0) to (1, 1) across the window. `fan`, `lead` and `bend` are
-// for keys, and have a heading. Orders are numbered from 1.
+// for keys, and have a heading.
 pub type Input =
   | press(Vec2)
   | move(Vec2)
@@ -20,7 +20,7 @@ pub type Input =
   | fan(Vec2)
   | lead(Vec2)
   | bend(Vec2)
-  | rush(order_number: Int)
+  | rush(order_index: Int)
   | toggle_serving
   | toggle_apprentice
   | toggle_whole_town
@@ -73,7 +73,7 @@ pub fn Game.apply(edit self, input: Input) {
     :fan(heading) => @night.fan(heading, 0.8)
     :lead(heading) => @lead(heading)
     :bend(heading) => @bend(heading)
-    :rush(number) => @rush(number - 1)
+    :rush(order_index) => @rush(order_index)
     :toggle_serving => @serve_or_hold(not @night.is_serving)
     :toggle_apprentice => if @is_watching {
       @take_over()
@@ -101,10 +101,10 @@ fn Game.serve_or_hold(edit self, is_serving: Bool) {
 }
 
 // It's only a move if the order can be rushed.
-fn Game.rush(edit self, order: Int) {
-  if not @night.can_rush(order) { return }
+fn Game.rush(edit self, order_index: Int) {
+  if not @night.can_rush(order_index) { return }
   @take_over()
-  @night.start_rush(order)
+  @night.start_rush(order_index)
 }
 
 fn Game.lead(edit self, heading: Vec2) {

@@ -49,9 +49,9 @@ pub view Orders(orders: [OrderStatus]) {
         if order.can_rush {
           <button
             class="primary"
-            aria-keyshortcuts="{order.number}"
+            aria-keyshortcuts="{order.number()}"
             aria-description={order.occasion.title}
-            on.click={session.send(:rush(order.number))}
+            on.click={session.send(:rush(order.index))}
           >
             "Rush"
           </button>

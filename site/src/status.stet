@@ -8,10 +8,10 @@ import ./town/plan { beach_x }
 import ./town/power
 import ./town/venues { Occasion }
 
-// Orders are numbered from 1, as they fall due.
+// `index` is its position among the night's orders, which are sorted by when they fall due.
 pub data OrderStatus {
   key occasion: Occasion,
-  number: Int,
+  index: Int,
   due: Text,
   count: Int,
   state: OrderState,
@@ -75,27 +75,30 @@ pub fn Status.new(game: Game) -> Status {
 }
 
 fn orders(night: Night) -> List<OrderStatus> {
-  List.filled_by(night.books.entries.size, k => {
-    entry = night.books.entries[k]
+  List.filled_by(night.books.orders.size, index => {
+    order = night.books.orders[index]
     OrderStatus {
-      occasion: entry.occasion,
-      number: k + 1,
-      due: clock(entry.due),
-      count: entry.count,
-      state: night.state_of(entry),
-      in_line: night.waiting_from(entry.occasion),
-      can_rush: night.can_rush(k),
-      is_rushing: night.rush is :under_way(order, _) and order == k,
+      occasion: order.occasion,
+      index,
+      due: clock(order.due),
+      count: order.count,
+      state: night.state_of(order),
+      in_line: night.waiting_from(order.occasion),
+      can_rush: night.can_rush(index),
+      is_rushing: night.rush is :under_way(rushed, _) and rushed == index,
     }
   })
 }
 
+// The player sees the orders numbered from 1, and presses that key to rush one.
+pub fn OrderStatus.number(self) -> Int { @index + 1 }
+
 // It stands for the order wherever it's shown, and doesn't rely on color.
 pub fn OrderStatus.badge(self) -> Text {
   match @state {
-    :open => "{@number}"
-    :filled => "{@number}✓"
-    :missed => "{@number}✕"
+    :open => "{@number()}"
+    :filled => "{@number()}✓"
+    :missed => "{@number()}✕"
   }
 }
 

@@ -119,8 +119,8 @@ fn Apprentice.can_afford_funnel(self, night: Night) -> Bool {
   steps = @steps_to_beach(night.tail().cell(), errands) else return false
   occasion = @venues[@visiting].occasion
   F32(steps) + funnel_steps < steps_left(night)
-    and night.books.entries.any(
-      entry => entry.occasion == occasion and night.now + funnel_ticks < entry.due
+    and night.books.orders.any(
+      order => order.occasion == occasion and night.now + funnel_ticks < order.due
     )
 }
 
@@ -140,9 +140,9 @@ fn Apprentice.tend_grill(self, edit night: Night) {
 // Whether this venue's order is open, and needs more people than are in line or on their way.
 fn Apprentice.is_short_of(self, k: Int, night: Night) -> Bool {
   occasion = @venues[k].occasion
-  entry = night.books.entries.first_where(order => order.occasion == occasion) else return false
-  night.state_of(entry) == :open
-    and entry.count
+  order = night.books.orders.first_where(one => one.occasion == occasion) else return false
+  night.state_of(order) == :open
+    and order.count
         + night.waiting_from(occasion)
         + night.followers.count(follower => follower.customer.occasion == occasion)
       < order_size

@@ -45,7 +45,7 @@ test "the first city can be crossed and sold out by dawn, with all three orders 
   night = play_a_night(1)
   expect night.outcome() == :crossed and night.line.stall.sold == 3000
   expect night.fed.size >= 4
-  expect night.books.entries.map(entry => night.state_of(entry)) == [:filled, :filled, :filled]
+  expect night.books.orders.map(order => night.state_of(order)) == [:filled, :filled, :filled]
 
   // The cart has rolled the whole way, without a jump.
   trail = night.cart.trail

@@ -14,9 +14,9 @@ const on_the_beach = vec2(beach_x + 1, 160)
 pub fn night_with_orders(grill: Vec2 = on_the_beach) -> Night {
   var night = night_on(Ground(_ => true), grill)
   replace_orders(edit night, [
-    CrowdOrder { occasion: :wedding, due: one_am },
-    CrowdOrder { occasion: :football, due: 2 * one_am },
-    CrowdOrder { occasion: :vigil, due: 2 * one_am - 1800 },
+    Order { occasion: :wedding, due: one_am },
+    Order { occasion: :football, due: 2 * one_am },
+    Order { occasion: :vigil, due: 2 * one_am - 1800 },
   ])
   night
 }
@@ -30,8 +30,8 @@ pub fn sell_to(edit night: Night, count: Size, occasion: Occasion?) {
 
 // The wedding's count and state, and the takings.
 pub fn wedding_and_takings(night: Night) -> (Int, OrderState, Int) {
-  entry = night.books.entries[0]
-  (entry.count, night.state_of(entry), night.books.takings().total())
+  order = night.books.orders[0]
+  (order.count, night.state_of(order), night.books.takings().total())
 }
 
 // It's won with two orders filled. Of the 120 who are left in line, one runs out of patience in the
@@ -93,7 +93,7 @@ test "a sale in the tick when an order falls due is too late" {
 test "those who give up are paid, and those who are left when the meat is gone aren't" {
   var night = night_won(40)
   expect night.outcome() == :crossed and night.line.stall.gone_home == 160
-  expect night.books.entries.map(entry => night.state_of(entry)) == [:filled, :filled, :missed]
+  expect night.books.orders.map(order => night.state_of(order)) == [:filled, :filled, :missed]
   join_in_a_heap(edit night, 5, :vigil, leaves_at: night.now + 1)
   run_seconds(edit night, 1)
   expect night.books.takings() == Takings { sticks: 1_500_000, orders: 200_000, paid_out: 8_000 }
@@ -109,7 +109,7 @@ test "the takings can be negative, and stop changing at dawn" {
   join_in_a_heap(edit night, 20, :football, leaves_at: dawn_tick + 600)
   while night.outcome() is none { night.step() }
   expect night.line.places.size == 20 and night.books.takings().total() == -6_000
-  expect night.books.entries.all(entry => night.state_of(entry) == :missed)
+  expect night.books.orders.all(order => night.state_of(order) == :missed)
   run_seconds(edit night, 120)
   expect night.line.places.is_empty() and night.books.takings().total() == -6_000
 }

@@ -21,9 +21,7 @@ test "in ten of the first twenty cities, Musa's bend takes smoke round a corner 
   }
 
   crowd = musa.funneling_to() else panic("he never funneled")
-  expect night.books.entries.any(
-    entry => entry.occasion == crowd and night.state_of(entry) == :open
-  )
+  expect night.books.orders.any(order => order.occasion == crowd and night.state_of(order) == :open)
   venue = city.plan.venues.first_where(square => square.occasion == crowd) else panic("no square")
   expect not city.ground.can_see(night.cart.grill().place(), venue.middle().place())
 

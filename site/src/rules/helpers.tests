@@ -1,4 +1,5 @@
 import ./ground { Ground }
+
 // What the tests of the rules share. night.tests has the helpers that set a night up.
 import shading { Vec2 }
 import ../town/people { Person }
@@ -81,12 +82,12 @@ pub fn Ledger.follow(edit self, night: Night) {
   expect stall.queue.map(queuer => Int(queuer.customer.number)) == @waiting
   expect gaps(night.cart.counter(), night.line.places) == []
   expect night.books.takings().total() == @naira
-  expect night.books.entries.map(entry => entry.count) == @served_in_time.map(n => min(n, 150))
+  expect night.books.orders.map(order => order.count) == @served_in_time.map(n => min(n, 150))
 }
 
 fn Ledger.take_payment(edit self, night: Night, number: Int) {
   @naira += 500
-  for k, order in night.books.entries {
+  for k, order in night.books.orders {
     if night.crowd.people[number].occasion == order.occasion and night.now < order.due {
       @served_in_time[k] += 1
       if @served_in_time[k] == 150 { @naira += 100_000 }

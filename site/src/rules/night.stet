@@ -6,7 +6,7 @@ import ../town/city { City }
 import ../town/plan { beach_x }
 import ../town/venues { Occasion }
 import ./air { Air }
-import ./books { Books, Entry, OrderState, Sale, order_size, served_in_time }
+import ./books { Books, Order, OrderState, Sale, order_size, served_in_time }
 import ./cart { Cart, Stop }
 import ./crowd { Crowd, Customer, times_in }
 import ./followers { Follower, set_off, times_among }
@@ -68,7 +68,9 @@ pub type Night {
   // No more people are paid than have gone home.
   claim 0 <= @books.gave_up <= @line.stall.gone_home
   // A rush is for one of the night's orders, and the line is never held during one.
-  claim if @rush is :under_way(order, _) { 0 <= order < @books.entries.size and @is_serving }
+  claim if @rush is :under_way(order_index, _) {
+    0 <= order_index < @books.orders.size and @is_serving
+  }
 
 pub fn Night.new(city: City) -> Night {
   // So what's proved of the city is true of the night that's played in it.
@@ -108,33 +110,33 @@ pub fn Night.outcome(self) -> Outcome? {
   if @now >= dawn_tick { :dawn } else { none }
 }
 
-pub fn Night.state_of(self, entry: Entry) -> OrderState {
-  spec is_short = served_in_time(@books.sales, entry) < 150
-  spec is_too_late = @now >= entry.due or @now >= dawn_tick or @line.stall.meat == 0
+pub fn Night.state_of(self, order: Order) -> OrderState {
+  spec is_short = served_in_time(@books.sales, order) < 150
+  spec is_too_late = @now >= order.due or @now >= dawn_tick or @line.stall.meat == 0
 
-  claim if @books.entries.has(entry) {
+  claim if @books.orders.has(order) {
     (result == :filled) == not is_short and (result == :missed) == (is_short and is_too_late)
   }
 
-  entry.state(@now, @outcome() is not none)
+  order.state(@now, @outcome() is not none)
 }
 
 pub fn Night.waiting_from(self, occasion: Occasion) -> Int {
   @line.stall.queue.count(queuer => queuer.customer.occasion == occasion)
 }
 
-pub fn Night.can_rush(self, order: Int) -> Bool {
+pub fn Night.can_rush(self, order_index: Int) -> Bool {
   claim result
     == (@rush == :unused
       and @line.stall.queue.size <= 1_000
-      and @books.entries.get(order) is some(entry)
-      and @state_of(entry) == :open
-      and entry.count + guests_among(@line.stall.queue, entry.occasion) >= 150)
+      and @books.orders.get(order_index) is some(order)
+      and @state_of(order) == :open
+      and order.count + guests_among(@line.stall.queue, order.occasion) >= 150)
 
-  entry = @books.entries.get(order) else return false
+  order = @books.orders.get(order_index) else return false
   @rush is :unused
-    and @state_of(entry) == :open
-    and entry.count + @waiting_from(entry.occasion) >= order_size
+    and @state_of(order) == :open
+    and order.count + @waiting_from(order.occasion) >= order_size
     and @line.stall.queue.size <= longest_line_to_rush
 }
 
@@ -143,11 +145,11 @@ pub fn Night.is_rushing(self) -> Bool { @rush is :under_way(_, _) }
 // A rush is on and has time left, and those whom it will reach in that time are enough to fill its
 // order.
 spec fn Night.is_rush_on_course(self) -> Bool {
-  :under_way(order, ends_at) = @rush else return false
-  (entry, queue) = (@books.entries[order], @line.stall.queue)
+  :under_way(order_index, ends_at) = @rush else return false
+  (order, queue) = (@books.orders[order_index], @line.stall.queue)
   @now < ends_at
-    and @state_of(entry) == :open
-    and entry.count + guests_among(first(queue, ends_at - @now), entry.occasion) >= 150
+    and @state_of(order) == :open
+    and order.count + guests_among(first(queue, ends_at - @now), order.occasion) >= 150
 }
 
 pub fn Night.tail(self) -> Point { @line.places.last() else @cart.counter() }
@@ -192,16 +194,16 @@ pub fn Night.serve_or_hold(edit self, is_serving: Bool) {
   @is_serving = is_serving
 }
 
-pub fn Night.start_rush(edit self, order: Int) {
+pub fn Night.start_rush(edit self, order_index: Int) {
   claim identical(self, Night { ..old self, is_serving: @is_serving, rush: @rush })
-  claim if (old self).can_rush(order) {
-    @rush == :under_way(order, @now + 20 * 60) and @is_rush_on_course()
+  claim if (old self).can_rush(order_index) {
+    @rush == :under_way(order_index, @now + 20 * 60) and @is_rush_on_course()
   } else {
     identical(self, old self)
   }
 
-  if not @can_rush(order) { return }
-  (@is_serving, @rush) = (true, :under_way(order, @now + rush_seconds * ticks_per_second))
+  if not @can_rush(order_index) { return }
+  (@is_serving, @rush) = (true, :under_way(order_index, @now + rush_seconds * ticks_per_second))
 }
 
 // ## A tick
@@ -252,7 +254,7 @@ pub fn Night.step(edit self) {
   }
 
   // The books have each sale, with its buyer's crowd and its time, and no other.
-  claim @books.have_the_orders_of(old @books)
+  claim @books.are_for(old @books.orders)
   claim @books.sales
     == if sales == 1 {
       old @books.sales + [Sale { buyer: (old @line.stall.queue)[0].customer.occasion, tick: @now }]
@@ -274,8 +276,8 @@ pub fn Night.step(edit self) {
 
   // A rush goes on just while its order is open and it has time left, and then it's spent for good.
   claim @rush
-    == if old @rush is :under_way(order, ends_at)
-        and (@state_of(@books.entries[order]) != :open or @now >= ends_at) {
+    == if old @rush is :under_way(order_index, ends_at)
+        and (@state_of(@books.orders[order_index]) != :open or @now >= ends_at) {
           :spent
         } else {
           old @rush
@@ -283,10 +285,10 @@ pub fn Night.step(edit self) {
 
   // It stays on course until its order is filled or missed, unless one of its people gives up. So
   // its time can't run out while the order is open.
-  claim if old @rush is :under_way(order, _) and (old self).is_rush_on_course() {
-    @state_of(@books.entries[order]) != :open
+  claim if old @rush is :under_way(order_index, _) and (old self).is_rush_on_course() {
+    @state_of(@books.orders[order_index]) != :open
       or @is_rush_on_course()
-      or loses_a_guest(unserved, @books.entries[order].occasion, @now)
+      or loses_a_guest(unserved, @books.orders[order_index].occasion, @now)
   }
 
   // The usual pace is counted from the last sale, rushed or not.
@@ -299,13 +301,13 @@ pub fn Night.step(edit self) {
   @lose_the_impatient()
   spec stayed = @line.stall.queue
   @bring_followers()
-  proof if old @rush is :under_way(order, ends_at) {
+  proof if old @rush is :under_way(order_index, ends_at) {
     a_sale_brings_guests_nearer(
       old @line.stall.queue,
       stayed,
       @line.stall.queue,
       ends_at - old @now,
-      (old @books.entries)[order].occasion,
+      (old @books.orders)[order_index].occasion,
       @now,
     )
   }
@@ -356,8 +358,8 @@ fn Night.serve(edit self) {
 }
 
 fn Night.end_rush_if_over(edit self) {
-  :under_way(order, ends_at) = @rush else return
-  if @now >= ends_at or @state_of(@books.entries[order]) != :open { @rush = :spent }
+  :under_way(order_index, ends_at) = @rush else return
+  if @now >= ends_at or @state_of(@books.orders[order_index]) != :open { @rush = :spent }
 }
 
 // The mallam chats when trade is slow and hurries when it's brisk, so a short line has time to

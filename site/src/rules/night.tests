@@ -1,5 +1,4 @@
 import shading { Vec2, vec2 }
-import ../town/orders { CrowdOrder }
 import ./ground { Ground }
 import ./helpers { customers_at, run_seconds, step_with_no_gap }
 
@@ -20,7 +19,7 @@ pub fn night_on(ground: Ground, grill: Vec2) -> Night {
 
 pub fn skip_to(edit night: Night, tick: Size) { night.now = tick }
 
-pub fn replace_orders(edit night: Night, orders: [CrowdOrder]) { night.books = Books(orders) }
+pub fn replace_orders(edit night: Night, orders: [Order]) { night.books = Books(orders) }
 
 // Its first order is being rushed, whoever is in line.
 pub fn in_a_rush(night: Night) -> Night {

@@ -3,12 +3,12 @@
 import ../town/venues { Occasion }
 import ./stall { Queuer }
 
-// A rush sells a stick in each tick, so that's time enough to serve the longest line in its order.
+// A rush sells a stick in each tick, so that's time enough to serve all of the longest line.
 pub const rush_seconds = 20
 pub const longest_line_to_rush = 1_000
 
-// `order` is a position in the books' entries, and `ends_at` is the last tick of the rush.
-pub type Rush = unused | under_way(order: Int, ends_at: Int) | spent
+// `order_index` is a position in the books' orders, and `ends_at` is the last tick of the rush.
+pub type Rush = unused | under_way(order_index: Int, ends_at: Int) | spent
 
 // The "guests" below are the people of the order's crowd.
 pub spec fn first(queue: [Queuer], most: Int) -> [Queuer] { queue[..min(max(most, 0), queue.size)] }

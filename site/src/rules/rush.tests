@@ -77,7 +77,7 @@ test "other people count toward a rush's limit of 1,000 in line, and not toward 
 test "an order that's filled, missed or not in the books can't be rushed" {
   var missed = night_with_guests(100, 60)
   skip_to(edit missed, one_am)
-  var (night, order) = each(
+  var (night, order_index) = each(
     (night_with_guests(150, 60), 0),
     (missed, 0),
     (night_with_guests(100, 60), -1),
@@ -85,8 +85,8 @@ test "an order that's filled, missed or not in the books can't be rushed" {
   )
 
   night.serve_or_hold(false)
-  night.start_rush(order)
-  expect not night.can_rush(order) and night.rush == :unused and not night.is_serving
+  night.start_rush(order_index)
+  expect not night.can_rush(order_index) and night.rush == :unused and not night.is_serving
 }
 
 test "a rush ends with the sale that fills its order, and there's no other that night" {
@@ -167,7 +167,7 @@ test "no cloud waits over three seconds in a rush along a line that doubles back
     night.step()
   }
 
-  expect night.books.entries[0].count == 150 and night.now <= 20 * 60
+  expect night.books.orders[0].count == 150 and night.now <= 20 * 60
 }
 
 test "in an alley with no room to step aside, a rush doesn't leave the grill behind" {

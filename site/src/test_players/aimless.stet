@@ -13,7 +13,7 @@ pub fn fills_every_order(city: City) -> Bool {
   night.pull_tail(vec2(beach_x + 8, city.start.place().y))
   night.let_go()
   loop {
-    states = night.books.entries.map(entry => night.state_of(entry))
+    states = night.books.orders.map(order => night.state_of(order))
     if states.has(:missed) or not states.has(:open) { return not states.has(:missed) }
     if night.now % ticks_between_taps == 0 { night.turn_skewers() }
     if night.now % ticks_between_taps == ticks_per_second { night.fan(vec2(1, 0), 0.8) }

@@ -1,12 +1,13 @@
 // A whole city, as it is when the night begins.
 import random
 import shading { vec2 }
+import ../rules/books { Order }
 import ../rules/grid { Point }
 import ../rules/ground { Ground }
 import ../rules/routes { Routes }
 import ../rules/stall { stock }
 import ./clearance
-import ./orders { CrowdOrder }
+import ./orders
 import ./people { Person }
 import ./plan { Plan, shore_x }
 
@@ -19,7 +20,7 @@ pub type City {
   pub readonly ground: Ground,
   pub readonly start: Point,
   pub readonly people: List<Person>,
-  pub readonly orders: List<CrowdOrder>,
+  pub readonly orders: List<Order>,
   to_start: Routes,
 }
   claim @people.size == 30_000 and @people.size >= stock

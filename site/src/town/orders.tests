@@ -25,5 +25,5 @@ test "a city always has the same orders, and the next has others" {
 test "starting over gives the same orders in each of the first sixty cities" {
   set_time_limit(5m)
   seed = u32(each(1..=60))
-  expect Night(City(seed)).books.entries == Night(City(seed)).books.entries
+  expect Night(City(seed)).books.orders == Night(City(seed)).books.orders
 }
