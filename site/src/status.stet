@@ -25,7 +25,6 @@ pub data Status {
   tick: Int,
   clock: Text,
   meat: Int,
-  sold: Int,
   waiting: Int,
   gone_home: Int,
   meters_to_go: Int,
@@ -52,7 +51,6 @@ pub fn Status.new(game: Game) -> Status {
     tick: night.now,
     clock: clock(night.ended_at else night.now),
     meat: stall.meat,
-    sold: stall.sold,
     waiting: stall.queue.size,
     gone_home: stall.gone_home,
     meters_to_go: if night.has_crossed { 0 } else { to_beach },
@@ -139,7 +137,7 @@ fn advice(night: Night) -> Advice? {
   if night.air.fanned_at < 0 { return :fan }
   if not night.lantern.was_ever_pulled { return :drag }
   if not night.is_serving
-      and night.line.stall.queue.any(queuer => queuer.leaves_at < night.now + 600) {
+      and night.line.stall.queue.any(queuer => queuer.is_about_to_give_up(night.now)) {
     return :serve
   }
 

@@ -9,12 +9,10 @@ import ../rules/crowd { Crowd, Customer }
 import ../rules/grid { Point }
 import ../rules/line { Departure }
 import ../rules/night { Night, departure_ticks }
+import ../rules/stall { warning_ticks }
 import ../town/people { Person }
 import ./figure { Figure }
 import ./shot { Shot }
-
-// People in line fidget and turn red for this long before they go home.
-pub const warning_ticks = 600
 
 pub fn townsfolk(people: [Person]) -> gpu.Buffer<Figure> {
   figures = List.filled_by(people.size, number => {

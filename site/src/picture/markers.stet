@@ -4,8 +4,8 @@ import gpu
 import graphics { RenderPass }
 import shading { Quad, Rgb, Rgba, Vec2, abs, mix, rgb, sin, vec2 }
 import ../rules/night { Night }
+import ../rules/stall { warning_ticks }
 import ../town/shapes { to_segment }
-import ./figures { warning_ticks }
 import ./shot { Shot }
 
 const outline = rgb(0.004, 0.002, 0.004)
@@ -18,8 +18,8 @@ data Marker { center: Vec2, radius: F32 }
 fn warnings(night: Night, unit: F32) -> List<Marker> {
   var bubbles = List<Marker>()
   for k, queuer in night.line.stall.queue {
+    if not queuer.is_about_to_give_up(night.now) { continue }
     ticks_left = queuer.leaves_at - night.now
-    if ticks_left >= warning_ticks { continue }
     radius = unit * mix(7.5, 5, F32(ticks_left) / warning_ticks)
     bubbles.push(Marker { center: night.line.places[k].place() - vec2(0, 1.6 + radius), radius })
   }

@@ -1,13 +1,19 @@
 // The queue, and the meat. Other modules can only change a Stall through these methods, so
 // its rules hold whatever they do.
 import ./crowd { Customer }
+import ./grid { ticks_per_second }
 
 // The night begins with this many sticks of suya, and each customer buys one.
 pub const stock = 3_000
 
+// People in line fidget and turn red for this long before they go home.
+pub const warning_ticks = 10 * ticks_per_second
+
 // One person in the queue. Tickets count up from 0 as people join, and `leaves_at` is the tick when
 // their patience runs out.
 pub data Queuer { ticket: Int, customer: Customer, leaves_at: Int }
+
+pub fn Queuer.is_about_to_give_up(self, now: Int) -> Bool { @leaves_at - now < warning_ticks }
 
 // `arrivals` has everyone who has ever joined, by their ticket.
 pub type Stall {
