@@ -101,19 +101,19 @@ h1 { margin: 0; color: var(--gold); font-size: 2rem; font-style: italic; line-he
 @media (max-width: 40rem) and (orientation: portrait) {
   .overlay { inset: 0.4rem; grid-template: "tally" 2.9rem "side" 6.9rem "toasts" 3.4rem "stage" 1fr "foot" auto / minmax(0, 1fr); }
   .overlay > aside { grid-template: auto 1fr / minmax(14.1rem, 1fr) minmax(0, 8.4rem); align-content: stretch; }
-  .tally { justify-self: stretch; justify-content: space-between; gap: 0; }
   .orders { grid-area: 1 / 1 / span 2; padding-inline: 0.4rem; }
   .orders button { grid-area: 1 / 4 / span 2; height: auto; margin: 0; }
   .takings { flex-wrap: wrap; padding: 0.15rem 0.45rem; border-radius: 0.6rem; }
   .takings dd { font-size: 0.8rem; }
   .town-map { border-radius: 0.6rem; }
-  .toasts { --toasts-inset: 11rem auto auto 0.4rem; width: fit-content; }
-  .toast { padding-block: 0; font-size: 0.72rem; }
+  .toasts { --toasts-inset: 11rem auto auto 0.4rem; }
 }
 
 /* The narrowest windows have no width to spare between things. */
-@media (max-width: 23rem), (max-width: 38rem) and (orientation: landscape) {
+@media (max-width: 40rem) and (orientation: portrait), (max-width: 38rem) and (orientation: landscape) {
   .tally { justify-self: stretch; justify-content: space-between; gap: 0; }
+}
+@media (max-width: 23rem), (max-width: 38rem) and (orientation: landscape) {
   .buttons button { padding-inline: 0.15rem; font-size: 0.66rem; }
 }
 @media (max-width: 23rem) {
@@ -131,6 +131,11 @@ h1 { margin: 0; color: var(--gold); font-size: 2rem; font-style: italic; line-he
   .notice { gap: 0.25rem; padding: 0.4rem 0.5rem; font-size: 0.75rem; line-height: 1.25; }
   .notice button { height: 2rem; min-height: 0; padding-inline: 0.6rem; font-size: 0.8rem; }
   .reckoning { column-gap: 1em; }
-  .toasts { --toasts-inset: 3.3rem auto auto 0.6rem; width: fit-content; }
+  .toasts { --toasts-inset: 3.3rem auto auto 0.6rem; }
+}
+
+/* On a phone that's upright, or small and sideways, the toasts take as little room as they can. */
+@media (max-width: 40rem) and (orientation: portrait), (max-height: 22.4rem) and (orientation: landscape) {
+  .toasts { width: fit-content; }
   .toast { padding-block: 0; font-size: 0.72rem; }
 }
