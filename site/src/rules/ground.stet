@@ -23,20 +23,26 @@ pub fn Ground.walk(self, from: Point, step: Step) -> Point {
 }
 
 // How far someone at `from` can see along a direction of length 1, up to `limit` cells. People walk
-// where they can see, so this doesn't look between two buildings that meet at a corner, or out of
-// town unless it's asked to.
-pub fn Ground.sight(
-  self,
-  from: Vec2,
-  direction: Vec2,
-  limit: F32,
-  looks_out_of_town: Bool = false,
-) -> F32 {
+// where they can see, so this doesn't look between two buildings that meet at a corner. Nor does it
+// look out of town, where nobody can walk, which is what turns the line at the ends of the beach.
+pub fn Ground.sight(self, from: Vec2, direction: Vec2, limit: F32) -> F32 {
+  @look(from, direction, limit, :blocks_the_view)
+}
+
+// The same, but a street or the beach that reaches the edge of town is seen to go on beyond it.
+// It's for planning a walk that will be cut short at the edge.
+pub fn Ground.sight_past_the_edge(self, from: Vec2, direction: Vec2, limit: F32) -> F32 {
+  @look(from, direction, limit, :is_seen_past)
+}
+
+type Edge = blocks_the_view | is_seen_past
+
+fn Ground.look(self, from: Vec2, direction: Vec2, limit: F32, edge: Edge) -> F32 {
   var seen: F32 = 0
   var last = Point.near(from)
   while seen < limit {
     place = from + direction * (seen + 0.5)
-    if not (looks_out_of_town or grid.is_in_town(place)) { return seen }
+    if edge == :blocks_the_view and not grid.is_in_town(place) { return seen }
     next = Point.near(place)
     if not @is_open(next) or not @is_open(Point { x: next.x, y: last.y }) { return seen }
     (seen, last) = (seen + 0.5, next)

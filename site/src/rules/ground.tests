@@ -25,3 +25,9 @@ test "the edge of town cuts off the view, on every side" {
     expect ground.sight(vec2(grid.columns, grid.rows) - 4.25, -way, 20) == 4
   }
 }
+
+test "open ground at the edge of town can be seen to go on past it, as far as the next building" {
+  ground = Ground(place => place.x < 10)
+  expect ground.sight_past_the_edge(vec2(4.25, 4.25), vec2(0, -1), 20) == 20
+  expect ground.sight_past_the_edge(vec2(4.25, 4.25), vec2(0.6, -0.8), 20) == 9.5
+}

@@ -8,8 +8,11 @@ import ./routes { Routes, heading_along }
 
 const stroke_length = spacing * 0.99
 
-// The line has to double back at either end of the beach, and loops on top of that would tie it in
-// a knot. So it doesn't loop within this many cells of an end.
+// The tail has reached its mark when it's this many cells away.
+const arrival_cells = 3
+
+// The line has to double back at either end of the beach, and any loop on top of that would tie it
+// in a knot. So it doesn't loop within this many cells of an end.
 const turning_room: F32 = 19
 
 // `mark` is where the player has pulled the lantern. The line grows toward it along `path`, even
@@ -46,11 +49,22 @@ pub fn Lantern.find_way(edit self, ground: Ground, edit to_tail: Routes) {
   mark = Point.near(@mark else return).cell()
   to_tail.extend_to(ground, mark)
   @path = to_tail.path(mark).reversed()
-  if not @has_way_to_go() and not @is_held { (@mark, @path) = (none, []) }
+  if not @has_way_to_go() { @arrive() }
 }
 
-// The tail has got to the mark when it's three cells away.
-pub fn Lantern.has_way_to_go(self) -> Bool { @path.size > 4 }
+// This goes by the last search, so it allows for buildings, but can be some ticks out of date. A
+// path has a cell for each step, and one for where it starts.
+pub fn Lantern.has_way_to_go(self) -> Bool { @path.size - 1 > arrival_cells }
+
+// This needs no search, so it's never out of date, but it goes as the crow flies.
+fn Lantern.is_mark_beside(self, tail: Vec2) -> Bool {
+  @mark is some(mark) and (mark - tail).length() < arrival_cells
+}
+
+// A mark that has been reached is forgotten, unless the player still has hold of it.
+fn Lantern.arrive(edit self) {
+  if not @is_held { (@mark, @path) = (none, []) }
+}
 
 // Where the next person stands.
 pub fn Lantern.next_place(edit self, ground: Ground, tail: Point) -> Point {
@@ -58,7 +72,14 @@ pub fn Lantern.next_place(edit self, ground: Ground, tail: Point) -> Point {
   claim result.touches(tail) and (result == tail or ground.is_open(result))
 
   @strokes += 1
-  if distance_to_an_end(tail.place()) < turning_room { @keep_from_looping(tail.place()) }
+  if distance_to_an_end(tail.place()) < turning_room {
+    @restart_flourish()
+
+    // A line that's growing fast can pass its mark between two searches, and then loops back to it.
+    // Elsewhere there's room for that, and it's left to happen.
+    if @is_mark_beside(tail.place()) { @arrive() }
+  }
+
   @set_course(ground, tail.place())
   wanted = (@course + @flourish()).normalize_or_zero()
   @heading = turn_aside(ground, tail.place(), turn_toward(@heading, wanted, 0.27), 2)
@@ -73,14 +94,6 @@ pub fn Lantern.next_stop(edit self, ground: Ground, counter: Point) -> Point {
   @strokes += 1
   @face(turn_toward(@heading, @way_to_mark(ground, counter.place()), 0.6))
   ground.walk(counter, Step.along(@heading * stroke_length))
-}
-
-// A line that's growing fast can pass its mark between two searches, and would come round again.
-fn Lantern.keep_from_looping(edit self, tail: Vec2) {
-  @strokes = 0
-  if @mark is some(mark) and (mark - tail).length() < 3 and not @is_held {
-    (@mark, @path) = (none, [])
-  }
 }
 
 fn Lantern.set_course(edit self, ground: Ground, tail: Vec2) {
@@ -103,7 +116,8 @@ fn toward_the_middle(ground: Ground, from: Vec2, heading: Vec2) -> Vec2 {
 }
 
 // A pen's circling hand. A small circle makes the line wave, and one that's faster than the course
-// makes it loop. A line that's being led loops less.
+// makes it loop. A line that's being led loops less. The circle swells from nothing over the first
+// 120 strokes.
 fn Lantern.flourish(self) -> Vec2 {
   strokes = F32(@strokes)
   whim =
@@ -111,6 +125,10 @@ fn Lantern.flourish(self) -> Vec2 {
   direction(strokes * 0.135 + noise(vec2(strokes / 70, 7.5)) * 4)
     * (mix(0.45, 1.7, whim) * smoothstep(0, 120, strokes))
 }
+
+// A flourish that has only just begun has no size, so doing this at each stroke stops the curls.
+// They come back gradually once it's no longer done.
+fn Lantern.restart_flourish(edit self) { @strokes = 0 }
 
 fn turn_toward(heading: Vec2, wanted: Vec2, most_radians: F32) -> Vec2 {
   angle = heading.cross(wanted).atan2(heading.dot(wanted))

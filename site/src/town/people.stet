@@ -64,7 +64,9 @@ fn footballer(venue: Venue, edit rng: Rng) -> Person {
 }
 
 // The longest of a few random walks is likely to be along the street. One that heads out of town
-// ends at the nearest point of the edge.
+// ends at the nearest point of the edge, so a stroller can't get stuck there as the line would.
+// Plain `sight` would pick other walks near the edge. Smoke gets there from far away, so that could
+// change who smells it in any night, and players' bests are for the cities as they are.
 fn stroller(plan: Plan, ground: Ground, edit rng: Rng) -> Person? {
   middle = vec2(columns, rows) / 2
   place = middle + scatter(edit rng, middle)
@@ -74,7 +76,7 @@ fn stroller(plan: Plan, ground: Ground, edit rng: Rng) -> Person? {
   var span = Vec2.zero()
   for _ in 0..6 {
     heading = direction(between(edit rng, 0, tau))
-    length = ground.sight(place, heading, 30, looks_out_of_town: true) - 1
+    length = ground.sight_past_the_edge(place, heading, 30) - 1
     if length > span.length() { span = Point.near(place + heading * length).place() - place }
   }
 
