@@ -2,7 +2,7 @@
 import shading { vec2 }
 import test_tabs { BrowserTab, becomes_true, css, open_tab, wait }
 import ./game { Game }
-import ./game_helpers { hand_at_the_tail, run_ticks }
+import ./game_helpers { hand_at, hand_at_the_tail, run_ticks }
 import ./page_tests/page_helpers {
   color_at, drag, draw, hold_tap_and_fan_in_both, is_green, open_page, open_still_game,
   open_undrawn_page, orders, stage_of, still_twin, takings, tally, twin_of, window_size,
@@ -95,7 +95,7 @@ test "the page blames the line while its tail is kept on the grill, and it steps
   tab.finger_down(canvas, F64(tail.x * window_size.x), F64(tail.y * window_size.y))
   twin.apply(:press(tail))
   for move in 0..60 {
-    hand = twin.camera.uv_of(grid.center(twin.night.cart.grill().cell()))
+    hand = hand_at(twin, grid.center(twin.night.cart.grill().cell()))
     tab.finger_move(canvas, F64(hand.x * window_size.x), F64(hand.y * window_size.y))
     twin.apply(:move(hand))
     if move == 44 { tab.press("t") }
@@ -139,7 +139,7 @@ test "a power cut darkens the town, and dawn brightens it and ends the night" {
   expect Int(color_at(tab, twin, twin.city.plan.venues[0].center).g) < Int(square.g) - 20
 
   wait(334s)
-  twin.stage = stage_of(tab)
+  twin.framing.stage = stage_of(tab)
   run_ticks(edit twin, 300)
   draw(tab, 500ms)
   expect Int(color_at(tab, twin, vec2(572, 100)).g) > Int(lagoon.g) + 30

@@ -24,7 +24,7 @@ const nudges: List<Vec2> = List
 // stage. It moves aside to keep off the cart, the lantern and the other signs, and those of
 // the crowds that have ordered choose first.
 pub fn signs(game: Game) -> List<Sign> {
-  (stage, camera, night) = (game.stage, game.camera, game.night)
+  (stage, camera, night) = (game.framing.stage, game.framing.camera, game.night)
   font_size = (min(stage.window.x, stage.window.y) / 40).clamp(11, 15)
   em = vec2(font_size, font_size) / stage.window
   ends = [night.cart.shown_at, lantern_place(night)].map(place => Patch {
@@ -42,7 +42,7 @@ pub fn signs(game: Game) -> List<Sign> {
     var found = places.first_where(patch => patch.fits(stage, taken) and patch.fits(stage, ends))
 
     // The small map is hidden in the view of the whole town, so an order can't do without its sign.
-    if found is none and game.is_zoomed_out() and has_ordered(venue, game) {
+    if found is none and game.shows_whole_town() and has_ordered(venue, game) {
       found = places.first_where(patch => patch.fits(stage, taken))
     }
 

@@ -9,7 +9,8 @@ test "a crowd has a sign over it only while it's in view" {
   expect signs(game).size == 8
   for k, sign in signs(game) {
     venue = game.city.plan.venues[k]
-    expect sign.occasion == venue.occasion and venue.distance_to(game.camera.place_at(sign.at)) < 0
+    expect sign.occasion == venue.occasion
+      and venue.distance_to(game.framing.camera.place_at(sign.at)) < 0
   }
 }
 

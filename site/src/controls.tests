@@ -20,11 +20,11 @@ fn effects_of(inputs: [Input], game: Game) -> List<Effect> {
     :gust => not later.night.air.gusts.is_empty()
     :mark => later.night.lantern.was_ever_pulled
     :bend => later.night.tail().distance_to(game.night.tail()) > 2
-    :zoom_in =>
-      later.night.tail() == game.night.tail() and later.camera.height < game.camera.height * 0.9
+    :zoom_in => later.night.tail() == game.night.tail()
+      and later.framing.camera.height < game.framing.camera.height * 0.9
     :zoom_out => later.night.tail() == game.night.tail()
-      and not later.shows_whole_town
-      and later.camera.height > game.camera.height * 1.1
+      and not later.shows_whole_town()
+      and later.framing.camera.height > game.framing.camera.height * 1.1
   })
 }
 

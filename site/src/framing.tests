@@ -1,11 +1,7 @@
-// Where the camera goes, and what it keeps in sight.
-import shading { Vec2, vec2 }
 import ./game { Game, Input, game_with_guests }
 import ./game_helpers {
   Compass, Screen, apply_all, game_on, hand_at, heading_of, laptop_stage, phone_stage, run_ticks,
 }
-import ./picture/guide { lantern_place }
-import ./picture/stage { Stage }
 
 type Glance = straight_on | further_out | whole_town
 type Bends = List<(Glance, Compass, u8)> where it.size <= 6
@@ -14,10 +10,10 @@ type Bends = List<(Glance, Compass, u8)> where it.size <= 6
 fn magnified(factors: [F32]) -> Int? {
   var game = Game(1, 1.6, false)
   run_ticks(edit game, 400)
-  height = game.camera.height
+  height = game.framing.camera.height
   for factor in factors { game.apply(:zoom(factor)) }
   run_ticks(edit game, 400)
-  (height / game.camera.height * 100).round().to_int()
+  (height / game.framing.camera.height * 100).round().to_int()
 }
 
 // The key repeats 30 times a second, and has hold of the tail for 30 ticks after it's let go.
@@ -30,7 +26,7 @@ fn keep_bend_key_down(edit game: Game, compass: Compass, seconds: Int, after_eac
 }
 
 fn is_in_sight(game: Game, place: Vec2) -> Bool {
-  game.stage.inset(0.04).has(game.camera.uv_of(place))
+  game.framing.stage.inset(0.04).has(game.framing.camera.uv_of(place))
 }
 
 fn bend_in_sight(take game: Game, compass: Compass, seconds: Int) -> Game {
@@ -51,8 +47,8 @@ test "zooms multiply, and turn back at once from either limit" {
 test "the camera keeps the cart on the stage all through a rush, even zoomed in or in a drag" {
   set_time_limit(120s)
   var game = game_with_guests(0, 150)
-  game.resize(each(Screen.phone, :laptop).aspect)
-  game.stage = Stage { from: vec2(0.02, 0.3), to: vec2(0.76, 0.85), window: vec2(960, 600) }
+  game.framing.resize(each(Screen.phone, :laptop).aspect)
+  game.framing.stage = Stage { from: vec2(0.02, 0.3), to: vec2(0.76, 0.85), window: vec2(960, 600) }
   apply_all(edit game, [:toggle_serving, each(Input.zoom(1), :zoom(3), :toggle_whole_town)])
   run_ticks(edit game, 200)
 
@@ -86,7 +82,7 @@ test "zoomed in, Shift+D keeps the cart in sight, and the camera doesn't pull ba
   window = Stage.whole(laptop_stage.window)
   keep_bend_key_down(edit game, :east, 3, bent => {
     expect is_in_sight(bent, bent.night.cart.shown_at)
-    expect not window.has(bent.camera.uv_of(lantern_place(bent.night)))
+    expect not window.has(bent.framing.camera.uv_of(lantern_place(bent.night)))
   })
 }
 

@@ -1,9 +1,7 @@
-// A night that's being played, whoever is playing it, and the camera that watches.
-import shading { Vec2, vec2 }
+// A night that's being played, whoever is playing it.
+import shading { Vec2 }
+import ./framing { Cues, Framing, Grip }
 import ./gesture { Gesture }
-import ./picture/camera { Camera }
-import ./picture/guide { lantern_place }
-import ./picture/stage { Stage }
 import ./rules/apprentice { Apprentice }
 import ./rules/grid { Point }
 import ./rules/night { Night }
@@ -38,26 +36,20 @@ const bend_ticks = 30
 pub type Game {
   pub readonly city: City,
   pub readonly night: Night,
-  pub readonly camera: Camera,
-  pub stage: Stage,
+  pub framing: Framing,
   pub readonly is_watching: Bool,
   pub readonly had_help: Bool = false,
-  pub readonly shows_whole_town: Bool = false,
   pub readonly apprentice: Apprentice,
   gesture: Gesture = :idle,
-  zoom: F32 = 1,
   bend_ends_at: Int? = none,
 }
 
 // While the player is watching, the apprentice plays.
 pub fn Game.new(seed: u32, aspect: F32, is_watching: Bool) -> Game {
   city = City(seed)
-  start = camera.following(city.start.place(), city.start.place(), 1, aspect)
-  stage = Stage.whole(vec2(aspect, 1) * 600)
-  Game { night: Night(city), camera: start, stage, is_watching, apprentice: Apprentice(city), city }
+  framing = Framing(city.start.place(), aspect)
+  Game { night: Night(city), framing, is_watching, apprentice: Apprentice(city), city }
 }
-
-pub fn Game.resize(edit self, aspect: F32) { @camera.aspect = aspect }
 
 pub fn Game.apply(edit self, input: Input) {
   // The player takes over from the apprentice by making any move. A press isn't one yet, since it
@@ -65,9 +57,9 @@ pub fn Game.apply(edit self, input: Input) {
   if input is :turn_skewers | :fan(_) | :lead(_) | :bend(_) { @take_over() }
 
   match input {
-    :press(hand) => @gesture.press(hand, @camera, @night)
-    :move(hand) => if @gesture.move(hand, @camera, edit @night) { @take_over() }
-    :lift => if @gesture.lift(@camera, edit @night) { @take_over() }
+    :press(hand) => @gesture.press(hand, @framing.camera, @night)
+    :move(hand) => if @gesture.move(hand, @framing.camera, edit @night) { @take_over() }
+    :lift => if @gesture.lift(@framing.camera, edit @night) { @take_over() }
     :cancel => @gesture.cancel(edit @night)
     :turn_skewers => @night.turn_skewers()
     :fan(heading) => @night.fan(heading, 0.8)
@@ -81,8 +73,8 @@ pub fn Game.apply(edit self, input: Input) {
       @is_watching = true
       @night.serve_or_hold(true)
     }
-    :toggle_whole_town => @shows_whole_town = not @shows_whole_town
-    :zoom(factor) => @zoom = (@zoom * factor).clamp(0.4, 3)
+    :toggle_whole_town => @framing.toggle_whole_town()
+    :zoom(factor) => @framing.zoom_by(factor)
   }
 }
 
@@ -132,55 +124,22 @@ pub fn Game.step(edit self) {
   // He waits while a hand is down, so as not to use up the row or the gust that it's going for.
   if @is_watching and @gesture is :idle and @apprentice.play(edit @night) { @had_help = true }
   if @bend_ends_at == @night.now { @night.let_go() }
-  @gesture.hold(@camera, edit @night)
+  @gesture.hold(@framing.camera, edit @night)
   was_rushing = @night.is_rushing()
   @night.step()
-
-  @camera.glide(@wanted_camera(), @camera_speed())
-
-  // A rushing cart can outrun a camera that's zoomed in, or has slowed for a drag.
-  cart = @night.cart.shown_at
-  if was_rushing {
-    @camera = @camera.staging(cart, cart, @stage.inset(@rush_margin()))
-  }
-
-  // Someone who bends by the keys has no pointer to show them where the tail has got to.
-  if @is_bending_by_key() and @zoom <= 1 {
-    @camera = @camera.staging(cart, lantern_place(@night), @stage.inset(0.05))
-  }
+  @framing.follow(@night, Cues { was_rushing, grip: @grip(), funneled_crowd: @funneled_crowd() })
 }
 
-fn Game.is_bending_by_key(self) -> Bool {
-  @bend_ends_at is some(end) and @night.now <= end and @gesture is not :dragging(_)
+// The apprentice's hold on the tail isn't the player's grip.
+fn Game.grip(self) -> Grip {
+  is_key_holding = @bend_ends_at is some(end) and @night.now <= end
+  if is_key_holding and @gesture is not :dragging(_) { return :by_key }
+  if @night.lantern.is_held and not @is_watching { :by_pointer } else { :no_grip }
 }
 
-fn Game.wanted_camera(self) -> Camera {
-  if @is_zoomed_out() { return camera.whole_town(@camera.aspect, @stage) }
-  (cart, tail) = (@night.cart.shown_at, @night.tail().place())
-
-  // A funnel is no lesson unless the crowd at the end of it can be seen.
-  crowd = @city.plan.venues.find_where(venue => venue.occasion == @apprentice.funneling_to())
-  focus = if crowd is some(k) { cart.mix(@city.plan.venues[k].center, 0.5) } else { tail }
-  camera.following(cart, focus, @zoom, @camera.aspect).staging(cart, @far_end(), @stage.inset(0.16))
+fn Game.funneled_crowd(self) -> Vec2? {
+  occasion = try @apprentice.funneling_to()
+  @city.plan.venues.first_where(venue => venue.occasion == occasion)?.center
 }
 
-pub fn Game.is_zoomed_out(self) -> Bool { @shows_whole_town or @night.outcome() is not none }
-
-// The whole town only just fits on the stage, so a wide margin would push it off.
-fn Game.rush_margin(self) -> F32 {
-  if @is_zoomed_out() { 0.05 } else { 0.16 }
-}
-
-// Someone who zooms in may lose sight of the tail.
-fn Game.far_end(self) -> Vec2 {
-  if @zoom > 1 { @night.cart.shown_at } else { @night.tail().place() }
-}
-
-// The camera slows during the player's drag, so that the street doesn't slide away under the hand.
-// It hurries when an end of the line is about to go behind a panel.
-fn Game.camera_speed(self) -> F32 {
-  if @night.lantern.is_held and not @is_watching and not @is_bending_by_key() { return 0.004 }
-  ends = [@night.cart.shown_at, @far_end()]
-  has_room = ends.all(end => @stage.inset(0.11).has(@camera.uv_of(end)))
-  if has_room or @is_zoomed_out() { 0.03 } else { 0.12 }
-}
+pub fn Game.shows_whole_town(self) -> Bool { @framing.shows_whole_town(@night) }

@@ -26,7 +26,7 @@ pub const phone_stage = Stage(vec2(6, 236), vec2(378, 422), vec2(390, 780))
 
 pub fn game_on(stage: Stage, seed: u32, is_watching: Bool) -> Game {
   var game = Game(seed, stage.window.x / stage.window.y, is_watching)
-  game.stage = stage
+  game.framing.stage = stage
   game
 }
 
@@ -61,6 +61,6 @@ pub fn game_with_a_line() -> Game {
 }
 
 // The point of the window that shows this place.
-pub fn hand_at(game: Game, place: Vec2) -> Vec2 { game.camera.uv_of(place) }
+pub fn hand_at(game: Game, place: Vec2) -> Vec2 { game.framing.camera.uv_of(place) }
 
 pub fn hand_at_the_tail(game: Game) -> Vec2 { hand_at(game, game.night.tail().place()) }

@@ -61,7 +61,7 @@ test "on any screen, a stroke from the lantern's ring drags it, and one from the
   run_ticks(edit game, 200)
 
   // The ring is at its widest, which is the same on the screen at any zoom.
-  size = game.camera.view().size
+  size = game.framing.camera.view().size
   ring = min(size.x * 1.6, size.y) / 800 * 19
   lantern = lantern_place(game.night)
   expect stroke_from(game, hand_at(game, lantern + direction(F32(angle)) * ring)) == (false, true)

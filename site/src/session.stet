@@ -112,8 +112,8 @@ task play {
     elapsed = min(now - replace(edit last_frame, now), most_ticks_per_frame * tick_ms)
     if @has_gpu != true { continue }
 
-    game.resize(fit_to_window(canvas))
-    if measure_stage() is some(stage) { game.stage = stage }
+    game.framing.resize(fit_to_window(canvas))
+    if measure_stage() is some(stage) { game.framing.stage = stage }
     for input in replace(edit @inputs, []) { game.apply(input) }
     if not @is_paused { unspent += elapsed }
     while unspent >= tick_ms {
@@ -124,7 +124,7 @@ task play {
 
     report(game)
     if replace(edit @is_scene_stale, false) { scene = Scene(game.city) }
-    if scene is some(ready) { ready.draw(canvas, game.night, game.camera) }
+    if scene is some(ready) { ready.draw(canvas, game.night, game.framing.camera) }
   }
 }
 

@@ -68,7 +68,7 @@ pub fn Status.new(game: Game) -> Status {
     is_serving: night.is_serving,
     is_watching: game.is_watching,
     had_help: game.had_help,
-    shows_whole_town: game.shows_whole_town or night.outcome() is not none,
+    shows_whole_town: game.shows_whole_town(),
   }
 }
 

@@ -2,7 +2,7 @@ import json
 import shading { Vec2, vec2 }
 import test_tabs { BrowserTab, css, wait }
 import ../bests { Bests }
-import ../game_helpers { game_on, run_ticks }
+import ../game_helpers { game_on, hand_at, run_ticks }
 import ../picture/guide { lantern_place }
 import ./page_helpers {
   drag, open_undrawn_page, resize, settling_time, stage_of, takings, tally, window_size,
@@ -26,8 +26,8 @@ fn win_city_5(tab: BrowserTab) {
   var twin = game_on(stage_of(tab), 5, false)
   twin.apply(:toggle_whole_town)
   run_ticks(edit twin, 300)
-  lantern = twin.camera.uv_of(lantern_place(twin.night)) * window_size
-  drag(tab, lantern, twin.camera.uv_of(twin.city.plan.landing().place()) * window_size)
+  lantern = hand_at(twin, lantern_place(twin.night)) * window_size
+  drag(tab, lantern, hand_at(twin, twin.city.plan.landing().place()) * window_size)
   resize(tab, tiny_window)
   while tab.count(css(".ending")) == 0 {
     figures = tally(tab)

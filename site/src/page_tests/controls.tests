@@ -3,7 +3,7 @@ import test_tabs { BrowserTab, css, wait }
 import ../bearings
 import ../controls
 import ../game { Game }
-import ../game_helpers { hand_at_the_tail }
+import ../game_helpers { hand_at, hand_at_the_tail }
 import ./page_helpers {
   color_at, drag, draw, is_green, is_red, open_page, open_still_game, settling_time, still_twin,
   tally, window_size,
@@ -146,7 +146,7 @@ test "a second finger ends a drag where it is, and the first doesn't take it up 
   (tab, canvas) = (open_still_game(), css("canvas"))
   twin = still_twin(tab, 1)
   tail = hand_at_the_tail(twin) * window_size
-  mark = twin.camera.uv_of(twin.night.tail().place() + vec2(12, 0)) * window_size
+  mark = hand_at(twin, twin.night.tail().place() + vec2(12, 0)) * window_size
   expect tally(tab)[4] == "500 m"
   tab.finger_down(canvas, F64(tail.x), F64(tail.y))
   tab.finger_move(canvas, F64(mark.x), F64(mark.y))

@@ -21,13 +21,13 @@ test "in Musa's first minute, no panel hides the cart or the lantern, or overlap
     for _ in 0..60 {
       twin.step()
       ends = [twin.night.cart.shown_at, lantern_place(twin.night)]
-      expect ends.all(end => twin.stage.inset(0.05).has(twin.camera.uv_of(end)))
+      expect ends.all(end => twin.framing.stage.inset(0.05).has(twin.framing.camera.uv_of(end)))
     }
 
-    expect stage_of(tab) == twin.stage
+    expect stage_of(tab) == twin.framing.stage
     panels = panels_and_toasts(tab)
     for place in [twin.night.cart.shown_at, lantern_place(twin.night)] {
-      at = twin.camera.uv_of(place) * size
+      at = twin.framing.camera.uv_of(place) * size
       ring = BoundingBox { x: F64(at.x) - 15, y: F64(at.y) - 15, width: 30, height: 30 }
       expect is_legible(ring, size) and not panels.any(panel => panel.overlaps(ring))
     }
@@ -52,7 +52,7 @@ test "in Musa's first minute, no panel hides the cart or the lantern, or overlap
   }
 
   // That leaves half of the window's height to play in.
-  expect twin.stage.to.y - twin.stage.from.y > 0.5
+  expect twin.framing.stage.to.y - twin.framing.stage.from.y > 0.5
 }
 
 test "the small map goes while the whole town is shown, and Musa plays on" {

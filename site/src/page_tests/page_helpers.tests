@@ -119,7 +119,7 @@ pub fn orders(tab: BrowserTab) -> List<Text> {
 }
 
 pub fn color_at(tab: BrowserTab, twin: Game, place: Vec2) -> TestColor {
-  pixel = twin.camera.uv_of(place) * window_size
+  pixel = twin.framing.camera.uv_of(place) * window_size
   tab.color_at(css("canvas"), F64(pixel.x), F64(pixel.y))
 }
 

@@ -25,7 +25,7 @@ fn watch(seconds: Int) -> (BrowserTab, Game) {
 }
 
 fn is_in_view(twin: Game, place: Vec2) -> Bool {
-  twin.stage.inset(0.02).has(twin.camera.uv_of(place))
+  twin.framing.stage.inset(0.02).has(twin.framing.camera.uv_of(place))
 }
 
 // Whether three in four of some places that are in view have the right color. The others may be
@@ -146,7 +146,7 @@ test "the buses are drawn where the plan has them" {
 
   // The buses are beside the buttons, and so off the stage.
   var twin = still_twin(tab, 0.4096)
-  twin.stage = Stage.whole(window_size)
+  twin.framing.stage = Stage.whole(window_size)
   buses = twin.city.plan.venues[0].props.map(bus => bus.plot.center + vec2(1.1, -0.85))
   expect mostly_shows(
     tab,
@@ -184,7 +184,7 @@ test "those who are about to give up are flagged, and so is the cart, in the pow
     wait(1s * seconds - 500ms)
     draw(tab, 500ms)
     run_ticks(edit twin, seconds * 60)
-    (line, unit) = (twin.night.line, twin.camera.height / 800)
+    (line, unit) = (twin.night.line, twin.framing.camera.height / 800)
     by_patience =
       List.filled_by(line.places.size, k => k).sorted_by(k => line.stall.queue[k].leaves_at)
     flags = by_patience
@@ -197,7 +197,10 @@ test "those who are about to give up are flagged, and so is the cart, in the pow
   draw(tab, 500ms)
   run_ticks(edit twin, 96 * 60)
   expect tab.is_visible("NEPA don take light. The power is out.")
-  pointer =
-    color_at(tab, twin, twin.night.cart.shown_at - vec2(0, 4 + twin.camera.height / 800 * 15))
+  pointer = color_at(
+    tab,
+    twin,
+    twin.night.cart.shown_at - vec2(0, 4 + twin.framing.camera.height / 800 * 15),
+  )
   expect min(pointer.r, min(pointer.g, pointer.b)) > 200
 }
