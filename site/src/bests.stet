@@ -5,6 +5,10 @@ import ./rules/night { Outcome }
 pub data Bests { by_city: Map<u32, Int> = Map() }
 Bests is Json
 
+// How the player stands in one city. `is_new` is whether tonight set the best, and `is_unsaved` is
+// whether a reload would lose it.
+pub data Standing { best: Int? = none, is_new: Bool = false, is_unsaved: Bool = false }
+
 // `had_help` is whether the apprentice made any move.
 pub fn is_own_win(outcome: Outcome, had_help: Bool) -> Bool { outcome == :crossed and not had_help }
 
@@ -20,7 +24,11 @@ pub fn Bests.record(edit self, city: u32, takings: Int, outcome: Outcome, had_he
     other == city or @by_city.get(other) == (old @by_city).get(other)
   }
 
-  if not is_own_win(outcome, had_help) { return false }
+  is_own_win(outcome, had_help) and @raise(city, takings)
+}
+
+// Returns whether these takings beat the city's best, and so have replaced it.
+fn Bests.raise(edit self, city: u32, takings: Int) -> Bool {
   if @by_city.get(city) is some(best) and takings <= best { return false }
   @by_city[city] = takings
   true
@@ -29,6 +37,6 @@ pub fn Bests.record(edit self, city: u32, takings: Int, outcome: Outcome, had_he
 // It has the better of the two in each city.
 pub fn Bests.merged_with(self, others: Bests) -> Bests {
   var merged = self
-  for city, takings in others.by_city { _ = merged.record(city, takings, :crossed, false) }
+  for city, takings in others.by_city { _ = merged.raise(city, takings) }
   merged
 }

@@ -1,6 +1,7 @@
 // What's said before a night, during a pause, and afterward.
 import widgets/dialog { Dialog }
 import widgets/shortcuts
+import ./bests { Standing }
 import ./controls
 import ./rules/books { Takings, apology, order_bonus, order_size, stick_price }
 import ./rules/night { Outcome }
@@ -19,7 +20,7 @@ pub view Welcome() {
       "Thirty thousand people are out tonight, and whoever smells your grill joins the line. "
       "Bend it to steer the smoke, follow it to the lagoon, and sell out by dawn."
     </p>
-    if session.best is some(best) { <p class="best">{best_so_far(best)}</p> }
+    if session.standing.best is some(best) { <p class="best">{best_so_far(best)}</p> }
     <div class="row">
       <button class="primary" on.click={session.light_the_coals()}>"Light the coals"</button>
       <button on.click={session.close_welcome()}>"Watch Musa, the apprentice"</button>
@@ -82,18 +83,23 @@ fn reckoning(takings: Takings) -> List<(Text, Text)> {
   ]
 }
 
-fn about_the_best(status: Status, best: Int?, is_new: Bool, is_unsaved: Bool) -> List<Text> {
+fn about_the_best(status: Status, standing: Standing) -> List<Text> {
   // However the night ended, a best that isn't saved is never shown without a warning.
-  claim if best is not none and is_unsaved { result.has("This browser couldn't save it.") }
+  claim if standing.best is not none and standing.is_unsaved {
+    result.has("This browser couldn't save it.")
+  }
 
   var remarks = List<Text>()
   if status.outcome == :crossed and status.had_help {
     remarks.push("Musa helped win this night, so it doesn't count toward your best.")
   }
 
-  if is_new { remarks.push("A new best!") }
-  if best is some(amount) { remarks.push(best_so_far(amount)) }
-  if best is not none and is_unsaved { remarks.push("This browser couldn't save it.") }
+  if standing.is_new { remarks.push("A new best!") }
+  if standing.best is some(best) {
+    remarks.push(best_so_far(best))
+    if standing.is_unsaved { remarks.push("This browser couldn't save it.") }
+  }
+
   remarks
 }
 
@@ -109,8 +115,7 @@ pub view Ending(outcome: Outcome, status: Status) {
         <div><dt>{name}</dt><dd>{amount}</dd></div>
       }
     </dl>
-    remarks =
-      about_the_best(status, session.best, session.is_new_best == true, session.is_best_unsaved)
+    remarks = about_the_best(status, session.standing)
     if not remarks.is_empty() { <p class="best">{remarks.join(" ")}</p> }
     <div class="row">
       <button on.click={session.light_the_coals()}>"Play this city"</button>

@@ -30,14 +30,16 @@ test "the closing card has the three parts of the takings, and their total" {
 
 test "the closing card says when Musa helped win, and when there's a new best" {
   won = Status(game_won(40))
-  expect about_the_best(won, none, false, false) == []
-  expect about_the_best(won, 1_692_000, false, false) == ["Your best in this city is ₦1,692,000."]
-  expect about_the_best(won, 1_692_000, true, false)
+  expect about_the_best(won, Standing {}) == []
+  expect about_the_best(won, Standing { best: 1_692_000 })
+    == ["Your best in this city is ₦1,692,000."]
+  expect about_the_best(won, Standing { best: 1_692_000, is_new: true })
     == ["A new best!", "Your best in this city is ₦1,692,000."]
-  expect about_the_best(won, 1_692_000, true, true).last() == "This browser couldn't save it."
+  expect about_the_best(won, Standing { best: 1_692_000, is_new: true, is_unsaved: true }).last()
+    == "This browser couldn't save it."
 
   helped = Status { ..won, had_help: true }
-  expect about_the_best(helped, none, false, false)
+  expect about_the_best(helped, Standing {})
     == ["Musa helped win this night, so it doesn't count toward your best."]
-  expect about_the_best(Status { ..helped, outcome: :dawn }, none, false, false) == []
+  expect about_the_best(Status { ..helped, outcome: :dawn }, Standing {}) == []
 }

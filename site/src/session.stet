@@ -5,16 +5,14 @@ import graphics
 import page
 import router
 import shading { vec2 }
-import storage
 import widgets/toasts
 import ./bearings { Progress, Sign }
-import ./bests { Bests, is_own_win }
+import ./best_keeper
 import ./game { Game, Input }
 import ./news
 import ./picture/scene { Scene }
 import ./picture/stage { Stage }
 import ./rules/grid { ticks_per_second }
-import ./rules/night { Outcome }
 import ./status { Status }
 import ./town/plan { Plan }
 
@@ -43,16 +41,7 @@ live seed: u32 = u32.of(router.query("city")?.to_int() else 1) else 1
 var attempt = 0
 var starts_watching = true
 
-// A slot keeps a value that it couldn't save, and then stops hearing of other tabs' saves. So a
-// second one, which is only read, says what the browser really has.
-live bests = storage.slot("bests", Bests {}, shows_notice: false)
-live saved_bests = storage.slot("bests", Bests {})
-live known_bests = @bests.value.merged_with(@saved_bests.value)
-pub live best: Int? = @known_bests.by_city.get(@seed)
-pub live is_best_unsaved = @best != @saved_bests.value.by_city.get(@seed)
-
-// This is none until the night has ended.
-pub var is_new_best: Bool? = none
+pub live standing = best_keeper.standing_in(@seed)
 
 pub fn send(input: Input) {
   @inputs.push(input)
@@ -100,10 +89,11 @@ task play {
   run while @screen is some(canvas)
   restart on @seed, @attempt
 
-  (@is_scene_stale, @inputs, @is_new_best) = (true, [], none)
+  (@is_scene_stale, @inputs) = (true, [])
+  best_keeper.begin_night()
   var game = Game(@seed, fit_to_window(canvas), @starts_watching)
   @plan = game.city.plan
-  var scene: Scene? = none
+  var scene: Scene? = none, is_night_recorded = false
   var last_frame = await Window.next_frame(), unspent = tick_ms / 4
   loop {
     now = await Window.next_frame()
@@ -122,6 +112,12 @@ task play {
       unspent -= tick_ms
     }
 
+    if not is_night_recorded and game.night.outcome() is some(outcome) {
+      takings = game.night.books.takings().total()
+      best_keeper.record_night(game.city.seed, takings, outcome, game.had_help)
+      is_night_recorded = true
+    }
+
     report(game)
     if replace(edit @is_scene_stale, false) { scene = Scene(game.city) }
     if scene is some(ready) { ready.draw(canvas, game.night, game.framing.camera) }
@@ -134,21 +130,7 @@ fn report(game: Game) {
     for item in news.between(before, latest) { toasts.show(item) }
   }
 
-  if @is_new_best is none and latest.outcome is some(outcome) {
-    @is_new_best = record_night(game.city.seed, latest.takings.total(), outcome, game.had_help)
-  }
-
   (@status, @signs) = (latest, bearings.signs(game))
-}
-
-// Returns whether it's a new best. Each win of the player's own saves, since an earlier save may
-// have failed. Nothing is written for any other night.
-fn record_night(city: u32, takings: Int, outcome: Outcome, had_help: Bool) -> Bool {
-  @saved_bests.read_again()
-  var known = copy @known_bests
-  is_new = known.record(city, takings, outcome, had_help)
-  if is_own_win(outcome, had_help) { @bests.set(known) }
-  is_new
 }
 
 // Returns the canvas's width over its height.
