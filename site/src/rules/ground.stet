@@ -37,7 +37,8 @@ pub fn Ground.sight_past_the_edge(self, from: Vec2, direction: Vec2, limit: F32)
 
 type Edge = blocks_the_view | is_seen_past
 
-fn Ground.look(self, from: Vec2, direction: Vec2, limit: F32, edge: Edge) -> F32 {
+// Followers look ahead all the time, so this is inlined, and `edge` then costs nothing.
+inline fn Ground.look(self, from: Vec2, direction: Vec2, limit: F32, edge: Edge) -> F32 {
   var seen: F32 = 0
   var last = Point.near(from)
   while seen < limit {
