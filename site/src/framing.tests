@@ -74,7 +74,7 @@ test "the lantern stays in sight while Shift+D is kept down in city 4" {
   _ = bend_in_sight(game, :east, 3)
 }
 
-test "zoomed in, Shift+D keeps the cart in sight, and the camera doesn't pull back for the lantern" {
+test "zoomed in, the camera keeps the cart through Shift+D, and doesn't pull back for the lantern" {
   set_time_limit(120s)
   var game = game_on(laptop_stage, 4, true)
   for _ in 0..5 { game.apply(:zoom(1.25)) }
@@ -95,7 +95,7 @@ test "any bend key keeps the cart and the lantern in sight, in Musa's first minu
   }
 }
 
-test "any run of bend keys keeps the cart and the lantern in sight, if the player hasn't zoomed in" (
+test "any run of bend keys keeps the cart and the lantern in sight, unless zoomed in" (
   seed: u32,
   is_phone: Bool,
   bends: Bends,
