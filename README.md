@@ -95,8 +95,8 @@ All of this is only tested, partly by playing the page in a browser and reading 
 ## Check it
 
     stet prove
-    stet test      # takes about twenty minutes, or name a .tests file to run just that
-    stet build slow/sell_out.stet -o tmp/sell_out && tmp/sell_out    # about twenty minutes
+    stet test      # takes about 25 minutes, or name a .tests file to run just that
+    stet build slow/sell_out.stet -o tmp/sell_out && tmp/sell_out    # ten to twenty minutes
     stet build slow/aimless.stet -o tmp/aimless && tmp/aimless       # about one minute
 
 slow/sell_out.stet has Musa play cities 1 to 500 twice. Left alone, he wins all 500, fills all three orders in 466, and funnels in 352. When a player holds the line, drags it about or does both for 75 seconds, he wins 498 and sells out short in 2. No cloud waits over 0.9 seconds unless the tail is being dragged.
